@@ -1,0 +1,36 @@
+// A gearbox as its designer describes it, with nothing yet about where things go. Shafts, gears and
+// clutches refer to each other by their positions in the Gearbox's lists.
+
+pub type Teeth = Int where it >= 1
+
+pub data Shaft {
+  name: Text,
+  axis: Size,
+  core: Size?,  // The shaft that the designer put this one around, which is earlier in the list.
+}
+
+pub data Gear { name: Text, teeth: Teeth, shaft: Size, is_loose: Bool }
+
+pub data Mesh { a: Size, b: Size }
+
+// What a clutch locks: a loose gear to its shaft, or two shafts on one axis to each other.
+pub type Grip = gear(Size) | shafts(Size, Size)
+
+pub data Clutch { name: Text, grip: Grip }
+
+// A combination of clutches that are engaged together.
+pub data Speed { name: Text, clutches: List<Size> }
+
+pub data Gearbox {
+  title: Text? = none,
+  axis_count: Size = 0,
+  shafts: List<Shaft> = [],
+  gears: List<Gear> = [],
+  meshes: List<Mesh> = [],
+  clutches: List<Clutch> = [],
+  speeds: List<Speed> = [],
+  input: Size = 0,
+  output: Size = 0,
+}
+
+pub fn Gearbox.axis_of_gear(self, gear: Size) -> Size { @shafts[@gears[gear].shaft].axis }

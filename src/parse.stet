@@ -1,0 +1,169 @@
+// Reads a gearbox's description, which has one statement on each line. README.md gives the format.
+import ./gearbox { Clutch, Gear, Gearbox, Grip, Mesh, Shaft, Speed, Teeth }
+
+// The line is none if the mistake is something that the whole file lacks.
+pub data Mistake { line: Int?, message: Text }
+
+type BadLine { message: Text }
+
+table Statement | form: Str {
+  title         | "title TEXT"
+  shaft         | "shaft NAME [with SHAFT | around SHAFT]"
+  input         | "input SHAFT"
+  output        | "output SHAFT"
+  gear          | "gear NAME TEETH [loose] on SHAFT"
+  mesh          | "mesh GEAR GEAR..."
+  clutch        | "clutch NAME GEAR, or clutch NAME SHAFT SHAFT"
+  speed         | "speed NAME [CLUTCH...]"
+}
+
+// The names of one kind of thing, numbered in the order of their declarations.
+type Names { kind: Text, numbers: Map<Text, Size> = Map() }
+
+fn Names.declare(edit self, name: Str) {
+  if @numbers.has(name) {
+    fail BadLine { message: "there's already a {@kind} named {name}" }
+  }
+
+  @numbers[name] = @numbers.size
+}
+
+fn Names.find(self, name: Str) -> Size {
+  @numbers.get(name) else fail BadLine { message: "no {@kind} named {name} is listed above" }
+}
+
+type Reader {
+  box: Gearbox = Gearbox {},
+  shafts: Names = Names { kind: "shaft" },
+  gears: Names = Names { kind: "gear" },
+  clutches: Names = Names { kind: "clutch" },
+  speeds: Names = Names { kind: "speed" },
+  given: Set<Statement> = Set(),
+}
+
+pub fn read(text: Str) -> Gearbox {
+  var reader = Reader {}
+  for index, line in text.trim_prefix("\u{feff}").lines() {
+    reader.read_line(line) catch e { fail Mistake { line: index + 1, message: e.message } }
+  }
+
+  for needed in [Statement.input, Statement.output] {
+    if not reader.given.has(needed) {
+      fail Mistake { line: none, message: "a line is missing: {needed.form}" }
+    }
+  }
+
+  reader.box
+}
+
+// An SVG file can't hold these, even escaped.
+fn is_unprintable(c: Char) -> Bool {
+  (c.is_unsafe_to_print() and c != '\t') or Int(c) is 0xfffe | 0xffff
+}
+
+fn Reader.read_line(edit self, line: Str) {
+  (content, _) = line.cut('#')
+  if content.chars.any(is_unprintable) {
+    fail BadLine { message: "the line has a control character" }
+  }
+
+  words = content.words().list()
+  first = words.first() else return
+  statement = Statement.from_name(first) else {
+    known = Statement.all.map(each => each.name).join(", ")
+    fail BadLine { message: "a line can't begin with {first}, only with one of: {known}" }
+  }
+
+  if not @given.add(statement) and statement is :title | :input | :output {
+    fail BadLine { message: "the {statement.name} is given twice" }
+  }
+
+  rest = words[1..]
+  match (statement, rest) {
+    (:title, [_, ..]) => @box.title = rest.join(" ")
+    (:shaft, [name]) => @add_shaft(name, none, is_around: false)
+    (:shaft, [name, "with", other]) => @add_shaft(name, @shafts.find(other), is_around: false)
+    (:shaft, [name, "around", other]) => @add_shaft(name, @shafts.find(other), is_around: true)
+    (:input, [shaft]) => @box.input = @shafts.find(shaft)
+    (:output, [shaft]) => @box.output = @shafts.find(shaft)
+    (:gear, [name, teeth, "on", shaft]) => @add_gear(name, teeth, shaft, is_loose: false)
+    (:gear, [name, teeth, "loose", "on", shaft]) => @add_gear(name, teeth, shaft, is_loose: true)
+    (:mesh, [_, _, ..]) => for i in 1..rest.size { @add_mesh(rest[i - 1], rest[i]) }
+    (:clutch, [name, gear]) => @add_clutch(name, @gear_grip(gear))
+    (:clutch, [name, a, b]) => @add_clutch(name, @shaft_grip(a, b))
+    (:speed, [name, ..]) => @add_speed(name, rest[1..])
+    else => fail BadLine { message: "expected {statement.form}" }
+  }
+}
+
+fn Reader.add_shaft(edit self, name: Str, neighbor: Size?, is_around: Bool) {
+  @shafts.declare(name)
+  if neighbor is some(other) {
+    core = if is_around { neighbor } else { none }
+    @box.shafts.push(Shaft { name, axis: @box.shafts[other].axis, core })
+  } else {
+    @box.shafts.push(Shaft { name, axis: @box.axis_count, core: none })
+    @box.axis_count += 1
+  }
+}
+
+fn Reader.add_gear(edit self, name: Str, count: Str, shaft: Str, is_loose: Bool) {
+  @gears.declare(name)
+  teeth = Teeth.of(count.to_int() else 0)
+    else fail BadLine { message: "{count} isn't a tooth count, which is a whole number from 1 up" }
+  @box.gears.push(Gear { name, teeth, shaft: @shafts.find(shaft), is_loose })
+}
+
+fn Reader.add_mesh(edit self, first: Str, second: Str) {
+  a = @gears.find(first)
+  b = @gears.find(second)
+  if @box.axis_of_gear(a) == @box.axis_of_gear(b) {
+    fail BadLine { message: "{first} and {second} are on one axis, so they can't mesh" }
+  }
+
+  if @box.meshes.has(Mesh { a, b }) or @box.meshes.has(Mesh { a: b, b: a }) {
+    fail BadLine { message: "{first} and {second} already mesh" }
+  }
+
+  @box.meshes.push(Mesh { a, b })
+}
+
+fn Reader.gear_grip(self, name: Str) -> Grip {
+  gear = @gears.find(name)
+  if not @box.gears[gear].is_loose {
+    fail BadLine { message: "{name} isn't loose, so a clutch has nothing to lock" }
+  }
+
+  :gear(gear)
+}
+
+fn Reader.shaft_grip(self, first: Str, second: Str) -> Grip {
+  a = @shafts.find(first)
+  b = @shafts.find(second)
+  if a == b or @box.shafts[a].axis != @box.shafts[b].axis {
+    fail BadLine { message: "a clutch can only join two different shafts that share an axis" }
+  }
+
+  :shafts(min(a, b), max(a, b))
+}
+
+fn Reader.add_clutch(edit self, name: Str, grip: Grip) {
+  @clutches.declare(name)
+  if @box.clutches.first_where(clutch => clutch.grip == grip) is some(other) {
+    fail BadLine { message: "clutch {other.name} already locks the same parts" }
+  }
+
+  @box.clutches.push(Clutch { name, grip })
+}
+
+fn Reader.add_speed(edit self, name: Str, clutch_names: [Str]) {
+  @speeds.declare(name)
+  var clutches = List<Size>()
+  for clutch_name in clutch_names {
+    clutch = @clutches.find(clutch_name)
+    if clutches.has(clutch) { fail BadLine { message: "{clutch_name} is named twice" } }
+    clutches.push(clutch)
+  }
+
+  @box.speeds.push(Speed { name, clutches })
+}

@@ -1,0 +1,98 @@
+const start = """
+  shaft a
+  shaft b
+  shaft tube around a
+  input a
+  output b
+  gear p 10 on a
+  gear q 30 loose on b
+  gear r 20 on tube
+  mesh p q
+  clutch K q
+
+  """
+
+test "reads every kind of statement" {
+  box = read(
+    start + """
+      title  A small\tbox  # with a comment
+      shaft c with b
+      mesh r q
+      clutch L c b
+      speed low K L
+      speed idle
+      """
+  )
+
+  expect box == Gearbox {
+    title: "A small box",
+    axis_count: 2,
+    shafts: [
+      Shaft { name: "a", axis: 0, core: none },
+      Shaft { name: "b", axis: 1, core: none },
+      Shaft { name: "tube", axis: 0, core: 0 },
+      Shaft { name: "c", axis: 1, core: none },
+    ],
+    gears: [
+      Gear { name: "p", teeth: 10, shaft: 0, is_loose: false },
+      Gear { name: "q", teeth: 30, shaft: 1, is_loose: true },
+      Gear { name: "r", teeth: 20, shaft: 2, is_loose: false },
+    ],
+    meshes: [Mesh { a: 0, b: 1 }, Mesh { a: 2, b: 1 }],
+    clutches: [Clutch { name: "K", grip: :gear(1) }, Clutch { name: "L", grip: :shafts(1, 3) }],
+    speeds: [Speed { name: "low", clutches: [0, 1] }, Speed { name: "idle", clutches: [] }],
+    input: 0,
+    output: 1,
+  }
+}
+
+test "a mesh of three gears is a chain" {
+  box = read(start + "shaft c\ngear s 9 on c\nmesh q s r")
+  expect box.meshes[1..] == [Mesh { a: 1, b: 3 }, Mesh { a: 3, b: 2 }]
+}
+
+test "a file from Windows reads the same" {
+  expect read("\u{feff}" + start.replace("\n", "\r\n")) == read(start)
+}
+
+const bad_lines: List<(Text, Text)> = [
+  ("shaft a", "there's already a shaft named a"),
+  ("shaft c around c", "no shaft named c is listed above"),
+  ("shaft c inside a", "expected shaft NAME [with SHAFT | around SHAFT]"),
+  ("input b", "the input is given twice"),
+  ("gear s 0 on a", "0 isn't a tooth count, which is a whole number from 1 up"),
+  ("gear s 2.5 on a", "2.5 isn't a tooth count, which is a whole number from 1 up"),
+  ("mesh p", "expected mesh GEAR GEAR..."),
+  ("mesh p r", "p and r are on one axis, so they can't mesh"),
+  ("mesh q p", "q and p already mesh"),
+  ("clutch L p", "p isn't loose, so a clutch has nothing to lock"),
+  ("clutch L q", "clutch K already locks the same parts"),
+  ("clutch L a b", "a clutch can only join two different shafts that share an axis"),
+  ("clutch L a a", "a clutch can only join two different shafts that share an axis"),
+  ("speed 1 L", "no clutch named L is listed above"),
+  ("speed 1 K K", "K is named twice"),
+  ("shaft c\u{1}", "the line has a control character"),
+  ("shaft c\u{ffff}", "the line has a control character"),
+  (
+    "cog s",
+    "a line can't begin with cog, only with one of: title, shaft, input, output, gear, mesh, clutch, speed",
+  ),
+]
+
+test "a mistake is reported with its line" {
+  (line, message) = bad_lines[each(0..bad_lines.size)]
+  _ = read(start + line) catch e {
+    expect e == Mistake { line: 11, message }
+    return
+  }
+
+  expect false
+}
+
+test "the input and the output are required" {
+  expect read("") fails Mistake { line: none, message: "a line is missing: input SHAFT" }
+  expect read("shaft a\ninput a") fails Mistake {
+    line: none,
+    message: "a line is missing: output SHAFT",
+  }
+}
