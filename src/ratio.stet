@@ -1,0 +1,70 @@
+// Exact fractions of any size. None is zero, since a gear that's driven never stands still.
+import big { Integer }
+
+pub type Ratio { pub readonly top: Integer, pub readonly bottom: Integer }
+  claim @top.value() != 0 and @bottom.value() > 0
+
+// Returns top / bottom in its lowest terms.
+pub fn Ratio.of(top: Integer, bottom: Integer) -> Ratio {
+  require not top.is_zero() and not bottom.is_zero()
+  claim result.top.value() * bottom.value() == top.value() * result.bottom.value()
+
+  common = Integer.from_sign_and_magnitude(bottom.negative, top.magnitude.gcd(bottom.magnitude))
+  Ratio { top: divide_exactly(top, common), bottom: divide_exactly(bottom, common) }
+}
+
+fn divide_exactly(n: Integer, divisor: Integer) -> Integer {
+  claim result.value() * divisor.value() == n.value()
+
+  division = n.div_rem_truncated(divisor) else panic("a common divisor isn't zero")
+  if not division.remainder.is_zero() { panic("a common divisor leaves no remainder") }
+  division.quotient
+}
+
+pub fn Ratio.one() -> Ratio {
+  claim result.top.value() == 1 and result.bottom.value() == 1
+
+  Ratio { top: Integer.from_int(1), bottom: Integer.from_int(1) }
+}
+
+// Returns this ratio times top / bottom.
+pub fn Ratio.times(self, top: Int, bottom: Int) -> Ratio {
+  require top != 0 and bottom != 0
+  claim result.top.value() * (@bottom.value() * bottom)
+    == @top.value() * top * result.bottom.value()
+
+  Ratio.of(@top.mul_int(top), @bottom.mul_int(bottom))
+}
+
+pub fn Ratio.inverse(self) -> Ratio {
+  claim result.top.value() * @top.value() == @bottom.value() * result.bottom.value()
+
+  Ratio.of(@bottom, @top)
+}
+
+pub fn Ratio.equals(self, other: Ratio) -> Bool {
+  claim result == (@top.value() * other.bottom.value() == other.top.value() * @bottom.value())
+
+  @top.mul(other.bottom).compare(other.top.mul(@bottom)) == 0
+}
+
+pub fn Ratio.is_negative(self) -> Bool { @top.negative }
+
+// Compares the two without their signs.
+pub fn Ratio.is_larger_than(self, other: Ratio) -> Bool {
+  @top.abs().mul(other.bottom).compare(other.top.abs().mul(@bottom)) > 0
+}
+
+// As in "-43/12", or "3" for a whole number.
+pub fn Ratio.fraction(self) -> Text {
+  if @bottom.to_int() == 1 { "{@top}" } else { "{@top}/{@bottom}" }
+}
+
+// As in "-3.583", rounded to three places.
+pub fn Ratio.decimal(self) -> Text {
+  thousandths =
+    @top.abs().mul_int(1000).div_rounded(@bottom, :half_even) else panic("the bottom isn't zero")
+  digits = thousandths.decimal().pad_start(4, '0')
+  sign = if @is_negative() { "-" } else { "" }
+  "{sign}{digits[..digits.size - 3]}.{digits[digits.size - 3..]}"
+}
