@@ -1,0 +1,70 @@
+import ./parse
+import ./samples
+
+fn summary(text: Str, clutches: Str) -> Text {
+  box = parse.read(text)
+  match trace(box, samples.engage(box, clutches)).verdict {
+    :drives(ratio) => ratio.fraction()
+    :neutral => "neutral"
+    :locked(conflict) => {
+      part = linkage.part_name(box, conflict.part)
+      driver = linkage.part_name(box, conflict.driver)
+      "{part}: {conflict.first.fraction()} and {conflict.second.fraction()} of {driver}"
+    }
+  }
+}
+
+fn meshes_on_route(text: Str, clutches: Str) -> Text {
+  box = parse.read(text)
+  route = trace(box, samples.engage(box, clutches)).route
+  var names = List<Text>()
+  for index, mesh in box.meshes {
+    if route.has(:mesh(index)) {
+      names.push("{box.gears[mesh.a].name}-{box.gears[mesh.b].name}")
+    }
+  }
+
+  names.join(" ")
+}
+
+test "the five-speed's ratios, worked out by hand" {
+  expect summary(samples.five_speed, "C1") == "527/147"  // 31/21 * 34/14
+  expect summary(samples.five_speed, "C4") == "1"
+  expect summary(samples.five_speed, "C5") == "620/777"  // 31/21 * 20/37
+  expect summary(samples.five_speed, "CR") == "-310/91"  // 31/21 * 30/13, and one more mesh
+  expect summary(samples.five_speed, "") == "neutral"
+}
+
+test "two gears at once lock the output" {
+  expect summary(samples.five_speed, "C1 C4") == "main: 147/527 and 1 of input"
+}
+
+test "the route leaves out the gears that only idle" {
+  expect meshes_on_route(samples.five_speed, "CR") == "head-drive LR-IR IR-MR"
+  expect meshes_on_route(samples.five_speed, "C4") == ""
+}
+
+test "routes that agree share the power" {
+  expect summary(samples.twin_countershaft, "C2") == "25/12"
+  expect meshes_on_route(samples.twin_countershaft, "C2") == "UH-head head-LH U2-M2 M2-L2"
+}
+
+test "a jam behind an open clutch is still locked" {
+  text = samples.five_speed.replace("input input", "shaft engine with input\ninput engine")
+  expect summary(text, "C1 C4") == "lay: -17/7 and -21/31 of main"
+}
+
+test "three loose gears in a ring jam with no shaft involved" {
+  text = """
+    shaft a
+    shaft b
+    shaft c
+    input a
+    output b
+    gear p 10 loose on a
+    gear q 10 loose on b
+    gear r 10 loose on c
+    mesh p q r p
+    """
+  expect summary(text, "") == "q: -1 and 1 of p"
+}
