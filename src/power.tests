@@ -1,3 +1,5 @@
+import random
+import ./model
 import ./parse
 import ./samples
 
@@ -67,4 +69,75 @@ test "three loose gears in a ring jam with no shaft involved" {
     mesh p q r p
     """
   expect summary(text, "") == "q: -1 and 1 of p"
+}
+
+// The terms of "a turns `ratio` times for each turn of b".
+fn turns_as(a: Int, ratio: Ratio, b: Int) -> List<(Int, Int)> {
+  top = ratio.top.to_int() else panic("a small gearbox has small ratios")
+  bottom = ratio.bottom.to_int() else panic("a small gearbox has small ratios")
+  [(a, bottom), (b, -top)]
+}
+
+fn equations_of(box: Gearbox, route: [Joint]) -> model.Equations {
+  model.equations(
+    box,
+    i => route.has(:mesh(i)),
+    i => route.has(:key(i)),
+    i => route.has(:clutch(i)),
+  )
+}
+
+test "agrees with the equations of motion" {
+  var rng = random.new(1), counts = [0, 0, 0]
+  for seed in 0..1500 {
+    box = parse.read(samples.random_text(seed))
+    var engaged = List<Size>()
+    for clutch in 0..box.clutches.size {
+      if rng.chance(0.6) { engaged.push(clutch) }
+    }
+
+    known = model.with_engaged(box, engaged)
+    flow = trace(box, engaged)
+    on_route = equations_of(box, flow.route)
+    expect (flow.verdict is :locked(_)) == model.is_jammed(box, known)
+    expect flow.route.all(joint => joint is not :clutch(_) or engaged.any(c => joint == :clutch(c)))
+    match flow.verdict {
+      :drives(ratio) => {
+        expect model.force(box, known, turns_as(box.input, ratio, box.output))
+        expect model.force(box, on_route, turns_as(box.input, ratio, box.output))
+        expect_no_dead_ends(box, on_route)
+        counts[0] += 1
+      }
+      :neutral => {
+        expect not model.is_connected(box, known) and flow.route.is_empty()
+        counts[1] += 1
+      }
+      :locked(conflict) => {
+        for speed in [conflict.first, conflict.second] {
+          expect model.force(box, on_route, turns_as(conflict.part, speed, conflict.driver))
+        }
+
+        expect model.force(box, on_route, [(conflict.part, 1)])
+        counts[2] += 1
+      }
+    }
+
+    if flow.verdict is :locked(_) { continue }
+    for part, turns in flow.turns {
+      if turns is some(speed) {
+        expect model.force(box, known, turns_as(part, speed, box.input))
+      } else {
+        expect not model.force(box, known + [model.equation(box, [(box.input, 1)])], [(part, 1)])
+      }
+    }
+  }
+
+  expect counts.all(count => count > 200)
+}
+
+// Power that enters a part has to leave it, unless that's the input or the output.
+fn expect_no_dead_ends(box: Gearbox, route: model.Equations) {
+  for part in 0..box.shafts.size + box.gears.size {
+    expect part == box.input or part == box.output or route.count(row => row[part] != 0) != 1
+  }
 }
