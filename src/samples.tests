@@ -4,6 +4,7 @@ import ./gearbox { Gearbox }
 
 pub const five_speed: Str = embed "../examples/five-speed.box"
 pub const twin_countershaft: Str = embed "../examples/twin-countershaft.box"
+pub const dual_clutch: Str = embed "../examples/dual-clutch.box"
 
 pub fn engage(box: Gearbox, names: Str) -> List<Size> {
   names.words()
