@@ -56,3 +56,51 @@ pub fn random_text(seed: Int) -> Text {
 
   text
 }
+
+// Two axes with three shafts each. The hollow shafts' gears would have to come in a ring: a's
+// beside c's, c's beside b's, b's beside d's, and d's beside a's.
+pub const unbuildable: Str = """
+  shaft p
+  shaft a around p
+  shaft b around p
+  shaft q
+  shaft c around q
+  shaft d around q
+  input p
+  output q
+  gear ac 20 on a
+  gear ad 20 on a
+  gear bc 20 on b
+  gear bd 20 on b
+  gear ca 20 on c
+  gear cb 20 on c
+  gear da 20 on d
+  gear db 20 on d
+  mesh ac ca
+  mesh ad da
+  mesh bc cb
+  mesh bd db
+  """
+
+// Describes six shafts crowded onto two axes, which often can't be arranged.
+pub fn crowded_text(seed: Int) -> Text {
+  var rng = random.new(seed), text = ""
+  for axis in ["p", "q"] {
+    text.add("shaft {axis}0\n")
+    for i in 1..3 {
+      relation = if rng.chance(0.4) { "with" } else { "around" }
+      text.add("shaft {axis}{i} {relation} {axis}{rng.below(i)}\n")
+    }
+  }
+
+  text.add("input p{rng.below(3)}\noutput {["p", "q"][rng.below(2)]}{rng.below(3)}\n")
+  for (a, b) in [(0, 1), (0, 2), (1, 2)] {
+    if rng.chance(0.3) { text.add("clutch K{a}{b} p{a} p{b}\n") }
+  }
+
+  for i in 0..rng.between(3, 7) {
+    text.add("gear a{i} 20 on p{rng.below(3)}\ngear b{i} 30 on q{rng.below(3)}\nmesh a{i} b{i}\n")
+  }
+
+  text
+}

@@ -1,0 +1,92 @@
+// Finds an order of stations that can be built, or shows that there's none.
+import graph
+import ./gearbox { Gearbox }
+import ./nesting { Nesting }
+import ./stations { Station }
+
+pub type NoOrder =
+  | impossible(List<Size>)  // These shafts can't all be nested.
+  | gave_up
+
+type Search { work_left: Int, dead_ends: Set<List<List<Size>>> = Set() }
+
+// A partial order, and the stations of the current tangle that it still lacks.
+type Attempt { nesting: Nesting, order: List<Size>, waiting: List<Size> }
+
+// The problem is a hard one in general, so this gives up after `work` steps.
+pub fn buildable_order(box: Gearbox, all: [Station], work: Int) -> List<Size> {
+  var search = Search { work_left: work }
+  var attempt = Attempt { nesting: Nesting.new(box, all), order: [], waiting: [] }
+  for tangle in tangles(box, all, attempt.nesting) {
+    attempt = search.finish(box, all, Attempt { ..attempt, waiting: tangle }) else {
+      shafts = Set.of(tangle.flat_map(index => all[index].shafts)).keys().sorted()
+      fail NoOrder.impossible(shafts.filter(s => attempt.nesting.is_shared(box.shafts[s].axis)))
+    }
+  }
+
+  attempt.order
+}
+
+// Stations only get in each other's way on an axis that has several shafts. So each group that such
+// axes tie together is solved by itself, and a failure in one never revisits another. The first
+// group has the rest, which go in any order once the input and the output are placed.
+fn tangles(box: Gearbox, all: [Station], nesting: Nesting) -> List<List<Size>> {
+  shared_axes = all.map(
+    station => station.shafts
+      .map(shaft => box.shafts[shaft].axis)
+      .filter(axis => nesting.is_shared(axis))
+  )
+  var joined = graph.UnionFind.new()
+  for axes in shared_axes {
+    for axis in axes { _ = joined.union(axes[0], axis) }
+  }
+
+  var free = List<Size>(), by_root = Map<Size, List<Size>>()
+  for index, axes in shared_axes {
+    if axes.first() is some(axis) {
+      by_root.get_or_insert(joined.find(axis), []).push(index)
+    } else {
+      free.push(index)
+    }
+  }
+
+  [free] + by_root.values()
+}
+
+fn Search.finish(edit self, box: Gearbox, all: [Station], take attempt: Attempt) -> Attempt? {
+  while attempt.place_harmless(box, all) {}
+  if attempt.waiting.is_empty() { return attempt }
+  state = attempt.nesting.open_parts() + [attempt.waiting]
+  if @dead_ends.has(state) { return none }
+
+  for index in attempt.waiting {
+    if not attempt.nesting.can_place(box, all[index]) { continue }
+    @work_left -= all.size
+    if @work_left < 0 { fail NoOrder.gave_up }
+
+    var next = copy attempt
+    next.place(box, all, index)
+    if @finish(box, all, next) is some(finished) { return finished }
+  }
+
+  _ = @dead_ends.add(state)
+  none
+}
+
+// Returns true if it placed any.
+fn Attempt.place_harmless(edit self, box: Gearbox, all: [Station]) -> Bool {
+  before = @waiting.size
+  for index in copy @waiting {
+    if @nesting.can_place(box, all[index]) and @nesting.is_harmless(box, all[index]) {
+      @place(box, all, index)
+    }
+  }
+
+  @waiting.size < before
+}
+
+fn Attempt.place(edit self, box: Gearbox, all: [Station], index: Size) {
+  @nesting.place(box, all[index])
+  @order.push(index)
+  @waiting.retain(other => other != index)
+}

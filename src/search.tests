@@ -1,0 +1,95 @@
+import random
+import ./parse
+import ./samples
+
+const plenty = 10_000_000
+
+fn solve(text: Str, work: Int) -> List<Size> {
+  box = parse.read(text)
+  all = stations.list(box)
+  order = buildable_order(box, all, work)
+  expect order.sorted() == List.filled_by(all.size, i => Size(i))
+  expect nesting.spans_for(box, all, order) is not none
+  order
+}
+
+// Tries every order, with no shortcuts.
+fn can_finish(box: Gearbox, nesting: Nesting, waiting: [Station]) -> Bool {
+  for at, station in waiting {
+    if not nesting.can_place(box, station) { continue }
+    var next = copy nesting
+    next.place(box, station)
+    if can_finish(box, next, waiting[..at] + waiting[at + 1..]) { return true }
+  }
+
+  waiting.is_empty()
+}
+
+test "the examples can be built" {
+  _ = solve(each(samples.five_speed, samples.dual_clutch, samples.twin_countershaft), plenty)
+}
+
+test "an order is found just when trying them all finds one" {
+  set_time_limit(120s)
+  var possible = 0, impossible = 0
+  for seed in 0..4000 {
+    text = if seed % 2 == 0 { samples.random_text(seed) } else { samples.crowded_text(seed) }
+    box = parse.read(text)
+    all = stations.list(box)
+    if all.size > 10 { continue }
+    if can_finish(box, Nesting.new(box, all), all) {
+      _ = solve(text, plenty)
+      possible += 1
+    } else {
+      expect solve(text, plenty) fails NoOrder.impossible(_)
+      impossible += 1
+    }
+  }
+
+  expect possible > 1000 and impossible > 50
+}
+
+test "an impossible corner of a large gearbox is named, and isn't mistaken for a hard search" {
+  var text = ""
+  for i in 0..30 {
+    text.add("shaft p{i}\nshaft q{i} with p{i}\nclutch K{i} p{i} q{i}\n")
+  }
+
+  text.add(samples.unbuildable)
+  expect solve(text, plenty) fails NoOrder.impossible([60, 61, 62, 63, 64, 65])
+  expect solve(text, 100) fails NoOrder.gave_up
+}
+
+// Makes a gearbox from left to right, so that it can be built, and then shuffles its meshes.
+fn planted(seed: Int, axis_count: Int, mesh_count: Int) -> Text {
+  var rng = random.new(seed), text = "shaft drive\ninput drive\noutput drive\n"
+  var open = List.filled_by(axis_count, axis => ["s{axis}"] + List<Text>())
+  for axis in 0..axis_count { text.add("shaft s{axis}\n") }
+
+  var meshes = List<Text>()
+  for mesh in 0..mesh_count {
+    first = rng.below(axis_count - 1)
+    var lines = ""
+    for axis in [first, first + 1] {
+      edit stack = open[axis]
+      id = "{mesh}.{axis}"
+      if stack.size > 1 and rng.chance(0.4) { _ = stack.pop() }
+      if rng.chance(0.25) {
+        text.add("shaft h{id} around {stack[stack.size - 1]}\n")
+        stack.push("h{id}")
+      }
+
+      lines.add("gear g{id} 20 on {stack[stack.size - 1]}\n")
+    }
+
+    meshes.push(lines + "mesh g{mesh}.{first} g{mesh}.{first + 1}\n")
+  }
+
+  rng.shuffle(edit meshes)
+  text + meshes.join("")
+}
+
+test "an order is found for tangles of hollow shafts that are beyond any real gearbox" {
+  set_time_limit(120s)
+  for seed in 0..100 { _ = solve(planted(seed, 5, 40), plenty) }
+}
