@@ -1,0 +1,168 @@
+// Chooses a tidy order for the axes from top to bottom, and for the stations from left to right.
+import random
+import ./gearbox { Gearbox }
+import ./nesting { Span }
+import ./search
+import ./stations { Station }
+
+pub data Arrangement {
+  rows: List<Size>,         // Each axis's row, counted from the top.
+  stations: List<Station>,  // From left to right.
+  spans: List<Span>,        // For each shaft.
+}
+
+// The steps of search that each unit of effort allows, which take well under a second.
+const work_per_effort = 10_000_000
+
+// What each blemish costs.
+const mesh_across_shaft = 2000   // The two gears can't be drawn touching.
+const output_beside_input = 400  // Both are at the same end of one axis.
+const needless_hollow = 300      // A shaft is hollow though the designer didn't ask for that.
+const mesh_across_row = 60
+const drum_length = 12
+const distance_from_edge = 8  // For the input from the left, and the output from the right.
+const shaft_length = 4
+const out_of_listed_order = 1
+
+type Candidate { axes: List<Size>, order: List<Size>, cost: Int }
+
+// The result is always one that can be built, but it isn't always the tidiest.
+pub fn arrange(box: Gearbox, effort: u16) -> Arrangement {
+  all = stations.list(box)
+  work = work_per_effort * Int(effort)
+  axes = counting(box.axis_count)
+  var best = assess(box, all, axes, counting(all.size))
+    else assess(box, all, axes, search.buildable_order(box, all, work))
+    else panic("the search's order can be built")
+
+  // A fixed seed gives the same picture each time.
+  var rng = random.new(1)
+  tolerances = [0, 3000, 300, 3000, 300, 3000, 30, 0]
+  size = all.size + box.gears.size + box.shafts.size
+  steps = min(work / (tolerances.size * size), 3 * size * size * effort)
+  for tolerance in tolerances { best = anneal(box, all, best, tolerance, steps, edit rng) }
+
+  Arrangement {
+    rows: positions_in(best.axes),
+    stations: best.order.map(index => all[index]),
+    spans: nesting.spans_for(box, all, best.order) else panic("a candidate can be built"),
+  }
+}
+
+fn counting(count: Size) -> List<Size> { List.filled_by(count, i => Size(i)) }
+
+fn positions_in(order: [Size]) -> List<Size> {
+  var positions = counting(order.size)
+  for position, item in order { positions[item] = position }
+  positions
+}
+
+// Makes random changes, and keeps those that cost less than a tolerance that falls to zero.
+fn anneal(
+  box: Gearbox,
+  all: [Station],
+  start: Candidate,
+  tolerance: Int,
+  steps: Int,
+  edit rng: random.Rng,
+) -> Candidate {
+  var best = copy start, current = copy start
+  for left in reverse 0..steps {
+    kind = rng.below(5)
+    axes = if kind < 2 { move_run(current.axes, edit rng) } else { copy current.axes }
+    order = if kind > 0 { move_run(current.order, edit rng) } else { copy current.order }
+    next = assess(box, all, axes, order) else continue
+    allowed = tolerance * left / steps * left / steps
+    if next.cost > current.cost + rng.below(allowed + 1) { continue }
+    current = next
+    if current.cost < best.cost { best = current }
+  }
+
+  best
+}
+
+// Moves one item or a run of them to another place, sometimes turned around.
+fn move_run(items: [Size], edit rng: random.Rng) -> List<Size> {
+  length = if rng.chance(0.5) { 1 } else { 1 + rng.below(items.size) }
+  from = rng.below(items.size - length + 1)
+  var run = copy items[from..from + length]
+  if rng.chance(0.3) { run.reverse() }
+  rest = items[..from] + items[from + length..]
+  to = rng.below(rest.size + 1)
+  rest[..to] + run + rest[to..]
+}
+
+// Returns none if the order can't be built.
+fn assess(box: Gearbox, all: [Station], axes: [Size], order: [Size]) -> Candidate? {
+  spans = try nesting.spans_for(box, all, order)
+  var cost = crossing_cost(box, all, positions_in(axes), order, spans)
+  for shaft, span in spans {
+    cost += shaft_length * (span.last - span.first)
+    if span.core != box.shafts[shaft].core { cost += needless_hollow }
+  }
+
+  var first_feet: List<Int?> = box.clutches.map(_ => none)
+  for position, index in order {
+    match all[index].purpose {
+      :input => cost += distance_from_edge * position
+      :output => {
+        cost += distance_from_edge * (order.size - 1 - position)
+        if is_beside_input(box, spans, position) { cost += output_beside_input }
+      }
+      :foot(clutch) => {
+        if first_feet[clutch] is some(first) { cost += drum_length * (position - first) }
+        first_feet[clutch] = position
+      }
+      :train(_) | :bare => {}
+    }
+  }
+
+  cost += out_of_listed_order * (descents(order) + descents(axes))
+  Candidate { axes, order, cost }
+}
+
+fn is_beside_input(box: Gearbox, spans: [Span], output_position: Int) -> Bool {
+  axis = box.shafts[box.input].axis
+  if box.shafts[box.output].axis != axis { return false }
+  for shaft, span in spans {
+    if box.shafts[shaft].axis == axis and span.last > output_position { return true }
+  }
+
+  false
+}
+
+fn descents(items: [Size]) -> Int {
+  var count = 0
+  for i in 1..items.size {
+    if items[i] < items[i - 1] { count += 1 }
+  }
+
+  count
+}
+
+// A mesh can reach across a row where that row has no shaft, as it does past a short idler.
+fn crossing_cost(box: Gearbox, all: [Station], rows: [Size], order: [Size], spans: [Span]) -> Int {
+  var extents = List.filled(rows.size, (Int(order.size), 0))
+  for shaft, span in spans {
+    edit extent = extents[rows[box.shafts[shaft].axis]]
+    extent = (min(extent.0, span.first), max(extent.1, span.last))
+  }
+
+  var gear_positions = List.filled(box.gears.size, 0)
+  for position, index in order {
+    :train(gears) = all[index].purpose else continue
+    for gear in gears { gear_positions[gear] = position }
+  }
+
+  var cost = 0
+  for mesh in box.meshes {
+    (a, b) = (rows[box.axis_of_gear(mesh.a)], rows[box.axis_of_gear(mesh.b)])
+    between = extents[min(a, b) + 1..max(a, b)]
+    cost += mesh_across_row * between.size
+    if between.any(((first, last)) => first <= gear_positions[mesh.a] <= last) {
+      cost += mesh_across_shaft
+    }
+  }
+
+  cost
+}

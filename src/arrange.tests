@@ -1,0 +1,75 @@
+import ./parse
+import ./samples
+
+// The shafts from top to bottom, each with the one that it surrounds.
+fn shafts_in(text: Str) -> Text {
+  box = parse.read(text)
+  found = arrange(box, 1)
+  counting(box.shafts.size)
+    .sorted_by(shaft => found.rows[box.shafts[shaft].axis])
+    .map(shaft => {
+      around = if found.spans[shaft].core is some(core) { "({box.shafts[core].name})" } else { "" }
+      "{box.shafts[shaft].name}{around}"
+    })
+    .join(" ")
+}
+
+test "an idler goes between the shafts that it joins, and a main shaft stays solid" {
+  expect shafts_in(samples.five_speed) == "input main idler lay"
+}
+
+test "twin countershafts go on either side of the main shaft" {
+  expect shafts_in(samples.twin_countershaft) == "upper input main lower"
+}
+
+test "a shaft is made hollow when it can't stand at an end" {
+  text = """
+    shaft through
+    shaft sleeve with through
+    input through
+    output through
+    gear g 20 on sleeve
+    """
+  expect shafts_in(text) == "through sleeve(through)"
+}
+
+test "a chain of shafts that's listed in a jumble is put in order" {
+  var text = ""
+  for shaft in [3, 0, 5, 1, 6, 4, 2] { text.add("shaft s{shaft}\n") }
+  for i in [4, 1, 5, 0, 3, 2] {
+    text.add("gear a{i} 20 on s{i}\ngear b{i} 30 on s{i + 1}\nmesh a{i} b{i}\n")
+  }
+
+  expect shafts_in(text + "input s0\noutput s6") is "s0 s1 s2 s3 s4 s5 s6" | "s6 s5 s4 s3 s2 s1 s0"
+}
+
+fn permutations(count: Size) -> List<List<Size>> {
+  if count == 0 { return [[]] }
+  permutations(count - 1)
+    .flat_map(rest => List.filled_by(count, at => rest[..at] + [Size(count - 1)] + rest[at..]))
+}
+
+test "a small gearbox gets the tidiest arrangement, apart from following the listed order" {
+  set_time_limit(120s)
+  var tried = 0
+  for seed in 0..300 {
+    box = parse.read(samples.random_text(seed))
+    all = stations.list(box)
+    if all.size > 7 or box.axis_count > 4 { continue }
+    least = permutations(box.axis_count)
+        .flat_map(
+          axes => permutations(all.size).filter_map(order => assess(box, all, axes, order)?.cost)
+        )
+        .min()
+      else continue
+
+    found = arrange(box, 1)
+    order: List<Size> =
+      found.stations.map(station => all.find(station) else panic("no station is made up"))
+    chosen = assess(box, all, positions_in(found.rows), order) else panic("it can be built")
+    expect chosen.cost < least + shaft_length
+    tried += 1
+  }
+
+  expect tried > 100
+}
