@@ -1,0 +1,246 @@
+// Gives everything its place along the gearbox's length, in pixels.
+//
+// Each gear train has a column to itself, from the top of the picture to the bottom, so gears in
+// different trains can't touch, whatever their sizes.
+import unicode
+import ./arrange { Arrangement }
+import ./gearbox { Gearbox }
+import ./stations { Station }
+
+pub const gear_half_width = 8
+pub const collar_width = 22  // The room beside a loose gear for its clutch.
+pub const label_room = 22    // How far a label reaches from the surface that it's beside.
+const sleeve_step = 6        // How much wider a hollow shaft is than its core.
+const drum_step = 18
+const bearing_room = 16
+const gap = 6
+
+// Labels are in a monospaced font of 11 pixels.
+pub fn label_width(text: Str) -> Int { 7 * unicode.display_width(text) }
+
+// A stretch of an axis. The radius is 0 for a solid shaft.
+pub data Tube { left: Int, right: Int, radius: Int }
+
+pub data ShaftPlace {
+  tube: Tube,
+  name_x: Int? = none,  // Where its name begins, unless it's named at the input or the output.
+  bearings: List<Int> = [],
+}
+
+pub table Side | sign: Int {
+  left         | -1
+  right        | 1
+}
+
+// A gear's clutch is on `side`, if it has one, and its label is on the other.
+pub data GearPlace { x: Int, side: Side }
+
+// A clutch between two shafts, which has a foot on each at its ends.
+pub data Drum { clutch: Size, tube: Tube, left_shaft: Size, right_shaft: Size }
+
+pub data Columns {
+  shafts: List<ShaftPlace>,
+  gears: List<GearPlace>,
+  drums: List<Drum> = [],
+  input_x: Int = 0,
+  output_x: Int = 0,
+  width: Int = 0,
+}
+
+type Placer {
+  columns: Columns,
+  collars: List<Size?>,  // Each gear's clutch.
+  free_from: List<Int>,  // For each axis.
+  last_column: Int = 0,  // Where the latest train's column ends.
+  open_drums: List<Drum> = [],
+  named: Set<Size>,
+}
+
+pub fn place(box: Gearbox, arrangement: Arrangement) -> Columns {
+  var collars: List<Size?> = box.gears.map(_ => none)
+  for index, clutch in box.clutches {
+    if clutch.grip is :gear(gear) { collars[gear] = index }
+  }
+
+  shafts = List.filled_by(box.shafts.size, shaft => ShaftPlace {
+    tube: Tube { left: 0, right: 0, radius: sleeve_step * cores(arrangement, shaft).size },
+  })
+
+  var placer = Placer {
+    columns: Columns { shafts, gears: facing_pairs(box, arrangement, collars) },
+    collars,
+    free_from: List.filled(box.axis_count, 0),
+    named: Set.of([box.input, box.output]),
+  }
+
+  for position, station in arrangement.stations { placer.add(box, arrangement, position, station) }
+  placer.columns
+}
+
+// The shafts inside this one, from the nearest to the solid one.
+fn cores(arrangement: Arrangement, shaft: Size) -> List<Size> {
+  var found = List<Size>(), at = shaft
+  while arrangement.spans[at].core is some(core) {
+    found.push(core)
+    at = core
+  }
+
+  found
+}
+
+// The clutches of two neighboring gears on a shaft face each other, like a synchronizer's halves.
+fn facing_pairs(box: Gearbox, arrangement: Arrangement, collars: [Size?]) -> List<GearPlace> {
+  var places = box.gears.map(_ => GearPlace { x: 0, side: :left })
+  var unpaired = Map<Size, Size>()
+  for station in arrangement.stations {
+    :train(gears) = station.purpose else continue
+    for gear in gears {
+      previous = unpaired.swap_remove(box.gears[gear].shaft)
+      if collars[gear] is none { continue }
+      if previous is some(other) {
+        places[other].side = :right
+      } else {
+        unpaired[box.gears[gear].shaft] = gear
+      }
+    }
+  }
+
+  places
+}
+
+// The room that a station takes on one of its shafts, to the left and the right of its center.
+fn Placer.room(self, box: Gearbox, station: Station, at: Int) -> (Int, Int) {
+  match station.purpose {
+    :train(gears) => {
+      gear = box.gears[gears[at]]
+      label = gear_half_width + 2 + max(label_width(gear.name), label_width("{gear.teeth}"))
+      collar = gear_half_width
+        + if @collars[gears[at]] is some(clutch) {
+          max(collar_width, 4 + label_width(box.clutches[clutch].name))
+        } else {
+          0
+        }
+
+      if @columns.gears[gears[at]].side is :left { (collar, label) } else { (label, collar) }
+    }
+    :foot(clutch) if @open_drums.any(drum => drum.clutch == clutch) => (gap, gap)
+    :foot(clutch) => (0, label_width(box.clutches[clutch].name))
+    :input | :output => {
+      half = max(14, label_width(box.shafts[station.shafts[at]].name) / 2)
+      (half, half)
+    }
+    :bare => (0, 0)
+  }
+}
+
+fn Placer.add(edit self, box: Gearbox, arrangement: Arrangement, position: Int, station: Station) {
+  // Each shaft's surroundings are laid out around 0 first, to see how far left they reach.
+  var x = if station.purpose is :train(_) { @columns.width + gear_half_width } else { 0 }
+  plans = List.filled_by(station.shafts.size, at => @plan(box, arrangement, position, station, at))
+  for at, shaft in station.shafts {
+    x = max(x, max(@free_from[box.shafts[shaft].axis], @last_column) + plans[at].left.reach)
+  }
+
+  for at, shaft in station.shafts {
+    plan = plans[at]
+    if plan.name_offset is some(offset) {
+      @columns.shafts[shaft].name_x = x - offset
+      _ = @named.add(shaft)
+    }
+
+    for end in plan.left.ends { @columns.shafts[end.shaft].end_at(:left, x, end) }
+    for end in plan.right.ends { @columns.shafts[end.shaft].end_at(:right, x, end) }
+    @free_from[box.shafts[shaft].axis] = x + plan.right.reach + gap
+    @columns.width = max(@columns.width, x + plan.right.reach + gap)
+  }
+
+  match station.purpose {
+    :train(gears) => {
+      for gear in gears { @columns.gears[gear].x = x }
+      @last_column = x + gear_half_width + gap
+    }
+    :foot(clutch) => @add_foot(box, clutch, station.shafts[0], x)
+    :input => @columns.input_x = x
+    :output => @columns.output_x = x
+    :bare => {}
+  }
+}
+
+type ShaftEnd { shaft: Size, offset: Int, has_bearing: Bool }
+type Flank { reach: Int, ends: List<ShaftEnd> }
+type Plan { left: Flank, right: Flank, name_offset: Int? }
+
+fn Placer.plan(
+  self,
+  box: Gearbox,
+  arrangement: Arrangement,
+  position: Int,
+  station: Station,
+  at: Int,
+) -> Plan {
+  shaft = station.shafts[at]
+  (left, right) = @room(box, station, at)
+  is_named_here = station.purpose is :train(_) | :bare and not @named.has(shaft)
+  named_left = left + if is_named_here { label_width(box.shafts[shaft].name) + gap } else { 0 }
+  layers = [shaft] + cores(arrangement, shaft)
+  flush = if station.purpose is :train(_) | :bare { none } else { some(shaft) }
+  Plan {
+    left: @flank(named_left, layers.filter(s => arrangement.spans[s].first == position), flush),
+    right: @flank(right, layers.filter(s => arrangement.spans[s].last == position), flush),
+    name_offset: if is_named_here { some(named_left) } else { none },
+  }
+}
+
+// Staggers the shafts that end on one side of a station, so that each core sticks out of its
+// sleeve. The `flush` one stops at the station's center, where it has a flange or a clutch.
+fn Placer.flank(self, room: Int, ending: [Size], flush: Size?) -> Flank {
+  var flank = Flank { reach: room, ends: [] }
+  for shaft in ending {
+    if shaft == flush {
+      flank.ends.push(ShaftEnd { shaft, offset: 0, has_bearing: false })
+      continue
+    }
+
+    has_bearing = @columns.shafts[shaft].tube.radius == 0
+    flank.reach += if has_bearing { bearing_room } else { gap }
+    flank.ends.push(ShaftEnd { shaft, offset: flank.reach, has_bearing })
+  }
+
+  flank
+}
+
+fn ShaftPlace.end_at(edit self, side: Side, x: Int, end: ShaftEnd) {
+  edit edge = if side is :left { @tube.left } else { @tube.right }
+  edge = x + side.sign * end.offset
+  if end.has_bearing {
+    @bearings.push(x + side.sign * (end.offset - bearing_room / 2))
+  }
+}
+
+fn Placer.add_foot(edit self, box: Gearbox, clutch: Size, shaft: Size, x: Int) {
+  open = @open_drums.find_where(drum => drum.clutch == clutch) else {
+    tube = Tube { left: x, right: x, radius: 0 }
+    @open_drums.push(Drum { clutch, tube, left_shaft: shaft, right_shaft: shaft })
+    return
+  }
+
+  var drum = @open_drums.remove(open)
+  drum.right_shaft = shaft
+  drum.tube.right = x
+
+  // It has to clear the drums inside it, which are finished, and every shaft on its axis.
+  axis = box.shafts[shaft].axis
+  var inside = 0
+  for other, placed in @columns.shafts {
+    if box.shafts[other].axis == axis { inside = max(inside, placed.tube.radius) }
+  }
+
+  for other in @columns.drums {
+    if box.shafts[other.left_shaft].axis == axis and other.tube.left > drum.tube.left {
+      inside = max(inside, other.tube.radius)
+    }
+  }
+
+  drum.tube.radius = inside + drum_step
+  @columns.drums.push(drum)
+}
