@@ -1,0 +1,165 @@
+// A finished layout, which is checked against the rules of a schematic before anything draws it.
+import ./arrange
+import ./columns { Columns, Tube, gear_half_width }
+import ./gearbox { Gearbox, Mesh }
+import ./heights { Heights }
+
+pub data Layout { along: Columns, across: Heights }
+
+// A gear as it's drawn: a stick from y - radius to y + radius, with a bar across each end.
+pub data Stick { x: Int, y: Int, radius: Int }
+
+pub fn Layout.stick(self, box: Gearbox, gear: Size) -> Stick {
+  Stick {
+    x: @along.gears[gear].x,
+    y: @across.axes[box.axis_of_gear(gear)],
+    radius: @across.radii[gear],
+  }
+}
+
+pub fn Layout.tube(self, shaft: Size) -> Tube { @along.shafts[shaft].tube }
+
+pub fn Layout.shaft_y(self, box: Gearbox, shaft: Size) -> Int {
+  @across.axes[box.shafts[shaft].axis]
+}
+
+// The space between the rims of two gears in one column, which is 0 if they touch.
+pub fn Stick.gap_to(self, other: Stick) -> Int { (@y - other.y).abs() - @radius - other.radius }
+
+pub fn lay_out(box: Gearbox, effort: u16) -> Layout {
+  arrangement = arrange.arrange(box, effort)
+  along = columns.place(box, arrangement)
+  layout = Layout {
+    along,
+    across: heights.choose(box, arrangement, along, 3_000_000 * Int(effort)),
+  }
+
+  if not is_sound(box, layout) { panic("the layout breaks a rule of the schematic") }
+  layout
+}
+
+fn is_sound(box: Gearbox, layout: Layout) -> Bool {
+  sticks = List.filled_by(box.gears.size, gear => layout.stick(box, gear))
+  meshes_line_up(box.meshes, sticks)
+    and only_meshes_touch(box.meshes, sticks)
+    and shafts_nest(box, layout)
+    and gears_are_clear(box, layout)
+    and clutches_are_clear(box, layout)
+}
+
+fn meshes_line_up(meshes: [Mesh], sticks: [Stick]) -> Bool {
+  meshes.all(
+    mesh => sticks[mesh.a].x == sticks[mesh.b].x and sticks[mesh.a].gap_to(sticks[mesh.b]) >= 0
+  )
+}
+
+fn only_meshes_touch(meshes: [Mesh], sticks: [Stick]) -> Bool {
+  for a in 0..sticks.size {
+    for b in 0..a {
+      are_apart =
+        (sticks[a].x - sticks[b].x).abs() > 2 * gear_half_width or sticks[a].gap_to(sticks[b]) > 0
+      if not are_apart and not meshes.has(Mesh { a, b }) and not meshes.has(Mesh { a: b, b: a }) {
+        return false
+      }
+    }
+  }
+
+  true
+}
+
+fn surrounds(outer: Tube, inner: Tube) -> Bool {
+  outer.radius > inner.radius and inner.left < outer.left and outer.right < inner.right
+}
+
+fn reaches_into(tube: Tube, left: Int, right: Int) -> Bool {
+  tube.left <= right and left <= tube.right
+}
+
+// Two shafts on an axis are apart, or one sticks out of both ends of the other. A hollow one has a
+// core, which is the designer's choice if there was one.
+fn shafts_nest(box: Gearbox, layout: Layout) -> Bool {
+  for index, shaft in box.shafts {
+    tube = layout.tube(index)
+    var has_core = false
+    for other_index, other_shaft in box.shafts {
+      if other_index == index or other_shaft.axis != shaft.axis { continue }
+      other = layout.tube(other_index)
+      if surrounds(tube, other) {
+        has_core = true
+      } else if reaches_into(other, tube.left, tube.right) and not surrounds(other, tube) {
+        return false
+      }
+    }
+
+    if has_core != (tube.radius > 0) { return false }
+    if shaft.core is some(core) and not surrounds(tube, layout.tube(core)) { return false }
+  }
+
+  true
+}
+
+// Whether a shaft runs all the way from `left` to `right` with no hollow one over it.
+fn is_exposed(box: Gearbox, layout: Layout, shaft: Size, left: Int, right: Int) -> Bool {
+  tube = layout.tube(shaft)
+  for other, placed in layout.along.shafts {
+    is_outside =
+      box.shafts[other].axis == box.shafts[shaft].axis and placed.tube.radius > tube.radius
+    if is_outside and reaches_into(placed.tube, left, right) { return false }
+  }
+
+  tube.left <= left and right <= tube.right
+}
+
+// Each gear stands out from an exposed part of its shaft, and misses other axes' shafts and all
+// drums.
+fn gears_are_clear(box: Gearbox, layout: Layout) -> Bool {
+  for index, gear in box.gears {
+    stick = layout.stick(box, index)
+    (left, right) = (stick.x - gear_half_width, stick.x + gear_half_width)
+    if stick.radius <= layout.tube(gear.shaft).radius { return false }
+    if not is_exposed(box, layout, gear.shaft, left, right) { return false }
+    for other, shaft in box.shafts {
+      is_on_own_axis = shaft.axis == box.axis_of_gear(index)
+      if not is_on_own_axis and cuts(stick, layout.tube(other), layout.shaft_y(box, other)) {
+        return false
+      }
+    }
+
+    if layout.along.drums.any(
+      drum => cuts(stick, drum.tube, layout.shaft_y(box, drum.left_shaft))
+    ) {
+      return false
+    }
+  }
+
+  true
+}
+
+fn cuts(stick: Stick, tube: Tube, y: Int) -> Bool {
+  reaches_into(tube, stick.x - gear_half_width, stick.x + gear_half_width)
+    and (stick.y - y).abs() <= stick.radius + tube.radius
+}
+
+// Each clutch, and the input and the output, can get at its shafts.
+fn clutches_are_clear(box: Gearbox, layout: Layout) -> Bool {
+  along = layout.along
+  var points: List<(Size, Int)> = [(box.input, along.input_x), (box.output, along.output_x)]
+  for index, clutch in box.clutches {
+    match clutch.grip {
+      :gear(gear) => {
+        far_end = along.gears[gear].x
+          + along.gears[gear].side.sign * (gear_half_width + columns.collar_width)
+        points.push((box.gears[gear].shaft, far_end))
+      }
+      :shafts(a, b) => {
+        drum = along.drums.first_where(each => each.clutch == index) else return false
+        ends = (drum.left_shaft, drum.right_shaft)
+        if ends != (a, b) and ends != (b, a) { return false }
+        points.push((drum.left_shaft, drum.tube.left))
+        points.push((drum.right_shaft, drum.tube.right))
+      }
+    }
+  }
+
+  points.all(((shaft, x)) => is_exposed(box, layout, shaft, x, x))
+}

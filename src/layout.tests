@@ -1,0 +1,63 @@
+import ./parse
+import ./samples
+import ./search
+
+// `lay_out` panics if its layout isn't sound.
+test "every random gearbox that can be built gets a sound layout" {
+  set_time_limit(120s)
+  var built = 0
+  for seed in 0..300 {
+    text = if seed % 3 == 0 { samples.crowded_text(seed) } else { samples.random_text(seed) }
+    _ = lay_out(parse.read(text), 1) catch search.NoOrder(:impossible(_)) { continue }
+    built += 1
+  }
+
+  expect built > 200
+}
+
+table Damage {
+  mesh_out_of_line
+  meshing_gears_overlap
+  trains_share_a_column
+  sleeve_buries_a_gear
+  sleeve_overhangs_its_core
+  sleeve_is_solid
+  solid_shafts_overlap
+  gear_cuts_a_shaft
+  gear_off_its_shaft
+  drum_is_missing
+  drum_misses_its_shaft
+  input_off_its_shaft
+}
+
+test "the check catches each kind of damage" {
+  box = parse.read(samples.dual_clutch)
+  var layout = lay_out(box, 1)
+  expect is_sound(box, layout)
+
+  // The shafts begin engine, odd, even, upper, lower, idler, and the gears D1, G1, D2, G2, D3, G3.
+  edit along = layout.along
+  match each(Damage.all) {
+    :mesh_out_of_line => along.gears[0].x += 1
+    :meshing_gears_overlap => layout.across.radii[0] += 1
+    :trains_share_a_column => for gear in [0, 1] { along.gears[gear].x = along.gears[4].x + 1 }
+    :sleeve_buries_a_gear => along.shafts[2].tube.right = along.shafts[1].tube.right - 1
+    :sleeve_overhangs_its_core => along.shafts[2].tube.left = along.shafts[1].tube.left
+    :sleeve_is_solid => along.shafts[2].tube.radius = 0
+    :solid_shafts_overlap => along.shafts[0].tube.right = along.shafts[1].tube.left
+    :gear_cuts_a_shaft => along.shafts[5].tube = Tube { left: 0, right: along.width, radius: 0 }
+    :gear_off_its_shaft => along.shafts[5].tube.right = along.shafts[5].tube.left
+    :drum_is_missing => _ = along.drums.pop()
+    :drum_misses_its_shaft => along.drums[0].tube.right += 50
+    :input_off_its_shaft => along.input_x -= 1
+  }
+
+  expect not is_sound(box, layout)
+}
+
+test "gears that touch without meshing are caught" {
+  sticks = [Stick { x: 0, y: 0, radius: 20 }, Stick { x: 16, y: 50, radius: 30 }]
+  expect not only_meshes_touch([], sticks)
+  expect only_meshes_touch([], [sticks[0], Stick { ..sticks[1], x: 17 }])
+  expect only_meshes_touch([], [sticks[0], Stick { ..sticks[1], radius: 29 }])
+}
