@@ -3,23 +3,35 @@ import cli
 import io
 import system
 import ./gearbox { Gearbox, Speed }
+import ./layout { Layout }
 import ./parse
 import ./report
+import ./schematic
+import ./search
 import ./speeds
+import ./stations
+import ./svg
 
 type Positive = Int where it >= 1, "must be 1 or more"
+type Effort = u16 where it >= 1, "must be 1 or more"
 
-// Lists the ratio of each speed of a gearbox.
+// Draws a gearbox as a stick diagram in SVG.
 data Options {
   file: cli.File?,
   out: cli.File?,               // save to this file instead of printing
-  speed: List<Text>,            // show only this speed (may be repeated)
-  engage: List<Text>,           // try a combination with this clutch in it (may be repeated)
+  speed: List<Text>,            // show only this speed
+  engage: List<Text>,           // try a combination with this clutch in it
+  table: Bool,                  // list the ratios as text instead of drawing
+  effort: Effort = 1,           // search this many times as long for an arrangement
   max_speeds: Positive = 1000,  // the most speeds to find, if the file lists none
 }
 
 Options is cli.Cli {
-  file as "FILE", out as "-o --out FILE", speed as "-s --speed NAME", engage as "-e --engage CLUTCH"
+  file as "FILE",
+  out as "-o --out FILE",
+  speed as "-s --speed NAME",
+  engage as "-e --engage CLUTCH",
+  table as "-t --table"
 }
 
 table Trouble | exit_code: u8 {
@@ -74,6 +86,31 @@ fn chosen_speeds(box: Gearbox, options: Options) -> List<Speed> {
   chosen
 }
 
+fn lay_out(box: Gearbox, effort: Effort) -> Layout {
+  layout.lay_out(box, effort) catch e {
+    message = match e {
+      stations.Crowded(pair) => {
+        names = "{box.gears[pair.first].name} and {box.gears[pair.second].name}"
+        "{names} are on one axis, so they can't both line up with the gears that join them"
+      }
+      search.NoOrder(:impossible(shafts)) => {
+        names = shafts.map(shaft => box.shafts[shaft].name).join(", ")
+        "however these shafts are nested, one hides a gear or a clutch of another: {names}"
+      }
+      search.NoOrder(:gave_up) =>
+        "no way to nest the shafts was found in time: try a higher --effort"
+    }
+
+    fail Failure { trouble: :bad_gearbox, message }
+  }
+}
+
+fn picture(box: Gearbox, effort: Effort) -> Text {
+  laid_out = lay_out(box, effort)
+  content = svg.moved("copy", 20, 20, schematic.draw(box, laid_out))
+  svg.document(laid_out.along.width + 40, laid_out.across.height + 40, content)
+}
+
 fn run(options: Options) {
   if options.file is some(source) and options.out is some(target) {
     is_same = io.is_same_file(source.path(), target.path()) catch e { fail bad_request("{e}") }
@@ -83,7 +120,8 @@ fn run(options: Options) {
   }
 
   box = read_gearbox(options.file)
-  text = report.ratio_table(box, chosen_speeds(box, options))
+  chosen = chosen_speeds(box, options)
+  text = if options.table { report.ratio_table(box, chosen) } else { picture(box, options.effort) }
   io.save_or_print(options.out?.path(), add => add(text)) catch e {
     fail Failure { trouble: :lost_output, message: "couldn't write the output: {e}" }
   }

@@ -26,16 +26,16 @@ const five_speed_table = """
 
 test "the table is printed or saved, from a file or standard input" with scenarios {
   with_tool(() => {
-    expect run_command("five") == CommandResult { stdout: five_speed_table }
-    expect run_command("", input: samples.five_speed).stdout == five_speed_table
-    expect run_command("five -o saved") == CommandResult {}
+    expect run_command("five -t") == CommandResult { stdout: five_speed_table }
+    expect run_command("--table", input: samples.five_speed).stdout == five_speed_table
+    expect run_command("five -t -o saved") == CommandResult {}
     expect read_file("saved") == five_speed_table
   })
 }
 
 test "speeds can be picked, and a combination tried" with scenarios {
   with_tool(() => {
-    expect run_command("dual -s R -e K1 -e S1 -e S2").stdout == """
+    expect run_command("dual -t -s R -e K1 -e S1 -e S2").stdout == """
       speed  clutches      ratio                    result
       R      K2 + SR       -1587/143 (-11.098 : 1)  the output turns against the input
       trial  K1 + S1 + S2  1656/119 (13.916 : 1)    the output turns with the input
@@ -57,5 +57,30 @@ test "each refusal has its message and exit code" with scenarios {
     expect run_command("five -o five")
       == refusal(2, "--out would overwrite the gearbox's description")
     expect run_command("five -o nowhere/saved").exit_code == 3
+  })
+}
+
+test "the picture has every part, with names escaped" with scenarios {
+  with_tool(() => {
+    picture = run_command("", input: samples.five_speed.replace("head", "<b>&")).stdout
+    expect picture.starts_with("<svg ") and picture.ends_with("</svg>\n")
+    expect picture.contains(">&lt;b&gt;&amp;</text>") and not picture.contains("<b>")
+    for name in ["lay", "IR", "C4", "CR"] { expect picture.contains("<title>{name}</title>") }
+  })
+}
+
+test "a gearbox that can't be arranged is refused, but its ratios can still be listed"
+    with scenarios {
+  with_tool(() => {
+    expect run_command("", input: samples.unbuildable) == refusal(
+      1,
+      "however these shafts are nested, one hides a gear or a clutch of another: p, a, b, q, c, d",
+    )
+    expect run_command("", input: samples.five_speed + "mesh M1 L2") == refusal(
+      1,
+      "L1 and L2 are on one axis, so they can't both line up with the gears that join them",
+    )
+    expect run_command("-t", input: samples.unbuildable)
+      == CommandResult { stdout: "No combination of clutches connects the input to the output.\n" }
   })
 }

@@ -16,11 +16,13 @@ type Attempt { nesting: Nesting, order: List<Size>, waiting: List<Size> }
 // The problem is a hard one in general, so this gives up after `work` steps.
 pub fn buildable_order(box: Gearbox, all: [Station], work: Int) -> List<Size> {
   var search = Search { work_left: work }
-  var attempt = Attempt { nesting: Nesting.new(box, all), order: [], waiting: [] }
-  for tangle in tangles(box, all, attempt.nesting) {
-    attempt = search.finish(box, all, Attempt { ..attempt, waiting: tangle }) else {
+  empty = Nesting.new(box, all)
+  var attempt = Attempt { nesting: empty, order: [], waiting: [] }
+  for tangle in tangles(box, all, empty) {
+    attempt.waiting = tangle
+    attempt = search.finish(box, all, attempt) else {
       shafts = Set.of(tangle.flat_map(index => all[index].shafts)).keys().sorted()
-      fail NoOrder.impossible(shafts.filter(s => attempt.nesting.is_shared(box.shafts[s].axis)))
+      fail NoOrder.impossible(shafts.filter(s => empty.is_shared(box.shafts[s].axis)))
     }
   }
 

@@ -20,7 +20,7 @@ expect_text() {
 
 examples=$(dirname "$0")/../examples
 
-expect_exit 0 "$PROGRAM" "$examples/five-speed.box"
+expect_exit 0 "$PROGRAM" --table "$examples/five-speed.box"
 expect_text out '527/147 (3.585 : 1)'
 
 expect_exit 2 "$PROGRAM" missing
