@@ -18,8 +18,15 @@ const gap = 6
 // Labels are in a monospaced font of 11 pixels.
 pub fn label_width(text: Str) -> Int { 7 * unicode.display_width(text) }
 
+// The input and the output have a word above them, and their shaft's name below.
+pub fn terminal_half_width(box: Gearbox, shaft: Size) -> Int {
+  max(18, label_width(box.shafts[shaft].name) / 2)
+}
+
 // A stretch of an axis. The radius is 0 for a solid shaft.
 pub data Tube { left: Int, right: Int, radius: Int }
+
+pub fn Tube.reaches_into(self, left: Int, right: Int) -> Bool { @left <= right and left <= @right }
 
 pub data ShaftPlace {
   tube: Tube,
@@ -126,7 +133,7 @@ fn Placer.room(self, box: Gearbox, station: Station, at: Int) -> (Int, Int) {
     :foot(clutch) if @open_drums.any(drum => drum.clutch == clutch) => (gap, gap)
     :foot(clutch) => (0, label_width(box.clutches[clutch].name))
     :input | :output => {
-      half = max(14, label_width(box.shafts[station.shafts[at]].name) / 2)
+      half = terminal_half_width(box, station.shafts[at])
       (half, half)
     }
     :bare => (0, 0)

@@ -12,6 +12,7 @@ pub data Heights { axes: List<Int>, radii: List<Int>, height: Int }
 
 const clearance = 10       // Between a gear and anything that it doesn't touch.
 const least_rim = 12       // How far the smallest gear stands out from its shaft.
+const least_gap = 20       // So that two axes are never mistaken for one.
 const roomy_distance = 96  // Two axes that mesh look cramped if they're closer.
 const largest_free_radius = 56.0
 
@@ -195,65 +196,110 @@ fn Fit.add_run(edit self, run: Run, ys: [Int], free_scale: F64) {
   if wheels.size > 1 { @cost += cramped * F64(max(0, roomy_distance - length)) }
 }
 
-// How far each row's shafts, drums and labels reach from its axis.
-fn bands(box: Gearbox, arrangement: Arrangement, placed: Columns) -> List<Int> {
-  var found = List.filled(box.axis_count, 0)
-  for (row, tube) in tubes(box, arrangement, placed) {
-    found[row] = max(found[row], tube.radius + columns.label_room)
+// The room that each row's shafts, drums and flanges take, with their labels.
+fn footprints(box: Gearbox, arrangement: Arrangement, placed: Columns) -> List<List<Tube>> {
+  var found = List.filled(box.axis_count, List<Tube>())
+  for (row, tube) in tubes(box, arrangement, placed) + terminals(box, arrangement, placed) {
+    found[row].push(Tube {
+      left: tube.left - clearance,
+      right: tube.right + clearance,
+      radius: tube.radius + columns.label_room,
+    })
   }
 
   found
 }
 
+fn terminals(box: Gearbox, arrangement: Arrangement, placed: Columns) -> List<(Size, Tube)> {
+  [(box.input, placed.input_x), (box.output, placed.output_x)].map(((shaft, x)) => {
+    half = columns.terminal_half_width(box, shaft)
+    tube = Tube { left: x - half, right: x + half, radius: placed.shafts[shaft].tube.radius }
+    (arrangement.rows[box.shafts[shaft].axis], tube)
+  })
+}
+
+// A row has to be at least `distance` below row `above`. That leaves room for the smallest gears.
+type Keepout { above: Size, distance: Int }
+
+// Returns each row's keepouts. Two rows with nothing at the same x can be very close.
+fn keepouts(rows: [List<Tube>]) -> List<List<Keepout>> {
+  List.filled_by(rows.size, row => {
+    var found = List<Keepout>()
+    for above in 0..row {
+      var distance = 0
+      for a in rows[above] {
+        for b in rows[row] {
+          if a.reaches_into(b.left, b.right) { distance = max(distance, a.radius + b.radius + 4) }
+        }
+      }
+
+      if distance > (row - above) * least_gap { found.push(Keepout { above, distance }) }
+    }
+
+    found
+  })
+}
+
+// Returns each row's y, with these gaps between rows wherever they're wide enough.
+fn spread(gaps: [Int], limits: [List<Keepout>]) -> List<Int> {
+  var ys: List<Int> = [0]
+  for at, gap in gaps {
+    var y = ys[at] + max(gap, least_gap)
+    for limit in limits[at + 1] { y = max(y, ys[limit.above] + limit.distance) }
+    ys.push(y)
+  }
+
+  ys
+}
+
 pub fn choose(box: Gearbox, arrangement: Arrangement, placed: Columns, work: Int) -> Heights {
   trains = wheels_of(box, arrangement, placed)
-  reach = bands(box, arrangement, placed)
-
-  // With rows this far apart, every gear fits at its least radius.
-  least_gaps = List.filled_by(reach.size - 1, row => reach[row] + reach[row + 1] + 4)
-  gaps = adjust(trains, least_gaps, box.gears.size, work)
-  ys = running_totals(gaps)
+  rows = footprints(box, arrangement, placed)
+  ys = adjust(trains, keepouts(rows), box.gears.size, work)
   radii = fit(trains, ys, box.gears.size).radii
 
-  var top = -reach[0], bottom = ys[ys.size - 1] + reach[reach.size - 1]
+  var circles = List<(Size, Int)>()
+  for row, prints in rows { circles.append(prints.map(tube => (Size(row), tube.radius))) }
   for gear, radius in radii {
-    y = ys[arrangement.rows[box.axis_of_gear(gear)]]
-    top = min(top, y - radius)
-    bottom = max(bottom, y + radius)
+    circles.push((arrangement.rows[box.axis_of_gear(gear)], radius))
+  }
+
+  var top = 0, bottom = 0
+  for (row, radius) in circles {
+    top = min(top, ys[row] - radius)
+    bottom = max(bottom, ys[row] + radius)
   }
 
   Heights { axes: arrangement.rows.map(row => ys[row] - top), radii, height: bottom - top }
 }
 
-fn running_totals(gaps: [Int]) -> List<Int> {
-  var totals: List<Int> = [0]
-  for at, gap in gaps { totals.push(totals[at] + gap) }
-  totals
-}
-
 // Changes one gap, or two neighboring ones, for as long as that improves the fit and there's work
-// left.
-fn adjust(trains: [List<Wheel>], least_gaps: [Int], gear_count: Size, work: Int) -> List<Int> {
-  var gaps = least_gaps.map(least => max(least, roomy_distance))
-  var cost = fit(trains, running_totals(gaps), gear_count).cost
-  var tries_left = work / (gear_count + gaps.size + 1)
+// left. Returns each row's y.
+fn adjust(
+  trains: [List<Wheel>],
+  limits: [List<Keepout>],
+  gear_count: Size,
+  work: Int,
+) -> List<Int> {
+  gap_count = limits.size - 1
+  var ys = spread(List.filled(gap_count, roomy_distance), limits)
+  var cost = fit(trains, ys, gear_count).cost
+  var tries_left = work / (gear_count + limits.size)
   for step in [32, 16, 8, 4, 2, 1] {
     var has_improved = true
     while has_improved and tries_left > 0 {
       has_improved = false
-      for at in 0..gaps.size {
+      for at in 0..gap_count {
         for (own, next) in [(1, 0), (-1, 0), (1, -1), (-1, 1), (1, 1), (-1, -1)] {
-          if tries_left <= 0 or (next != 0 and at + 1 == gaps.size) { continue }
+          if tries_left <= 0 or (next != 0 and at + 1 == gap_count) { continue }
           tries_left -= 1
-          var tried = copy gaps
-          tried[at] = max(least_gaps[at], gaps[at] + own * step)
-          if next != 0 {
-            tried[at + 1] = max(least_gaps[at + 1], gaps[at + 1] + next * step)
-          }
-
-          tried_cost = fit(trains, running_totals(tried), gear_count).cost
+          var gaps = List.filled_by(gap_count, row => ys[row + 1] - ys[row])
+          gaps[at] += own * step
+          if next != 0 { gaps[at + 1] += next * step }
+          tried = spread(gaps, limits)
+          tried_cost = fit(trains, tried, gear_count).cost
           if tried_cost < cost {
-            gaps = tried
+            ys = tried
             cost = tried_cost
             has_improved = true
           }
@@ -262,5 +308,5 @@ fn adjust(trains: [List<Wheel>], least_gaps: [Int], gear_count: Size, work: Int)
     }
   }
 
-  gaps
+  ys
 }

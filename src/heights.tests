@@ -42,3 +42,7 @@ test "extreme tooth counts still make a picture of a sensible size" {
   text = three_shafts + "gear p 1 on a\ngear q 9223372036854775807 on b\ngear r 3 on c\nmesh p q r"
   expect open_meshes(text) == 0 and heights_of(parse.read(text)).height < 600
 }
+
+test "rows that are side by side don't push each other apart" {
+  expect heights_of(parse.read(samples.dual_clutch)).height < 700
+}

@@ -71,10 +71,6 @@ fn surrounds(outer: Tube, inner: Tube) -> Bool {
   outer.radius > inner.radius and inner.left < outer.left and outer.right < inner.right
 }
 
-fn reaches_into(tube: Tube, left: Int, right: Int) -> Bool {
-  tube.left <= right and left <= tube.right
-}
-
 // Two shafts on an axis are apart, or one sticks out of both ends of the other. A hollow one has a
 // core, which is the designer's choice if there was one.
 fn shafts_nest(box: Gearbox, layout: Layout) -> Bool {
@@ -86,7 +82,7 @@ fn shafts_nest(box: Gearbox, layout: Layout) -> Bool {
       other = layout.tube(other_index)
       if surrounds(tube, other) {
         has_core = true
-      } else if reaches_into(other, tube.left, tube.right) and not surrounds(other, tube) {
+      } else if other.reaches_into(tube.left, tube.right) and not surrounds(other, tube) {
         return false
       }
     }
@@ -104,7 +100,7 @@ fn is_exposed(box: Gearbox, layout: Layout, shaft: Size, left: Int, right: Int) 
   for other, placed in layout.along.shafts {
     is_outside =
       box.shafts[other].axis == box.shafts[shaft].axis and placed.tube.radius > tube.radius
-    if is_outside and reaches_into(placed.tube, left, right) { return false }
+    if is_outside and placed.tube.reaches_into(left, right) { return false }
   }
 
   tube.left <= left and right <= tube.right
@@ -136,7 +132,7 @@ fn gears_are_clear(box: Gearbox, layout: Layout) -> Bool {
 }
 
 fn cuts(stick: Stick, tube: Tube, y: Int) -> Bool {
-  reaches_into(tube, stick.x - gear_half_width, stick.x + gear_half_width)
+  tube.reaches_into(stick.x - gear_half_width, stick.x + gear_half_width)
     and (stick.y - y).abs() <= stick.radius + tube.radius
 }
 
