@@ -3,6 +3,7 @@ import cli
 import io
 import system
 import ./gearbox { Gearbox, Speed }
+import ./highlight
 import ./layout { Layout }
 import ./parse
 import ./report
@@ -107,7 +108,7 @@ fn lay_out(box: Gearbox, effort: Effort) -> Layout {
 
 fn picture(box: Gearbox, effort: Effort) -> Text {
   laid_out = lay_out(box, effort)
-  content = svg.moved("copy", 20, 20, schematic.draw(box, laid_out))
+  content = svg.moved("copy", 20, 20, schematic.draw(box, laid_out, highlight.plain(box)))
   svg.document(laid_out.along.width + 40, laid_out.across.height + 40, content)
 }
 

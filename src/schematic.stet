@@ -2,28 +2,43 @@
 import markup
 import ./columns { Drum, Side, gear_half_width }
 import ./gearbox { Gearbox }
+import ./highlight { Highlight, Look, Tone }
 import ./layout { Layout }
 import ./svg { Anchor }
 
-const ink: Literal = "#1f2933"
-
-pub fn draw(box: Gearbox, layout: Layout) -> Html {
+pub fn draw(box: Gearbox, layout: Layout, lit: Highlight) -> Html {
   var parts = List<Html>()
-
-  for shaft in 0..box.shafts.size { parts.push(draw_shaft(box, layout, shaft)) }
-  parts.push(draw_terminal(box, layout, "IN", box.input, layout.along.input_x))
-  parts.push(draw_terminal(box, layout, "OUT", box.output, layout.along.output_x))
-  for mesh in 0..box.meshes.size {
-    if draw_open_mesh(box, layout, mesh) is some(tie) { parts.push(tie) }
+  for shaft, look in lit.shafts { parts.push(draw_shaft(box, layout, shaft, look.tone)) }
+  for shaft, stretch in lit.stretches {
+    some((left, right)) = stretch else continue
+    path = walls(layout.shaft_y(box, shaft), layout.tube(shaft).radius, left, right)
+    line = svg.stroke(path, lit.route_tone.line_width)
+    parts.push(part("stretch", lit.route_tone, box.shafts[shaft].name, [line]))
   }
 
-  for gear in 0..box.gears.size { parts.push(draw_gear(box, layout, gear)) }
+  parts.push(draw_terminal(box, layout, "IN", box.input, layout.along.input_x, lit.terminals.0))
+  parts.push(draw_terminal(box, layout, "OUT", box.output, layout.along.output_x, lit.terminals.1))
+  for index, mesh in box.meshes {
+    tone = lit.tone_of(:mesh(index), lit.gears[mesh.a])
+    if draw_open_mesh(box, layout, index, tone) is some(tie) { parts.push(tie) }
+  }
+
+  for gear, look in lit.gears { parts.push(draw_gear(box, layout, gear, look)) }
   for index, clutch in box.clutches {
-    if clutch.grip is :gear(gear) { parts.push(draw_collar(box, layout, index, gear)) }
+    if clutch.grip is :gear(gear) { parts.push(draw_collar(box, layout, index, gear, lit)) }
   }
 
-  for drum in layout.along.drums { parts.push(draw_drum(box, layout, drum)) }
+  for drum in layout.along.drums { parts.push(draw_drum(box, layout, drum, lit)) }
   Html.join(parts)
+}
+
+fn part(kind: Str, tone: Tone, title: Str, shapes: [Html]) -> Html {
+  svg.group("{kind} {tone.name}", tone.color, title, shapes)
+}
+
+// An arrowhead that points up for a part that turns with the input, and down for one against it.
+pub fn arrow(x: Int, y: Int, direction: Int) -> Html {
+  svg.solid("M{x} {y - 4 * direction}l5 {8 * direction}h-10Z")
 }
 
 // The drawing is a section, so nearly everything appears both above its axis and below it. The
@@ -38,15 +53,15 @@ fn walls(y: Int, radius: Int, left: Int, right: Int) -> Text {
   }
 }
 
-fn draw_shaft(box: Gearbox, layout: Layout, shaft: Size) -> Html {
+fn draw_shaft(box: Gearbox, layout: Layout, shaft: Size, tone: Tone) -> Html {
   place = layout.along.shafts[shaft]
   (tube, y) = (place.tube, layout.shaft_y(box, shaft))
-  var shapes: List<Html> = [svg.stroke(walls(y, tube.radius, tube.left, tube.right), 2.0)]
+  width = min(tone.line_width, Tone.plain.line_width)  // Only the stretch on the route is bold.
+  var shapes: List<Html> = [svg.stroke(walls(y, tube.radius, tube.left, tube.right), width)]
   if tube.radius > 0 {
-    lips = mirrored(
-      up => "M{tube.left} {y + up * (tube.radius - 3)}v{up * 4}M{tube.right} {y + up * (tube.radius - 3)}v{up * 4}"
-    )
-    shapes.push(svg.stroke(lips, 2.0))
+    for x in [tube.left, tube.right] {
+      shapes.push(svg.stroke(mirrored(up => "M{x} {y + up * (tube.radius - 3)}v{up * 4}"), width))
+    }
   }
 
   for x in place.bearings {
@@ -58,22 +73,23 @@ fn draw_shaft(box: Gearbox, layout: Layout, shaft: Size) -> Html {
     shapes.push(svg.bold_label(x, y - tube.radius - 6, :start, name))
   }
 
-  svg.group("shaft", ink, name, shapes)
+  part("shaft", tone, name, shapes)
 }
 
 // The flange by which power comes in or goes out.
-fn draw_terminal(box: Gearbox, layout: Layout, word: Str, shaft: Size, x: Int) -> Html {
+fn draw_terminal(box: Gearbox, layout: Layout, word: Str, shaft: Size, x: Int, look: Look) -> Html {
   (wall, y) = (layout.tube(shaft).radius, layout.shaft_y(box, shaft))
-  svg.group("terminal", ink, word, [
+  sense = if look.direction > 0 { "↑" } else if look.direction < 0 { "↓" } else { "" }
+  part("terminal", look.tone, word, [
     svg.stroke(mirrored(up => "M{x} {y + up * wall}v{up * 8}"), 5.0),
-    svg.label(x, y - wall - 12, :middle, word),
+    svg.label(x, y - wall - 12, :middle, word + sense),
     svg.bold_label(x, y + wall + 20, :middle, box.shafts[shaft].name),
   ])
 }
 
 // Two gears that mesh but can't be drawn touching are tied by a dashed line, which bends around any
 // gears between them.
-fn draw_open_mesh(box: Gearbox, layout: Layout, index: Size) -> Html? {
+fn draw_open_mesh(box: Gearbox, layout: Layout, index: Size, tone: Tone) -> Html? {
   mesh = box.meshes[index]
   (a, b) = (layout.stick(box, mesh.a), layout.stick(box, mesh.b))
   if a.gap_to(b) == 0 { return none }
@@ -90,7 +106,7 @@ fn draw_open_mesh(box: Gearbox, layout: Layout, index: Size) -> Html? {
   }
 
   title = "{box.gears[mesh.a].name} meshes with {box.gears[mesh.b].name}"
-  svg.group("tie", ink, title, [svg.dashes(path, 1.5)])
+  part("tie", tone, title, [svg.dashes(path, 0.75 * tone.line_width)])
 }
 
 fn anchor_toward(sign: Int) -> Anchor {
@@ -98,7 +114,7 @@ fn anchor_toward(sign: Int) -> Anchor {
 }
 
 // A fixed gear is joined to its shaft with a dot, and a loose one rides on a hub that clears it.
-fn draw_gear(box: Gearbox, layout: Layout, index: Size) -> Html {
+fn draw_gear(box: Gearbox, layout: Layout, index: Size, look: Look) -> Html {
   gear = box.gears[index]
   stick = layout.stick(box, index)
   (x, y, wall) = (stick.x, stick.y, layout.tube(gear.shaft).radius)
@@ -106,9 +122,9 @@ fn draw_gear(box: Gearbox, layout: Layout, index: Size) -> Html {
 
   // The bars are drawn a pixel inside the rim, so that those of two gears that mesh just meet.
   (rim, bar) = (stick.radius - 1, gear_half_width - 1)
-  var shapes: List<Html> = [
-    svg.stroke(mirrored(up => "M{x} {y + up * hub}V{y + up * rim}m{-bar} 0h{2 * bar}"), 2.0),
-  ]
+  halves = mirrored(up => "M{x} {y + up * hub}V{y + up * rim}m{-bar} 0h{2 * bar}")
+  var shapes: List<Html> = [svg.stroke(halves, look.tone.line_width)]
+  if look.direction != 0 { shapes.push(arrow(x, y - (hub + rim) / 2, look.direction)) }
 
   if gear.is_loose {
     shapes.push(svg.stroke(walls(y, hub, x - gear_half_width, x + gear_half_width), 2.0))
@@ -122,49 +138,45 @@ fn draw_gear(box: Gearbox, layout: Layout, index: Size) -> Html {
   label_x = x + away * (gear_half_width + 2)
   shapes.push(svg.label(label_x, y - wall - 8, anchor_toward(away), gear.name))
   shapes.push(svg.label(label_x, y + wall + 16, anchor_toward(away), "{gear.teeth}"))
-  svg.group("gear", ink, gear.name, shapes)
+  part("gear", look.tone, gear.name, shapes)
 }
 
-// A loose gear's clutch is a collar on the shaft beside it.
-fn draw_collar(box: Gearbox, layout: Layout, clutch: Size, gear: Size) -> Html {
-  stick = layout.stick(box, gear)
+// A loose gear's clutch is a collar on the shaft beside it, which slides up to the hub to engage.
+fn draw_collar(box: Gearbox, layout: Layout, clutch: Size, gear: Size, lit: Highlight) -> Html {
+  (x, y) = (layout.stick(box, gear).x, layout.stick(box, gear).y)
   sign = layout.along.gears[gear].side.sign
-  half = layout.tube(box.gears[gear].shaft).radius + 8
-  near = stick.x + sign * (gear_half_width + 7)
+  shaft = box.gears[gear].shaft
+  half = layout.tube(shaft).radius + 8
+  is_engaged = lit.engaged.has(clutch)
+  near = x + sign * (gear_half_width + if is_engaged { 0 } else { 7 })
   name = box.clutches[clutch].name
-  svg.group("clutch", ink, name, [
-    svg.block(near, stick.y - half, near + sign * 10, stick.y + half, is_filled: false),
-    svg.label(
-      stick.x + sign * (gear_half_width + 4),
-      stick.y - half - 4,
-      anchor_toward(sign),
-      name,
-    ),
+  part("clutch", lit.tone_of(:clutch(clutch), lit.shafts[shaft]), name, [
+    svg.block(near, y - half, near + sign * 10, y + half, is_filled: is_engaged),
+    svg.label(x + sign * (gear_half_width + 4), y - half - 4, anchor_toward(sign), name),
   ])
 }
 
 // A clutch between shafts is a drum on the left one, whose pads grip a plate on the right one.
-fn draw_drum(box: Gearbox, layout: Layout, drum: Drum) -> Html {
+fn draw_drum(box: Gearbox, layout: Layout, drum: Drum, lit: Highlight) -> Html {
   (tube, y) = (drum.tube, layout.shaft_y(box, drum.left_shaft))
-  left_wall = layout.tube(drum.left_shaft).radius
-  right_wall = layout.tube(drum.right_shaft).radius
+  (left_wall, right_wall) =
+    (layout.tube(drum.left_shaft).radius, layout.tube(drum.right_shaft).radius)
+  tone = lit.tone_of(:clutch(drum.clutch), lit.shafts[drum.left_shaft])
+  is_engaged = lit.engaged.has(drum.clutch)
+  (outer, inner) = (tube.radius - if is_engaged { 0 } else { 4 }, tube.radius - 11)
+  bell = mirrored(up => "M{tube.left} {y + up * left_wall}V{y + up * tube.radius}H{tube.right + 5}")
+  plate = mirrored(up => "M{tube.right} {y + up * right_wall}V{y + up * inner}")
   name = box.clutches[drum.clutch].name
   var shapes: List<Html> = [
-    svg.stroke(
-      mirrored(up => "M{tube.left} {y + up * left_wall}V{y + up * tube.radius}H{tube.right + 5}"),
-      2.0,
-    ),
-    svg.stroke(
-      mirrored(up => "M{tube.right} {y + up * right_wall}V{y + up * (tube.radius - 10)}"),
-      2.0,
-    ),
+    svg.stroke(bell + plate, tone.line_width),
     svg.label(tube.left, y - tube.radius - 4, :start, name),
   ]
 
   for up in [-1, 1] {
-    (outer, inner) = (y + up * (tube.radius - 3), y + up * (tube.radius - 10))
-    shapes.push(svg.block(tube.right - 5, outer, tube.right + 5, inner, is_filled: false))
+    shapes.push(
+      svg.block(tube.right - 5, y + up * outer, tube.right + 5, y + up * inner, is_engaged)
+    )
   }
 
-  svg.group("clutch", ink, name, shapes)
+  part("clutch", tone, name, shapes)
 }

@@ -1,0 +1,114 @@
+// Decides how each part looks in the copy of the diagram for one speed.
+import ./columns { gear_half_width }
+import ./gearbox { Gearbox }
+import ./layout { Layout }
+import ./linkage { Joint }
+import ./power { Flow }
+
+pub table Tone | color: Literal | line_width: F64 {
+  plain        | "#1f2933"      | 2.0
+  power        | "#e8590c"      | 3.5
+  idle         | "#52606d"      | 1.6
+  still        | "#aab4be"      | 1.6
+  locked       | "#c2185b"      | 3.5
+}
+
+// `direction` is 1 for a part that turns with the input, -1 against it, and 0 if it isn't driven.
+pub data Look { tone: Tone, direction: Int = 0 }
+
+pub data Highlight {
+  shafts: List<Look>,
+  gears: List<Look>,
+  stretches: List<(Int, Int)?>,  // The part of each shaft that's on the route, from left to right.
+  route_tone: Tone = :plain,
+  route: Set<Joint> = Set(),
+  engaged: Set<Size> = Set(),
+  terminals: (Look, Look),  // The input and the output.
+}
+
+pub fn plain(box: Gearbox) -> Highlight {
+  look = Look { tone: :plain }
+  Highlight {
+    shafts: box.shafts.map(_ => look),
+    gears: box.gears.map(_ => look),
+    stretches: box.shafts.map(_ => none),
+    terminals: (look, look),
+  }
+}
+
+pub fn of_speed(box: Gearbox, layout: Layout, engaged: [Size], flow: Flow) -> Highlight {
+  looks = flow.turns.map(turns => match turns {
+    some(speed) => Look { tone: :idle, direction: if speed.is_negative() { -1 } else { 1 } }
+    none => Look { tone: :still }
+  })
+
+  var lit = Highlight {
+    shafts: looks[..box.shafts.size],
+    gears: looks[box.shafts.size..],
+    stretches: box.shafts.map(_ => none),
+    route_tone: if flow.verdict is :locked(_) { :locked } else { :power },
+    route: Set.of(flow.route),
+    engaged: Set.of(engaged),
+    terminals: (looks[box.input], looks[box.output]),
+  }
+
+  for joint in flow.route { lit.add_joint(box, layout, joint) }
+  match flow.verdict {
+    :drives(_) => {
+      lit.add_input(box, layout)
+      lit.terminals.1.tone = :power
+      lit.reach(box.output, layout.along.output_x)
+    }
+    :locked(conflict) => {
+      if conflict.driver == box.input { lit.add_input(box, layout) }
+      if conflict.part < box.shafts.size { lit.shafts[conflict.part].tone = :locked }
+    }
+    :neutral => {}
+  }
+
+  lit
+}
+
+fn Highlight.add_input(edit self, box: Gearbox, layout: Layout) {
+  @terminals.0.tone = @route_tone
+  @reach(box.input, layout.along.input_x)
+}
+
+fn Highlight.add_joint(edit self, box: Gearbox, layout: Layout, joint: Joint) {
+  match joint {
+    :mesh(mesh) => for gear in [box.meshes[mesh].a, box.meshes[mesh].b] {
+      @gears[gear].tone = @route_tone
+    }
+    :key(gear) => @reach(box.gears[gear].shaft, layout.along.gears[gear].x)
+    :clutch(clutch) => if box.clutches[clutch].grip is :gear(gear) {
+      place = layout.along.gears[gear]
+      @reach(box.gears[gear].shaft, place.x + place.side.sign * gear_half_width)
+    } else {
+      drum = layout.along.drums.first_where(each => each.clutch == clutch)
+        else panic("a clutch between shafts has a drum")
+      @reach(drum.left_shaft, drum.tube.left)
+      @reach(drum.right_shaft, drum.tube.right)
+    }
+  }
+}
+
+// Extends a shaft's stretch to a point where the route enters or leaves it.
+fn Highlight.reach(edit self, shaft: Size, x: Int) {
+  (left, right) = @stretches[shaft] else (x, x)
+  @stretches[shaft] = (min(left, x), max(right, x))
+}
+
+// A mesh or a clutch that's off the route looks like `part`, which it belongs to.
+pub fn Highlight.tone_of(self, joint: Joint, part: Look) -> Tone {
+  if @route.has(joint) {
+    @route_tone
+  } else if part.tone is :power | :locked {
+    @off_route()
+  } else {
+    part.tone
+  }
+}
+
+fn Highlight.off_route(self) -> Tone {
+  if @route_tone is :locked { :still } else { :idle }
+}
