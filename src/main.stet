@@ -3,20 +3,18 @@ import cli
 import io
 import system
 import ./gearbox { Gearbox, Speed }
-import ./highlight
 import ./layout { Layout }
 import ./parse
 import ./report
-import ./schematic
 import ./search
+import ./sheet
 import ./speeds
 import ./stations
-import ./svg
 
 type Positive = Int where it >= 1, "must be 1 or more"
 type Effort = u16 where it >= 1, "must be 1 or more"
 
-// Draws a gearbox as a stick diagram in SVG.
+// Draws a gearbox as a stick diagram in SVG, with a copy for each speed.
 data Options {
   file: cli.File?,
   out: cli.File?,               // save to this file instead of printing
@@ -106,12 +104,6 @@ fn lay_out(box: Gearbox, effort: Effort) -> Layout {
   }
 }
 
-fn picture(box: Gearbox, effort: Effort) -> Text {
-  laid_out = lay_out(box, effort)
-  content = svg.moved("copy", 20, 20, schematic.draw(box, laid_out, highlight.plain(box)))
-  svg.document(laid_out.along.width + 40, laid_out.across.height + 40, content)
-}
-
 fn run(options: Options) {
   if options.file is some(source) and options.out is some(target) {
     is_same = io.is_same_file(source.path(), target.path()) catch e { fail bad_request("{e}") }
@@ -122,7 +114,12 @@ fn run(options: Options) {
 
   box = read_gearbox(options.file)
   chosen = chosen_speeds(box, options)
-  text = if options.table { report.ratio_table(box, chosen) } else { picture(box, options.effort) }
+  text = if options.table {
+    report.ratio_table(box, chosen)
+  } else {
+    sheet.draw(box, lay_out(box, options.effort), chosen)
+  }
+
   io.save_or_print(options.out?.path(), add => add(text)) catch e {
     fail Failure { trouble: :lost_output, message: "couldn't write the output: {e}" }
   }

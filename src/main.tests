@@ -84,3 +84,16 @@ test "a gearbox that can't be arranged is refused, but its ratios can still be l
       == CommandResult { stdout: "No combination of clutches connects the input to the output.\n" }
   })
 }
+
+test "the sheet has the plain diagram and a copy for each speed" with scenarios {
+  with_tool(() => {
+    picture = run_command("five").stdout
+    expect picture.count("diagram") == 9
+    for heading in ["Arrangement", "Speed R: -310/91 (-3.407 : 1)", "Speed 1+2: LOCKED"] {
+      expect picture.contains(">{heading}</text>")
+    }
+
+    expect run_command("five").stdout == picture
+    expect run_command("five -s 2").stdout.count("diagram") == 2
+  })
+}

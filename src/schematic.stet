@@ -9,13 +9,6 @@ import ./svg { Anchor }
 pub fn draw(box: Gearbox, layout: Layout, lit: Highlight) -> Html {
   var parts = List<Html>()
   for shaft, look in lit.shafts { parts.push(draw_shaft(box, layout, shaft, look.tone)) }
-  for shaft, stretch in lit.stretches {
-    some((left, right)) = stretch else continue
-    path = walls(layout.shaft_y(box, shaft), layout.tube(shaft).radius, left, right)
-    line = svg.stroke(path, lit.route_tone.line_width)
-    parts.push(part("stretch", lit.route_tone, box.shafts[shaft].name, [line]))
-  }
-
   parts.push(draw_terminal(box, layout, "IN", box.input, layout.along.input_x, lit.terminals.0))
   parts.push(draw_terminal(box, layout, "OUT", box.output, layout.along.output_x, lit.terminals.1))
   for index, mesh in box.meshes {
@@ -29,6 +22,15 @@ pub fn draw(box: Gearbox, layout: Layout, lit: Highlight) -> Html {
   }
 
   for drum in layout.along.drums { parts.push(draw_drum(box, layout, drum, lit)) }
+
+  // These go on top, so that the route isn't broken by the open clutches that it passes through.
+  for shaft, stretch in lit.stretches {
+    some((left, right)) = stretch else continue
+    path = walls(layout.shaft_y(box, shaft), layout.tube(shaft).radius, left, right)
+    line = svg.stroke(path, lit.route_tone.line_width)
+    parts.push(part("stretch", lit.route_tone, box.shafts[shaft].name, [line]))
+  }
+
   Html.join(parts)
 }
 
