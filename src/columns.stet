@@ -10,6 +10,7 @@ import ./stations { Station }
 pub const gear_half_width = 8
 pub const collar_width = 22  // The room beside a loose gear for its clutch.
 pub const label_room = 22    // How far a label reaches from the surface that it's beside.
+pub const label_offset = 14  // From a gear to its labels, which leaves a lane for dashed lines.
 const sleeve_step = 6        // How much wider a hollow shaft is than its core.
 const drum_step = 18
 const bearing_room = 16
@@ -120,13 +121,12 @@ fn Placer.room(self, box: Gearbox, station: Station, at: Int) -> (Int, Int) {
   match station.purpose {
     :train(gears) => {
       gear = box.gears[gears[at]]
-      label = gear_half_width + 2 + max(label_width(gear.name), label_width("{gear.teeth}"))
-      collar = gear_half_width
-        + if @collars[gears[at]] is some(clutch) {
-          max(collar_width, 4 + label_width(box.clutches[clutch].name))
-        } else {
-          0
-        }
+      label = label_offset + max(label_width(gear.name), label_width("{gear.teeth}"))
+      collar = if @collars[gears[at]] is some(clutch) {
+        max(gear_half_width + collar_width, label_offset + label_width(box.clutches[clutch].name))
+      } else {
+        gear_half_width
+      }
 
       if @columns.gears[gears[at]].side is :left { (collar, label) } else { (label, collar) }
     }

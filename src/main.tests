@@ -89,11 +89,29 @@ test "the sheet has the plain diagram and a copy for each speed" with scenarios 
   with_tool(() => {
     picture = run_command("five").stdout
     expect picture.count("diagram") == 9
-    for heading in ["Arrangement", "Speed R: -310/91 (-3.407 : 1)", "Speed 1+2: LOCKED"] {
+    for heading in ["Arrangement", "Speed R: ratio -310/91 (-3.407 : 1)", "Speed 1+2: LOCKED"] {
       expect picture.contains(">{heading}</text>")
     }
 
     expect run_command("five").stdout == picture
     expect run_command("five -s 2").stdout.count("diagram") == 2
+  })
+}
+
+test "a mesh that can't touch is drawn with a dashed tie" with scenarios {
+  with_tool(() => {
+    ring = """
+      shaft a
+      shaft b
+      shaft c
+      input a
+      output c
+      gear p 20 on a
+      gear q 20 on b
+      gear r 20 on c
+      mesh p q r p
+      """
+    expect run_command("", input: ring).stdout.count("tie plain") == 1
+    expect run_command("dual").stdout.count("tie plain") == 0
   })
 }

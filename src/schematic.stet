@@ -89,7 +89,7 @@ fn draw_terminal(box: Gearbox, layout: Layout, word: Str, shaft: Size, x: Int, l
   ])
 }
 
-// Two gears that mesh but can't be drawn touching are tied by a dashed line, which bends around any
+// Two gears that mesh but can't be drawn touching are tied by a dashed line, which goes around any
 // gears between them.
 fn draw_open_mesh(box: Gearbox, layout: Layout, index: Size, tone: Tone) -> Html? {
   mesh = box.meshes[index]
@@ -100,13 +100,10 @@ fn draw_open_mesh(box: Gearbox, layout: Layout, index: Size, tone: Tone) -> Html
   is_blocked = List
     .filled_by(box.gears.size, gear => layout.stick(box, gear))
     .any(other => other.x == a.x and from < other.y < to)
-  (edge, bend) = (a.x + gear_half_width - 1, a.x + gear_half_width + 12)
-  path = if is_blocked {
-    "M{edge} {from}C{bend} {from} {bend} {to} {edge} {to}"
-  } else {
-    "M{a.x} {from}V{to}"
-  }
 
+  // A detour leaves each gear from inside its rim, where no other gear could be meant.
+  lane = a.x + (gear_half_width + 3) * if index % 2 == 0 { -1 } else { 1 }
+  path = if is_blocked { "M{a.x} {from - 5}H{lane}V{to + 5}H{a.x}" } else { "M{a.x} {from}V{to}" }
   title = "{box.gears[mesh.a].name} meshes with {box.gears[mesh.b].name}"
   part("tie", tone, title, [svg.dashes(path, 0.75 * tone.line_width)])
 }
@@ -137,7 +134,7 @@ fn draw_gear(box: Gearbox, layout: Layout, index: Size, look: Look) -> Html {
   }
 
   away = -layout.along.gears[index].side.sign
-  label_x = x + away * (gear_half_width + 2)
+  label_x = x + away * columns.label_offset
   shapes.push(svg.label(label_x, y - wall - 8, anchor_toward(away), gear.name))
   shapes.push(svg.label(label_x, y + wall + 16, anchor_toward(away), "{gear.teeth}"))
   part("gear", look.tone, gear.name, shapes)
@@ -148,14 +145,15 @@ fn draw_collar(box: Gearbox, layout: Layout, clutch: Size, gear: Size, lit: High
   (x, y) = (layout.stick(box, gear).x, layout.stick(box, gear).y)
   sign = layout.along.gears[gear].side.sign
   shaft = box.gears[gear].shaft
-  half = layout.tube(shaft).radius + 8
+  wall = layout.tube(shaft).radius
   is_engaged = lit.engaged.has(clutch)
   near = x + sign * (gear_half_width + if is_engaged { 0 } else { 7 })
   name = box.clutches[clutch].name
-  part("clutch", lit.tone_of(:clutch(clutch), lit.shafts[shaft]), name, [
-    svg.block(near, y - half, near + sign * 10, y + half, is_filled: is_engaged),
-    svg.label(x + sign * (gear_half_width + 4), y - half - 4, anchor_toward(sign), name),
-  ])
+  var shapes = [-1, 1].map(
+    up => svg.block(near, y + up * wall, near + sign * 10, y + up * (wall + 8), is_engaged)
+  )
+  shapes.push(svg.label(x + sign * columns.label_offset, y - wall - 12, anchor_toward(sign), name))
+  part("clutch", lit.tone_of(:clutch(clutch), lit.shafts[shaft]), name, shapes)
 }
 
 // A clutch between shafts is a drum on the left one, whose pads grip a plate on the right one.

@@ -43,8 +43,9 @@ fn speed_panel(box: Gearbox, layout: Layout, speed: Speed, width: Int) -> Panel 
     :locked(_) => :locked
   }
 
+  kind = if flow.verdict is :drives(_) { "ratio " } else { "" }
   Panel {
-    heading: "Speed {speed.name}: {report.headline(flow.verdict)}",
+    heading: "Speed {speed.name}: {kind}{report.headline(flow.verdict)}",
     tone,
     lines: wrap("engaged: {report.clutch_names(box, speed)}", width)
       + wrap(report.explanation(box, flow.verdict), width),
