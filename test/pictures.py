@@ -1,0 +1,131 @@
+#!/usr/bin/env python3
+"""Reads the built program's SVG files back, and checks the rules on what's really drawn."""
+import itertools
+import os
+import pathlib
+import random
+import re
+import subprocess
+import xml.etree.ElementTree as ET
+from fractions import Fraction
+
+SVG = "{http://www.w3.org/2000/svg}"
+
+
+def groups(node, kind):
+    return [g for g in node.iter(SVG + "g") if g.get("class").split()[0] == kind]
+
+
+def title(group):
+    return group.find(SVG + "title").text
+
+
+def numbers(text):
+    return [int(n) for n in re.findall(r"-?\d+", text)]
+
+
+def gear_box(group):
+    """Returns left, top, right and bottom, with the pen's half width around the bars."""
+    x, _, top, left, _, width, _, _, bottom, *_ = numbers(group.find(SVG + "path").get("d"))
+    return x + left - 1, top - 1, x + left + width + 1, bottom + 1
+
+
+def label_box(text):
+    x, y, width = int(text.get("x")), int(text.get("y")), 6.7 * len(text.text)
+    left = x - width * {"start": 0, "middle": 0.5, "end": 1}[text.get("text-anchor")]
+    return left, y - 9, left + width, y + 2
+
+
+def touch(a, b):
+    return a[0] <= b[2] and b[0] <= a[2] and a[1] <= b[3] and b[1] <= a[3]
+
+
+def check_geometry(copy, meshes):
+    diagram = groups(copy, "diagram")[0]
+    gears = {title(g): gear_box(g) for g in groups(diagram, "gear")}
+    ties = {frozenset(title(g).split(" meshes with ")) for g in groups(diagram, "tie")}
+    for (a, box_a), (b, box_b) in itertools.combinations(gears.items(), 2):
+        pair = frozenset([a, b])
+        if pair in meshes:
+            assert box_a[0] == box_b[0], f"{a} and {b} don't line up"
+            rims_meet = box_a[3] == box_b[1] or box_b[3] == box_a[1]
+            assert rims_meet != (pair in ties), f"{a} and {b} should either meet or be tied"
+        else:
+            assert not touch(box_a, box_b), f"{a} and {b} touch"
+
+    labels = [label_box(text) for text in diagram.iter(SVG + "text")]
+    assert not any(touch(a, b) for a, b in itertools.combinations(labels, 2)), "labels collide"
+    assert not any(touch(a, b) for a in labels for b in gears.values()), "a label is on a gear"
+
+    dx, dy = numbers(diagram.get("transform"))
+    _, _, width, height, _ = numbers(groups(copy, "frame")[0].find(SVG + "path").get("d"))
+    for left, top, right, bottom in labels + list(gears.values()):
+        assert -dx < left and right + dx < width and 0 <= top and bottom + dy < height
+
+
+def draw(text, *options):
+    run = subprocess.run([os.environ["PROGRAM"], *options], input=text, capture_output=True, text=True)
+    if run.returncode == 1 and "however these shafts are nested" in run.stderr:
+        return None
+    assert run.returncode == 0, run.stderr + text
+    lines = [line.split("#")[0].split() for line in text.splitlines()]
+    meshes = {frozenset(pair) for w in lines if w[:1] == ["mesh"] for pair in zip(w[1:], w[2:])}
+    copies = groups(ET.fromstring(run.stdout), "copy")
+    for copy in copies[:3]:
+        try:
+            check_geometry(copy, meshes)
+        except AssertionError:
+            print(text)
+            raise
+    return copies
+
+
+def random_gearbox(rng):
+    lines, axes = [], []
+    for shaft in range(rng.randint(2, 9)):
+        if shaft >= 2 and rng.random() < 0.4:
+            other = rng.randrange(shaft)
+            lines.append(f"shaft s{shaft} {rng.choice(['with', 'around'])} s{other}")
+            if rng.random() < 0.6:
+                lines.append(f"clutch {'K' * rng.randint(1, 9)}{shaft} s{shaft} s{other}")
+            axes.append(axes[other])
+        else:
+            lines.append(f"shaft s{shaft}")
+            axes.append(shaft)
+    lines += [f"input s{rng.randrange(len(axes))}", f"output s{rng.randrange(len(axes))}"]
+    for train in range(rng.randint(0, 8)):
+        shafts = {axes[s]: s for s in rng.choices(range(len(axes)), k=rng.randint(2, 5))}
+        names = [f"{'g' * rng.randint(1, 4)}{train}.{s}" for s in shafts.values()]
+        for at, (name, shaft) in enumerate(zip(names, shafts.values())):
+            loose = rng.choice(["", "loose"])
+            lines.append(f"gear {name} {rng.randint(8, 120)} {loose} on s{shaft}")
+            lines += [f"clutch C{name} {name}"] if loose else []
+            lines += [f"mesh {name} {rng.choice(names[:at])}"] if at else []
+    return "\n".join(lines)
+
+
+def check_long_chain(count):
+    """A row of two-speed stages, whose ratio is far beyond 64 bits."""
+    lines, ratio, lit = ["shaft s0", "input s0"], Fraction(1), set()
+    for i in range(1, count + 1):
+        lines.append(f"shaft s{i}")
+        for way, (a, b) in {"lo": (17, 41 + i % 7), "hi": (31, 29)}.items():
+            lines += [f"gear a{way}{i} {a} on s{i - 1}", f"gear b{way}{i} {b} loose on s{i}"]
+            lines += [f"mesh a{way}{i} b{way}{i}", f"clutch {way}{i} b{way}{i}"]
+        ratio *= Fraction(-(41 + i % 7), 17)
+        lit |= {f"alo{i}", f"blo{i}"}
+    lines += [f"output s{count}", "speed low " + " ".join(f"lo{i}" for i in range(1, count + 1))]
+    _, low = draw("\n".join(lines))
+    assert f"ratio {ratio} (" in title(groups(low, "heading")[0])
+    assert {title(g) for g in groups(low, "gear") if g.get("class") == "gear power"} == lit
+    assert not groups(low, "tie")
+
+
+for example in (pathlib.Path(__file__).parent.parent / "examples").glob("*.box"):
+    assert len(draw(example.read_text())) > 3, example
+
+seeds = range(int(os.environ.get("GEARBOXES", "100")))
+drawn = sum(draw(random_gearbox(random.Random(seed))) is not None for seed in seeds)
+assert drawn > 0.8 * len(seeds), drawn
+
+check_long_chain(101)
