@@ -1,6 +1,7 @@
 // The ties between a gearbox's turning parts. Parts are numbered with the shafts first, and then
 // the gears.
 import ./gearbox { Gearbox, Grip }
+import ./motion { balances, has_ratio }
 import ./ratio { Ratio }
 
 // A key holds a gear that isn't loose to its shaft, and has that gear's number.
@@ -9,6 +10,14 @@ pub type Joint = mesh(Size) | key(Size) | clutch(Size)
 // It demands that a's speed times a_factor equals b's speed times b_factor.
 pub data Link { joint: Joint, a: Int, b: Int, a_factor: Int = 1, b_factor: Int = 1 }
   where a_factor != 0 and b_factor != 0
+
+pub spec fn Link.allows(self, speeds: [Ratio]) -> Bool {
+  balances(speeds, @a, @a_factor, @b, @b_factor)
+}
+
+pub spec fn all_allow(links: [Link], speeds: [Ratio]) -> Bool {
+  every link in links { link.allows(speeds) }
+}
 
 pub fn part_count(box: Gearbox) -> Int { box.shafts.size + box.gears.size }
 
@@ -23,8 +32,16 @@ pub fn part_name(box: Gearbox, part: Int) -> Str {
 }
 
 pub fn links_of(box: Gearbox, engaged: [Size]) -> List<Link> {
+  claim every speeds: List<Ratio> {
+    all_allow(result, speeds) == motion.is_possible(box, engaged, speeds)
+  }
+
   var links = List<Link>()
   for index, mesh in box.meshes {
+    invariant every speeds: List<Ratio> {
+      all_allow(links, speeds) == every done in 0..index { motion.obeys_mesh(box, done, speeds) }
+    }
+
     links.push(Link {
       joint: :mesh(index),
       a: gear_part(box, mesh.a),
@@ -34,17 +51,39 @@ pub fn links_of(box: Gearbox, engaged: [Size]) -> List<Link> {
     })
   }
 
+  spec meshes = links
   for index, gear in box.gears {
+    invariant every speeds: List<Ratio> {
+      all_allow(links, speeds)
+        == (all_allow(meshes, speeds) and every done in 0..index {
+          box.gears[done].is_loose or motion.turns_with_shaft(box, done, speeds)
+        })
+    }
+
     if not gear.is_loose {
       links.push(Link { joint: :key(index), a: gear.shaft, b: gear_part(box, index) })
     }
   }
 
-  for clutch in engaged { links.push(clutch_link(box, clutch)) }
+  spec permanent = links
+  for at, clutch in engaged {
+    invariant every speeds: List<Ratio> {
+      all_allow(links, speeds)
+        == (all_allow(permanent, speeds)
+          and every done in 0..at { motion.obeys_clutch(box, engaged[done], speeds) })
+    }
+
+    links.push(clutch_link(box, clutch))
+  }
+
   links
 }
 
 pub fn clutch_link(box: Gearbox, clutch: Size) -> Link {
+  claim every speeds: List<Ratio> {
+    result.allows(speeds) == motion.obeys_clutch(box, clutch, speeds)
+  }
+
   match box.clutches[clutch].grip {
     :gear(gear) => Link {
       joint: :clutch(clutch),
@@ -62,16 +101,44 @@ pub fn Link.other_end(self, part: Int) -> Int {
 // Returns the speed of the other end, when `part` has this speed.
 pub fn Link.pass_on(self, part: Int, speed: Ratio) -> Ratio {
   require part == @a or part == @b
+  claim every speeds: List<Ratio>, start: Int {
+    if @allows(speeds) and has_ratio(speeds, start, part, speed) {
+      has_ratio(speeds, start, @other_end(part), result)
+    }
+  }
 
-  if part == @a { speed.times(@a_factor, @b_factor) } else { speed.times(@b_factor, @a_factor) }
+  (top, bottom) = if part == @a { (@a_factor, @b_factor) } else { (@b_factor, @a_factor) }
+  passed = speed.times(top, bottom)
+  prove every speeds: List<Ratio>, start: Int {
+    if @allows(speeds) and has_ratio(speeds, start, part, speed) {
+      has_ratio(speeds, start, @other_end(part), passed)
+    }
+  } by {
+    motion.step(speeds, start, part, @other_end(part), speed, top, bottom, passed)
+  }
+
+  passed
 }
 
-pub fn Link.is_met_by(self, speeds: [Ratio]) -> Bool { @pass_on(@a, speeds[@a]).equals(speeds[@b]) }
+pub fn Link.is_met_by(self, speeds: [Ratio]) -> Bool {
+  claim result == @allows(speeds)
+
+  (a, b) = (speeds[@a], speeds[@b])
+  a.top.mul_int(@a_factor).mul(b.bottom).compare(b.top.mul_int(@b_factor).mul(a.bottom)) == 0
+}
 
 // Returns the turns that `end` makes for each turn of `start`, by a walk along these links.
 pub fn ratio_along(links: [Link], start: Int, walk: [Size], end: Int) -> Ratio {
+  claim every speeds: List<Ratio> {
+    if all_allow(links, speeds) { has_ratio(speeds, start, end, result) }
+  }
+
   var part = start, speed = Ratio.one()
   for step in walk {
+    invariant every speeds: List<Ratio> {
+      if all_allow(links, speeds) { has_ratio(speeds, start, part, speed) }
+    }
+
     speed = links[step].pass_on(part, speed)
     part = links[step].other_end(part)
   }

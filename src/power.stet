@@ -1,6 +1,7 @@
 // Works out what a gearbox does with some of its clutches engaged.
 import ./gearbox { Gearbox }
 import ./linkage { Joint, Link }
+import ./motion { has_ratio, is_possible }
 import ./ratio { Ratio }
 
 // Two different speeds that are demanded of one part, in turns for each turn of `driver`.
@@ -88,6 +89,22 @@ fn Forest.circuit(self, closing: Size, links: [Link]) -> Circuit {
 }
 
 pub fn trace(box: Gearbox, engaged: [Size]) -> Flow {
+  // However the gearbox turns, it has the ratio that's reported.
+  claim if result.verdict is :drives(ratio) {
+    every speeds: List<Ratio> {
+      if is_possible(box, engaged, speeds) { has_ratio(speeds, box.output, box.input, ratio) }
+    }
+  }
+
+  // It's marked as locked just when there's no way for all its parts to turn.
+  claim if result.verdict is :locked(_) {
+    every speeds: List<Ratio> { not is_possible(box, engaged, speeds) }
+  }
+
+  claim if result.verdict is not :locked(_) {
+    any speeds: List<Ratio> { is_possible(box, engaged, speeds) }
+  }
+
   links = linkage.links_of(box, engaged)
   forest = grow_forest(box, links)
   if worst_broken_link(box, links, forest) is some(broken) {
@@ -100,6 +117,7 @@ pub fn trace(box: Gearbox, engaged: [Size]) -> Flow {
     }
   }
 
+  prove is_possible(box, engaged, forest.speeds)
   turns = List.filled_by(forest.speeds.size, part => if forest.roots[part] == box.input {
     some(forest.speeds[part])
   } else {
@@ -108,12 +126,14 @@ pub fn trace(box: Gearbox, engaged: [Size]) -> Flow {
 
   if forest.roots[box.output] != box.input { return Flow { verdict: :neutral, route: [], turns } }
   walk = forest.walk_to(box.output, links)
-  ratio = linkage.ratio_along(links, box.input, walk, box.output).inverse()
+  ratio = linkage.ratio_along(links, box.output, walk.reversed(), box.input)
   Flow { verdict: :drives(ratio), route: shortest_routes(box.output, links, forest), turns }
 }
 
 // A jam that stops the input matters more than one elsewhere.
 fn worst_broken_link(box: Gearbox, links: [Link], forest: Forest) -> Size? {
+  claim if result is none { linkage.all_allow(links, forest.speeds) }
+
   broken = try links.find_where(link => not link.is_met_by(forest.speeds))
   links.find_where(link => forest.roots[link.a] == box.input and not link.is_met_by(forest.speeds))
     else broken
@@ -122,6 +142,8 @@ fn worst_broken_link(box: Gearbox, links: [Link], forest: Forest) -> Size? {
 // Every part on the loop has two speeds demanded of it, one from each side. This names the output
 // if it can, and otherwise the shaft that's farthest from the driver.
 fn find_conflict(box: Gearbox, links: [Link], driver: Int, circuit: Circuit) -> Conflict {
+  claim every speeds: List<Ratio> { not linkage.all_allow(links, speeds) }
+
   walk = circuit.walk
   var parts: List<Int> = [driver]
   for at, index in walk { parts.push(links[index].other_end(parts[at])) }
@@ -138,6 +160,18 @@ fn find_conflict(box: Gearbox, links: [Link], driver: Int, circuit: Circuit) -> 
   first = linkage.ratio_along(links, driver, walk[..cut], part)
   second = linkage.ratio_along(links, driver, walk[cut..].reversed(), part)
   if first.equals(second) { panic("the two sides of a broken loop disagree") }
+  prove every speeds: List<Ratio> { not linkage.all_allow(links, speeds) } by {
+    motion.same_fraction(
+      speeds,
+      driver,
+      part,
+      first.top.value(),
+      first.bottom.value(),
+      second.top.value(),
+      second.bottom.value(),
+    )
+  }
+
   Conflict { part, driver, first, second }
 }
 

@@ -36,12 +36,6 @@ pub fn Ratio.times(self, top: Int, bottom: Int) -> Ratio {
   Ratio.of(@top.mul_int(top), @bottom.mul_int(bottom))
 }
 
-pub fn Ratio.inverse(self) -> Ratio {
-  claim result.top.value() * @top.value() == @bottom.value() * result.bottom.value()
-
-  Ratio.of(@bottom, @top)
-}
-
 pub fn Ratio.equals(self, other: Ratio) -> Bool {
   claim result == (@top.value() * other.bottom.value() == other.top.value() * @bottom.value())
 

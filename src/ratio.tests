@@ -3,7 +3,7 @@ fn ratio(top: Int, bottom: Int) -> Ratio { Ratio.one().times(top, bottom) }
 test "a fraction is in its lowest terms, with its sign on top" {
   expect ratio(86, -24).fraction() == "-43/12"
   expect ratio(-36, -12).fraction() == "3"
-  expect ratio(-2, 6).inverse().fraction() == "-3"
+  expect ratio(-2, 6).fraction() == "-1/3"
 }
 
 test "a decimal is rounded to three places" {
