@@ -27,6 +27,8 @@ pub fn Layout.shaft_y(self, box: Gearbox, shaft: Size) -> Int {
 pub fn Stick.gap_to(self, other: Stick) -> Int { (@y - other.y).abs() - @radius - other.radius }
 
 pub fn lay_out(box: Gearbox, effort: u16) -> Layout {
+  claim if succeeds { is_sound(box, result) }
+
   arrangement = arrange.arrange(box, effort)
   along = columns.place(box, arrangement)
   layout = Layout {

@@ -115,3 +115,11 @@ test "a mesh that can't touch is drawn with a dashed tie" with scenarios {
     expect run_command("dual").stdout.count("tie plain") == 0
   })
 }
+
+test "a damaged description is refused or answered, and never panics" (position: u16, byte: u8?) {
+  var bytes = copy samples.dual_clutch.bytes
+  at = Int(position) % bytes.size
+  if byte is some(new) { bytes[at] = new } else { bytes.truncate(at) }
+  box = parse.read(bytes.utf8_lossy()) catch _ { return }
+  expect not report.ratio_table(box, speeds.find(box, 1000)).is_empty()
+}

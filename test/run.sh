@@ -23,6 +23,14 @@ examples=$(dirname "$0")/../examples
 expect_exit 0 "$PROGRAM" --table "$examples/five-speed.box"
 expect_text out '527/147 (3.585 : 1)'
 
+expect_exit 0 "$PROGRAM" "$examples/dual-clutch.box" -o dual.svg
+expect_text dual.svg 'Speed R: ratio -1587/143'
+
+printf 'shaft \377\n' > latin.box
+expect_exit 1 "$PROGRAM" latin.box -o dual.svg
+expect_text err "isn't UTF-8"
+expect_text dual.svg 'Speed R: ratio -1587/143'
+
 expect_exit 2 "$PROGRAM" missing
 expect_text err 'no such file or folder'
 
