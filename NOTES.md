@@ -5,6 +5,7 @@
 - **Who decides which shaft is hollow?** The spec doesn't say. The designer may (`around`), or may say only that two shafts share an axis (`with`) and leave it to the program.
 - **Can a clutch join two shafts?** The spec's clutches lock a loose gear to its shaft. A direct top gear and a dual clutch need one between two shafts on an axis, so that's allowed too.
 - **Is a jam that the input doesn't reach "locked"?** Taken as yes: those shafts can't turn, even though the input can.
+- **Must gears that mesh also touch?** The spec only says that they line up, and some can't touch on a flat page. They touch wherever the program finds room, and are otherwise tied by a dashed line.
 
 ## Rules that must always hold
 1. Gears that mesh line up.
@@ -13,3 +14,16 @@
 4. A ratio is the exact fraction that the tooth counts give, with the right direction.
 5. A clutch combination is marked as locked if it demands two speeds of one shaft, and only then.
 6. The highlighted route is the one that carries the power, and nothing else is highlighted.
+
+## Other rules
+- Where several routes agree on the ratio, all those with the fewest joints are highlighted, as with twin countershafts. Longer ones are drawn as idling.
+- A locked copy shows one conflict, even if there are more. One that stops the input comes first.
+- Found speeds are numbered from the lowest gear up. Forward is the way that most of them turn the output, or with the input if it's a tie. The rest are R, or R1, R2 and so on. In a gearbox that's always jammed, they're X, or X1, X2 and so on.
+- The number of speeds can double with each stage, so finding more than 1,000 is refused unless `--max-speeds` allows it. Listed speeds have no limit.
+- `--engage` shows its combination as the speed "trial", and leaves out the others unless `--speed` names them.
+- The input is at the left end of its axis. The output is at either end of its own, and preferably the right.
+- Two gears on one axis that are joined through meshes can't both line up, so they aren't drawn. List a wide idler as two gears on one shaft. `--table` works for any gearbox, even one that can't be drawn.
+- All gears are external and all axes are parallel and fixed: there are no planetary sets, bevels or brakes.
+- Two clutches that lock the same parts, and a mesh that's listed twice, are mistakes.
+- The same description and options always give the same picture.
+- `--out` never replaces the description, and leaves an old file alone if the run fails.
