@@ -72,5 +72,5 @@ is tidy; lowest terms; and turning all this into text and SVG. The motion is com
 equations, and the searches with trying everything, on random gearboxes. test/pictures.py reads the
 SVG back and measures it.
 
-Real gearboxes take well under a second, and so does a chain of 1,000 shafts. With dozens of hollow
+Real gearboxes take a moment, and a chain of 1,000 shafts about a second. With dozens of hollow
 shafts tangled together, the search may give up. It says so, and `--effort N` gives it longer.

@@ -60,14 +60,7 @@ pub spec fn is_possible(box: Gearbox, engaged: [Size], motion: [Ratio]) -> Bool 
 // If w/x = m/n, then y/z = m/n just when w/x = y/z.
 proof fn equal_fractions(m: Int, n: Int, w: Int, x: Int, y: Int, z: Int) {
   claim if n != 0 and x != 0 and w * n == m * x { (y * n == m * z) == (w * z == y * x) }
-
-  prove if w * n == m * x { n * (w * z - y * x) == x * (m * z - y * n) }
-
-  zero_product(n, w * z - y * x)
-  zero_product(x, m * z - y * n)
 }
-
-proof fn zero_product(a: Int, b: Int) { claim (a * b == 0) == (a == 0 or b == 0) }
 
 // Two pairs of factors balance the same parts just when they're the same fraction.
 pub proof fn same_fraction(motion: [Ratio], a: Int, b: Int, p: Int, q: Int, r: Int, s: Int) {
@@ -75,7 +68,6 @@ pub proof fn same_fraction(motion: [Ratio], a: Int, b: Int, p: Int, q: Int, r: I
     balances(motion, a, r, b, s) == (p * s == r * q)
   }
 
-  zero_product(top(motion, a), bottom(motion, b))
   equal_fractions(
     top(motion, b) * bottom(motion, a),
     top(motion, a) * bottom(motion, b),
@@ -98,10 +90,6 @@ pub proof fn chain(motion: [Ratio], a: Int, b: Int, c: Int, p: Int, q: Int, r: I
   (ta, tb, tc) = (top(motion, a), top(motion, b), top(motion, c))
   (ba, bb, bc) = (bottom(motion, a), bottom(motion, b), bottom(motion, c))
   multiply_sides(ta * p * bb, tb * q * ba, tb * r * bc, tc * s * bb)
-  zero_product(tb, bb)
-  zero_product(tb * bb, ta * (p * r) * bc - tc * (q * s) * ba)
-  prove (tb * bb) * (ta * (p * r) * bc - tc * (q * s) * ba)
-    == (ta * p * bb) * (tb * r * bc) - (tb * q * ba) * (tc * s * bb)
 }
 
 // In this motion, `end` makes `ratio` turns for each turn of `start`.
@@ -129,6 +117,5 @@ pub proof fn step(
 
   (t, b) = (before.top.value(), before.bottom.value())
   chain(motion, start, from, to, t, b, p, q)
-  zero_product(b, q)
   same_fraction(motion, start, to, t * p, b * q, after.top.value(), after.bottom.value())
 }

@@ -117,6 +117,7 @@ pub fn trace(box: Gearbox, engaged: [Size]) -> Flow {
     }
   }
 
+  // With no link broken, the trees' own speeds are a way for everything to turn.
   prove is_possible(box, engaged, forest.speeds)
   turns = List.filled_by(forest.speeds.size, part => if forest.roots[part] == box.input {
     some(forest.speeds[part])
