@@ -4,24 +4,13 @@ import itertools
 import os
 import pathlib
 import random
-import re
 import subprocess
 import xml.etree.ElementTree as ET
 from fractions import Fraction
 
-SVG = "{http://www.w3.org/2000/svg}"
-
-
-def groups(node, kind):
-    return [g for g in node.iter(SVG + "g") if g.get("class").split()[0] == kind]
-
-
-def title(group):
-    return group.find(SVG + "title").text
-
-
-def numbers(text):
-    return [int(n) for n in re.findall(r"-?\d+", text)]
+from description import Gearbox
+from shafts import check_shafts
+from shapes import SVG, groups, numbers, title, touch
 
 
 def gear_box(group):
@@ -34,10 +23,6 @@ def label_box(text):
     x, y, width = int(text.get("x")), int(text.get("y")), 6.7 * len(text.text)
     left = x - width * {"start": 0, "middle": 0.5, "end": 1}[text.get("text-anchor")]
     return left, y - 9, left + width, y + 2
-
-
-def touch(a, b):
-    return a[0] <= b[2] and b[0] <= a[2] and a[1] <= b[3] and b[1] <= a[3]
 
 
 def check_geometry(copy, meshes):
@@ -68,12 +53,12 @@ def draw(text, *options):
     if run.returncode == 1 and "however these shafts are nested" in run.stderr:
         return None
     assert run.returncode == 0, run.stderr + text
-    lines = [line.split("#")[0].split() for line in text.splitlines()]
-    meshes = {frozenset(pair) for w in lines if w[:1] == ["mesh"] for pair in zip(w[1:], w[2:])}
+    box = Gearbox(text)
     copies = groups(ET.fromstring(run.stdout), "copy")
     for copy in copies[:3]:
         try:
-            check_geometry(copy, meshes)
+            check_geometry(copy, box.meshes)
+            check_shafts(groups(copy, "diagram")[0], box)
         except AssertionError:
             print(text)
             raise
