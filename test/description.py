@@ -1,7 +1,11 @@
-"""Reads a gearbox's description for the scripts, sharing nothing with the program."""
+"""Reads a gearbox's description and works out its motion, sharing nothing with the program."""
 from collections import namedtuple
+from fractions import Fraction
 
 Gear = namedtuple("Gear", "teeth is_loose shaft")
+
+# Part b turns `factor` times for each turn of part a. A part is ("shaft", name) or ("gear", name).
+Joint = namedtuple("Joint", "kind name a b factor")
 
 
 class Gearbox:
@@ -32,3 +36,55 @@ class Gearbox:
                     self.clutches[name] = parts
                 case ["speed", name, *clutches]:
                     self.speeds[name] = clutches
+
+    def joints(self, engaged):
+        """Returns all that ties one part's speed to another's, with these clutches engaged."""
+        found = []
+        for pair in self.meshes:
+            a, b = sorted(pair)
+            factor = Fraction(-self.gears[a].teeth, self.gears[b].teeth)
+            found.append(Joint("mesh", pair, ("gear", a), ("gear", b), factor))
+        for name, gear in self.gears.items():
+            if not gear.is_loose:
+                found.append(Joint("key", name, ("shaft", gear.shaft), ("gear", name), 1))
+        for name in engaged:
+            match self.clutches[name]:
+                case [gear]:
+                    ends = ("shaft", self.gears[gear].shaft), ("gear", gear)
+                case [a, b]:
+                    ends = ("shaft", a), ("shaft", b)
+            found.append(Joint("clutch", name, *ends, 1))
+        return found
+
+
+def exits(joints, part):
+    """Yields each joint at a part, with its other end, and how much faster that turns."""
+    for joint in joints:
+        if joint.a == part:
+            yield joint, joint.b, joint.factor
+        if joint.b == part:
+            yield joint, joint.a, 1 / Fraction(joint.factor)
+
+
+def turns_from(joints, driver):
+    """Returns the speed of each part that the driver turns, or None if they jam."""
+    turns, waiting = {driver: Fraction(1)}, [driver]
+    for part in waiting:
+        for _, other, factor in exits(joints, part):
+            if other not in turns:
+                turns[other] = turns[part] * factor
+                waiting.append(other)
+            elif turns[other] != turns[part] * factor:
+                return None
+    return turns
+
+
+def is_jammed(joints):
+    free = set()
+    for joint in joints:
+        if joint.a not in free:
+            turns = turns_from(joints, joint.a)
+            if turns is None:
+                return True
+            free |= turns.keys()
+    return False

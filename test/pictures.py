@@ -4,13 +4,18 @@ import itertools
 import os
 import pathlib
 import random
+import re
 import subprocess
 import xml.etree.ElementTree as ET
+from collections import Counter
 from fractions import Fraction
 
 from description import Gearbox
+from motion import check_key, check_motion, heading
 from shafts import check_shafts
 from shapes import SVG, groups, numbers, title, touch
+
+seen = Counter()  # The copies of each kind, to show that the random gearboxes reach them all.
 
 
 def gear_box(group):
@@ -54,13 +59,18 @@ def draw(text, *options):
         return None
     assert run.returncode == 0, run.stderr + text
     box = Gearbox(text)
-    copies = groups(ET.fromstring(run.stdout), "copy")
-    for copy in copies[:3]:
+    sheet = ET.fromstring(run.stdout)
+    check_key(sheet)
+    copies = groups(sheet, "copy")
+    assert not box.speeds or len(copies) == 1 + len(box.speeds)
+    for at, copy in enumerate(copies):
         try:
-            check_geometry(copy, box.meshes)
-            check_shafts(groups(copy, "diagram")[0], box)
+            if at < 3:
+                check_geometry(copy, box.meshes)
+                check_shafts(groups(copy, "diagram")[0], box)
+            seen[check_motion(copy, box)] += 1
         except AssertionError:
-            print(text)
+            print(text, heading(copy), sep="\n")
             raise
     return copies
 
@@ -89,6 +99,21 @@ def random_gearbox(rng):
     return "\n".join(lines)
 
 
+def with_loops(text, rng):
+    """Adds rings of gears and random speeds, with few tooth counts so that some loops agree."""
+    text = re.sub(r"(?m)^(gear \S+) \d+", lambda m: f"{m[1]} {rng.choice([24, 24, 24, 36])}", text)
+    box, lines = Gearbox(text), [text]
+    for middle in box.gears:
+        mates = sorted(g for pair in box.meshes if middle in pair for g in pair - {middle})
+        if len(mates) > 1 and frozenset(mates[:2]) not in box.meshes and rng.random() < 0.1:
+            box.meshes.add(frozenset(mates[:2]))
+            lines.append(f"mesh {mates[0]} {mates[1]}")
+    for tenths in (2, 4, 6, 8, 10):
+        engaged = [name for name in box.clutches if rng.randrange(10) < tenths]
+        lines.append(f"speed {tenths} {' '.join(engaged)}")
+    return "\n".join(lines)
+
+
 def check_long_chain(count):
     """A row of two-speed stages, whose ratio is far beyond 64 bits."""
     lines, ratio, lit = ["shaft s0", "input s0"], Fraction(1), set()
@@ -112,5 +137,10 @@ for example in (pathlib.Path(__file__).parent.parent / "examples").glob("*.box")
 seeds = range(int(os.environ.get("GEARBOXES", "100")))
 drawn = sum(draw(random_gearbox(random.Random(seed))) is not None for seed in seeds)
 assert drawn > 0.8 * len(seeds), drawn
+
+for seed in range(2 * len(seeds)):
+    rng = random.Random(-seed)
+    draw(with_loops(random_gearbox(rng), rng))
+assert all(seen[kind] > len(seeds) / 2 for kind in ("with", "against", "neutral", "locked")), seen
 
 check_long_chain(101)
