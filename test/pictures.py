@@ -12,6 +12,7 @@ from fractions import Fraction
 
 from description import Gearbox
 from motion import check_key, check_motion, heading
+from route import check_route, legend
 from shafts import check_shafts
 from shapes import SVG, groups, numbers, title, touch
 
@@ -61,6 +62,7 @@ def draw(text, *options):
     box = Gearbox(text)
     sheet = ET.fromstring(run.stdout)
     check_key(sheet)
+    meanings = legend(sheet)
     copies = groups(sheet, "copy")
     assert not box.speeds or len(copies) == 1 + len(box.speeds)
     for at, copy in enumerate(copies):
@@ -68,7 +70,9 @@ def draw(text, *options):
             if at < 3:
                 check_geometry(copy, box.meshes)
                 check_shafts(groups(copy, "diagram")[0], box)
-            seen[check_motion(copy, box)] += 1
+            kind = check_motion(copy, box)
+            check_route(copy, box, kind, meanings)
+            seen[kind] += 1
         except AssertionError:
             print(text, heading(copy), sep="\n")
             raise
