@@ -1,4 +1,5 @@
 // Works out what a gearbox does with some of its clutches engaged.
+import ./forest { Circuit, Forest }
 import ./gearbox { Gearbox }
 import ./linkage { Joint, Link }
 import ./motion { has_ratio, is_possible }
@@ -14,78 +15,6 @@ pub data Flow {
   verdict: Verdict,
   route: List<Joint>,   // What carries the power, or in a locked gearbox, the two rival demands.
   turns: List<Ratio?>,  // Each part's turns for one of the input, or none if it isn't driven.
-}
-
-// Each group of linked parts, as a tree from one root that's given a speed of 1.
-type Forest {
-  touching: List<List<Size>>,  // The links at each part.
-  roots: List<Int?>,
-  links_up: List<Size?>,
-  depths: List<Int>,  // The fewest links between each part and its root.
-  speeds: List<Ratio>,
-}
-
-fn grow_forest(box: Gearbox, links: [Link]) -> Forest {
-  count = linkage.part_count(box)
-  var touching = List.filled(count, List<Size>())
-  for index, link in links {
-    touching[link.a].push(index)
-    touching[link.b].push(index)
-  }
-
-  var forest = Forest {
-    touching,
-    roots: List.filled_by(count, _ => none),
-    links_up: List.filled_by(count, _ => none),
-    depths: List.filled(count, 0),
-    speeds: List.filled(count, Ratio.one()),
-  }
-
-  forest.grow(box.input, links)
-  forest.grow(box.output, links)
-  for part in 0..count { forest.grow(part, links) }
-  forest
-}
-
-fn Forest.grow(edit self, root: Int, links: [Link]) {
-  if @roots[root] is not none { return }
-  @roots[root] = root
-  var waiting = Deque<Int>()
-  waiting.push_back(root)
-  while waiting.pop_front() is some(part) {
-    for index in copy @touching[part] {
-      next = links[index].other_end(part)
-      if @roots[next] is not none { continue }
-      @roots[next] = root
-      @links_up[next] = index
-      @depths[next] = @depths[part] + 1
-      @speeds[next] = links[index].pass_on(part, @speeds[part])
-      waiting.push_back(next)
-    }
-  }
-}
-
-// Returns the links that lead from a part's root to the part.
-fn Forest.walk_to(self, end: Int, links: [Link]) -> List<Size> {
-  var walk = List<Size>(), part = end
-  while @links_up[part] is some(index) {
-    walk.push(index)
-    part = links[index].other_end(part)
-  }
-
-  walk.reversed()
-}
-
-// A walk from a root, across a link that isn't in the tree, and back. Its first `stem` links are
-// also its last, and the rest make a loop.
-type Circuit { walk: List<Size>, stem: Int }
-
-fn Forest.circuit(self, closing: Size, links: [Link]) -> Circuit {
-  out = @walk_to(links[closing].a, links)
-  back = @walk_to(links[closing].b, links)
-  var stem = 0
-  while stem < min(out.size, back.size) and out[stem] == back[stem] { stem += 1 }
-  Circuit { walk: out + [closing] + back.reversed(), stem }
 }
 
 pub fn trace(box: Gearbox, engaged: [Size]) -> Flow {
@@ -106,7 +35,7 @@ pub fn trace(box: Gearbox, engaged: [Size]) -> Flow {
   }
 
   links = linkage.links_of(box, engaged)
-  forest = grow_forest(box, links)
+  forest = Forest.of(box, links)
   if worst_broken_link(box, links, forest) is some(broken) {
     circuit = forest.circuit(broken, links)
     driver = forest.roots[links[broken].a] else panic("every part is in a tree")
@@ -128,7 +57,7 @@ pub fn trace(box: Gearbox, engaged: [Size]) -> Flow {
   if forest.roots[box.output] != box.input { return Flow { verdict: :neutral, route: [], turns } }
   walk = forest.walk_to(box.output, links)
   ratio = linkage.ratio_along(links, box.output, walk.reversed(), box.input)
-  Flow { verdict: :drives(ratio), route: shortest_routes(box.output, links, forest), turns }
+  Flow { verdict: :drives(ratio), route: forest.shortest_routes(box.output, links), turns }
 }
 
 // A jam that stops the input matters more than one elsewhere.
@@ -174,26 +103,4 @@ fn find_conflict(box: Gearbox, links: [Link], driver: Int, circuit: Circuit) -> 
   }
 
   Conflict { part, driver, first, second }
-}
-
-// Power divides among routes that are equally short, as with twin countershafts. Longer ones are
-// left out, since those would include each loose gear that only idles between the two.
-fn shortest_routes(output: Int, links: [Link], forest: Forest) -> List<Joint> {
-  var route = List<Joint>(), ends = Set.of([output])
-  while not ends.is_empty() {
-    var earlier = Set<Int>()
-    for part in ends {
-      for index in forest.touching[part] {
-        other = links[index].other_end(part)
-        if forest.depths[other] < forest.depths[part] {
-          route.push(links[index].joint)
-          _ = earlier.add(other)
-        }
-      }
-    }
-
-    ends = earlier
-  }
-
-  route
 }
