@@ -19,6 +19,13 @@ pub spec fn all_allow(links: [Link], speeds: [Ratio]) -> Bool {
   every link in links { link.allows(speeds) }
 }
 
+// However these links let the parts turn, `end` makes `ratio` turns for each turn of `start`.
+pub spec fn force(links: [Link], start: Int, end: Int, ratio: Ratio) -> Bool {
+  every speeds: List<Ratio> {
+    if all_allow(links, speeds) { has_ratio(speeds, start, end, ratio) }
+  }
+}
+
 pub fn part_count(box: Gearbox) -> Int { box.shafts.size + box.gears.size }
 
 pub fn gear_part(box: Gearbox, gear: Size) -> Int { box.shafts.size + gear }

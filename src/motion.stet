@@ -97,6 +97,13 @@ pub spec fn has_ratio(motion: [Ratio], start: Int, end: Int, ratio: Ratio) -> Bo
   balances(motion, start, ratio.top.value(), end, ratio.bottom.value())
 }
 
+// However the gearbox turns, `part` makes `turns` turns for each turn of the input.
+pub spec fn is_forced(box: Gearbox, engaged: [Size], part: Int, turns: Ratio) -> Bool {
+  every motion: List<Ratio> {
+    if is_possible(box, engaged, motion) { has_ratio(motion, box.input, part, turns) }
+  }
+}
+
 // Follows one more link, where `after` is `before` times p / q.
 pub proof fn step(
   motion: [Ratio],

@@ -34,6 +34,12 @@ pub fn trace(box: Gearbox, engaged: [Size]) -> Flow {
     any speeds: List<Ratio> { is_possible(box, engaged, speeds) }
   }
 
+  // Each part that's said to be driven has the speed and the direction that are reported.
+  claim result.turns.size == box.shafts.size + box.gears.size
+  claim every part, turns in result.turns {
+    if turns is some(speed) { motion.is_forced(box, engaged, part, speed) }
+  }
+
   links = linkage.links_of(box, engaged)
   forest = Forest.of(box, links)
   if worst_broken_link(box, links, forest) is some(broken) {
