@@ -61,6 +61,10 @@ fn links_at_each_part(count: Int, links: [Link]) -> List<List<Size>> {
 
 pub fn Forest.of(box: Gearbox, links: [Link]) -> Forest {
   claim result.roots.size == result.speeds.size == box.shafts.size + box.gears.size
+  claim every link in links {
+    0 <= link.a < result.roots.size and 0 <= link.b < result.roots.size
+  }
+
   claim result.has_tree(box.input, links)
 
   count = linkage.part_count(box)

@@ -104,6 +104,11 @@ pub spec fn is_forced(box: Gearbox, engaged: [Size], part: Int, turns: Ratio) ->
   }
 }
 
+// The input's speed doesn't settle this part's.
+pub spec fn is_free(box: Gearbox, engaged: [Size], part: Int) -> Bool {
+  every turns: Ratio { not is_forced(box, engaged, part, turns) }
+}
+
 // Follows one more link, where `after` is `before` times p / q.
 pub proof fn step(
   motion: [Ratio],

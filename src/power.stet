@@ -40,6 +40,15 @@ pub fn trace(box: Gearbox, engaged: [Size]) -> Flow {
     if turns is some(speed) { motion.is_forced(box, engaged, part, speed) }
   }
 
+  // In a lock nothing is. Otherwise the parts that aren't driven are really free of the input, and
+  // it's in neutral just when the output is one of them.
+  claim if result.verdict is :locked(_) {
+    every turns in result.turns { turns is none }
+  } else {
+    (every part, turns in result.turns { (turns is none) == motion.is_free(box, engaged, part) })
+      and (result.verdict is :neutral) == motion.is_free(box, engaged, box.output)
+  }
+
   links = linkage.links_of(box, engaged)
   forest = Forest.of(box, links)
   if worst_broken_link(box, links, forest) is some(broken) {
@@ -54,6 +63,12 @@ pub fn trace(box: Gearbox, engaged: [Size]) -> Flow {
 
   // With no link broken, the trees' own speeds are a way for everything to turn.
   prove is_possible(box, engaged, forest.speeds)
+  prove every part in 0..forest.roots.size {
+    if not forest.is_under(box.input, part) { motion.is_free(box, engaged, part) }
+  } by {
+    other_trees_are_free(box, engaged, links, forest, part)
+  }
+
   turns = List.filled_by(forest.speeds.size, part => if forest.roots[part] == box.input {
     some(forest.speeds[part])
   } else {
@@ -64,6 +79,47 @@ pub fn trace(box: Gearbox, engaged: [Size]) -> Flow {
   walk = forest.walk_to(box.output, links)
   ratio = linkage.ratio_along(links, box.output, walk.reversed(), box.input)
   Flow { verdict: :drives(ratio), route: forest.shortest_routes(box.output, links), turns }
+}
+
+// The trees that the input isn't in could just as well all turn the other way.
+proof fn other_trees_are_free(
+  box: Gearbox,
+  engaged: [Size],
+  links: [Link],
+  forest: Forest,
+  part: Int,
+) {
+  require every speeds: List<Ratio> {
+    linkage.all_allow(links, speeds) == is_possible(box, engaged, speeds)
+  }
+
+  require forest.roots.size == forest.speeds.size and 0 <= part < forest.speeds.size
+  require every link in links {
+    0 <= link.a < forest.roots.size and 0 <= link.b < forest.roots.size
+  }
+
+  require forest.has_tree(box.input, links) and linkage.all_allow(links, forest.speeds)
+  require not forest.is_under(box.input, part)
+  claim motion.is_free(box, engaged, part)
+
+  speeds = forest.speeds
+  reversed = range_list(0, speeds.size)
+    .map(at => if forest.is_under(box.input, at) { speeds[at] } else { speeds[at].opposite() })
+  prove every at: Int { motion.bottom(reversed, at) == motion.bottom(speeds, at) }
+  prove every at in 0..speeds.size {
+    motion.top(reversed, at)
+      == if forest.is_under(box.input, at) {
+        motion.top(speeds, at)
+      } else {
+        -motion.top(speeds, at)
+      }
+  }
+
+  prove every link in links { link.allows(reversed) }
+  prove is_possible(box, engaged, reversed) and is_possible(box, engaged, speeds)
+  prove every turns: Ratio {
+    not (has_ratio(speeds, box.input, part, turns) and has_ratio(reversed, box.input, part, turns))
+  }
 }
 
 // A jam that stops the input matters more than one elsewhere.

@@ -44,6 +44,12 @@ pub fn Ratio.equals(self, other: Ratio) -> Bool {
 
 pub fn Ratio.is_negative(self) -> Bool { @top.negative }
 
+pub spec fn Ratio.opposite(self) -> Ratio {
+  claim result.top.value() == -@top.value() and result.bottom.value() == @bottom.value()
+
+  Ratio { top: Integer { negative: not @top.negative, magnitude: @top.magnitude }, bottom: @bottom }
+}
+
 // Compares the two without their signs.
 pub fn Ratio.is_larger_than(self, other: Ratio) -> Bool {
   @top.abs().mul(other.bottom).compare(other.top.abs().mul(@bottom)) > 0
