@@ -181,10 +181,18 @@ pub fn Forest.walk_to(self, end: Int, links: [Link]) -> List<Size> {
 pub data Circuit { walk: List<Size>, stem: Int }
 
 pub fn Forest.circuit(self, closing: Size, links: [Link]) -> Circuit {
+  claim 0 <= result.stem <= result.walk.size
+  claim every step in result.walk { result.walk[result.stem..].has(step) }
+
   out = @walk_to(links[closing].a, links)
   back = @walk_to(links[closing].b, links)
   var stem = 0
-  while stem < min(out.size, back.size) and out[stem] == back[stem] { stem += 1 }
+  while stem < min(out.size, back.size) and out[stem] == back[stem] {
+    invariant 0 <= stem <= min(out.size, back.size) and every at in 0..stem { out[at] == back[at] }
+
+    stem += 1
+  }
+
   Circuit { walk: out + [closing] + back.reversed(), stem }
 }
 

@@ -19,6 +19,40 @@ pub spec fn all_allow(links: [Link], speeds: [Ratio]) -> Bool {
   every link in links { link.allows(speeds) }
 }
 
+// Whether a joint is in force with these clutches engaged, and ties part a to part b.
+pub spec fn Joint.ties(self, box: Gearbox, engaged: [Size], a: Int, b: Int) -> Bool {
+  first_gear = box.shafts.size
+  match self {
+    :mesh(index) =>
+      box.meshes.get(index) is some(mesh) and a == first_gear + mesh.a and b == first_gear + mesh.b
+    :key(index) => box.gears.get(index) is some(gear)
+      and not gear.is_loose
+      and a == gear.shaft
+      and b == first_gear + index
+    :clutch(index) => engaged.has(index)
+      and box.clutches.get(index) is some(clutch)
+      and match clutch.grip {
+        :gear(held) =>
+          box.gears.get(held) is some(gear) and a == gear.shaft and b == first_gear + held
+        :shafts(first, second) => a == first and b == second
+      }
+  }
+}
+
+pub spec fn Joint.allows(self, box: Gearbox, speeds: [Ratio]) -> Bool {
+  match self {
+    :mesh(mesh) => motion.obeys_mesh(box, mesh, speeds)
+    :key(gear) => motion.turns_with_shaft(box, gear, speeds)
+    :clutch(clutch) => motion.obeys_clutch(box, clutch, speeds)
+  }
+}
+
+// Whether a link does just what the joint that it names does.
+pub spec fn Link.is_true_to(self, box: Gearbox, engaged: [Size]) -> Bool {
+  @joint.ties(box, engaged, @a, @b)
+    and every speeds: List<Ratio> { @allows(speeds) == @joint.allows(box, speeds) }
+}
+
 // However these links let the parts turn, `end` makes `ratio` turns for each turn of `start`.
 pub spec fn force(links: [Link], start: Int, end: Int, ratio: Ratio) -> Bool {
   every speeds: List<Ratio> {
@@ -43,8 +77,11 @@ pub fn links_of(box: Gearbox, engaged: [Size]) -> List<Link> {
     all_allow(result, speeds) == motion.is_possible(box, engaged, speeds)
   }
 
+  claim every link in result { link.is_true_to(box, engaged) }
+
   var links = List<Link>()
   for index, mesh in box.meshes {
+    invariant every link in links { link.is_true_to(box, engaged) }
     invariant every speeds: List<Ratio> {
       all_allow(links, speeds) == every done in 0..index { motion.obeys_mesh(box, done, speeds) }
     }
@@ -60,6 +97,7 @@ pub fn links_of(box: Gearbox, engaged: [Size]) -> List<Link> {
 
   spec meshes = links
   for index, gear in box.gears {
+    invariant every link in links { link.is_true_to(box, engaged) }
     invariant every speeds: List<Ratio> {
       all_allow(links, speeds)
         == (all_allow(meshes, speeds) and every done in 0..index {
@@ -74,6 +112,7 @@ pub fn links_of(box: Gearbox, engaged: [Size]) -> List<Link> {
 
   spec permanent = links
   for at, clutch in engaged {
+    invariant every link in links { link.is_true_to(box, engaged) }
     invariant every speeds: List<Ratio> {
       all_allow(links, speeds)
         == (all_allow(permanent, speeds)
@@ -134,16 +173,22 @@ pub fn Link.is_met_by(self, speeds: [Ratio]) -> Bool {
   a.top.mul_int(@a_factor).mul(b.bottom).compare(b.top.mul_int(@b_factor).mul(a.bottom)) == 0
 }
 
+pub spec fn allow_along(links: [Link], walk: [Size], speeds: [Ratio]) -> Bool {
+  every step in walk {
+    if step < links.size { links[step].allows(speeds) }
+  }
+}
+
 // Returns the turns that `end` makes for each turn of `start`, by a walk along these links.
 pub fn ratio_along(links: [Link], start: Int, walk: [Size], end: Int) -> Ratio {
   claim every speeds: List<Ratio> {
-    if all_allow(links, speeds) { has_ratio(speeds, start, end, result) }
+    if allow_along(links, walk, speeds) { has_ratio(speeds, start, end, result) }
   }
 
   var part = start, speed = Ratio.one()
   for step in walk {
     invariant every speeds: List<Ratio> {
-      if all_allow(links, speeds) { has_ratio(speeds, start, part, speed) }
+      if allow_along(links, walk, speeds) { has_ratio(speeds, start, part, speed) }
     }
 
     speed = links[step].pass_on(part, speed)

@@ -49,6 +49,17 @@ pub fn trace(box: Gearbox, engaged: [Size]) -> Flow {
       and (result.verdict is :neutral) == motion.is_free(box, engaged, box.output)
   }
 
+  // A lock's route has only joints that are in force, and they would jam even without the rest.
+  claim if result.verdict is :locked(conflict) {
+    not conflict.first.equals(conflict.second)
+      and (every joint in result.route {
+        any a: Int, b: Int { joint.ties(box, engaged, a, b) }
+      })
+      and every speeds: List<Ratio> {
+        any joint in result.route { not joint.allows(box, speeds) }
+      }
+  }
+
   links = linkage.links_of(box, engaged)
   forest = Forest.of(box, links)
   if worst_broken_link(box, links, forest) is some(broken) {
@@ -134,7 +145,8 @@ fn worst_broken_link(box: Gearbox, links: [Link], forest: Forest) -> Size? {
 // Every part on the loop has two speeds demanded of it, one from each side. This names the output
 // if it can, and otherwise the shaft that's farthest from the driver.
 fn find_conflict(box: Gearbox, links: [Link], driver: Int, circuit: Circuit) -> Conflict {
-  claim every speeds: List<Ratio> { not linkage.all_allow(links, speeds) }
+  claim not result.first.equals(result.second)
+  claim every speeds: List<Ratio> { not linkage.allow_along(links, circuit.walk, speeds) }
 
   walk = circuit.walk
   var parts: List<Int> = [driver]
@@ -152,7 +164,7 @@ fn find_conflict(box: Gearbox, links: [Link], driver: Int, circuit: Circuit) -> 
   first = linkage.ratio_along(links, driver, walk[..cut], part)
   second = linkage.ratio_along(links, driver, walk[cut..].reversed(), part)
   if first.equals(second) { panic("the two sides of a broken loop disagree") }
-  prove every speeds: List<Ratio> { not linkage.all_allow(links, speeds) } by {
+  prove every speeds: List<Ratio> { not linkage.allow_along(links, walk, speeds) } by {
     motion.same_fraction(
       speeds,
       driver,
