@@ -1,8 +1,10 @@
 // Follows the links outward from the input, and then through each group that it doesn't reach.
+part proofs/forest
+
 import ./gearbox { Gearbox }
-import ./linkage { Joint, Link, all_allow }
-import ./motion { has_ratio }
+import ./linkage { Joint, Link }
 import ./ratio { Ratio }
+import ./routes { joins, leads }
 
 // Each group of linked parts, as a tree from one root that's given a speed of 1.
 pub type Forest {
@@ -17,11 +19,6 @@ pub spec fn Forest.is_under(self, root: Int, part: Int) -> Bool {
   0 <= part < @roots.size and @roots[part] is some(own) and own == root
 }
 
-// No link leads out of this root's tree.
-pub spec fn Forest.is_closed(self, root: Int, links: [Link]) -> Bool {
-  every link in links { @is_under(root, link.a) == @is_under(root, link.b) }
-}
-
 // The links force each part in this root's tree to have the speed that's recorded.
 pub spec fn Forest.has_forced_speeds(self, root: Int, links: [Link]) -> Bool {
   every part in 0..@roots.size {
@@ -32,17 +29,14 @@ pub spec fn Forest.has_forced_speeds(self, root: Int, links: [Link]) -> Bool {
 }
 
 pub spec fn Forest.has_tree(self, root: Int, links: [Link]) -> Bool {
-  @is_under(root, root) and @is_closed(root, links) and @has_forced_speeds(root, links)
-}
-
-spec fn is_listed(touching: [List<Size>], part: Int, index: Int) -> Bool {
-  0 <= part < touching.size and any each in touching[part] { each == index }
-}
-
-spec fn lists_every_link(touching: [List<Size>], links: [Link]) -> Bool {
-  every index, link in links {
-    is_listed(touching, link.a, index) and is_listed(touching, link.b, index)
-  }
+  @is_under(root, root)
+    and lists_every_link(@touching, links)
+    and @depth(root) == 0
+    and @hangs_from(root, links)
+    and @has_forced_speeds(root, links)
+    and every link in links {
+      @extends(root, link.a, link.b) and @extends(root, link.b, link.a)
+    }
 }
 
 fn links_at_each_part(count: Int, links: [Link]) -> List<List<Size>> {
@@ -79,7 +73,7 @@ pub fn Forest.of(box: Gearbox, links: [Link]) -> Forest {
   forest.grow(box.input, links)
   forest.grow(box.output, links)
   for part in 0..count {
-    invariant forest.roots.size == forest.speeds.size == count
+    invariant forest.has_room_for(count)
     invariant lists_every_link(forest.touching, links) and forest.has_tree(box.input, links)
 
     forest.grow(part, links)
@@ -88,28 +82,9 @@ pub fn Forest.of(box: Gearbox, links: [Link]) -> Forest {
   forest
 }
 
-spec fn Forest.is_bare(self) -> Bool {
-  (every root in @roots { root is none })
-    and every speed in @speeds { speed.top.value() == speed.bottom.value() }
-}
-
-// It differs from `before` only in parts that had no root, and now have this one.
-spec fn Forest.grew_from(self, before: Forest, root: Int) -> Bool {
-  @touching == before.touching
-    and @roots.size == before.roots.size
-    and @speeds.size == before.speeds.size
-    and every part in 0..@roots.size {
-      if before.roots[part] is none {
-        @roots[part] is none or @is_under(root, part)
-      } else {
-        @roots[part] == before.roots[part] and identical(@speeds.get(part), before.speeds.get(part))
-      }
-    }
-}
-
 fn Forest.grow(edit self, root: Int, links: [Link]) {
-  proved require lists_every_link(@touching, links) and @roots.size == @speeds.size
-  claim @touching == old @touching and @roots.size == @speeds.size == old @roots.size
+  proved require lists_every_link(@touching, links) and @has_room_for(@roots.size)
+  claim @touching == old @touching and @has_room_for(old @roots.size)
   claim if (old self).is_bare() { @has_tree(root, links) }
   claim every other: Int {
     if (old self).has_tree(other, links) { @has_tree(other, links) }
@@ -123,34 +98,15 @@ fn Forest.grow(edit self, root: Int, links: [Link]) {
   while waiting.pop_front() is some(part) {
     invariant @grew_from(old self, root) and @is_under(root, root)
     invariant every each in waiting { @is_under(root, each) }
-    invariant if is_first { @has_forced_speeds(root, links) }
-    invariant if is_first {
-      every link in links {
-        (if @is_under(root, link.a) { @is_under(root, link.b) or waiting.items().has(link.a) })
-          and (if @is_under(root, link.b) {
-            @is_under(root, link.a) or waiting.items().has(link.b)
-          })
-      }
-    }
+    invariant if is_first { @is_growing(root, links, waiting.items()) }
 
     for at, index in copy @touching[part] {
       invariant @grew_from(old self, root) and @is_under(root, root) and @is_under(root, part)
       invariant every each in waiting { @is_under(root, each) }
-      invariant if is_first { @has_forced_speeds(root, links) }
-      invariant if is_first {
-        every link in links {
-          (if @is_under(root, link.a) {
-            link.a == part or @is_under(root, link.b) or waiting.items().has(link.a)
-          })
-            and (if @is_under(root, link.b) {
-              link.b == part or @is_under(root, link.a) or waiting.items().has(link.b)
-            })
-        }
-      }
-
+      invariant if is_first { @is_growing(root, links, [part] + waiting.items()) }
       invariant if is_first {
         every done in @touching[part][..at] {
-          done < links.size and @is_under(root, links[done].other_end(part))
+          done < links.size and @extends(root, part, links[done].other_end(part))
         }
       }
 
@@ -198,21 +154,89 @@ pub fn Forest.circuit(self, closing: Size, links: [Link]) -> Circuit {
 
 // Power divides among routes that are equally short, as with twin countershafts. Longer ones are
 // left out, since those would include each loose gear that only idles between the two.
-pub fn Forest.shortest_routes(self, output: Int, links: [Link]) -> List<Joint> {
+pub fn Forest.shortest_routes(self, input: Int, output: Int, links: [Link]) -> List<Joint> {
+  proved require @has_tree(input, links) and @is_under(input, output)
+  claim routes.are_shortest(links, result, input, output)
+
   var route = List<Joint>(), ends = Set.of([output])
+  spec var level = @depth(output)
   while not ends.is_empty() {
+    invariant level <= @depth(output)
+    invariant every part: Int {
+      ends.has(part) == (@depth(part) == level and @feeds(input, output, links, part))
+    }
+
+    invariant level < 0 or any part: Int { ends.has(part) }
+    invariant every joint in route { @carries(input, output, links, joint) }
+    invariant every link in links, near: Int, far: Int {
+      if @descends(input, link, near, far)
+          and @feeds(input, output, links, far)
+          and @depth(far) > level {
+        route.has(link.joint)
+      }
+    }
+
     var earlier = Set<Int>()
+    spec start = route
     for part in ends {
-      for index in @touching[part] {
+      invariant every joint in start { route.has(joint) }
+      invariant every joint in route { @carries(input, output, links, joint) }
+      invariant every near in earlier {
+        @depth(near) == level - 1 and @feeds(input, output, links, near)
+      }
+
+      invariant every link in links, near: Int, far: Int {
+        if @descends(input, link, near, far) and ends.has(far) and not _rest.has(far) {
+          route.has(link.joint) and earlier.has(near)
+        }
+      }
+
+      spec (route_before, earlier_before) = (route, earlier)
+      for at, index in @touching[part] {
+        invariant every joint in route_before { route.has(joint) }
+        invariant every near in earlier_before { earlier.has(near) }
+        invariant every joint in route { @carries(input, output, links, joint) }
+        invariant every near in earlier {
+          @depth(near) == level - 1 and @feeds(input, output, links, near)
+        }
+
+        invariant every done in @touching[part][..at], near: Int {
+          if @descends(input, links[done], near, part) {
+            route.has(links[done].joint) and earlier.has(near)
+          }
+        }
+
         other = links[index].other_end(part)
         if @depths[other] < @depths[part] {
+          proof feeds_upward(self, input, output, links, links[index], other, part)
           route.push(links[index].joint)
           _ = earlier.add(other)
         }
       }
     }
 
+    prove every near: Int {
+      if @depth(near) == level - 1 and @feeds(input, output, links, near) { earlier.has(near) }
+    } by {
+      feeds_downward(self, input, output, links, near)
+    }
+
+    prove every far in ends {
+      if level > 0 {
+        any near: Int { earlier.has(near) }
+      }
+    } by {
+      parent_is_linked(self, input, links, far)
+    }
+
     ends = earlier
+    spec level -= 1
+  }
+
+  prove every link in links {
+    routes.is_on_shortest(links, link, input, output) == @is_downhill(input, output, links, link)
+  } by {
+    downhill_is_shortest(self, input, output, links, link)
   }
 
   route

@@ -4,6 +4,7 @@ import ./gearbox { Gearbox }
 import ./linkage { Joint, Link }
 import ./motion { has_ratio, is_possible }
 import ./ratio { Ratio }
+import ./routes
 
 // Two different speeds that are demanded of one part, in turns for each turn of `driver`.
 pub data Conflict { part: Int, driver: Int, first: Ratio, second: Ratio }
@@ -49,6 +50,13 @@ pub fn trace(box: Gearbox, engaged: [Size]) -> Flow {
       and (result.verdict is :neutral) == motion.is_free(box, engaged, box.output)
   }
 
+  // A drive's route has every joint of every shortest way to the output, and no other.
+  claim if result.verdict is :drives(_) {
+    routes.are_shortest(linkage.links_of(box, engaged), result.route, box.input, box.output)
+  }
+
+  claim if result.verdict is :neutral { result.route.is_empty() }
+
   // A lock's route has only joints that are in force, and they would jam even without the rest.
   claim if result.verdict is :locked(conflict) {
     not conflict.first.equals(conflict.second)
@@ -89,7 +97,11 @@ pub fn trace(box: Gearbox, engaged: [Size]) -> Flow {
   if forest.roots[box.output] != box.input { return Flow { verdict: :neutral, route: [], turns } }
   walk = forest.walk_to(box.output, links)
   ratio = linkage.ratio_along(links, box.output, walk.reversed(), box.input)
-  Flow { verdict: :drives(ratio), route: forest.shortest_routes(box.output, links), turns }
+  Flow {
+    verdict: :drives(ratio),
+    route: forest.shortest_routes(box.input, box.output, links),
+    turns,
+  }
 }
 
 // The trees that the input isn't in could just as well all turn the other way.
