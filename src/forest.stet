@@ -123,10 +123,34 @@ fn Forest.grow(edit self, root: Int, links: [Link]) {
 
 // Returns the links that lead from a part's root to the part.
 pub fn Forest.walk_to(self, end: Int, links: [Link]) -> List<Size> {
+  claim every root: Int {
+    if @has_tree(root, links) and @is_under(root, end) {
+      every step in result {
+        step < links.size and routes.is_on_shortest(links, links[step], root, end)
+      }
+    }
+  }
+
   var walk = List<Size>(), part = end
   while @links_up[part] is some(index) {
+    invariant every root: Int {
+      if @has_tree(root, links) and @is_under(root, end) {
+        @feeds(root, end, links, part) and every step in walk {
+          step < links.size and @is_downhill(root, end, links, links[step])
+        }
+      }
+    }
+
     walk.push(index)
     part = links[index].other_end(part)
+  }
+
+  prove every link in links, root: Int {
+    if @has_tree(root, links) and @is_under(root, end) and @is_downhill(root, end, links, link) {
+      routes.is_on_shortest(links, link, root, end)
+    }
+  } by {
+    downhill_is_shortest(self, root, end, links, link)
   }
 
   walk.reversed()

@@ -53,6 +53,10 @@ pub spec fn Link.is_true_to(self, box: Gearbox, engaged: [Size]) -> Bool {
     and every speeds: List<Ratio> { @allows(speeds) == @joint.allows(box, speeds) }
 }
 
+pub spec fn has_joint(links: [Link], joint: Joint) -> Bool {
+  any link in links { link.joint == joint }
+}
+
 // However these links let the parts turn, `end` makes `ratio` turns for each turn of `start`.
 pub spec fn force(links: [Link], start: Int, end: Int, ratio: Ratio) -> Bool {
   every speeds: List<Ratio> {
@@ -78,9 +82,16 @@ pub fn links_of(box: Gearbox, engaged: [Size]) -> List<Link> {
   }
 
   claim every link in result { link.is_true_to(box, engaged) }
+  claim every joint: Joint, a: Int, b: Int {
+    if joint.ties(box, engaged, a, b) { has_joint(result, joint) }
+  }
 
   var links = List<Link>()
   for index, mesh in box.meshes {
+    invariant every done: Size {
+      if done < index { has_joint(links, :mesh(done)) }
+    }
+
     invariant every link in links { link.is_true_to(box, engaged) }
     invariant every speeds: List<Ratio> {
       all_allow(links, speeds) == every done in 0..index { motion.obeys_mesh(box, done, speeds) }
@@ -97,6 +108,11 @@ pub fn links_of(box: Gearbox, engaged: [Size]) -> List<Link> {
 
   spec meshes = links
   for index, gear in box.gears {
+    invariant meshes.is_prefix_of(links)
+    invariant every done: Size {
+      if done < index and not box.gears[done].is_loose { has_joint(links, :key(done)) }
+    }
+
     invariant every link in links { link.is_true_to(box, engaged) }
     invariant every speeds: List<Ratio> {
       all_allow(links, speeds)
@@ -112,6 +128,8 @@ pub fn links_of(box: Gearbox, engaged: [Size]) -> List<Link> {
 
   spec permanent = links
   for at, clutch in engaged {
+    invariant permanent.is_prefix_of(links)
+    invariant every done in engaged[..at] { has_joint(links, :clutch(done)) }
     invariant every link in links { link.is_true_to(box, engaged) }
     invariant every speeds: List<Ratio> {
       all_allow(links, speeds)

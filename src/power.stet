@@ -55,17 +55,27 @@ pub fn trace(box: Gearbox, engaged: [Size]) -> Flow {
     routes.are_shortest(linkage.links_of(box, engaged), result.route, box.input, box.output)
   }
 
+  // The route has no hole: its joints would give that ratio even without the rest.
+  claim if result.verdict is :drives(ratio) {
+    every speeds: List<Ratio> {
+      if every joint in result.route { joint.allows(box, speeds) } {
+        has_ratio(speeds, box.output, box.input, ratio)
+      }
+    }
+  }
+
+  // No route goes through an open clutch, or from a loose gear to its shaft without one.
+  claim every joint in result.route {
+    any a: Int, b: Int { joint.ties(box, engaged, a, b) }
+  }
+
   claim if result.verdict is :neutral { result.route.is_empty() }
 
-  // A lock's route has only joints that are in force, and they would jam even without the rest.
+  // A lock names two different speeds, and its route would jam even without the other joints.
   claim if result.verdict is :locked(conflict) {
-    not conflict.first.equals(conflict.second)
-      and (every joint in result.route {
-        any a: Int, b: Int { joint.ties(box, engaged, a, b) }
-      })
-      and every speeds: List<Ratio> {
-        any joint in result.route { not joint.allows(box, speeds) }
-      }
+    not conflict.first.equals(conflict.second) and every speeds: List<Ratio> {
+      any joint in result.route { not joint.allows(box, speeds) }
+    }
   }
 
   links = linkage.links_of(box, engaged)
