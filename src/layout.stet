@@ -78,6 +78,7 @@ fn surrounds(outer: Tube, inner: Tube) -> Bool {
 fn shafts_nest(box: Gearbox, layout: Layout) -> Bool {
   for index, shaft in box.shafts {
     tube = layout.tube(index)
+    if tube.radius < 0 or tube.right < tube.left { return false }
     var has_core = false
     for other_index, other_shaft in box.shafts {
       if other_index == index or other_shaft.axis != shaft.axis { continue }
@@ -90,7 +91,10 @@ fn shafts_nest(box: Gearbox, layout: Layout) -> Bool {
     }
 
     if has_core != (tube.radius > 0) { return false }
-    if shaft.core is some(core) and not surrounds(tube, layout.tube(core)) { return false }
+    some(core) = shaft.core else continue
+    if box.shafts[core].axis != shaft.axis or not surrounds(tube, layout.tube(core)) {
+      return false
+    }
   }
 
   true
@@ -99,10 +103,9 @@ fn shafts_nest(box: Gearbox, layout: Layout) -> Bool {
 // Whether a shaft runs all the way from `left` to `right` with no hollow one over it.
 fn is_exposed(box: Gearbox, layout: Layout, shaft: Size, left: Int, right: Int) -> Bool {
   tube = layout.tube(shaft)
-  for other, placed in layout.along.shafts {
-    is_outside =
-      box.shafts[other].axis == box.shafts[shaft].axis and placed.tube.radius > tube.radius
-    if is_outside and placed.tube.reaches_into(left, right) { return false }
+  for index, other in box.shafts {
+    is_outside = other.axis == box.shafts[shaft].axis and layout.tube(index).radius > tube.radius
+    if is_outside and layout.tube(index).reaches_into(left, right) { return false }
   }
 
   tube.left <= left and right <= tube.right
@@ -140,24 +143,36 @@ fn cuts(stick: Stick, tube: Tube, y: Int) -> Bool {
 
 // Each clutch, and the input and the output, can get at its shafts.
 fn clutches_are_clear(box: Gearbox, layout: Layout) -> Bool {
-  along = layout.along
-  var points: List<(Size, Int)> = [(box.input, along.input_x), (box.output, along.output_x)]
   for index, clutch in box.clutches {
-    match clutch.grip {
-      :gear(gear) => {
-        far_end = along.gears[gear].x
-          + along.gears[gear].side.sign * (gear_half_width + columns.collar_width)
-        points.push((box.gears[gear].shaft, far_end))
-      }
-      :shafts(a, b) => {
-        drum = along.drums.first_where(each => each.clutch == index) else return false
-        ends = (drum.left_shaft, drum.right_shaft)
-        if ends != (a, b) and ends != (b, a) { return false }
-        points.push((drum.left_shaft, drum.tube.left))
-        points.push((drum.right_shaft, drum.tube.right))
-      }
+    is_clear = match clutch.grip {
+      :gear(gear) => is_collar_clear(box, layout, gear)
+      :shafts(a, b) => is_drum_clear(box, layout, index, a, b)
     }
+
+    if not is_clear { return false }
   }
 
-  points.all(((shaft, x)) => is_exposed(box, layout, shaft, x, x))
+  (input_x, output_x) = (layout.along.input_x, layout.along.output_x)
+  is_exposed(box, layout, box.input, input_x, input_x)
+    and is_exposed(box, layout, box.output, output_x, output_x)
+}
+
+fn is_collar_clear(box: Gearbox, layout: Layout, gear: Size) -> Bool {
+  place = layout.along.gears[gear]
+  near = place.x + place.side.sign * gear_half_width
+  far = near + place.side.sign * columns.collar_width
+  is_exposed(box, layout, box.gears[gear].shaft, min(near, far), max(near, far))
+}
+
+fn is_drum_clear(box: Gearbox, layout: Layout, clutch: Size, a: Size, b: Size) -> Bool {
+  for drum in layout.along.drums {
+    if drum.clutch != clutch { continue }
+    ends = (drum.left_shaft, drum.right_shaft)
+    tube = drum.tube
+    if ends != (a, b) and ends != (b, a) { return false }
+    if not is_exposed(box, layout, drum.left_shaft, tube.left, tube.left) { return false }
+    if not is_exposed(box, layout, drum.right_shaft, tube.right, tube.right) { return false }
+  }
+
+  layout.along.drums.any(drum => drum.clutch == clutch)
 }

@@ -23,10 +23,12 @@ table Damage {
   sleeve_overhangs_its_core
   sleeve_is_solid
   solid_shafts_overlap
+  shaft_has_negative_radius
   gear_cuts_a_shaft
   gear_off_its_shaft
   drum_is_missing
   drum_misses_its_shaft
+  second_drum_misses_its_shaft
   input_off_its_shaft
 }
 
@@ -45,10 +47,15 @@ test "the check catches each kind of damage" {
     :sleeve_overhangs_its_core => along.shafts[2].tube.left = along.shafts[1].tube.left
     :sleeve_is_solid => along.shafts[2].tube.radius = 0
     :solid_shafts_overlap => along.shafts[0].tube.right = along.shafts[1].tube.left
+    :shaft_has_negative_radius => along.shafts[5].tube.radius = -6
     :gear_cuts_a_shaft => along.shafts[5].tube = Tube { left: 0, right: along.width, radius: 0 }
     :gear_off_its_shaft => along.shafts[5].tube.right = along.shafts[5].tube.left
     :drum_is_missing => _ = along.drums.pop()
     :drum_misses_its_shaft => along.drums[0].tube.right += 50
+    :second_drum_misses_its_shaft => along.drums.push(columns.Drum {
+      ..along.drums[0],
+      tube: Tube { left: -9, right: -5, radius: 24 },
+    })
     :input_off_its_shaft => along.input_x -= 1
   }
 
@@ -60,4 +67,14 @@ test "gears that touch without meshing are caught" {
   expect not only_meshes_touch([], sticks)
   expect only_meshes_touch([], [sticks[0], Stick { ..sticks[1], x: 17 }])
   expect only_meshes_touch([], [sticks[0], Stick { ..sticks[1], radius: 29 }])
+}
+
+test "a short sleeve that buries only the middle of a collar is caught" {
+  box = parse.read("shaft a\nshaft b around a\ninput a\noutput a\ngear g 20 loose on a\nclutch C g")
+  var layout = lay_out(box, 1)
+  gear = layout.along.gears[0]
+  middle = gear.x + gear.side.sign * (gear_half_width + columns.collar_width / 2)
+  layout.along.shafts[1].tube.left = middle - 2
+  layout.along.shafts[1].tube.right = middle + 2
+  expect not is_sound(box, layout)
 }
