@@ -3,6 +3,7 @@ import ./arrange
 import ./columns { Columns, Tube, gear_half_width }
 import ./gearbox { Gearbox, Mesh }
 import ./heights { Heights }
+import ./rules
 
 pub data Layout { along: Columns, across: Heights }
 
@@ -23,11 +24,15 @@ pub fn Layout.shaft_y(self, box: Gearbox, shaft: Size) -> Int {
   @across.axes[box.shafts[shaft].axis]
 }
 
+spec fn Stick.area(self) -> rules.Area {
+  rules.Area { left: @x - gear_half_width, right: @x + gear_half_width, y: @y, radius: @radius }
+}
+
 // The space between the rims of two gears in one column, which is 0 if they touch.
 pub fn Stick.gap_to(self, other: Stick) -> Int { (@y - other.y).abs() - @radius - other.radius }
 
 pub fn lay_out(box: Gearbox, effort: u16) -> Layout {
-  claim if succeeds { is_sound(box, result) }
+  claim if succeeds { rules.are_kept(box, result) }
 
   arrangement = arrange.arrange(box, effort)
   along = columns.place(box, arrangement)
@@ -41,7 +46,13 @@ pub fn lay_out(box: Gearbox, effort: u16) -> Layout {
 }
 
 fn is_sound(box: Gearbox, layout: Layout) -> Bool {
+  claim result == rules.are_kept(box, layout)
+
   sticks = List.filled_by(box.gears.size, gear => layout.stick(box, gear))
+  prove every gear in 0..box.gears.size {
+    sticks[gear].area() == rules.gear_area(box, layout, gear)
+  }
+
   meshes_line_up(box.meshes, sticks)
     and only_meshes_touch(box.meshes, sticks)
     and shafts_nest(box, layout)
@@ -56,6 +67,10 @@ fn meshes_line_up(meshes: [Mesh], sticks: [Stick]) -> Bool {
 }
 
 fn only_meshes_touch(meshes: [Mesh], sticks: [Stick]) -> Bool {
+  claim result == every a in 0..sticks.size, b in 0..a {
+    rules.are_meshed(meshes, a, b) or sticks[a].area().misses(sticks[b].area())
+  }
+
   for a in 0..sticks.size {
     for b in 0..a {
       are_apart =
@@ -76,11 +91,18 @@ fn surrounds(outer: Tube, inner: Tube) -> Bool {
 // Two shafts on an axis are apart, or one sticks out of both ends of the other. A hollow one has a
 // core, which is the designer's choice if there was one.
 fn shafts_nest(box: Gearbox, layout: Layout) -> Bool {
+  claim result == rules.shafts_nest(box, layout)
+
   for index, shaft in box.shafts {
+    invariant every done in 0..index { rules.nests(box, layout, done) }
+
     tube = layout.tube(index)
     if tube.radius < 0 or tube.right < tube.left { return false }
     var has_core = false
     for other_index, other_shaft in box.shafts {
+      invariant every done in 0..other_index { rules.share_well(box, layout, index, done) }
+      invariant has_core == any done in 0..other_index { rules.surrounds(box, layout, index, done) }
+
       if other_index == index or other_shaft.axis != shaft.axis { continue }
       other = layout.tube(other_index)
       if surrounds(tube, other) {
@@ -102,6 +124,8 @@ fn shafts_nest(box: Gearbox, layout: Layout) -> Bool {
 
 // Whether a shaft runs all the way from `left` to `right` with no hollow one over it.
 fn is_exposed(box: Gearbox, layout: Layout, shaft: Size, left: Int, right: Int) -> Bool {
+  claim result == rules.is_bare(box, layout, shaft, left, right)
+
   tube = layout.tube(shaft)
   for index, other in box.shafts {
     is_outside = other.axis == box.shafts[shaft].axis and layout.tube(index).radius > tube.radius
@@ -114,6 +138,8 @@ fn is_exposed(box: Gearbox, layout: Layout, shaft: Size, left: Int, right: Int) 
 // Each gear stands out from an exposed part of its shaft, and misses other axes' shafts and all
 // drums.
 fn gears_are_clear(box: Gearbox, layout: Layout) -> Bool {
+  claim result == every gear in 0..box.gears.size { rules.gear_is_clear(box, layout, gear) }
+
   for index, gear in box.gears {
     stick = layout.stick(box, index)
     (left, right) = (stick.x - gear_half_width, stick.x + gear_half_width)
@@ -143,6 +169,8 @@ fn cuts(stick: Stick, tube: Tube, y: Int) -> Bool {
 
 // Each clutch, and the input and the output, can get at its shafts.
 fn clutches_are_clear(box: Gearbox, layout: Layout) -> Bool {
+  claim result == rules.clutches_are_clear(box, layout)
+
   for index, clutch in box.clutches {
     is_clear = match clutch.grip {
       :gear(gear) => is_collar_clear(box, layout, gear)
@@ -165,6 +193,10 @@ fn is_collar_clear(box: Gearbox, layout: Layout, gear: Size) -> Bool {
 }
 
 fn is_drum_clear(box: Gearbox, layout: Layout, clutch: Size, a: Size, b: Size) -> Bool {
+  claim if clutch < box.clutches.size and box.clutches[clutch].grip == :shafts(a, b) {
+    result == rules.clutch_is_clear(box, layout, clutch)
+  }
+
   for drum in layout.along.drums {
     if drum.clutch != clutch { continue }
     ends = (drum.left_shaft, drum.right_shaft)

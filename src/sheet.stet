@@ -7,6 +7,7 @@ import ./highlight { Highlight, Tone }
 import ./layout { Layout }
 import ./power
 import ./report
+import ./rules
 import ./schematic
 import ./svg
 
@@ -54,6 +55,8 @@ fn speed_panel(box: Gearbox, layout: Layout, speed: Speed, width: Int) -> Panel 
 }
 
 pub fn draw(box: Gearbox, layout: Layout, speeds: [Speed]) -> Text {
+  proved require rules.are_kept(box, layout)
+
   var width = max(layout.along.width, least_width)
   panels = [plain_panel(box, not speeds.is_empty(), width)]
     + speeds.map(speed => speed_panel(box, layout, speed, width))

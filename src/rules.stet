@@ -1,0 +1,201 @@
+// The rules of a schematic, as facts about areas of the page, for claims to refer to. Nothing here
+// runs, and it shares no function with the check in layout.stet.
+import ./columns { Drum, Tube, collar_width, gear_half_width }
+import ./gearbox { Gearbox, Mesh }
+import ./layout { Layout }
+
+// A rectangle around an axis, with its edges.
+pub spec data Area { left: Int, right: Int, y: Int, radius: Int }
+
+pub spec fn Area.covers(self, x: Int, y: Int) -> Bool {
+  @left <= x <= @right and @y - @radius <= y <= @y + @radius
+}
+
+pub spec fn Area.is_beside(self, other: Area) -> Bool { @right < other.left or other.right < @left }
+
+pub spec fn Area.misses(self, other: Area) -> Bool {
+  @is_beside(other)
+    or @y + @radius < other.y - other.radius
+    or other.y + other.radius < @y - @radius
+}
+
+pub spec fn axis_of(box: Gearbox, shaft: Int) -> Int {
+  if 0 <= shaft < box.shafts.size { box.shafts[shaft].axis } else { -1 }
+}
+
+pub spec fn shaft_of(box: Gearbox, gear: Int) -> Int {
+  if 0 <= gear < box.gears.size { box.gears[gear].shaft } else { -1 }
+}
+
+pub spec fn axis_y(box: Gearbox, layout: Layout, shaft: Int) -> Int {
+  layout.across.axes.get(axis_of(box, shaft)) else 0
+}
+
+pub spec fn tube_area(tube: Tube, y: Int) -> Area {
+  Area { left: tube.left, right: tube.right, y, radius: tube.radius }
+}
+
+pub spec fn shaft_area(box: Gearbox, layout: Layout, shaft: Int) -> Area {
+  place = layout.along.shafts.get(shaft) else return Area { left: 0, right: 0, y: 0, radius: 0 }
+  tube_area(place.tube, axis_y(box, layout, shaft))
+}
+
+pub spec fn gear_area(box: Gearbox, layout: Layout, gear: Int) -> Area {
+  x = if layout.along.gears.get(gear) is some(place) { place.x } else { 0 }
+  Area {
+    left: x - gear_half_width,
+    right: x + gear_half_width,
+    y: axis_y(box, layout, shaft_of(box, gear)),
+    radius: layout.across.radii.get(gear) else 0,
+  }
+}
+
+pub spec fn are_meshed(meshes: [Mesh], a: Int, b: Int) -> Bool {
+  any mesh in meshes {
+    (mesh.a == a and mesh.b == b) or (mesh.a == b and mesh.b == a)
+  }
+}
+
+// Rule 1. Their rims may meet, but they don't overlap.
+pub spec fn meshes_line_up(box: Gearbox, layout: Layout) -> Bool {
+  every mesh in box.meshes {
+    lines_up(gear_area(box, layout, mesh.a), gear_area(box, layout, mesh.b))
+  }
+}
+
+pub spec fn lines_up(a: Area, b: Area) -> Bool {
+  a.left == b.left and (a.y + a.radius <= b.y - b.radius or b.y + b.radius <= a.y - a.radius)
+}
+
+// Rule 2.
+pub spec fn only_meshes_touch(box: Gearbox, layout: Layout) -> Bool {
+  every a in 0..box.gears.size, b in 0..box.gears.size {
+    a == b
+      or are_meshed(box.meshes, a, b)
+      or gear_area(box, layout, a).misses(gear_area(box, layout, b))
+  }
+}
+
+// Whether `outer` is a sleeve around `inner`, which sticks out of both its ends.
+pub spec fn surrounds(box: Gearbox, layout: Layout, outer: Int, inner: Int) -> Bool {
+  (sleeve, core) = (shaft_area(box, layout, outer), shaft_area(box, layout, inner))
+  axis_of(box, outer) == axis_of(box, inner)
+    and core.radius < sleeve.radius
+    and core.left < sleeve.left
+    and sleeve.right < core.right
+}
+
+// Two shafts on an axis stand end to end, or one is around the other.
+pub spec fn share_well(box: Gearbox, layout: Layout, a: Int, b: Int) -> Bool {
+  a == b
+    or axis_of(box, a) != axis_of(box, b)
+    or shaft_area(box, layout, a).is_beside(shaft_area(box, layout, b))
+    or surrounds(box, layout, a, b)
+    or surrounds(box, layout, b, a)
+}
+
+// The start of rule 3. A shaft is hollow just when it has another inside it.
+pub spec fn shafts_nest(box: Gearbox, layout: Layout) -> Bool {
+  every shaft in 0..box.shafts.size { nests(box, layout, shaft) }
+}
+
+pub spec fn nests(box: Gearbox, layout: Layout, shaft: Int) -> Bool {
+  area = shaft_area(box, layout, shaft)
+  area.left <= area.right
+    and area.radius >= 0
+    and (area.radius > 0)
+      == (any inner in 0..box.shafts.size { surrounds(box, layout, shaft, inner) })
+    and (every other in 0..box.shafts.size { share_well(box, layout, shaft, other) })
+    and (if box.shafts.get(shaft)?.core is some(core) { surrounds(box, layout, shaft, core) })
+}
+
+// The shaft runs from `left` to `right`, and no wider one on its axis reaches in between.
+pub spec fn is_bare(box: Gearbox, layout: Layout, shaft: Int, left: Int, right: Int) -> Bool {
+  own = shaft_area(box, layout, shaft)
+  own.left <= left and right <= own.right and every other in 0..box.shafts.size {
+    axis_of(box, other) != axis_of(box, shaft)
+      or shaft_area(box, layout, other).radius <= own.radius
+      or shaft_area(box, layout, other).is_beside(Area { ..own, left, right })
+  }
+}
+
+// Rule 3 for a gear: it isn't buried, and cuts no other axis's shaft and no clutch's drum.
+pub spec fn gear_is_clear(box: Gearbox, layout: Layout, gear: Int) -> Bool {
+  (area, shaft) = (gear_area(box, layout, gear), shaft_of(box, gear))
+  area.radius > shaft_area(box, layout, shaft).radius
+    and is_bare(box, layout, shaft, area.left, area.right)
+    and (every other in 0..box.shafts.size {
+      axis_of(box, other) == axis_of(box, shaft) or area.misses(shaft_area(box, layout, other))
+    })
+    and every drum in layout.along.drums {
+      area.misses(tube_area(drum.tube, axis_y(box, layout, drum.left_shaft)))
+    }
+}
+
+// The room beside a loose gear in which its clutch slides.
+pub spec fn collar_area(box: Gearbox, layout: Layout, gear: Int) -> Area {
+  area = gear_area(box, layout, gear)
+  if layout.along.gears.get(gear) is some(place) and place.side is :left {
+    Area { ..area, left: area.left - collar_width, right: area.left }
+  } else {
+    Area { ..area, left: area.right, right: area.right + collar_width }
+  }
+}
+
+pub spec fn stands_on(box: Gearbox, layout: Layout, drum: Drum, a: Int, b: Int) -> Bool {
+  ((drum.left_shaft == a and drum.right_shaft == b)
+      or (drum.left_shaft == b and drum.right_shaft == a))
+    and is_bare(box, layout, drum.left_shaft, drum.tube.left, drum.tube.left)
+    and is_bare(box, layout, drum.right_shaft, drum.tube.right, drum.tube.right)
+}
+
+// Rule 3 for a clutch: it isn't buried on any shaft that it holds.
+pub spec fn clutch_is_clear(box: Gearbox, layout: Layout, clutch: Int) -> Bool {
+  if not 0 <= clutch < box.clutches.size { return false }
+  match box.clutches[clutch].grip {
+    :gear(gear) => {
+      area = collar_area(box, layout, gear)
+      is_bare(box, layout, shaft_of(box, gear), area.left, area.right)
+    }
+    :shafts(a, b) => (any drum in layout.along.drums { drum.clutch == clutch })
+      and every drum in layout.along.drums {
+        drum.clutch != clutch or stands_on(box, layout, drum, a, b)
+      }
+  }
+}
+
+// Nor is the flange of the input or the output.
+pub spec fn clutches_are_clear(box: Gearbox, layout: Layout) -> Bool {
+  (every clutch in 0..box.clutches.size { clutch_is_clear(box, layout, clutch) })
+    and is_bare(box, layout, box.input, layout.along.input_x, layout.along.input_x)
+    and is_bare(box, layout, box.output, layout.along.output_x, layout.along.output_x)
+}
+
+pub spec fn are_kept(box: Gearbox, layout: Layout) -> Bool {
+  meshes_line_up(box, layout)
+    and only_meshes_touch(box, layout)
+    and shafts_nest(box, layout)
+    and (every gear in 0..box.gears.size { gear_is_clear(box, layout, gear) })
+    and clutches_are_clear(box, layout)
+}
+
+// What the rules are for, said of single points. No two gears share one, unless they mesh.
+pub proof fn no_gears_clash(box: Gearbox, layout: Layout, a: Int, b: Int, x: Int, y: Int) {
+  require are_kept(box, layout) and 0 <= a < b < box.gears.size
+  require gear_area(box, layout, a).covers(x, y) and gear_area(box, layout, b).covers(x, y)
+  claim are_meshed(box.meshes, a, b)
+}
+
+// A gear shares a point only with its own shaft, and those that run through that one's hollow.
+pub proof fn no_shaft_hits_a_gear(
+  box: Gearbox,
+  layout: Layout,
+  gear: Int,
+  shaft: Int,
+  x: Int,
+  y: Int,
+) {
+  require are_kept(box, layout) and 0 <= gear < box.gears.size and 0 <= shaft < box.shafts.size
+  require gear_area(box, layout, gear).covers(x, y) and shaft_area(box, layout, shaft).covers(x, y)
+  claim shaft == shaft_of(box, gear) or surrounds(box, layout, shaft_of(box, gear), shaft)
+}
