@@ -4,6 +4,7 @@ import ./gearbox { Gearbox }
 import ./layout { Layout }
 import ./linkage { Joint }
 import ./power { Flow }
+import ./ratio { Ratio }
 
 pub table Tone | color: Literal | line_width: F64 {
   plain        | "#1f2933"      | 2.0
@@ -36,7 +37,22 @@ pub fn plain(box: Gearbox) -> Highlight {
   }
 }
 
+// Whether a look gives the way that this part turns, or gives none if it isn't driven.
+pub spec fn Look.shows(self, turns: [Ratio?], part: Int) -> Bool {
+  0 <= part < turns.size
+    and @direction == if turns[part] is some(speed) { speed.top.value().sign() } else { 0 }
+}
+
+pub spec fn Highlight.shows_directions(self, box: Gearbox, turns: [Ratio?]) -> Bool {
+  (every gear, look in @gears { look.shows(turns, box.shafts.size + gear) })
+    and @terminals.0.shows(turns, box.input)
+    and @terminals.1.shows(turns, box.output)
+}
+
 pub fn of_speed(box: Gearbox, layout: Layout, engaged: [Size], flow: Flow) -> Highlight {
+  claim result.gears.size == flow.turns.size - box.shafts.size
+  claim result.shows_directions(box, flow.turns)
+
   looks = flow.turns.map(turns => match turns {
     some(speed) => Look { tone: :idle, direction: if speed.is_negative() { -1 } else { 1 } }
     none => Look { tone: :still }
@@ -52,7 +68,13 @@ pub fn of_speed(box: Gearbox, layout: Layout, engaged: [Size], flow: Flow) -> Hi
     terminals: (looks[box.input], looks[box.output]),
   }
 
-  for joint in flow.route { lit.add_joint(box, layout, joint) }
+  for joint in flow.route {
+    invariant lit.gears.size == flow.turns.size - box.shafts.size
+    invariant lit.shows_directions(box, flow.turns)
+
+    lit.add_joint(box, layout, joint)
+  }
+
   match flow.verdict {
     :drives(_) => {
       lit.add_input(box, layout)

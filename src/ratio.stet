@@ -42,7 +42,11 @@ pub fn Ratio.equals(self, other: Ratio) -> Bool {
   @top.mul(other.bottom).compare(other.top.mul(@bottom)) == 0
 }
 
-pub fn Ratio.is_negative(self) -> Bool { @top.negative }
+pub fn Ratio.is_negative(self) -> Bool {
+  claim result == (@top.value() < 0)
+
+  @top.negative
+}
 
 pub spec fn Ratio.opposite(self) -> Ratio {
   claim result.top.value() == -@top.value() and result.bottom.value() == @bottom.value()
