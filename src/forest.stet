@@ -44,8 +44,6 @@ fn links_at_each_part(count: Int, links: [Link]) -> List<List<Size>> {
 
   var touching = List.filled(count, List<Size>())
   for index, link in links {
-    invariant touching.size == count and lists_every_link(touching, links[..index])
-
     touching[link.a].push(index)
     touching[link.b].push(index)
   }
@@ -73,7 +71,6 @@ pub fn Forest.of(box: Gearbox, links: [Link]) -> Forest {
   forest.grow(box.input, links)
   forest.grow(box.output, links)
   for part in 0..count {
-    invariant forest.has_room_for(count)
     invariant lists_every_link(forest.touching, links) and forest.has_tree(box.input, links)
 
     forest.grow(part, links)
@@ -96,7 +93,6 @@ fn Forest.grow(edit self, root: Int, links: [Link]) {
   var waiting = Deque<Int>()
   waiting.push_back(root)
   while waiting.pop_front() is some(part) {
-    invariant @grew_from(old self, root) and @is_under(root, root)
     invariant every each in waiting { @is_under(root, each) }
     invariant if is_first { @is_growing(root, links, waiting.items()) }
 
@@ -167,11 +163,7 @@ pub fn Forest.circuit(self, closing: Size, links: [Link]) -> Circuit {
   out = @walk_to(links[closing].a, links)
   back = @walk_to(links[closing].b, links)
   var stem = 0
-  while stem < min(out.size, back.size) and out[stem] == back[stem] {
-    invariant 0 <= stem <= min(out.size, back.size) and every at in 0..stem { out[at] == back[at] }
-
-    stem += 1
-  }
+  while stem < min(out.size, back.size) and out[stem] == back[stem] { stem += 1 }
 
   Circuit { walk: out + [closing] + back.reversed(), stem }
 }

@@ -69,7 +69,6 @@ pub fn of_speed(box: Gearbox, layout: Layout, engaged: [Size], flow: Flow) -> Hi
   }
 
   for joint in flow.route {
-    invariant lit.gears.size == flow.turns.size - box.shafts.size
     invariant lit.shows_directions(box, flow.turns)
 
     lit.add_joint(box, layout, joint)

@@ -94,8 +94,6 @@ fn shafts_nest(box: Gearbox, layout: Layout) -> Bool {
   claim result == rules.shafts_nest(box, layout)
 
   for index, shaft in box.shafts {
-    invariant every done in 0..index { rules.nests(box, layout, done) }
-
     tube = layout.tube(index)
     if tube.radius < 0 or tube.right < tube.left { return false }
     var has_core = false

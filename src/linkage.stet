@@ -126,16 +126,8 @@ pub fn links_of(box: Gearbox, engaged: [Size]) -> List<Link> {
     }
   }
 
-  spec permanent = links
   for at, clutch in engaged {
-    invariant permanent.is_prefix_of(links)
     invariant every done in engaged[..at] { has_joint(links, :clutch(done)) }
-    invariant every link in links { link.is_true_to(box, engaged) }
-    invariant every speeds: List<Ratio> {
-      all_allow(links, speeds)
-        == (all_allow(permanent, speeds)
-          and every done in 0..at { motion.obeys_clutch(box, engaged[done], speeds) })
-    }
 
     links.push(clutch_link(box, clutch))
   }

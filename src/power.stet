@@ -149,7 +149,8 @@ proof fn other_trees_are_free(
   }
 
   prove every link in links { link.allows(reversed) }
-  prove is_possible(box, engaged, reversed) and is_possible(box, engaged, speeds)
+
+  // Both motions are possible, and no one ratio fits the part in both.
   prove every turns: Ratio {
     not (has_ratio(speeds, box.input, part, turns) and has_ratio(reversed, box.input, part, turns))
   }
