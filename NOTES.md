@@ -5,6 +5,7 @@
 - **Who decides which shaft is hollow?** The spec doesn't say. The designer may (`around`), or may say only that two shafts share an axis (`with`) and leave it to the program.
 - **Can a clutch join two shafts?** The spec's clutches lock a loose gear to its shaft. A direct top gear and a dual clutch need one between two shafts on an axis, so that's allowed too.
 - **Is a jam that the input doesn't reach "locked"?** Taken as yes: those shafts can't turn, even though the input can.
+- **Is a jam among loose gears "locked"?** The spec and rule 5 speak of two speeds of one shaft, but three loose gears in a ring jam with no shaft involved. Taken as yes, with a gear counted as a shaft.
 - **Must gears that mesh also touch?** The spec only says that they line up, and some can't touch on a flat page. They touch wherever the program finds room, and are otherwise tied by a dashed line.
 
 ## Rules that must always hold

@@ -58,19 +58,30 @@ lined up and tied with a dashed line.
 **Proved,** for every gearbox and clutch combination for which the program gives an answer:
 - However the gearbox turns, its input and output have exactly the ratio that's worked out, sign included.
 - A combination is found to be locked just when there's no way for all its shafts and gears to turn.
+- Otherwise it's found to be in neutral just when the input's speed doesn't settle the output's.
+- Each gear, and the input and the output, is given the direction that the input turns it in. It's given none just when it's free of the input, or the gearbox is locked.
+- A route is made of meshes, fixed gears and engaged clutches. A drive's has all of those that are on a shortest way from input to output, and no others, and they'd give the ratio by themselves. Neutral has none. A lock's would jam by itself.
 
-Those proofs rest on a few tests that the program makes on every call, such as that a route really
-leads to its end. It would stop with a panic if one failed.
+Those proofs stop at the numbers and lists that the picture is drawn from. They rest on a few tests
+that the program makes on every call: that a walk really leads to its end, that a fraction reduces
+exactly, and that the two speeds which a lock names differ. It would stop with a panic if one failed.
+src/motion.stet and src/routes.stet define their terms.
 
 **Checked on every run,** before anything is drawn: meshing gears line up, and others don't touch.
-Hollow shafts nest and bury no gear or clutch, and no gear cuts another shaft. It's proved that no
-layout skips this check. The check itself is tested on damaged layouts.
+Hollow shafts nest and bury no gear or clutch, and no gear cuts another shaft. src/rules.stet states
+these rules for the space that each part is given. It's proved that the check passes just the layouts
+that keep them, and that no sheet is drawn from any other. It isn't proved that the program's layouts
+always pass, and it would panic on one that didn't.
 
-**Only tested:** reading the description; telling neutral from a drive; the route, the arrows and the
-two speeds that a lock names; finding the speeds; that an arrangement is found when there is one, and
-is tidy; lowest terms; and turning all this into text and SVG. The motion is compared with a solver of
-equations, and the searches with trying everything, on random gearboxes. test/pictures.py reads the
-SVG back and measures it.
+**Only tested:** reading the description; finding the speeds; that an arrangement is found when there
+is one, passes the check and is tidy; that a lock names the right part and speeds, and that its route
+has nothing to spare; lowest terms; and turning all this into text and SVG. That includes the arrows,
+the colors, the bold stretches of shaft, and keeping each part inside its space.
+
+The motion is compared with a solver of equations, and the searches with trying everything, on random
+gearboxes. test/pictures.py, which needs Python 3.10 or later, reads back the SVG of the examples and
+of 300 random gearboxes. In every copy it compares the ratio or lock, the arrows, the clutches and the
+highlighting with a model of its own. In each sheet's first three it measures the gears and shafts too.
 
 Real gearboxes take a moment, and a chain of 1,000 shafts about a second. With dozens of hollow
 shafts tangled together, the search may give up. It says so, and `--effort N` gives it longer.
