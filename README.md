@@ -80,7 +80,7 @@ the colors, the bold stretches of shaft, and keeping each part inside its space.
 
 The motion is compared with a solver of equations, and the searches with trying everything, on random
 gearboxes. test/pictures.py, which needs Python 3.10 or later, reads back the SVG of the examples and
-of 300 random gearboxes. In every copy it compares the ratio or lock, the arrows, the clutches and the
+of some 300 random gearboxes. In every copy it compares the ratio or lock, the arrows, the clutches and the
 highlighting with a model of its own. In each sheet's first three it measures the gears and shafts too.
 
 Real gearboxes take a moment, and a chain of 1,000 shafts about a second. With dozens of hollow
