@@ -60,6 +60,14 @@ test "each refusal has its message and exit code" with scenarios {
   })
 }
 
+test "a description that arrives on standard input isn't overwritten" with scenarios {
+  with_tool(() => {
+    expect run_command("-o five", input: samples.five_speed)
+      == refusal(2, "--out would overwrite the gearbox's description")
+    expect read_file("five") == samples.five_speed
+  })
+}
+
 test "the picture has every part, with names escaped" with scenarios {
   with_tool(() => {
     picture = run_command("", input: samples.five_speed.replace("head", "<b>&")).stdout
