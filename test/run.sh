@@ -31,6 +31,36 @@ expect_exit 1 "$PROGRAM" latin.box -o dual.svg
 expect_text err "isn't UTF-8"
 expect_text dual.svg 'Speed R: ratio -1587/143'
 
+# However the description arrives, and whatever name --out has for it, it survives.
+cp "$examples/five-speed.box" own.box
+ln -s own.box soft.box
+ln own.box hard.box
+for out in own.box "$PWD/own.box" soft.box hard.box; do
+  for run in \
+    '"$PROGRAM" own.box -o "$1"' \
+    '"$PROGRAM" soft.box --table -o "$1"' \
+    '"$PROGRAM" /dev/stdin -o "$1" < own.box' \
+    '"$PROGRAM" -o "$1" < own.box' \
+    'cat own.box | "$PROGRAM" -o "$1"' \
+    'cat own.box | "$PROGRAM" /dev/stdin --table -o "$1"'
+  do
+    expect_exit 2 sh -c "$run" sh "$out"
+    expect_text err "would overwrite the gearbox's description"
+    cmp "$out" "$examples/five-speed.box"
+  done
+done
+
+# Any other file is replaced, even one of the same size, and a named pipe is only written.
+tr a b < own.box > other.txt
+expect_exit 0 "$PROGRAM" --table -o other.txt < own.box
+expect_text other.txt '527/147'
+
+mkfifo pipe
+timeout 20 cat pipe > piped.txt &
+expect_exit 0 "$PROGRAM" --table -o pipe < own.box
+wait
+cmp piped.txt other.txt
+
 expect_exit 2 "$PROGRAM" missing
 expect_text err 'no such file or folder'
 
