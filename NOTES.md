@@ -27,4 +27,4 @@
 - All gears are external and all axes are parallel and fixed: there are no planetary sets, bevels or brakes.
 - Two clutches that lock the same parts, and a mesh that's listed twice, are mistakes.
 - The same description and options always give the same picture.
-- `--out` never replaces the description, and leaves an old file alone if the run fails.
+- `--out` never replaces a file that holds just the description that was read, however that arrived, so an exact copy is refused too. It leaves an old file alone if the run fails.

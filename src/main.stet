@@ -43,9 +43,9 @@ type Failure { trouble: Trouble, message: Text }
 
 fn bad_request(message: Str) -> Failure { Failure { trouble: :bad_request, message } }
 
-fn read_gearbox(file: cli.File?) -> Gearbox {
-  bytes = io.reader_or_stdin(file?.path()).read_all() catch e { fail bad_request("{e}") }
-  text = bytes.utf8() else fail Failure { trouble: :bad_gearbox, message: "the input isn't UTF-8" }
+fn read_gearbox(description: [u8]) -> Gearbox {
+  text = description.utf8()
+    else fail Failure { trouble: :bad_gearbox, message: "the input isn't UTF-8" }
   parse.read(text) catch e {
     place = if e.line is some(line) { "line {line}: " } else { "" }
     fail Failure { trouble: :bad_gearbox, message: "{place}{e.message}" }
@@ -104,15 +104,29 @@ fn lay_out(box: Gearbox, effort: Effort) -> Layout {
   }
 }
 
+// A pipe doesn't say which file it comes from, so the description is known by its bytes.
+fn holds(path: Path, description: [u8]) -> Bool {
+  stat = io.stat(path) else return false
+  stat.kind is :file and stat.size == description.size and io.read(path) == description
+}
+
+fn lost_output(error: io.Error) -> Failure {
+  Failure { trouble: :lost_output, message: "couldn't write the output: {error}" }
+}
+
 fn run(options: Options) {
-  if options.file is some(source) and options.out is some(target) {
-    is_same = io.is_same_file(source.path(), target.path()) catch e { fail bad_request("{e}") }
-    if is_same {
+  description = io.reader_or_stdin(options.file?.path()).read_all() catch e {
+    fail bad_request("{e}")
+  }
+
+  box = read_gearbox(description)
+  if options.out is some(out) {
+    is_description = holds(out.path(), description) catch e { fail lost_output(e) }
+    if is_description {
       fail bad_request("--out would overwrite the gearbox's description")
     }
   }
 
-  box = read_gearbox(options.file)
   chosen = chosen_speeds(box, options)
   text = if options.table {
     report.ratio_table(box, chosen)
@@ -120,9 +134,7 @@ fn run(options: Options) {
     sheet.draw(box, lay_out(box, options.effort), chosen)
   }
 
-  io.save_or_print(options.out?.path(), add => add(text)) catch e {
-    fail Failure { trouble: :lost_output, message: "couldn't write the output: {e}" }
-  }
+  io.save_or_print(options.out?.path(), add => add(text)) catch e { fail lost_output(e) }
 }
 
 fn main() -> u8 {
