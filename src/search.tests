@@ -93,3 +93,20 @@ test "an order is found for tangles of hollow shafts that are beyond any real ge
   set_time_limit(120s)
   for seed in 0..100 { _ = solve(planted(seed, 5, 40), plenty) }
 }
+
+// Three shafts in a row, driven from one to the next by sleeves that each have a clutch pack.
+fn powershift(packs: Int, relation: Str) -> Text {
+  var text = "shaft A\nshaft B\nshaft C\ninput A\noutput C\n", clutches = ["", ""] + List<Text>()
+  for i in 0..packs {
+    (own, next) = if i % 2 == 0 { ("A", "B") } else { ("B", "C") }
+    text.add("shaft h{i} {relation} {own}\n")
+    text.add("gear a{i} {20 + i} on h{i}\ngear b{i} 40 on {next}\nmesh a{i} b{i}\n")
+    clutches[i % 2].add("clutch K{i} h{i} {own}\n")
+  }
+
+  text + clutches.join("")
+}
+
+test "a powershift gearbox with eight clutch packs can be built" {
+  _ = solve(powershift(8, "with"), plenty)
+}
