@@ -110,3 +110,46 @@ fn powershift(packs: Int, relation: Str) -> Text {
 test "a powershift gearbox with eight clutch packs can be built" {
   _ = solve(powershift(8, "with"), plenty)
 }
+
+// The power zigzags through clusters on two axes, and every other one can drive the output.
+fn meander(clusters: Int, relation: Str) -> Text {
+  var text = "shaft c0\nshaft feed\ninput c0\noutput feed\n"
+  for i in 1..=clusters {
+    text.add("shaft c{i} {relation} {if i % 2 == 0 { "c0" } else { "feed" }}\n")
+    text.add("gear a{i} 20 on c{i - 1}\ngear b{i} 40 on c{i}\nmesh a{i} b{i}\n")
+    if i % 2 == 1 { text.add("clutch K{i} c{i} feed\n") }
+  }
+
+  text
+}
+
+// Range groups stand end to end, and each drives the next directly or through its own layshaft.
+fn ranges(groups: Int, relation: Str) -> Text {
+  var text = "shaft m0\nshaft l0\ninput m0\n"
+  for i in 1..=groups {
+    text.add("shaft m{i} with m0\nshaft l{i} {relation} l0\nclutch D{i} m{i - 1} m{i}\n")
+    text.add("gear a{i} 20 on m{i - 1}\ngear b{i} 30 on l{i}\nmesh a{i} b{i}\n")
+    text.add("gear c{i} 20 on l{i}\ngear d{i} 30 loose on m{i}\nmesh c{i} d{i}\n")
+  }
+
+  text + "output m{groups}\n"
+}
+
+// The same gearbox, with its gears and its clutches listed in another order.
+fn relisted(text: Str, seed: Int) -> Text {
+  var rng = random.new(seed), lines = text.lines()
+  rng.shuffle(edit lines)
+  of_kind =
+    ["gear", "mesh", "clutch"].flat_map(kind => lines.filter(line => line.starts_with(kind)))
+  (text.lines().filter(line => not of_kind.has(line)) + of_kind).join("\n")
+}
+
+test "each common design can be built at any real size, in whatever order it's listed" {
+  set_time_limit(120s)
+  relation = each("with", "around")
+  for size in 2..=20 {
+    for text in [powershift(size, relation), meander(size, relation), ranges(size / 2, relation)] {
+      for seed in 0..10 { _ = solve(relisted(text, seed), plenty) }
+    }
+  }
+}
