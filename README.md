@@ -83,5 +83,6 @@ gearboxes. test/pictures.py, which needs Python 3.10 or later, reads back the SV
 of some 300 random gearboxes. In every copy it compares the ratio or lock, the arrows, the clutches and the
 highlighting with a model of its own. In each sheet's first three it measures the gears and shafts too.
 
-Real gearboxes take a moment, and a chain of 1,000 shafts about a second. With dozens of hollow
-shafts tangled together, the search may give up. It says so, and `--effort N` gives it longer.
+Real gearboxes take a moment, and a chain of 1,000 shafts about a second. The search may give up
+on dozens of hollow shafts tangled together, or on as few as six if clutches join most pairs of them.
+It says so, and `--effort N` gives it longer.

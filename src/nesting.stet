@@ -92,6 +92,24 @@ pub fn Nesting.is_harmless(self, box: Gearbox, station: Station) -> Bool {
   })
 }
 
+// How many more shafts and drums would be open after this station than before it.
+pub fn Nesting.growth(self, box: Gearbox, station: Station) -> Int {
+  var growth = 0
+  for shaft in station.shafts {
+    var next: Size? = shaft
+    while next is some(layer) {
+      if @spans[layer] is none { growth += 1 }
+      if @stations_left[layer] == 1 { growth -= 1 }
+      next = box.shafts[layer].core
+    }
+
+    :foot(clutch) = station.purpose else continue
+    growth += if @axes[box.shafts[shaft].axis].open_drums.has(clutch) { -1 } else { 1 }
+  }
+
+  growth
+}
+
 // The caller has checked `can_place`.
 pub fn Nesting.place(edit self, box: Gearbox, station: Station) {
   for shaft in station.shafts {

@@ -1,5 +1,6 @@
 // Finds an order of stations that can be built, or shows that there's none.
 import graph
+import random
 import ./gearbox { Gearbox }
 import ./nesting { Nesting }
 import ./stations { Station }
@@ -8,7 +9,13 @@ pub type NoOrder =
   | impossible(List<Size>)  // These shafts can't all be nested.
   | gave_up
 
-type Search { work_left: Int, dead_ends: Set<List<List<Size>>> = Set() }
+type Search {
+  work_left: Int,
+  tries_left: Int = 0,  // In this round.
+  dead_ends: Set<List<List<Size>>> = Set(),
+}
+
+type RoundIsOver {}
 
 // A partial order, and the stations of the current tangle that it still lacks.
 type Attempt { nesting: Nesting, order: List<Size>, waiting: List<Size> }
@@ -20,7 +27,7 @@ pub fn buildable_order(box: Gearbox, all: [Station], work: Int) -> List<Size> {
   var attempt = Attempt { nesting: empty, order: [], waiting: [] }
   for tangle in tangles(box, all, empty) {
     attempt.waiting = tangle
-    attempt = search.finish(box, all, attempt) else {
+    attempt = search.untangle(box, all, attempt) else {
       shafts = Set.of(tangle.flat_map(index => all[index].shafts)).keys().sorted()
       fail NoOrder.impossible(shafts.filter(s => empty.is_shared(box.shafts[s].axis)))
     }
@@ -55,16 +62,31 @@ fn tangles(box: Gearbox, all: [Station], nesting: Nesting) -> List<List<Size>> {
   [free] + by_root.values()
 }
 
+// One bad choice early on can take very long to undo. So the search goes in longer and longer
+// rounds, which each start afresh and break ties another way, but remember the dead ends.
+fn Search.untangle(edit self, box: Gearbox, all: [Station], take start: Attempt) -> Attempt? {
+  var rng = random.new(1), round = 0
+  loop {
+    round += 1
+    @tries_left = (2 + round) * start.waiting.size
+    return @finish(box, all, start) catch RoundIsOver(_) {
+      rng.shuffle(edit start.waiting)
+      continue
+    }
+  }
+}
+
 fn Search.finish(edit self, box: Gearbox, all: [Station], take attempt: Attempt) -> Attempt? {
   while attempt.place_harmless(box, all) {}
   if attempt.waiting.is_empty() { return attempt }
-  state = attempt.nesting.open_parts() + [attempt.waiting]
+  state = attempt.nesting.open_parts() + [attempt.waiting.sorted()]
   if @dead_ends.has(state) { return none }
 
-  for index in attempt.waiting {
-    if not attempt.nesting.can_place(box, all[index]) { continue }
+  for index in attempt.choices(box, all) {
     @work_left -= all.size
+    @tries_left -= 1
     if @work_left < 0 { fail NoOrder.gave_up }
+    if @tries_left < 0 { fail RoundIsOver {} }
 
     var next = copy attempt
     next.place(box, all, index)
@@ -73,6 +95,16 @@ fn Search.finish(edit self, box: Gearbox, all: [Station], take attempt: Attempt)
 
   _ = @dead_ends.add(state)
   none
+}
+
+// The stations that can come next, with the most promising first. Whatever is left open gets in the
+// way of the rest, and a drum most of all, since no gear fits inside it.
+fn Attempt.choices(self, box: Gearbox, all: [Station]) -> List<Size> {
+  @waiting
+    .filter(index => @nesting.can_place(box, all[index]))
+    .map(index => (@nesting.growth(box, all[index]), all[index].purpose is :foot(_), index))
+    .sorted_by(((growth, is_foot, _)) => (growth, is_foot))
+    .map(((_, _, index)) => index)
 }
 
 // Returns true if it placed any.
