@@ -73,3 +73,10 @@ test "a small gearbox gets the tidiest arrangement, apart from following the lis
 
   expect tried > 100
 }
+
+// Side by side, the sleeves' gears would have to come in a ring: a's beside c's, c's beside b's,
+// b's beside d's, and d's beside a's.
+test "two sleeves around one shaft are stacked if they can't stand side by side" {
+  shafts = shafts_in(samples.unbuildable)
+  expect ["a(b)", "b(a)", "c(d)", "d(c)"].count(stacked => shafts.contains(stacked)) == 1
+}
