@@ -1,3 +1,4 @@
+import ./building
 import ./parse
 import ./samples
 
@@ -79,4 +80,26 @@ test "a small gearbox gets the tidiest arrangement, apart from following the lis
 test "two sleeves around one shaft are stacked if they can't stand side by side" {
   shafts = shafts_in(samples.unbuildable)
   expect ["a(b)", "b(a)", "c(d)", "d(c)"].count(stacked => shafts.contains(stacked)) == 1
+}
+
+// That what isn't refused can be built is `lay_out`'s claim.
+test "a gearbox is called impossible only if no order and no nesting can be built" {
+  set_time_limit(120s)
+  orders = List.filled_by(9, count => permutations(count))
+  var refused = 0
+  for seed in 0..3000 {
+    box = parse.read(samples.crowded_text(seed))
+    all = stations.list(box)
+    if all.size >= orders.size { continue }
+    _ = arrange(box, 1) catch search.NoOrder(:impossible(_)) {
+      ways = building.ways_to_nest(box)
+      expect not orders[all.size].any(
+        order => building.can_build(box, ways, order.map(i => all[i]))
+      )
+      refused += 1
+      continue
+    }
+  }
+
+  expect refused > 10
 }
