@@ -38,7 +38,7 @@ can't arrange, 2 for a bad option or a file that can't be read, and 3 if it can'
 |-|-|
 | `shaft NAME` | A shaft on an axis of its own. |
 | `shaft NAME with SHAFT` | It shares that shaft's axis. The program stands them end to end, or makes one hollow where that's needed or much tidier. |
-| `shaft NAME around SHAFT` | It's hollow, and surrounds that shaft. |
+| `shaft NAME around SHAFT` | It's hollow, and surrounds that shaft. Another shaft comes between them only if the program finds no arrangement without that. |
 | `input SHAFT`, `output SHAFT` | Where the power enters and leaves. Both are required. |
 | `gear NAME TEETH [loose] on SHAFT` | A gear that's fixed to the shaft, or spins freely on it. |
 | `mesh GEAR GEAR...` | Each gear meshes with the next. |

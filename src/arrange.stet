@@ -1,7 +1,7 @@
 // Chooses a tidy order for the axes from top to bottom, and for the stations from left to right.
 import random
 import ./gearbox { Gearbox }
-import ./nesting { Span }
+import ./nesting { Fit, Nesting, Span }
 import ./search
 import ./stations { Station }
 
@@ -28,11 +28,19 @@ type Candidate { axes: List<Size>, order: List<Size>, cost: Int }
 
 // The result is always one that can be built, but it isn't always the tidiest.
 pub fn arrange(box: Gearbox, effort: u16) -> Arrangement {
+  arrange_with(box, :direct, effort) catch search.NoOrder(reason) {
+    if box.shafts.all(shaft => shaft.core is none) { fail reason }
+    arrange_with(box, :stacked, effort)
+  }
+}
+
+fn arrange_with(box: Gearbox, fit: Fit, effort: u16) -> Arrangement {
   all = stations.list(box)
+  empty = Nesting.new(box, all, fit)
   work = work_per_effort * Int(effort)
   axes = counting(box.axis_count)
-  var best = assess(box, all, axes, counting(all.size))
-    else assess(box, all, axes, search.buildable_order(box, all, work))
+  var best = assess(box, all, empty, axes, counting(all.size))
+    else assess(box, all, empty, axes, search.buildable_order(box, all, empty, work))
     else panic("the search's order can be built")
 
   // A fixed seed gives the same picture each time.
@@ -40,12 +48,14 @@ pub fn arrange(box: Gearbox, effort: u16) -> Arrangement {
   tolerances = [0, 3000, 300, 3000, 300, 3000, 30, 0]
   size = all.size + box.gears.size + box.shafts.size
   steps = min(work / (tolerances.size * size), 3 * size * size * effort)
-  for tolerance in tolerances { best = anneal(box, all, best, tolerance, steps, edit rng) }
+  for tolerance in tolerances {
+    best = anneal(box, all, empty, best, tolerance, steps, edit rng)
+  }
 
   Arrangement {
     rows: positions_in(best.axes),
     stations: best.order.map(index => all[index]),
-    spans: nesting.spans_for(box, all, best.order) else panic("a candidate can be built"),
+    spans: empty.spans_for(box, all, best.order) else panic("a candidate can be built"),
   }
 }
 
@@ -61,6 +71,7 @@ fn positions_in(order: [Size]) -> List<Size> {
 fn anneal(
   box: Gearbox,
   all: [Station],
+  empty: Nesting,
   start: Candidate,
   tolerance: Int,
   steps: Int,
@@ -71,7 +82,7 @@ fn anneal(
     kind = rng.below(5)
     axes = if kind < 2 { move_run(current.axes, edit rng) } else { copy current.axes }
     order = if kind > 0 { move_run(current.order, edit rng) } else { copy current.order }
-    next = assess(box, all, axes, order) else continue
+    next = assess(box, all, empty, axes, order) else continue
     allowed = tolerance * left / steps * left / steps
     if next.cost > current.cost + rng.below(allowed + 1) { continue }
     current = next
@@ -93,8 +104,8 @@ fn move_run(items: [Size], edit rng: random.Rng) -> List<Size> {
 }
 
 // Returns none if the order can't be built.
-fn assess(box: Gearbox, all: [Station], axes: [Size], order: [Size]) -> Candidate? {
-  spans = try nesting.spans_for(box, all, order)
+fn assess(box: Gearbox, all: [Station], empty: Nesting, axes: [Size], order: [Size]) -> Candidate? {
+  spans = try empty.spans_for(box, all, order)
   var cost = crossing_cost(box, all, positions_in(axes), order, spans)
   for shaft, span in spans {
     cost += shaft_length * (span.last - span.first)

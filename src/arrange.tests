@@ -57,9 +57,11 @@ test "a small gearbox gets the tidiest arrangement, apart from following the lis
     box = parse.read(samples.random_text(seed))
     all = stations.list(box)
     if all.size > 7 or box.axis_count > 4 { continue }
+    empty = Nesting.new(box, all, :direct)
     least = permutations(box.axis_count)
         .flat_map(
-          axes => permutations(all.size).filter_map(order => assess(box, all, axes, order)?.cost)
+          axes => permutations(all.size)
+            .filter_map(order => assess(box, all, empty, axes, order)?.cost)
         )
         .min()
       else continue
@@ -67,7 +69,7 @@ test "a small gearbox gets the tidiest arrangement, apart from following the lis
     found = arrange(box, 1)
     order: List<Size> =
       found.stations.map(station => all.find(station) else panic("no station is made up"))
-    chosen = assess(box, all, positions_in(found.rows), order) else panic("it can be built")
+    chosen = assess(box, all, empty, positions_in(found.rows), order) else panic("it can be built")
     expect chosen.cost < least + shaft_length
     tried += 1
   }
@@ -75,10 +77,8 @@ test "a small gearbox gets the tidiest arrangement, apart from following the lis
   expect tried > 100
 }
 
-// Side by side, the sleeves' gears would have to come in a ring: a's beside c's, c's beside b's,
-// b's beside d's, and d's beside a's.
 test "two sleeves around one shaft are stacked if they can't stand side by side" {
-  shafts = shafts_in(samples.unbuildable)
+  shafts = shafts_in(samples.stacked_sleeves)
   expect ["a(b)", "b(a)", "c(d)", "d(c)"].count(stacked => shafts.contains(stacked)) == 1
 }
 

@@ -1,6 +1,9 @@
+import random
+import ./nesting { Nesting }
 import ./parse
 import ./samples
 import ./search
+import ./stations
 
 // `lay_out` panics if its layout isn't sound.
 test "every random gearbox that can be built gets a sound layout" {
@@ -13,6 +16,24 @@ test "every random gearbox that can be built gets a sound layout" {
   }
 
   expect built > 200
+}
+
+test "any order of stacked sleeves that's accepted gets a sound layout" {
+  set_time_limit(120s)
+  var rng = random.new(1), built = 0
+  for seed in 0..3000 {
+    box = parse.read(samples.coaxial_text(seed))
+    all = stations.list(box)
+    var order = List.filled_by(all.size, index => Size(index))
+    rng.shuffle(edit order[1..])
+    spans = Nesting.new(box, all, :stacked).spans_for(box, all, order) else continue
+    arrangement = arrange.Arrangement { rows: [0, 1], stations: order.map(i => all[i]), spans }
+    along = columns.place(box, arrangement)
+    expect is_sound(box, Layout { along, across: heights.choose(box, arrangement, along, 100) })
+    built += 1
+  }
+
+  expect built > 500
 }
 
 table Damage {

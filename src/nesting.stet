@@ -10,6 +10,10 @@ import ./stations { Station }
 // Where a shaft begins and ends, as positions in the order, and which shaft it surrounds.
 pub data Span { first: Int, last: Int, core: Size? }
 
+// Whether a shaft that the designer put around another sits right on it, or may have others
+// between.
+pub type Fit = direct | stacked
+
 type Axis {
   shaft_count: Int = 0,
   inner_count: Int = 0,
@@ -18,16 +22,20 @@ type Axis {
   open_drums: List<Size> = [],   // From the largest inward.
 }
 
+// A shaft begins at its own first station, or earlier with a sleeve that was put around it.
+type Reach { first: Int, last: Int, has_shown: Bool = false }
+
 pub type Nesting {
+  fit: Fit,
   axes: List<Axis>,
   stations_left: List<Int>,  // For each shaft, with those of the shafts that were put around it.
-  pub readonly spans: List<Span?>,
+  reaches: List<Reach?>,
   position: Int = 0,
   has_input: Bool = false,
   has_output: Bool = false,
 }
 
-pub fn Nesting.new(box: Gearbox, all: [Station]) -> Nesting {
+pub fn Nesting.new(box: Gearbox, all: [Station], fit: Fit) -> Nesting {
   var axes = List.filled(box.axis_count, Axis {})
   var stations_left = List.filled(box.shafts.size, 0)
   for shaft in box.shafts { axes[shaft.axis].shaft_count += 1 }
@@ -42,7 +50,7 @@ pub fn Nesting.new(box: Gearbox, all: [Station]) -> Nesting {
     if shaft.core is some(core) { stations_left[core] += stations_left[index] }
   }
 
-  Nesting { axes, stations_left, spans: box.shafts.map(_ => none) }
+  Nesting { fit, axes, stations_left, reaches: box.shafts.map(_ => none) }
 }
 
 pub fn Nesting.is_shared(self, axis: Size) -> Bool { @axes[axis].shaft_count > 1 }
@@ -51,7 +59,7 @@ pub fn Nesting.can_place(self, box: Gearbox, station: Station) -> Bool {
   for shaft in station.shafts {
     index = box.shafts[shaft].axis
     axis = @axes[index]
-    if @nearest_open(box, shaft) is some(open) and axis.open_shafts.last() != open { return false }
+    if not @can_show(box, shaft) { return false }
     if station.is_inner() and not @has_input and index == box.shafts[box.input].axis {
       return false
     }
@@ -69,11 +77,32 @@ pub fn Nesting.can_place(self, box: Gearbox, station: Station) -> Bool {
   true
 }
 
+// Whether this shaft can be in the open next.
+fn Nesting.can_show(self, box: Gearbox, shaft: Size) -> Bool {
+  open = @axes[box.shafts[shaft].axis].open_shafts
+  if @fit is :direct {
+    nearest = @nearest_open(box, shaft) else return true
+    return open.last() == nearest
+  }
+
+  // One that has only begun for a sleeve's sake can as well run inside this shaft as around it.
+  at = open.find(shaft) else return true
+  open[at + 1..].all(outer => {
+    @stations_left[outer] == 0 or not (@has_shown(outer) or must_surround(box, outer, shaft))
+  })
+}
+
+fn Nesting.has_shown(self, shaft: Size) -> Bool { @reaches[shaft]?.has_shown else false }
+
+fn must_surround(box: Gearbox, outer: Size, inner: Size) -> Bool {
+  box.shafts[outer].core is some(core) and (core == inner or must_surround(box, core, inner))
+}
+
 // Returns this shaft if it has begun, or else the nearest that has among those that it must
 // surround.
 fn Nesting.nearest_open(self, box: Gearbox, shaft: Size) -> Size? {
   var at = shaft
-  while @spans[at] is none { at = try box.shafts[at].core }
+  while @reaches[at] is none { at = try box.shafts[at].core }
   at
 }
 
@@ -82,13 +111,18 @@ pub fn Nesting.is_harmless(self, box: Gearbox, station: Station) -> Bool {
   station.shafts.all(shaft => {
     index = box.shafts[shaft].axis
     axis = @axes[index]
-    begins_shaft = @is_shared(index) and @spans[shaft] is none
+    is_settled = match @fit {
+      :direct => @reaches[shaft] is not none
+      :stacked => @has_shown(shaft) and axis.open_shafts.last() == shaft
+    }
+
+    decides_nesting = @is_shared(index) and not is_settled
     begins_drum = station.purpose is :foot(clutch) and not axis.open_drums.has(clutch)
     shuts_out_output = station.is_inner()
       and not @has_output
       and axis.inner_placed == 0
       and index == box.shafts[box.output].axis
-    not (begins_shaft or begins_drum or shuts_out_output)
+    not (decides_nesting or begins_drum or shuts_out_output)
   })
 }
 
@@ -98,7 +132,7 @@ pub fn Nesting.growth(self, box: Gearbox, station: Station) -> Int {
   for shaft in station.shafts {
     var next: Size? = shaft
     while next is some(layer) {
-      if @spans[layer] is none { growth += 1 }
+      if @reaches[layer] is none { growth += 1 }
       if @stations_left[layer] == 1 { growth -= 1 }
       next = box.shafts[layer].core
     }
@@ -114,6 +148,7 @@ pub fn Nesting.growth(self, box: Gearbox, station: Station) -> Int {
 pub fn Nesting.place(edit self, box: Gearbox, station: Station) {
   for shaft in station.shafts {
     @begin(box, shaft)
+    @show(box, shaft)
     edit axis = @axes[box.shafts[shaft].axis]
     if station.is_inner() { axis.inner_placed += 1 }
     if station.purpose is :foot(clutch) {
@@ -133,18 +168,45 @@ pub fn Nesting.place(edit self, box: Gearbox, station: Station) {
 }
 
 fn Nesting.begin(edit self, box: Gearbox, shaft: Size) {
-  if @spans[shaft] is not none { return }
+  if @reaches[shaft] is not none { return }
   if box.shafts[shaft].core is some(core) { @begin(box, core) }
+  @reaches[shaft] = Reach { first: @position, last: @position }
+  @axes[box.shafts[shaft].axis].open_shafts.push(shaft)
+}
+
+// Makes an open shaft the outermost. Those that were around it end, or run through it instead.
+fn Nesting.show(edit self, box: Gearbox, shaft: Size) {
+  edit own = @reaches[shaft] else panic("it has begun")
+  own.has_shown = true
+  first = own.first
+
   edit open = @axes[box.shafts[shaft].axis].open_shafts
-  @spans[shaft] = Span { first: @position, last: @position, core: open.last() }
+  if open.last() == shaft { return }
+  for outer in open.split_off(open.find(shaft) else panic("it hasn't ended")) {
+    if outer == shaft or @stations_left[outer] == 0 { continue }
+    edit reach = @reaches[outer] else panic("it has begun")
+    reach.first = first
+    open.push(outer)
+  }
+
   open.push(shaft)
 }
 
+// A shaft ends once it has no stations left, and nothing is still around it.
 fn Nesting.count_off(edit self, box: Gearbox, shaft: Size) {
-  @stations_left[shaft] -= 1
-  if edit @spans[shaft] is some(span) { span.last = @position }
-  if @stations_left[shaft] == 0 { _ = @axes[box.shafts[shaft].axis].open_shafts.pop() }
-  if box.shafts[shaft].core is some(core) { @count_off(box, core) }
+  var next: Size? = shaft
+  while next is some(layer) {
+    @stations_left[layer] -= 1
+    next = box.shafts[layer].core
+  }
+
+  edit open = @axes[box.shafts[shaft].axis].open_shafts
+  for layer in open {
+    edit reach = @reaches[layer] else panic("it has begun")
+    reach.last = @position
+  }
+
+  while open.last() is some(outermost) and @stations_left[outermost] == 0 { _ = open.pop() }
 }
 
 // With the set of stations that are placed, this decides what can still follow.
@@ -152,13 +214,33 @@ pub fn Nesting.open_parts(self) -> List<List<Size>> {
   [@axes.flat_map(axis => axis.open_shafts), @axes.flat_map(axis => axis.open_drums)]
 }
 
-// Returns each shaft's span, or none if the order can't be built. The order has every station once.
-pub fn spans_for(box: Gearbox, all: [Station], order: [Size]) -> List<Span>? {
-  var nesting = Nesting.new(box, all)
+// Returns each shaft's span, or none if the order can't be built. The order has every station once,
+// and none has been placed yet.
+pub fn Nesting.spans_for(self, box: Gearbox, all: [Station], order: [Size]) -> List<Span>? {
+  var nesting = copy self
   for index in order {
     if not nesting.can_place(box, all[index]) { return none }
     nesting.place(box, all[index])
   }
 
-  nesting.spans.map(span => span else panic("every shaft has a station"))
+  with_cores(box, nesting.reaches.map(reach => reach else panic("every shaft has a station")))
+}
+
+// A shaft's core is the shortest of those on its axis that reach past it.
+fn with_cores(box: Gearbox, reaches: [Reach]) -> List<Span> {
+  var spans = reaches.map(reach => Span { first: reach.first, last: reach.last, core: none })
+  var latest: List<Size?> = List.filled_by(box.axis_count, _ => none)
+  from_left = List
+    .filled_by(reaches.size, shaft => Size(shaft))
+    .sorted_by(shaft => (reaches[shaft].first, -reaches[shaft].last))
+  for shaft in from_left {
+    var core = replace(edit latest[box.shafts[shaft].axis], shaft)
+    while core is some(inner) and spans[inner].last < spans[shaft].first {
+      core = spans[inner].core
+    }
+
+    spans[shaft].core = core
+  }
+
+  spans
 }

@@ -57,9 +57,9 @@ pub fn random_text(seed: Int) -> Text {
   text
 }
 
-// Two axes with three shafts each. The hollow shafts' gears would have to come in a ring: a's
-// beside c's, c's beside b's, b's beside d's, and d's beside a's.
-pub const unbuildable: Str = """
+// Two axes with three shafts each. With the hollow ones side by side, their gears would have to
+// come in a ring: a's beside c's, c's beside b's, b's beside d's, and d's beside a's.
+pub const stacked_sleeves: Str = """
   shaft p
   shaft a around p
   shaft b around p
@@ -82,6 +82,15 @@ pub const unbuildable: Str = """
   mesh bd db
   """
 
+// Each of three shafts on one axis meets each of three on another, which no flat page can show.
+pub const unbuildable: Text = stacked_sleeves
+  + ["pq", "pc", "pd", "aq", "bq"]
+    .map(pair => {
+      (x, y) = (pair[..1], pair[1..])
+      "\ngear {x}{y} 20 loose on {x}\ngear {y}{x} 20 on {y}\nmesh {x}{y} {y}{x}"
+    })
+    .join("")
+
 // Describes six shafts crowded onto two axes, which often can't be arranged.
 pub fn crowded_text(seed: Int) -> Text {
   var rng = random.new(seed), text = ""
@@ -103,4 +112,18 @@ pub fn crowded_text(seed: Int) -> Text {
   }
 
   text
+}
+
+// Describes up to five shafts on one axis, with gears that can come in any order.
+pub fn coaxial_text(seed: Int) -> Text {
+  var rng = random.new(seed), text = "shaft apart\ninput apart\nshaft s0\n"
+  count = rng.between(3, 5)
+  for i in 1..count {
+    other = rng.below(i)
+    text.add("shaft s{i} {if rng.chance(0.4) { "with" } else { "around" }} s{other}\n")
+    if rng.chance(0.1) { text.add("clutch K{i} s{i} s{other}\n") }
+  }
+
+  for i in 0..rng.between(3, 9) { text.add("gear g{i} 20 on s{rng.below(count)}\n") }
+  text + "output {if rng.chance(0.7) { "apart" } else { "s{rng.below(count)}" }}\n"
 }

@@ -21,9 +21,8 @@ type RoundIsOver {}
 type Attempt { nesting: Nesting, order: List<Size>, waiting: List<Size> }
 
 // The problem is a hard one in general, so this gives up after `work` steps.
-pub fn buildable_order(box: Gearbox, all: [Station], work: Int) -> List<Size> {
+pub fn buildable_order(box: Gearbox, all: [Station], empty: Nesting, work: Int) -> List<Size> {
   var search = Search { work_left: work }
-  empty = Nesting.new(box, all)
   var attempt = Attempt { nesting: empty, order: [], waiting: [] }
   for tangle in tangles(box, all, empty) {
     attempt.waiting = tangle

@@ -4,12 +4,13 @@ import ./samples
 
 const plenty = 10_000_000
 
-fn solve(text: Str, work: Int) -> List<Size> {
+fn solve(text: Str, work: Int, fit: nesting.Fit = :direct) -> List<Size> {
   box = parse.read(text)
   all = stations.list(box)
-  order = buildable_order(box, all, work)
+  empty = Nesting.new(box, all, fit)
+  order = buildable_order(box, all, empty, work)
   expect order.sorted() == List.filled_by(all.size, i => Size(i))
-  expect nesting.spans_for(box, all, order) is not none
+  expect empty.spans_for(box, all, order) is not none
   order
 }
 
@@ -31,17 +32,18 @@ test "the examples can be built" {
 
 test "an order is found just when trying them all finds one" {
   set_time_limit(120s)
+  fit = each(nesting.Fit.all)
   var possible = 0, impossible = 0
-  for seed in 0..4000 {
+  for seed in 0..6000 {
     text = if seed % 2 == 0 { samples.random_text(seed) } else { samples.crowded_text(seed) }
     box = parse.read(text)
     all = stations.list(box)
     if all.size > 10 { continue }
-    if can_finish(box, Nesting.new(box, all), all) {
-      _ = solve(text, plenty)
+    if can_finish(box, Nesting.new(box, all, fit), all) {
+      _ = solve(text, plenty, fit)
       possible += 1
     } else {
-      expect solve(text, plenty) fails NoOrder.impossible(_)
+      expect solve(text, plenty, fit) fails NoOrder.impossible(_)
       impossible += 1
     }
   }
@@ -56,7 +58,9 @@ test "an impossible corner of a large gearbox is named, and isn't mistaken for a
   }
 
   text.add(samples.unbuildable)
-  expect solve(text, plenty) fails NoOrder.impossible([60, 61, 62, 63, 64, 65])
+  expect solve(text, plenty, each(nesting.Fit.all)) fails NoOrder.impossible([
+    60, 61, 62, 63, 64, 65,
+  ])
   expect solve(text, 100) fails NoOrder.gave_up
 }
 
