@@ -14,7 +14,7 @@ from description import Gearbox
 from motion import check_key, check_motion, heading
 from route import check_route, legend
 from shafts import check_shafts
-from shapes import SVG, groups, numbers, title, touch
+from shapes import SVG, groups, lines, numbers, paths, title, touch
 
 seen = Counter()  # The copies of each kind, to show that the random gearboxes reach them all.
 
@@ -52,6 +52,19 @@ def check_geometry(copy, meshes):
     _, _, width, height, _ = numbers(groups(copy, "frame")[0].find(SVG + "path").get("d"))
     for left, top, right, bottom in labels + list(gears.values()):
         assert -dx < left and right + dx < width and 0 <= top and bottom + dy < height
+
+
+def check_ties(copy):
+    """Each dashed tie can be followed from end to end, and runs through no label."""
+    diagram = groups(copy, "diagram")[0]
+    labels = [label_box(text) for text in diagram.iter(SVG + "text")]
+    runs = {}
+    for tie in groups(diagram, "tie"):
+        [runs[title(tie)]] = [line for line in lines(*paths(tie)) if line.left == line.right]
+    for (a, run_a), (b, run_b) in itertools.combinations(runs.items(), 2):
+        widened = run_a._replace(left=run_a.left - 3, right=run_a.right + 3)
+        assert not touch(widened, run_b), f"'{a}' runs along '{b}'"
+    assert not any(touch(a, b) for a in labels for b in runs.values()), "a tie is on a label"
 
 
 def draw(text, *options):
@@ -118,6 +131,14 @@ def with_loops(text, rng):
     return "\n".join(lines)
 
 
+def splitter(count):
+    """One gear drives this many outputs, and at most two of them can touch it."""
+    lines = ["shaft engine", "input engine", "gear hub 60 on engine"]
+    for i in range(count):
+        lines += [f"shaft pump{i}", f"gear p{i} {20 + i} on pump{i}", f"mesh hub p{i}"]
+    return "\n".join(lines + ["output pump0"])
+
+
 def check_long_chain(count):
     """A row of two-speed stages, whose ratio is far beyond 64 bits."""
     lines, ratio, lit = ["shaft s0", "input s0"], Fraction(1), set()
@@ -137,6 +158,8 @@ def check_long_chain(count):
 
 for example in (pathlib.Path(__file__).parent.parent / "examples").glob("*.box"):
     assert len(draw(example.read_text())) > 3, example
+
+check_ties(draw(splitter(6))[0])
 
 seeds = range(int(os.environ.get("GEARBOXES", "100")))
 drawn = sum(draw(random_gearbox(random.Random(seed))) is not None for seed in seeds)
