@@ -82,6 +82,7 @@ def draw(text, *options):
         try:
             if at < 3:
                 check_geometry(copy, box.meshes)
+                check_ties(copy)
                 check_shafts(groups(copy, "diagram")[0], box)
             kind = check_motion(copy, box)
             check_route(copy, box, kind, meanings)
@@ -159,7 +160,8 @@ def check_long_chain(count):
 for example in (pathlib.Path(__file__).parent.parent / "examples").glob("*.box"):
     assert len(draw(example.read_text())) > 3, example
 
-check_ties(draw(splitter(6))[0])
+for count in range(2, 13):
+    assert draw(splitter(count))
 
 seeds = range(int(os.environ.get("GEARBOXES", "100")))
 drawn = sum(draw(random_gearbox(random.Random(seed))) is not None for seed in seeds)
