@@ -5,12 +5,14 @@
 import unicode
 import ./arrange { Arrangement }
 import ./gearbox { Gearbox }
+import ./lanes { Lane }
 import ./stations { Station }
 
 pub const gear_half_width = 8
 pub const collar_width = 22  // The room beside a loose gear for its clutch.
 pub const label_room = 22    // How far a label reaches from the surface that it's beside.
-pub const label_offset = 14  // From a gear to its labels, which leaves a lane for dashed lines.
+pub const lane_offset = 11   // From a gear to the first lane for dashed ties.
+const label_offset = 14      // From a gear to its labels, which leaves room for that lane.
 const sleeve_step = 6        // How much wider a hollow shaft is than its core.
 const drum_step = 18
 const bearing_room = 16
@@ -41,7 +43,13 @@ pub table Side | sign: Int {
 }
 
 // A gear's clutch is on `side`, if it has one, and its label is on the other.
-pub data GearPlace { x: Int, side: Side }
+pub data GearPlace {
+  x: Int,
+  side: Side,
+  margin: Int = 0,  // The room on each side of its column for further lanes.
+}
+
+pub fn GearPlace.label_x(self, sign: Int) -> Int { @x + sign * (label_offset + @margin) }
 
 // A clutch between two shafts, which has a foot on each at its ends.
 pub data Drum { clutch: Size, tube: Tube, left_shaft: Size, right_shaft: Size }
@@ -49,6 +57,7 @@ pub data Drum { clutch: Size, tube: Tube, left_shaft: Size, right_shaft: Size }
 pub data Columns {
   shafts: List<ShaftPlace>,
   gears: List<GearPlace>,
+  lanes: List<Lane?>,  // For each mesh.
   drums: List<Drum> = [],
   input_x: Int = 0,
   output_x: Int = 0,
@@ -74,8 +83,12 @@ pub fn place(box: Gearbox, arrangement: Arrangement) -> Columns {
     tube: Tube { left: 0, right: 0, radius: sleeve_step * cores(arrangement, shaft).size },
   })
 
+  var gears = facing_pairs(box, arrangement, collars)
+  ties = lanes.assign(box, arrangement)
+  for gear, margin in ties.margins { gears[gear].margin = margin }
+
   var placer = Placer {
-    columns: Columns { shafts, gears: facing_pairs(box, arrangement, collars) },
+    columns: Columns { shafts, gears, lanes: ties.lanes },
     collars,
     free_from: List.filled(box.axis_count, 0),
     named: Set.of([box.input, box.output]),
@@ -128,7 +141,9 @@ fn Placer.room(self, box: Gearbox, station: Station, at: Int) -> (Int, Int) {
         gear_half_width
       }
 
-      if @columns.gears[gears[at]].side is :left { (collar, label) } else { (label, collar) }
+      own = @columns.gears[gears[at]]
+      (left, right) = if own.side is :left { (collar, label) } else { (label, collar) }
+      (own.margin + left, own.margin + right)
     }
     :foot(clutch) if @open_drums.any(drum => drum.clutch == clutch) => (gap, gap)
     :foot(clutch) => (0, label_width(box.clutches[clutch].name))
@@ -140,9 +155,13 @@ fn Placer.room(self, box: Gearbox, station: Station, at: Int) -> (Int, Int) {
   }
 }
 
+fn Placer.half_column(self, train: [Size]) -> Int {
+  gear_half_width + @columns.gears[train[0]].margin
+}
+
 fn Placer.add(edit self, box: Gearbox, arrangement: Arrangement, position: Int, station: Station) {
   // Each shaft's surroundings are laid out around 0 first, to see how far left they reach.
-  var x = if station.purpose is :train(_) { @columns.width + gear_half_width } else { 0 }
+  var x = if station.purpose is :train(gears) { @columns.width + @half_column(gears) } else { 0 }
   plans = List.filled_by(station.shafts.size, at => @plan(box, arrangement, position, station, at))
   for at, shaft in station.shafts {
     x = max(x, max(@free_from[box.shafts[shaft].axis], @last_column) + plans[at].left.reach)
@@ -164,7 +183,7 @@ fn Placer.add(edit self, box: Gearbox, arrangement: Arrangement, position: Int, 
   match station.purpose {
     :train(gears) => {
       for gear in gears { @columns.gears[gear].x = x }
-      @last_column = x + gear_half_width + gap
+      @last_column = x + @half_column(gears) + gap
     }
     :foot(clutch) => @add_foot(box, clutch, station.shafts[0], x)
     :input => @columns.input_x = x

@@ -97,13 +97,14 @@ fn draw_open_mesh(box: Gearbox, layout: Layout, index: Size, tone: Tone) -> Html
   if a.gap_to(b) == 0 { return none }
   (upper, lower) = if a.y < b.y { (a, b) } else { (b, a) }
   (from, to) = (upper.y + upper.radius - 1, lower.y - lower.radius + 1)
-  is_blocked = List
-    .filled_by(box.gears.size, gear => layout.stick(box, gear))
-    .any(other => other.x == a.x and from < other.y < to)
+  path = if layout.along.lanes[index] is some(lane) {
+    // A detour leaves each gear from inside its rim, where no other gear could be meant.
+    x = a.x + lane.sign * (columns.lane_offset + lane.extra)
+    "M{a.x} {from - 5}H{x}V{to + 5}H{a.x}"
+  } else {
+    "M{a.x} {from}V{to}"
+  }
 
-  // A detour leaves each gear from inside its rim, where no other gear could be meant.
-  lane = a.x + (gear_half_width + 3) * if index % 2 == 0 { -1 } else { 1 }
-  path = if is_blocked { "M{a.x} {from - 5}H{lane}V{to + 5}H{a.x}" } else { "M{a.x} {from}V{to}" }
   title = "{box.gears[mesh.a].name} meshes with {box.gears[mesh.b].name}"
   part("tie", tone, title, [svg.dashes(path, 0.75 * tone.line_width)])
 }
@@ -134,7 +135,7 @@ fn draw_gear(box: Gearbox, layout: Layout, index: Size, look: Look) -> Html {
   }
 
   away = -layout.along.gears[index].side.sign
-  label_x = x + away * columns.label_offset
+  label_x = layout.along.gears[index].label_x(away)
   shapes.push(svg.label(label_x, y - wall - 8, anchor_toward(away), gear.name))
   shapes.push(svg.label(label_x, y + wall + 16, anchor_toward(away), "{gear.teeth}"))
   part("gear", look.tone, gear.name, shapes)
@@ -152,7 +153,8 @@ fn draw_collar(box: Gearbox, layout: Layout, clutch: Size, gear: Size, lit: High
   var shapes = [-1, 1].map(
     up => svg.block(near, y + up * wall, near + sign * 10, y + up * (wall + 8), is_engaged)
   )
-  shapes.push(svg.label(x + sign * columns.label_offset, y - wall - 12, anchor_toward(sign), name))
+  label_x = layout.along.gears[gear].label_x(sign)
+  shapes.push(svg.label(label_x, y - wall - 12, anchor_toward(sign), name))
   part("clutch", lit.tone_of(:clutch(clutch), lit.shafts[shaft]), name, shapes)
 }
 
