@@ -1,6 +1,9 @@
 # Notes
 
 ## Open questions about the spec
+- **Should a longer route that agrees be highlighted too?** Only the routes with the fewest joints are. So if one of two twin countershafts is made in two pieces with a clutch between them, it's drawn as idling, though it shares the load. The alternative, every route that agrees, would also light each loose gear that only idles between the twins.
+- **Which way is forward, if the speeds are found and it's a tie?** Taken as with the input. So in a two-shaft forward-and-reverse box, the speed through the idler is named 1 and the plain pair is named R. The alternative is to call the one with fewer meshes forward. Listing the speeds settles it.
+- **Should a wide gear be drawn?** One gear that meshes with two on the same axis is refused. The alternative is a gear that spans two columns.
 - **Who lists the speeds?** The spec's designer lists only shafts, gears and clutches, yet a combination can be locked, which no speed that a program chose would be. So both work: a file may list its speeds, and if it lists none, they're found.
 - **Who decides which shaft is hollow?** The spec doesn't say. The designer may (`around`), or may say only that two shafts share an axis (`with`) and leave it to the program.
 - **Can a clutch join two shafts?** The spec's clutches lock a loose gear to its shaft. A direct top gear and a dual clutch need one between two shafts on an axis, so that's allowed too.
@@ -22,7 +25,8 @@
 - Found speeds are numbered from the lowest gear up. Forward is the way that most of them turn the output, or with the input if it's a tie. The rest are R, or R1, R2 and so on. In a gearbox that's always jammed, they're X, or X1, X2 and so on.
 - The number of speeds can double with each stage, so finding more than 1,000 is refused unless `--max-speeds` allows it. Listed speeds have no limit.
 - `--engage` shows its combination as the speed "trial", and leaves out the others unless `--speed` names them.
-- The input is at the left end of its axis. The output is at either end of its own, and preferably the right.
+- The input is to the left of all the gears and clutches on its axis. The output is to one side of all those on its own, and preferably the right. A shaft that has neither may be drawn beyond them.
+- Dashed ties never run along each other, though they may cross.
 - Two gears on one axis that are joined through meshes can't both line up, so they aren't drawn. List a wide idler as two gears on one shaft. `--table` works for any gearbox, even one that can't be drawn.
 - All gears are external and all axes are parallel and fixed: there are no planetary sets, bevels or brakes.
 - Two clutches that lock the same parts, and a mesh that's listed twice, are mistakes.

@@ -76,12 +76,14 @@ always pass, and it would panic on one that didn't.
 **Only tested:** reading the description; finding the speeds; that an arrangement is found when there
 is one, passes the check and is tidy; that a lock names the right part and speeds, and that its route
 has nothing to spare; lowest terms; and turning all this into text and SVG. That includes the arrows,
-the colors, the bold stretches of shaft, and keeping each part inside its space.
+the colors, the bold stretches of shaft, the dashed ties, and keeping each part inside its space.
 
-The motion is compared with a solver of equations, and the searches with trying everything, on random
-gearboxes. test/pictures.py, which needs Python 3.10 or later, reads back the SVG of the examples and
-of some 300 random gearboxes. In every copy it compares the ratio or lock, the arrows, the clutches and the
-highlighting with a model of its own. In each sheet's first three it measures the gears and shafts too.
+The motion is compared with a solver of equations, and the searches with trying everything, on
+random gearboxes. A refusal to nest the shafts is compared with a model that tries every nesting, on
+small ones. test/pictures.py, which needs Python 3.10 or later, reads back the SVG of the examples
+and of some 300 random gearboxes. In every copy it compares the ratio or lock, the arrows, the
+clutches and the highlighting with a model of its own. In each sheet's first three it measures the
+gears, shafts and ties too.
 
 Real gearboxes take a moment, and a chain of 1,000 shafts about a second. The search may give up
 on dozens of hollow shafts tangled together, or on as few as six if clutches join most pairs of them.

@@ -26,7 +26,8 @@ const out_of_listed_order = 1
 
 type Candidate { axes: List<Size>, order: List<Size>, cost: Int }
 
-// The result is always one that can be built, but it isn't always the tidiest.
+// The result is always one that can be built, but it isn't always the tidiest. Sleeves sit right on
+// the cores that the designer named, unless no such arrangement is found.
 pub fn arrange(box: Gearbox, effort: u16) -> Arrangement {
   arrange_with(box, :direct, effort) catch search.NoOrder(reason) {
     if box.shafts.all(shaft => shaft.core is none) { fail reason }
