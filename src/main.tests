@@ -44,6 +44,38 @@ test "speeds can be picked, and a combination tried" with scenarios {
   })
 }
 
+test "with as many speeds each way, those through the idler are reverse" with scenarios {
+  with_tool(() => {
+    expect run_command("--table", input: samples.marine).stdout == """
+      speed  clutches  ratio              result
+      1      ahead     -5/2 (-2.500 : 1)  the output turns against the input
+      R      astern    20/9 (2.222 : 1)   the output turns with the input
+
+      """
+    expect run_command("--table -s R", input: samples.marine).stdout == """
+      speed  clutches  ratio             result
+      R      astern    20/9 (2.222 : 1)  the output turns with the input
+
+      """
+    expect run_command("--table", input: samples.tractor).stdout == """
+      speed  clutches       ratio                 result
+      1      fwd + s1 + lo  -42/5 (-8.400 : 1)    the output turns against the input
+      2      fwd + s2 + lo  -144/35 (-4.114 : 1)  the output turns against the input
+      3      fwd + s1 + hi  -14/5 (-2.800 : 1)    the output turns against the input
+      4      fwd + s2 + hi  -48/35 (-1.371 : 1)   the output turns against the input
+      R1     rev + s1 + lo  189/22 (8.591 : 1)    the output turns with the input
+      R2     rev + s2 + lo  324/77 (4.208 : 1)    the output turns with the input
+      R3     rev + s1 + hi  63/22 (2.864 : 1)     the output turns with the input
+      R4     rev + s2 + hi  108/77 (1.403 : 1)    the output turns with the input
+
+      """
+
+    picture = run_command("", input: samples.marine).stdout
+    expect picture.contains(">Speed 1: ratio -5/2 (-2.500 : 1)</text>")
+    expect picture.contains(">Speed R: ratio 20/9 (2.222 : 1)</text>")
+  })
+}
+
 test "each refusal has its message and exit code" with scenarios {
   with_tool(() => {
     expect run_command("", input: "shaft a\nshaft a")

@@ -6,6 +6,60 @@ pub const five_speed: Str = embed "../examples/five-speed.box"
 pub const twin_countershaft: Str = embed "../examples/twin-countershaft.box"
 pub const dual_clutch: Str = embed "../examples/dual-clutch.box"
 
+// Ahead is a plain pair, and astern goes through an idler.
+pub const marine: Str = """
+  shaft engine
+  shaft prop
+  shaft idle
+  input engine
+  output prop
+  gear a 20 loose on engine
+  gear b 50 on prop
+  mesh a b
+  gear c 18 loose on engine
+  gear i 21 on idle
+  gear d 40 on prop
+  mesh c i d
+  clutch ahead a
+  clutch astern c
+  """
+
+// A shuttle like the marine box's, followed by two stages of two speeds.
+pub const tractor: Str = """
+  shaft engine
+  shaft idle
+  shaft a
+  shaft b
+  shaft out
+  input engine
+  output out
+  gear f1 25 loose on engine
+  gear f2 30 on a
+  mesh f1 f2
+  gear r1 22 loose on engine
+  gear ri 19 on idle
+  gear r2 27 on a
+  mesh r1 ri r2
+  clutch fwd f1
+  clutch rev r1
+  gear a1 18 on a
+  gear b1 42 loose on b
+  mesh a1 b1
+  gear a2 28 on a
+  gear b2 32 loose on b
+  mesh a2 b2
+  clutch s1 b1
+  clutch s2 b2
+  gear l1 15 on b
+  gear l2 45 loose on out
+  mesh l1 l2
+  gear h1 30 on b
+  gear h2 30 loose on out
+  mesh h1 h2
+  clutch lo l2
+  clutch hi h2
+  """
+
 pub fn engage(box: Gearbox, names: Str) -> List<Size> {
   names.words()
     .map(name => box.clutches.find_where(clutch => clutch.name == name) else panic("typo"))
