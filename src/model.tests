@@ -82,6 +82,27 @@ pub fn is_connected(box: Gearbox, known: Equations) -> Bool {
   force(box, known + [equation(box, [(box.output, 1)])], [(box.input, 1)])
 }
 
+// The fewest meshes on any way from the input to the output. Each equation ties two parts, and only
+// a mesh's has two positive factors.
+pub fn fewest_meshes(box: Gearbox, engaged: [Size]) -> Int {
+  ties = with_engaged(box, engaged).map(factors => {
+    a = factors.find_where(factor => factor != 0) else panic("it has two terms")
+    b = factors.find_last_where(factor => factor != 0) else panic("it has two terms")
+    (a, b, if factors[a] > 0 and factors[b] > 0 { 1 } else { 0 })
+  })
+
+  var fewest = List.filled(box.shafts.size + box.gears.size, Int(box.meshes.size) + 1)
+  fewest[box.input] = 0
+  for _ in 0..fewest.size {
+    for (a, b, meshes) in ties {
+      fewest[a] = min(fewest[a], fewest[b] + meshes)
+      fewest[b] = min(fewest[b], fewest[a] + meshes)
+    }
+  }
+
+  fewest[box.output]
+}
+
 // Every combination of clutches.
 pub fn combinations(box: Gearbox) -> List<List<Size>> {
   var all: List<List<Size>> = [[]]

@@ -1,3 +1,4 @@
+import random
 import ./model
 import ./parse
 import ./samples
@@ -31,6 +32,149 @@ fn stages(count: Int, output: Int) -> Text {
 
 test "forward is the way that most speeds turn, even against the input" {
   expect listing(stages(1, 1)) == "1=C1.30 2=C1.20"
+}
+
+test "most speeds are forward even if they pass through more meshes" {
+  text = """
+    shaft in
+    shaft out
+    shaft j
+    shaft k
+    input in
+    output out
+    gear a 20 loose on in
+    gear b 30 on out
+    mesh a b
+    gear c 12 loose on in
+    gear d 19 on j
+    gear e 36 on out
+    mesh c d e
+    gear f 16 loose on in
+    gear g 21 on k
+    gear h 32 on out
+    mesh f g h
+    clutch A a
+    clutch C c
+    clutch F f
+    """
+  expect listing(text) == "1=C 2=F R=A"
+}
+
+test "twin countershafts count once" {
+  text = """
+    shaft in
+    shaft main with in
+    shaft upper
+    shaft lower
+    shaft idle
+    input in
+    output main
+    gear head 20 on in
+    gear u1 40 on upper
+    gear l1 40 on lower
+    mesh u1 head l1
+    gear u2 15 on upper
+    gear l2 15 on lower
+    gear wheel 45 loose on main
+    mesh u2 wheel l2
+    gear u3 12 on upper
+    gear i 17 on idle
+    gear back 42 loose on main
+    mesh u3 i back
+    clutch go wheel
+    clutch rev back
+    """
+  expect listing(text) == "1=go R=rev"
+}
+
+test "with as many speeds and meshes each way, forward is with the input" {
+  text = """
+    shaft in
+    shaft out
+    shaft j
+    shaft k
+    shaft m
+    shaft n
+    input in
+    output out
+    gear a1 20 loose on in
+    gear a2 30 on out
+    mesh a1 a2
+    gear b1 10 loose on in
+    gear b2 17 on j
+    gear b3 19 on k
+    gear b4 40 on out
+    mesh b1 b2 b3 b4
+    gear c1 12 loose on in
+    gear c2 21 on m
+    gear c3 36 on out
+    mesh c1 c2 c3
+    gear d1 16 loose on in
+    gear d2 23 on n
+    gear d3 32 on out
+    mesh d1 d2 d3
+    clutch A a1
+    clutch B b1
+    clutch C c1
+    clutch D d1
+    """
+  expect listing(text) == "1=C 2=D R1=B R2=A"
+}
+
+// Each speed is a direct drive, or a loose gear with one or two chains of meshes to the output. A
+// gear in a chain is an idler or half of a cluster, so the fewest joints may have the most meshes.
+fn branches(seed: Int) -> Text {
+  var rng = random.new(seed), text = "shaft in\nshaft out with in\ninput in\noutput out\n"
+  has_direct = rng.chance(0.3)
+  if has_direct { text.add("clutch direct in out\n") }
+  for speed in 0..rng.between(2, 4) - if has_direct { 1 } else { 0 } {
+    text.add("gear g{speed} {rng.between(10, 40)} loose on in\nclutch C{speed} g{speed}\n")
+    parity = rng.below(2)
+    for chain in 0..rng.between(1, 2) {
+      var last = "g{speed}"
+      for step in 0..1 + parity + 2 * rng.below(2) {
+        id = "{speed}.{chain}.{step}"
+        text.add("shaft s{id}\ngear a{id} 20 on s{id}\nmesh {last} a{id}\n")
+        last = "a{id}"
+        if rng.chance(0.5) {
+          text.add("gear b{id} 20 on s{id}\n")
+          last = "b{id}"
+        }
+      }
+
+      text.add("gear end{speed}.{chain} 20 on out\nmesh {last} end{speed}.{chain}\n")
+    }
+  }
+
+  text
+}
+
+test "forward has more speeds than reverse, or else fewer meshes, or else turns with the input" {
+  var settled_by = [0, 0, 0]
+  for seed in 0..1000 {
+    box = parse.read(branches(seed))
+    var forward = List<Int>(), backward = List<Int>()
+    for speed in find(box, 100) {
+      edit side = if speed.name.starts_with("R") { backward } else { forward }
+      side.push(model.fewest_meshes(box, speed.clutches))
+    }
+
+    // Each mesh reverses, so an even number of them turns the output with the input.
+    way = forward[0] % 2
+    expect forward.all(meshes => meshes % 2 == way) and backward.all(meshes => meshes % 2 != way)
+    if forward.size != backward.size {
+      expect forward.size > backward.size
+      settled_by[0] += 1
+    } else if forward.sum() != backward.sum() {
+      expect forward.sum() < backward.sum()
+      settled_by[1] += 1
+    } else {
+      expect way == 0
+      settled_by[2] += 1
+    }
+  }
+
+  expect settled_by.all(count => count > 10)
 }
 
 test "a gearbox with no clutches has one speed or none" {
