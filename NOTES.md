@@ -2,7 +2,6 @@
 
 ## Open questions about the spec
 - **Should a longer route that agrees be highlighted too?** Only the routes with the fewest joints are. So if one of two twin countershafts is made in two pieces with a clutch between them, it's drawn as idling, though it shares the load. The alternative, every route that agrees, would also light each loose gear that only idles between the twins.
-- **Which way is forward, if the speeds are found and it's a tie?** Taken as with the input. So in a two-shaft forward-and-reverse box, the speed through the idler is named 1 and the plain pair is named R. The alternative is to call the one with fewer meshes forward. Listing the speeds settles it.
 - **Should a wide gear be drawn?** One gear that meshes with two on the same axis is refused. The alternative is a gear that spans two columns.
 - **Who lists the speeds?** The spec's designer lists only shafts, gears and clutches, yet a combination can be locked, which no speed that a program chose would be. So both work: a file may list its speeds, and if it lists none, they're found.
 - **Who decides which shaft is hollow?** The spec doesn't say. The designer may (`around`), or may say only that two shafts share an axis (`with`) and leave it to the program.
@@ -18,11 +17,12 @@
 4. A ratio is the exact fraction that the tooth counts give, with the right direction.
 5. A clutch combination is marked as locked if it demands two speeds of one shaft, and only then.
 6. The highlighted route is the one that carries the power, and nothing else is highlighted.
+7. Of two found speeds that turn the output opposite ways, in a gearbox with no others, the one through more meshes is R.
 
 ## Other rules
 - Where several routes agree on the ratio, all those with the fewest joints are highlighted, as with twin countershafts. Longer ones are drawn as idling.
 - A locked copy shows one conflict, even if there are more. One that stops the input comes first.
-- Found speeds are numbered from the lowest gear up. Forward is the way that most of them turn the output, or with the input if it's a tie. The rest are R, or R1, R2 and so on. In a gearbox that's always jammed, they're X, or X1, X2 and so on.
+- Found speeds are numbered from the lowest gear up. Forward is the way that most of them turn the output, and in a tie, the way whose speeds pass through fewer meshes in all. Each counts the fewest meshes on any one way from input to output, so twin countershafts count once, and a direct drive counts none. If that's a tie too, forward is with the input. Locked speeds take no part in this. The rest are R, or R1, R2 and so on. In a gearbox that's always jammed, they're X, or X1, X2 and so on.
 - The number of speeds can double with each stage, so finding more than 1,000 is refused unless `--max-speeds` allows it. Listed speeds have no limit.
 - `--engage` shows its combination as the speed "trial", and leaves out the others unless `--speed` names them.
 - The input is to the left of all the gears and clutches on its axis. The output is to one side of all those on its own, and preferably the right. A shaft that has neither may be drawn beyond them.

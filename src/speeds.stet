@@ -61,9 +61,8 @@ fn PathSearch.exits(self, group: Int) -> List<(Size, Int)> {
   bridges.filter(((_, to)) => not @visited.has(to))
 }
 
-// Forward speeds come first, from the lowest gear up, and then R, or R1, R2 and so on. Forward is
-// the way that most speeds turn the output, since a gearbox with two shafts reverses in all of
-// them. Locked ones have no ratio, and come last, as X or X1, X2 and so on.
+// Forward speeds come first, from the lowest gear up, and then R, or R1, R2 and so on. Locked ones
+// have no ratio, and come last, as X or X1, X2 and so on.
 pub fn find(box: Gearbox, limit: Int) -> List<Speed> {
   var driving = List<(Ratio, List<Size>)>(), locked = List<List<Size>>()
   for clutches in connecting_combinations(box, limit) {
@@ -75,14 +74,36 @@ pub fn find(box: Gearbox, limit: Int) -> List<Speed> {
   }
 
   driving.sort_with((a, b) => a.0.is_larger_than(b.0))
-  is_forward_negative = 2 * driving.count(each => each.0.is_negative()) > driving.size
-  var forward = List<List<Size>>(), backward = List<List<Size>>()
+  var along = List<List<Size>>(), against = List<List<Size>>()
   for (ratio, clutches) in driving {
-    edit side = if ratio.is_negative() == is_forward_negative { forward } else { backward }
+    edit side = if ratio.is_negative() { against } else { along }
     side.push(clutches)
   }
 
+  (forward, backward) = if is_more_forward(box, against, along) {
+    (against, along)
+  } else {
+    (along, against)
+  }
+
   numbered("", forward) + numbered("R", backward) + numbered("X", locked)
+}
+
+// Forward is the way that most speeds turn the output, since a gearbox with two shafts reverses in
+// all of them. With as many each way, reverse is the one that takes the extra idlers.
+fn is_more_forward(box: Gearbox, these: [List<Size>], others: [List<Size>]) -> Bool {
+  if these.size != others.size { return these.size > others.size }
+  these.sum(each => fewest_meshes(box, each)) < others.sum(each => fewest_meshes(box, each))
+}
+
+// The highlighted route won't do for this: it has the fewest joints, which may be more meshes.
+fn fewest_meshes(box: Gearbox, engaged: [Size]) -> Int {
+  links = linkage.links_of(box, engaged)
+  network = graph.Network.undirected(linkage.part_count(box), links.map(link => (link.a, link.b)))
+    else panic("links join the gearbox's parts")
+  costs = links.map(link => u32(if link.joint is :mesh(_) { 1 } else { 0 }))
+  path = network.shortest_path(box.input, box.output, costs) else panic("a speed drives the output")
+  path.cost
 }
 
 fn numbered(prefix: Str, combinations: [List<Size>]) -> List<Speed> {
