@@ -76,6 +76,53 @@ test "with as many speeds each way, those through the idler are reverse" with sc
   })
 }
 
+test "a large step-up has three significant digits, in the table and on the sheet" with scenarios {
+  with_tool(() => {
+    fast = """
+      shaft drum
+      shaft mid
+      shaft fan
+      input drum
+      output fan
+      gear great 400 on drum
+      gear pinion 8 on mid
+      mesh great pinion
+      gear a 576 loose on mid
+      gear p 8 on fan
+      mesh a p
+      gear b 320 loose on mid
+      gear q 8 on fan
+      mesh b q
+      gear c 319 loose on mid
+      gear r 8 on fan
+      mesh c r
+      gear d 5000 loose on drum
+      gear s 1 on fan
+      mesh d s
+      clutch A a
+      clutch B b
+      clutch C c
+      clutch D d
+      speed top A
+      speed edge B
+      speed under C
+      speed back D
+      """
+    expect run_command("--table", input: fast).stdout == """
+      speed  clutches  ratio                    result
+      top    A         1/3600 (0.000278 : 1)    the output turns with the input
+      edge   B         1/2000 (0.000500 : 1)    the output turns with the input
+      under  C         4/7975 (0.001 : 1)       the output turns with the input
+      back   D         -1/5000 (-0.000200 : 1)  the output turns against the input
+
+      """
+
+    picture = run_command("", input: fast).stdout
+    expect picture.contains(">Speed top: ratio 1/3600 (0.000278 : 1)</text>")
+    expect picture.contains(">Speed back: ratio -1/5000 (-0.000200 : 1)</text>")
+  })
+}
+
 test "each refusal has its message and exit code" with scenarios {
   with_tool(() => {
     expect run_command("", input: "shaft a\nshaft a")
