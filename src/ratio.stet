@@ -66,6 +66,9 @@ pub fn Ratio.fraction(self) -> Text {
 
 // As in "-3.583", rounded to three places.
 pub fn Ratio.decimal(self) -> Text {
+  // It never reads as zero.
+  claim any digit in result.bytes { '1' <= digit <= '9' }
+
   thousandths =
     @top.abs().mul_int(1000).div_rounded(@bottom, :half_even) else panic("the bottom isn't zero")
   digits = thousandths.decimal().pad_start(4, '0')

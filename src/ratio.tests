@@ -13,6 +13,20 @@ test "a decimal is rounded to three places" {
   expect ratio(120, 1).decimal() == "120.000"
 }
 
+test "three places of zeros give way to three significant digits, with halves rounded to even" {
+  expect ratio(501, 1_000_000).decimal() == "0.001"
+  expect ratio(1, 2000).decimal() == "0.000500"
+  expect ratio(1245, 10_000_000).decimal() == "0.000124"
+  expect ratio(-1255, 10_000_000).decimal() == "-0.000126"
+  expect ratio(9994, 100_000_000).decimal() == "0.0000999"
+  expect ratio(9995, 100_000_000).decimal() == "0.000100"
+  expect ratio(1, 10_000).decimal() == "0.000100"
+
+  var tiny = ratio(2, 3)
+  for _ in 0..400 { tiny = tiny.times(1, 10) }
+  expect tiny.decimal() == "0.{"0".repeat(400)}667"
+}
+
 test "a ratio stays exact beyond 64 bits" {
   var product = Ratio.one()
   for _ in 0..30 { product = product.times(10, 7) }

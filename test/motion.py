@@ -1,5 +1,6 @@
 """Checks rules 4 and 5 on a copy of the diagram: its ratio or lock, its arrows and its clutches."""
 import re
+from decimal import ROUND_HALF_EVEN, Context, Decimal
 from fractions import Fraction
 
 from description import is_jammed, turns_from
@@ -79,12 +80,22 @@ def check_ratio(verdict, caption, output_turns):
         return "neutral"
 
     ratio = 1 / output_turns
-    fraction, decimal = re.fullmatch(r"ratio (\S+) \((-?\d+\.\d{3}) : 1\)", verdict).groups()
+    fraction, decimal = re.fullmatch(r"ratio (\S+) \((-?\d+\.\d+) : 1\)", verdict).groups()
     assert fraction == str(ratio), f"the ratio is {ratio}, not {fraction}"
-    assert Fraction(decimal) == round(ratio, 3) and decimal.startswith("-") == (ratio < 0)
+    check_decimal(decimal, ratio)
     way = "with" if ratio > 0 else "against"
     assert caption.endswith(f"the output turns {way} the input")
     return way
+
+
+def check_decimal(decimal, ratio):
+    """It has three places, or three significant digits if those would all be zeros."""
+    if round(ratio, 3) != 0:
+        assert Fraction(decimal) == round(ratio, 3) and re.fullmatch(r"-?\d+\.\d{3}", decimal)
+    else:
+        rounded = Context(3, ROUND_HALF_EVEN).divide(ratio.numerator, ratio.denominator)
+        assert Decimal(decimal) == rounded, f"{ratio} reads as {decimal}"
+        assert re.fullmatch(r"-?0\.0+[1-9]\d\d", decimal), f"{decimal} hasn't three digits"
 
 
 def check_clutches(copy, box, engaged):

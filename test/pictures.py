@@ -140,6 +140,18 @@ def splitter(count):
     return "\n".join(lines + ["output pump0"])
 
 
+def step_ups(rng):
+    """Ten speeds with ratios down to 10^-18, often on a half or just below a power of ten."""
+    lines = ["shaft drum", "shaft fan", "input drum", "output fan"]
+    for i in range(10):
+        scale = 10 ** rng.randint(3, 18)
+        large = rng.choice([scale, rng.randint(1, scale)])
+        small = rng.choice([rng.randint(1, 99), rng.randrange(1005, 9999, 10), rng.randint(9990, 9999)])
+        lines += [f"gear a{i} {large} loose on drum", f"gear b{i} {small} on fan"]
+        lines += [f"mesh a{i} b{i}", f"clutch C{i} a{i}"]
+    return "\n".join(lines)
+
+
 def check_long_chain(count):
     """A row of two-speed stages, whose ratio is far beyond 64 bits."""
     lines, ratio, lit = ["shaft s0", "input s0"], Fraction(1), set()
@@ -171,5 +183,8 @@ for seed in range(2 * len(seeds)):
     rng = random.Random(-seed)
     draw(with_loops(random_gearbox(rng), rng))
 assert all(seen[kind] > len(seeds) / 2 for kind in ("with", "against", "neutral", "locked")), seen
+
+for seed in range(30):
+    assert len(draw(step_ups(random.Random(seed)))) == 11
 
 check_long_chain(101)
