@@ -18,11 +18,13 @@
 5. A clutch combination is marked as locked if it demands two speeds of one shaft, and only then.
 6. The highlighted route is the one that carries the power, and nothing else is highlighted.
 7. Of two found speeds that turn the output opposite ways, in a gearbox with no others, the one through more meshes is R.
+8. No ratio's decimal reads as zero.
 
 ## Other rules
 - Where several routes agree on the ratio, all those with the fewest joints are highlighted, as with twin countershafts. Longer ones are drawn as idling.
 - A locked copy shows one conflict, even if there are more. One that stops the input comes first.
 - Found speeds are numbered from the lowest gear up. Forward is the way that most of them turn the output, and in a tie, the way whose speeds pass through fewer meshes in all. Each counts the fewest meshes on any one way from input to output, so twin countershafts count once, and a direct drive counts none. If that's a tie too, forward is with the input. Locked speeds take no part in this. The rest are R, or R1, R2 and so on. In a gearbox that's always jammed, they're X, or X1, X2 and so on.
+- A ratio's decimal has three places, with halves rounded to even. Where those would all be zeros, it has three significant digits and no exponent, as in 0.000278 or -0.000200.
 - The number of speeds can double with each stage, so finding more than 1,000 is refused unless `--max-speeds` allows it. Listed speeds have no limit.
 - `--engage` shows its combination as the speed "trial", and leaves out the others unless `--speed` names them.
 - The input is to the left of all the gears and clutches on its axis. The output is to one side of all those on its own, and preferably the right. A shaft that has neither may be drawn beyond them.

@@ -57,12 +57,13 @@ lined up and tied with a dashed line.
 
 **Proved,** for every gearbox and clutch combination for which the program gives an answer:
 - However the gearbox turns, its input and output have exactly the ratio that's worked out, sign included.
+- A ratio's decimal never reads as zero. That its digits are the right ones is only tested.
 - A combination is found to be locked just when there's no way for all its shafts and gears to turn.
 - Otherwise it's found to be in neutral just when the input's speed doesn't settle the output's.
 - Each gear, and the input and the output, is given the direction that the input turns it in. It's given none just when it's free of the input, or the gearbox is locked.
 - A route is made of meshes, fixed gears and engaged clutches. A drive's has all of those that are on a shortest way from input to output, and no others, and they'd give the ratio by themselves. Neutral has none. A lock's would jam by itself.
 
-Those proofs stop at the numbers and lists that the picture is drawn from. They rest on a few tests
+Those proofs stop at the numbers, decimals and lists that the picture is drawn from. They rest on a few tests
 that the program makes on every call: that a walk really leads to its end, that a fraction reduces
 exactly, and that the two speeds which a lock names differ. It would stop with a panic if one failed.
 src/motion.stet and src/routes.stet define their terms.

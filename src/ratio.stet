@@ -64,14 +64,50 @@ pub fn Ratio.fraction(self) -> Text {
   if @bottom.to_int() == 1 { "{@top}" } else { "{@top}/{@bottom}" }
 }
 
-// As in "-3.583", rounded to three places.
+// As in "-3.583", rounded to three places. Where those would all be zeros, it's rounded to three
+// significant digits, as in "0.000278".
 pub fn Ratio.decimal(self) -> Text {
   // It never reads as zero.
   claim any digit in result.bytes { '1' <= digit <= '9' }
 
-  thousandths =
-    @top.abs().mul_int(1000).div_rounded(@bottom, :half_even) else panic("the bottom isn't zero")
-  digits = thousandths.decimal().pad_start(4, '0')
+  places = if @rounded(3).is_zero() { @places_for_three_digits() } else { 3 }
+  units = @rounded(places)
+  digits = units.decimal().pad_start(places + 1, '0')
+  prove units.value() > 0
+  proof has_a_digit_above_zero(units.value())
+  prove any digit in digits.bytes { '1' <= digit <= '9' }
   sign = if @is_negative() { "-" } else { "" }
-  "{sign}{digits[..digits.size - 3]}.{digits[digits.size - 3..]}"
+  "{sign}{digits[..digits.size - places]}.{digits[digits.size - places..]}"
+}
+
+// The top without its sign, with the point moved this many places to the right.
+spec fn Ratio.shifted_top(self, places: Int) -> Int { @top.value().abs() * big.power(10, places) }
+
+// Its digits to this many places, without the sign and the point.
+fn Ratio.rounded(self, places: Size) -> Integer {
+  claim result.value() >= 0
+  claim -@bottom.value() < result.value() * @bottom.value() - @shifted_top(places) < @bottom.value()
+
+  shifted = @top.abs().mul(Integer.from_int(10).pow(places))
+  prove shifted.value() == @shifted_top(places)
+  shifted.div_rounded(@bottom, :half_even) else panic("the bottom isn't zero")
+}
+
+// The most places at which a small ratio still rounds to three digits. The search starts a little
+// short of that.
+fn Ratio.places_for_three_digits(self) -> Size {
+  claim @shifted_top(result) >= @bottom.value()
+
+  var places: Size = @bottom.decimal().size - @top.abs().decimal().size
+  while @rounded(places + 1).compare(Integer.from_int(1000)) < 0 { places += 1 }
+  prove @shifted_top(places + 1) == 10 * @shifted_top(places)
+  prove @shifted_top(places + 1) >= 999 * @bottom.value()
+  places
+}
+
+proof fn has_a_digit_above_zero(n: Int) {
+  require n > 0
+  claim any digit in signed_decimal(n) { '1' <= digit <= '9' }
+
+  if n >= 10 { has_a_digit_above_zero(n / 10) }
 }
