@@ -36,3 +36,17 @@ test "neighboring clutches face each other" {
 
   expect first.side == :right and second.side == :left
 }
+
+test "a spare shaft stands between the flanges" {
+  text = """
+    shaft engine
+    shaft main with engine
+    shaft spare with engine
+    input engine
+    output main
+    clutch direct engine main
+    """
+  columns = columns_of(text)
+  spare = columns.shafts[2].tube
+  expect columns.input_x < spare.left and spare.right < columns.output_x
+}
