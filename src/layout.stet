@@ -58,6 +58,7 @@ fn is_sound(box: Gearbox, layout: Layout) -> Bool {
     and shafts_nest(box, layout)
     and gears_are_clear(box, layout)
     and clutches_are_clear(box, layout)
+    and flanges_are_outermost(box, layout)
 }
 
 fn meshes_line_up(meshes: [Mesh], sticks: [Stick]) -> Bool {
@@ -205,4 +206,34 @@ fn is_drum_clear(box: Gearbox, layout: Layout, clutch: Size, a: Size, b: Size) -
   }
 
   layout.along.drums.any(drum => drum.clutch == clutch)
+}
+
+// No shaft but the input or the output lies wholly beyond a flange on its axis.
+fn flanges_are_outermost(box: Gearbox, layout: Layout) -> Bool {
+  claim result == rules.flanges_are_outermost(box, layout)
+
+  (input_x, output_x) = (layout.along.input_x, layout.along.output_x)
+  faces_left = output_faces_left(box, layout)
+  for index, shaft in box.shafts {
+    if index == box.input or index == box.output { continue }
+    tube = layout.tube(index)
+    if shaft.axis == box.shafts[box.input].axis and tube.right <= input_x { return false }
+    is_beyond_output = if faces_left { tube.right <= output_x } else { tube.left >= output_x }
+    if shaft.axis == box.shafts[box.output].axis and is_beyond_output { return false }
+  }
+
+  true
+}
+
+fn output_faces_left(box: Gearbox, layout: Layout) -> Bool {
+  claim result == rules.output_faces_left(box, layout)
+
+  (axis, x) = (box.shafts[box.output].axis, layout.along.output_x)
+  for gear in 0..box.gears.size {
+    if box.axis_of_gear(gear) == axis and layout.along.gears[gear].x - gear_half_width > x {
+      return true
+    }
+  }
+
+  layout.along.drums.any(drum => box.shafts[drum.left_shaft].axis == axis and drum.tube.left > x)
 }

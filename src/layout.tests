@@ -83,6 +83,28 @@ test "the check catches each kind of damage" {
   expect not is_sound(box, layout)
 }
 
+test "a shaft that's wholly beyond a flange is caught, whichever way that faces" {
+  box = parse.read(
+    "shaft a\nshaft b\nshaft p with a\nshaft q with b\ninput a\noutput b\ngear g 9 on b"
+  )
+  var layout = lay_out(box, 1)
+  edit along = layout.along
+  along.input_x = 0
+  along.output_x = 0
+  (gear_x, p_left, q_left, is_kept) = each(
+    (-50, -5, -5, true),
+    (-50, -30, -5, false),
+    (-50, 20, -30, true),
+    (-50, 20, 20, false),
+    (50, 20, 20, true),
+    (50, 20, -30, false),
+  )
+  along.gears[0].x = gear_x
+  along.shafts[2].tube = Tube { left: p_left, right: p_left + 10, radius: 0 }
+  along.shafts[3].tube = Tube { left: q_left, right: q_left + 10, radius: 0 }
+  expect flanges_are_outermost(box, layout) == is_kept
+}
+
 test "gears that touch without meshing are caught" {
   sticks = [Stick { x: 0, y: 0, radius: 20 }, Stick { x: 16, y: 50, radius: 30 }]
   expect not only_meshes_touch([], sticks)

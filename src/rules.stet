@@ -171,12 +171,41 @@ pub spec fn clutches_are_clear(box: Gearbox, layout: Layout) -> Bool {
     and is_bare(box, layout, box.output, layout.along.output_x, layout.along.output_x)
 }
 
+// The output's flange faces away from the gears and clutches on its axis, or right if there are
+// none.
+pub spec fn output_faces_left(box: Gearbox, layout: Layout) -> Bool {
+  (axis, x) = (axis_of(box, box.output), layout.along.output_x)
+  (any gear in 0..box.gears.size {
+    axis_of(box, shaft_of(box, gear)) == axis and gear_area(box, layout, gear).left > x
+  })
+    or any drum in layout.along.drums { axis_of(box, drum.left_shaft) == axis and drum.tube.left > x }
+}
+
+// Whether all of a shaft is where the engine or the load would be. The input's flange faces left.
+pub spec fn is_beyond_a_flange(box: Gearbox, layout: Layout, shaft: Int) -> Bool {
+  (area, axis) = (shaft_area(box, layout, shaft), axis_of(box, shaft))
+  (axis == axis_of(box, box.input) and area.right <= layout.along.input_x)
+    or (axis == axis_of(box, box.output) and if output_faces_left(box, layout) {
+      area.right <= layout.along.output_x
+    } else {
+      area.left >= layout.along.output_x
+    })
+}
+
+// Rule 9.
+pub spec fn flanges_are_outermost(box: Gearbox, layout: Layout) -> Bool {
+  every shaft in 0..box.shafts.size {
+    shaft == box.input or shaft == box.output or not is_beyond_a_flange(box, layout, shaft)
+  }
+}
+
 pub spec fn are_kept(box: Gearbox, layout: Layout) -> Bool {
   meshes_line_up(box, layout)
     and only_meshes_touch(box, layout)
     and shafts_nest(box, layout)
     and (every gear in 0..box.gears.size { gear_is_clear(box, layout, gear) })
     and clutches_are_clear(box, layout)
+    and flanges_are_outermost(box, layout)
 }
 
 // What the rules are for, said of single points. No two gears share one, unless they mesh.

@@ -132,6 +132,16 @@ def with_loops(text, rng):
     return "\n".join(lines)
 
 
+def with_spares(text, rng):
+    """Adds shafts that have no gear or clutch, on the axes of the input and the output."""
+    box, lines = Gearbox(text), [text]
+    shafts = [s for s, axis in box.axes.items() if axis in (box.axes[box.input], box.axes[box.output])]
+    for i in range(rng.randint(1, 4)):
+        lines.append(f"shaft spare{i} {rng.choice(['with', 'around'])} {rng.choice(shafts)}")
+        shafts.append(f"spare{i}")
+    return "\n".join(lines)
+
+
 def splitter(count):
     """One gear drives this many outputs, and at most two of them can touch it."""
     lines = ["shaft engine", "input engine", "gear hub 60 on engine"]
@@ -176,7 +186,13 @@ for count in range(2, 13):
     assert draw(splitter(count))
 
 seeds = range(int(os.environ.get("GEARBOXES", "100")))
-drawn = sum(draw(random_gearbox(random.Random(seed))) is not None for seed in seeds)
+drawn = 0
+for seed in seeds:
+    rng = random.Random(seed)
+    text = random_gearbox(rng)
+    if draw(text):
+        drawn += 1
+        assert draw(with_spares(text, rng)), f"spare shafts got this refused:\n{text}"
 assert drawn > 0.8 * len(seeds), drawn
 
 for seed in range(2 * len(seeds)):

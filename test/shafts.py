@@ -1,4 +1,4 @@
-"""Checks rule 3 on a diagram: how its shafts nest, and what stands on them."""
+"""Checks rules 3 and 9 on a diagram: how its shafts nest, what stands on them, and where they end."""
 import itertools
 
 from shapes import SVG, blocks, feet, lines, named, outline, paths, texts, touch, tube
@@ -66,6 +66,19 @@ def check_shafts(diagram, box):
     for word, shaft in [("IN", box.input), ("OUT", box.output)]:
         assert texts(terminals[word])[1] == shaft
         check_stands_on(shaft, terminals[word], feet(terminals[word]))
+    drums = [group for name, group in clutches.items() if len(box.clutches[name]) == 2]
+    check_flanges(tubes, terminals, [*gears.values(), *drums], box)
+
+
+def check_flanges(tubes, terminals, parts, box):
+    """IN faces left. OUT faces away from the gears and clutches on its axis, or else right."""
+    for word, own in [("IN", box.input), ("OUT", box.output)]:
+        x, y = feet(terminals[word])[0][0], tubes[own].y
+        outlines = [outline(paths(part)[0]) for part in parts]
+        faces_left = word == "IN" or any(o.top + o.bottom == 2 * y and o.left > x for o in outlines)
+        for name, other in tubes.items():
+            if other.y == y and name not in (box.input, box.output):
+                assert other.right > x if faces_left else other.left < x, f"{name} is beyond {word}"
 
 
 def check_nesting(tubes, box):
