@@ -19,6 +19,7 @@
 6. The highlighted route is the one that carries the power, and nothing else is highlighted.
 7. Of two found speeds that turn the output opposite ways, in a gearbox with no others, the one through more meshes is R.
 8. No ratio's decimal reads as zero.
+9. No shaft but the input or the output lies wholly beyond a flange on its axis.
 
 ## Other rules
 - Where several routes agree on the ratio, all those with the fewest joints are highlighted, as with twin countershafts. Longer ones are drawn as idling.
@@ -27,7 +28,8 @@
 - A ratio's decimal has three places, with halves rounded to even. Where those would all be zeros, it has three significant digits and no exponent, as in 0.000278 or -0.000200.
 - The number of speeds can double with each stage, so finding more than 1,000 is refused unless `--max-speeds` allows it. Listed speeds have no limit.
 - `--engage` shows its combination as the speed "trial", and leaves out the others unless `--speed` names them.
-- The input is to the left of all the gears and clutches on its axis. The output is to one side of all those on its own, and preferably the right. A shaft that has neither may be drawn beyond them.
+- The input is to the left of all the gears and clutches on its axis. The output is to one side of all those on its own, and preferably the right.
+- Beyond IN means to its left. Beyond OUT means away from the gears and clutches on its axis, or to its right if there are none. A shaft with no gear or clutch stands between the others or is hollow around one, and never gets a gearbox refused for rule 9. A core may stick out past the flange of a sleeve around it.
 - Dashed ties never run along each other, though they may cross.
 - Two gears on one axis that are joined through meshes can't both line up, so they aren't drawn. List a wide idler as two gears on one shaft. `--table` works for any gearbox, even one that can't be drawn.
 - All gears are external and all axes are parallel and fixed: there are no planetary sets, bevels or brakes.

@@ -69,10 +69,11 @@ exactly, and that the two speeds which a lock names differ. It would stop with a
 src/motion.stet and src/routes.stet define their terms.
 
 **Checked on every run,** before anything is drawn: meshing gears line up, and others don't touch.
-Hollow shafts nest and bury no gear or clutch, and no gear cuts another shaft. src/rules.stet states
-these rules for the space that each part is given. It's proved that the check passes just the layouts
-that keep them, and that no sheet is drawn from any other. It isn't proved that the program's layouts
-always pass, and it would panic on one that didn't.
+Hollow shafts nest and bury no gear or clutch, and no gear cuts another shaft. No shaft but the input
+or the output lies wholly beyond a flange on its axis. src/rules.stet states these rules for the space
+that each part is given. It's proved that the check passes just the layouts that keep them, and that
+no sheet is drawn from any other. It isn't proved that the program's layouts always pass, and it would
+panic on one that didn't.
 
 **Only tested:** reading the description; finding the speeds; that an arrangement is found when there
 is one, passes the check and is tidy; that a lock names the right part and speeds, and that its route
@@ -84,7 +85,7 @@ random gearboxes. A refusal to nest the shafts is compared with a model that tri
 small ones. test/pictures.py, which needs Python 3.10 or later, reads back the SVG of the examples
 and of some 300 random gearboxes. In every copy it compares the ratio or lock, the arrows, the
 clutches and the highlighting with a model of its own. In each sheet's first three it measures the
-gears, shafts and ties too.
+gears, shafts, flanges and ties too.
 
 Real gearboxes take a moment, and a chain of 1,000 shafts about a second. The search may give up
 on dozens of hollow shafts tangled together, or on as few as six if clutches join most pairs of them.

@@ -1,5 +1,6 @@
 // Chooses a tidy order for the axes from top to bottom, and for the stations from left to right.
 import random
+import ./flanges
 import ./gearbox { Gearbox }
 import ./nesting { Fit, Nesting, Span }
 import ./search
@@ -24,7 +25,11 @@ const distance_from_edge = 8  // For the input from the left, and the output fro
 const shaft_length = 4
 const out_of_listed_order = 1
 
-type Candidate { axes: List<Size>, order: List<Size>, cost: Int }
+// A shaft beyond a flange breaks a rule, so it can be made to cost more than all of those together.
+const stray_shaft = 1_000_000_000_000
+
+type Scoring { empty: Nesting, stray_cost: Int }
+type Candidate { axes: List<Size>, order: List<Size>, spans: List<Span>, strays: Int, cost: Int }
 
 // The result is always one that can be built, but it isn't always the tidiest. Sleeves sit right on
 // the cores that the designer named, unless no such arrangement is found.
@@ -38,26 +43,54 @@ pub fn arrange(box: Gearbox, effort: u16) -> Arrangement {
 fn arrange_with(box: Gearbox, fit: Fit, effort: u16) -> Arrangement {
   all = stations.list(box)
   empty = Nesting.new(box, all, fit)
-  work = work_per_effort * Int(effort)
-  axes = counting(box.axis_count)
-  var best = assess(box, all, empty, axes, counting(all.size))
-    else assess(box, all, empty, axes, search.buildable_order(box, all, empty, work))
-    else panic("the search's order can be built")
+  listed = counting(all.size)
+  order = if empty.spans_for(box, all, listed) is none {
+    search.buildable_order(box, all, empty, work_per_effort * Int(effort))
+  } else {
+    listed
+  }
 
-  // A fixed seed gives the same picture each time.
-  var rng = random.new(1)
-  tolerances = [0, 3000, 300, 3000, 300, 3000, 30, 0]
-  size = all.size + box.gears.size + box.shafts.size
-  steps = min(work / (tolerances.size * size), 3 * size * size * effort)
-  for tolerance in tolerances {
-    best = anneal(box, all, empty, best, tolerance, steps, edit rng)
+  // Strays are dealt with last, so that the rule against them changes only the pictures that would
+  // break it, and never gets a gearbox refused. Tucking them in always works, but may stack
+  // sleeves.
+  var best =
+    tidy(box, all, Scoring { empty, stray_cost: 0 }, counting(box.axis_count), order, effort)
+  if best.strays > 0 {
+    best = tidy(box, all, Scoring { empty, stray_cost: stray_shaft }, best.axes, best.order, effort)
+  }
+
+  if best.strays > 0 {
+    stacked = Scoring { empty: Nesting.new(box, all, :stacked), stray_cost: stray_shaft }
+    best = tidy(box, all, stacked, best.axes, flanges.tuck_in(box, all, best.order), effort)
   }
 
   Arrangement {
     rows: positions_in(best.axes),
     stations: best.order.map(index => all[index]),
-    spans: empty.spans_for(box, all, best.order) else panic("a candidate can be built"),
+    spans: best.spans,
   }
+}
+
+fn tidy(
+  box: Gearbox,
+  all: [Station],
+  scoring: Scoring,
+  axes: [Size],
+  order: [Size],
+  effort: u16,
+) -> Candidate {
+  var best = assess(box, all, scoring, axes, order) else panic("the first order can be built")
+
+  // A fixed seed gives the same picture each time.
+  var rng = random.new(1)
+  tolerances = [0, 3000, 300, 3000, 300, 3000, 30, 0]
+  size = all.size + box.gears.size + box.shafts.size
+  steps = min(work_per_effort * Int(effort) / (tolerances.size * size), 3 * size * size * effort)
+  for tolerance in tolerances {
+    best = anneal(box, all, scoring, best, tolerance, steps, edit rng)
+  }
+
+  best
 }
 
 fn counting(count: Size) -> List<Size> { List.filled_by(count, i => Size(i)) }
@@ -72,7 +105,7 @@ fn positions_in(order: [Size]) -> List<Size> {
 fn anneal(
   box: Gearbox,
   all: [Station],
-  empty: Nesting,
+  scoring: Scoring,
   start: Candidate,
   tolerance: Int,
   steps: Int,
@@ -83,7 +116,7 @@ fn anneal(
     kind = rng.below(5)
     axes = if kind < 2 { move_run(current.axes, edit rng) } else { copy current.axes }
     order = if kind > 0 { move_run(current.order, edit rng) } else { copy current.order }
-    next = assess(box, all, empty, axes, order) else continue
+    next = assess(box, all, scoring, axes, order) else continue
     allowed = tolerance * left / steps * left / steps
     if next.cost > current.cost + rng.below(allowed + 1) { continue }
     current = next
@@ -105,9 +138,16 @@ fn move_run(items: [Size], edit rng: random.Rng) -> List<Size> {
 }
 
 // Returns none if the order can't be built.
-fn assess(box: Gearbox, all: [Station], empty: Nesting, axes: [Size], order: [Size]) -> Candidate? {
-  spans = try empty.spans_for(box, all, order)
-  var cost = crossing_cost(box, all, positions_in(axes), order, spans)
+fn assess(
+  box: Gearbox,
+  all: [Station],
+  scoring: Scoring,
+  axes: [Size],
+  order: [Size],
+) -> Candidate? {
+  spans = try scoring.empty.spans_for(box, all, order)
+  strays = flanges.count_strays(box, all, order, spans)
+  var cost = scoring.stray_cost * strays + crossing_cost(box, all, positions_in(axes), order, spans)
   for shaft, span in spans {
     cost += shaft_length * (span.last - span.first)
     if span.core != box.shafts[shaft].core { cost += needless_hollow }
@@ -130,7 +170,7 @@ fn assess(box: Gearbox, all: [Station], empty: Nesting, axes: [Size], order: [Si
   }
 
   cost += out_of_listed_order * (descents(order) + descents(axes))
-  Candidate { axes, order, cost }
+  Candidate { axes, order, spans, strays, cost }
 }
 
 fn is_beside_input(box: Gearbox, spans: [Span], output_position: Int) -> Bool {

@@ -34,6 +34,17 @@ test "a shaft is made hollow when it can't stand at an end" {
   expect shafts_in(text) == "through sleeve(through)"
 }
 
+test "a spare shaft goes around a sleeve that has both flanges, and their core sticks out" {
+  text = """
+    shaft core
+    shaft through around core
+    shaft spare around core
+    input through
+    output through
+    """
+  expect shafts_in(text) == "core through(core) spare(through)"
+}
+
 test "a chain of shafts that's listed in a jumble is put in order" {
   var text = ""
   for shaft in [3, 0, 5, 1, 6, 4, 2] { text.add("shaft s{shaft}\n") }
@@ -57,11 +68,11 @@ test "a small gearbox gets the tidiest arrangement, apart from following the lis
     box = parse.read(samples.random_text(seed))
     all = stations.list(box)
     if all.size > 7 or box.axis_count > 4 { continue }
-    empty = Nesting.new(box, all, :direct)
+    direct = Scoring { empty: Nesting.new(box, all, :direct), stray_cost: stray_shaft }
     least = permutations(box.axis_count)
         .flat_map(
           axes => permutations(all.size)
-            .filter_map(order => assess(box, all, empty, axes, order)?.cost)
+            .filter_map(order => assess(box, all, direct, axes, order)?.cost)
         )
         .min()
       else continue
@@ -69,7 +80,7 @@ test "a small gearbox gets the tidiest arrangement, apart from following the lis
     found = arrange(box, 1)
     order: List<Size> =
       found.stations.map(station => all.find(station) else panic("no station is made up"))
-    chosen = assess(box, all, empty, positions_in(found.rows), order) else panic("it can be built")
+    chosen = assess(box, all, direct, positions_in(found.rows), order) else panic("it can be built")
     expect chosen.cost < least + shaft_length
     tried += 1
   }
@@ -80,6 +91,30 @@ test "a small gearbox gets the tidiest arrangement, apart from following the lis
 test "two sleeves around one shaft are stacked if they can't stand side by side" {
   shafts = shafts_in(samples.stacked_sleeves)
   expect ["a(b)", "b(a)", "c(d)", "d(c)"].count(stacked => shafts.contains(stacked)) == 1
+}
+
+test "spare shafts are never refused, and stack no sleeve that could sit right on its core" {
+  set_time_limit(120s)
+  orders = List.filled_by(8, count => permutations(count))
+  var stacked = 0
+  for seed in 0..600 {
+    box = parse.read(samples.spare_text(seed))
+    all = stations.list(box)
+    if all.size >= orders.size { continue }
+    spans = arrange(box, 1).spans
+    if counting(spans.size)
+        .all(s => box.shafts[s].core is none or spans[s].core == box.shafts[s].core) {
+      continue
+    }
+
+    direct = Scoring { empty: Nesting.new(box, all, :direct), stray_cost: stray_shaft }
+    expect orders[all.size]
+      .filter_map(order => assess(box, all, direct, [0], order)?.strays)
+      .all(strays => strays > 0)
+    stacked += 1
+  }
+
+  expect stacked > 10
 }
 
 // That what isn't refused can be built is `lay_out`'s claim.

@@ -1,4 +1,5 @@
 import random
+import ./flanges
 import ./nesting { Nesting }
 import ./parse
 import ./samples
@@ -18,22 +19,36 @@ test "every random gearbox that can be built gets a sound layout" {
   expect built > 200
 }
 
-test "any order of stacked sleeves that's accepted gets a sound layout" {
+// Returns none if the order can't be built.
+fn laid_out(box: Gearbox, all: [stations.Station], order: [Size]) -> Layout? {
+  spans = try Nesting.new(box, all, :stacked).spans_for(box, all, order)
+  rows = List.filled_by(box.axis_count, axis => Size(axis))
+  arrangement = arrange.Arrangement { rows, stations: order.map(i => all[i]), spans }
+  along = columns.place(box, arrangement)
+  layout = Layout { along, across: heights.choose(box, arrangement, along, 100) }
+  expect is_sound(box, layout) == (flanges.count_strays(box, all, order, spans) == 0)
+  layout
+}
+
+test "any order of stacked sleeves that's accepted gets a sound layout, once strays are tucked in" {
   set_time_limit(120s)
-  var rng = random.new(1), built = 0
+  has_spares = each(false, true)
+  var rng = random.new(1), built = 0, mended = 0
   for seed in 0..3000 {
-    box = parse.read(samples.coaxial_text(seed))
+    box = parse.read(if has_spares { samples.spare_text(seed) } else { samples.coaxial_text(seed) })
     all = stations.list(box)
     var order = List.filled_by(all.size, index => Size(index))
-    rng.shuffle(edit order[1..])
-    spans = Nesting.new(box, all, :stacked).spans_for(box, all, order) else continue
-    arrangement = arrange.Arrangement { rows: [0, 1], stations: order.map(i => all[i]), spans }
-    along = columns.place(box, arrangement)
-    expect is_sound(box, Layout { along, across: heights.choose(box, arrangement, along, 100) })
+    rng.shuffle(edit order[if has_spares { 0 } else { 1 }..])
+    layout = laid_out(box, all, order) else continue
+    tucked = flanges.tuck_in(box, all, order)
+    expect tucked.sorted() == order.sorted()
+    expect laid_out(box, all, tucked) is some(tucked_layout) and is_sound(box, tucked_layout)
     built += 1
+    if not is_sound(box, layout) { mended += 1 }
   }
 
   expect built > 500
+  if has_spares { expect mended > 500 }
 }
 
 table Damage {

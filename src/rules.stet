@@ -178,18 +178,21 @@ pub spec fn output_faces_left(box: Gearbox, layout: Layout) -> Bool {
   (any gear in 0..box.gears.size {
     axis_of(box, shaft_of(box, gear)) == axis and gear_area(box, layout, gear).left > x
   })
-    or any drum in layout.along.drums { axis_of(box, drum.left_shaft) == axis and drum.tube.left > x }
+    or any drum in layout.along.drums {
+      axis_of(box, drum.left_shaft) == axis and drum.tube.left > x
+    }
 }
 
 // Whether all of a shaft is where the engine or the load would be. The input's flange faces left.
 pub spec fn is_beyond_a_flange(box: Gearbox, layout: Layout, shaft: Int) -> Bool {
   (area, axis) = (shaft_area(box, layout, shaft), axis_of(box, shaft))
   (axis == axis_of(box, box.input) and area.right <= layout.along.input_x)
-    or (axis == axis_of(box, box.output) and if output_faces_left(box, layout) {
-      area.right <= layout.along.output_x
-    } else {
-      area.left >= layout.along.output_x
-    })
+    or (axis == axis_of(box, box.output)
+      and if output_faces_left(box, layout) {
+        area.right <= layout.along.output_x
+      } else {
+        area.left >= layout.along.output_x
+      })
 }
 
 // Rule 9.

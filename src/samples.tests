@@ -181,3 +181,17 @@ pub fn coaxial_text(seed: Int) -> Text {
   for i in 0..rng.between(3, 9) { text.add("gear g{i} 20 on s{rng.below(count)}\n") }
   text + "output {if rng.chance(0.7) { "apart" } else { "s{rng.below(count)}" }}\n"
 }
+
+// Describes up to seven shafts on the input's axis, of which most have no gear or clutch.
+pub fn spare_text(seed: Int) -> Text {
+  var rng = random.new(seed), text = "shaft s0\n"
+  count = rng.between(3, 7)
+  for i in 1..count {
+    other = rng.below(i)
+    text.add("shaft s{i} {if rng.chance(0.4) { "with" } else { "around" }} s{other}\n")
+    if rng.chance(0.05) { text.add("clutch K{i} s{i} s{other}\n") }
+  }
+
+  for i in 0..rng.between(0, 2) { text.add("gear g{i} 20 on s{rng.below(count)}\n") }
+  text + "input s{rng.below(count)}\noutput s{rng.below(count)}\n"
+}
