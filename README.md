@@ -75,15 +75,16 @@ that each part is given. It's proved that the check passes just the layouts that
 no sheet is drawn from any other. It isn't proved that the program's layouts always pass, and it would
 panic on one that didn't.
 
-**Only tested:** reading the description; finding the speeds; that an arrangement is found when there
-is one, passes the check and is tidy; that a lock names the right part and speeds, and that its route
-has nothing to spare; lowest terms; and turning all this into text and SVG. That includes the arrows,
-the colors, the bold stretches of shaft, the dashed ties, and keeping each part inside its space.
+**Only tested:** reading the description; finding the speeds, and which of them are reverse; that an
+arrangement is found when there is one, passes the check and is tidy; that a lock names the right part
+and speeds, and that its route has nothing to spare; lowest terms; and turning all this into text and
+SVG. That includes the arrows, the colors, the bold stretches of shaft, the dashed ties, and keeping
+each part inside its space.
 
 The motion is compared with a solver of equations, and the searches with trying everything, on
 random gearboxes. A refusal to nest the shafts is compared with a model that tries every nesting, on
 small ones. test/pictures.py, which needs Python 3.10 or later, reads back the SVG of the examples
-and of some 300 random gearboxes. In every copy it compares the ratio or lock, the arrows, the
+and of some 400 random gearboxes. In every copy it compares the ratio or lock, the arrows, the
 clutches and the highlighting with a model of its own. In each sheet's first three it measures the
 gears, shafts, flanges and ties too.
 
