@@ -71,10 +71,7 @@ pub fn Ratio.decimal(self) -> Text {
   claim any digit in result.bytes { '1' <= digit <= '9' }
 
   places = if @rounded(3).is_zero() { @places_for_three_digits() } else { 3 }
-  units = @rounded(places)
-  digits = units.decimal().pad_start(places + 1, '0')
-  prove units.value() > 0
-  proof has_a_digit_above_zero(units.value())
+  digits = @rounded(places).decimal().pad_start(places + 1, '0')
   prove any digit in digits.bytes { '1' <= digit <= '9' }
   sign = if @is_negative() { "-" } else { "" }
   "{sign}{digits[..digits.size - places]}.{digits[digits.size - places..]}"
@@ -89,7 +86,6 @@ fn Ratio.rounded(self, places: Size) -> Integer {
   claim -@bottom.value() < result.value() * @bottom.value() - @shifted_top(places) < @bottom.value()
 
   shifted = @top.abs().mul(Integer.from_int(10).pow(places))
-  prove shifted.value() == @shifted_top(places)
   shifted.div_rounded(@bottom, :half_even) else panic("the bottom isn't zero")
 }
 
@@ -100,14 +96,5 @@ fn Ratio.places_for_three_digits(self) -> Size {
 
   var places: Size = @bottom.decimal().size - @top.abs().decimal().size
   while @rounded(places + 1).compare(Integer.from_int(1000)) < 0 { places += 1 }
-  prove @shifted_top(places + 1) == 10 * @shifted_top(places)
-  prove @shifted_top(places + 1) >= 999 * @bottom.value()
   places
-}
-
-proof fn has_a_digit_above_zero(n: Int) {
-  require n > 0
-  claim any digit in signed_decimal(n) { '1' <= digit <= '9' }
-
-  if n >= 10 { has_a_digit_above_zero(n / 10) }
 }
