@@ -1,5 +1,5 @@
-// A gearbox as its designer describes it, with nothing yet about where things go. Shafts, gears and
-// clutches refer to each other by their positions in the Gearbox's lists.
+// A gearbox as its designer describes it, with nothing yet about where things go. Shafts, gears,
+// sets and clutches refer to each other by their positions in the Gearbox's lists.
 
 pub type Teeth = Int where it >= 1
 
@@ -13,8 +13,19 @@ pub data Gear { name: Text, teeth: Teeth, shaft: Size, is_loose: Bool }
 
 pub data Mesh { a: Size, b: Size }
 
-// What a clutch locks: a loose gear to its shaft, or two shafts on one axis to each other.
-pub type Grip = gear(Size) | shafts(Size, Size)
+// A planetary set, whose members are on three different shafts of one axis.
+pub data Planetary {
+  name: Text,
+  sun_teeth: Teeth,
+  ring_teeth: Teeth,
+  sun: Size,
+  ring: Size,
+  carrier: Size,
+}
+
+// What a clutch locks: a loose gear to its shaft, or two shafts on one axis to each other. A brake
+// is a clutch that locks a shaft to the housing.
+pub type Grip = gear(Size) | shafts(Size, Size) | brake(Size)
 
 pub data Clutch { name: Text, grip: Grip }
 
@@ -27,6 +38,7 @@ pub data Gearbox {
   shafts: List<Shaft> = [],
   gears: List<Gear> = [],
   meshes: List<Mesh> = [],
+  sets: List<Planetary> = [],
   clutches: List<Clutch> = [],
   speeds: List<Speed> = [],
   input: Size = 0,
@@ -34,3 +46,8 @@ pub data Gearbox {
 }
 
 pub fn Gearbox.axis_of_gear(self, gear: Size) -> Size { @shafts[@gears[gear].shaft].axis }
+
+// Whether it has no planetary set and no brake.
+pub fn Gearbox.is_ordinary(self) -> Bool {
+  @sets.is_empty() and not @clutches.any(clutch => clutch.grip is :brake(_))
+}

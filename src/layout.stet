@@ -174,6 +174,7 @@ fn clutches_are_clear(box: Gearbox, layout: Layout) -> Bool {
     is_clear = match clutch.grip {
       :gear(gear) => is_collar_clear(box, layout, gear)
       :shafts(a, b) => is_drum_clear(box, layout, index, a, b)
+      :brake(_) => false
     }
 
     if not is_clear { return false }

@@ -35,6 +35,7 @@ pub spec fn Joint.ties(self, box: Gearbox, engaged: [Size], a: Int, b: Int) -> B
         :gear(held) =>
           box.gears.get(held) is some(gear) and a == gear.shaft and b == first_gear + held
         :shafts(first, second) => a == first and b == second
+        :brake(shaft) => a == shaft and b == shaft
       }
   }
 }
@@ -147,6 +148,8 @@ pub fn clutch_link(box: Gearbox, clutch: Size) -> Link {
       b: gear_part(box, gear),
     }
     :shafts(a, b) => Link { joint: :clutch(clutch), a, b }
+    // Only a shaft that stands still turns as fast one way as the other.
+    :brake(shaft) => Link { joint: :clutch(clutch), a: shaft, b: shaft, b_factor: -1 }
   }
 }
 

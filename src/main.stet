@@ -127,6 +127,7 @@ fn run(options: Options) {
     }
   }
 
+  if not box.is_ordinary() { fail bad_request("sets and brakes can't be worked out yet") }
   chosen = chosen_speeds(box, options)
   text = if options.table {
     report.ratio_table(box, chosen)

@@ -36,6 +36,7 @@ pub fn equations(
     match clutch.grip {
       :gear(gear) => pairs.push([(first_gear + gear, 1), (box.gears[gear].shaft, -1)])
       :shafts(a, b) => pairs.push([(a, 1), (b, -1)])
+      :brake(shaft) => pairs.push([(shaft, 1)])
     }
   }
 

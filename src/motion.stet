@@ -46,6 +46,7 @@ pub spec fn obeys_clutch(box: Gearbox, clutch: Int, motion: [Ratio]) -> Bool {
   match box.clutches[clutch].grip {
     :gear(gear) => turns_with_shaft(box, gear, motion)
     :shafts(a, b) => balances(motion, a, 1, b, 1)
+    :brake(_) => false  // Its shaft would have to stand still.
   }
 }
 

@@ -1,5 +1,5 @@
 // Reads a gearbox's description, which has one statement on each line. README.md gives the format.
-import ./gearbox { Clutch, Gear, Gearbox, Grip, Mesh, Shaft, Speed, Teeth }
+import ./gearbox { Clutch, Gear, Gearbox, Grip, Mesh, Planetary, Shaft, Speed, Teeth }
 
 // The line is none if the mistake is something that the whole file lacks.
 pub data Mistake { line: Int?, message: Text }
@@ -13,7 +13,9 @@ table Statement | form: Str {
   output        | "output SHAFT"
   gear          | "gear NAME TEETH [loose] on SHAFT"
   mesh          | "mesh GEAR GEAR..."
+  planetary     | "planetary NAME sun TEETH on SHAFT ring TEETH on SHAFT carrier on SHAFT"
   clutch        | "clutch NAME GEAR, or clutch NAME SHAFT SHAFT"
+  brake         | "brake NAME SHAFT"
   speed         | "speed NAME [CLUTCH...]"
 }
 
@@ -36,6 +38,7 @@ type Reader {
   box: Gearbox = Gearbox {},
   shafts: Names = Names { kind: "shaft" },
   gears: Names = Names { kind: "gear" },
+  sets: Names = Names { kind: "planetary set" },
   clutches: Names = Names { kind: "clutch" },
   speeds: Names = Names { kind: "speed" },
   given: Set<Statement> = Set(),
@@ -89,8 +92,18 @@ fn Reader.read_line(edit self, line: Str) {
     (:gear, [name, teeth, "on", shaft]) => @add_gear(name, teeth, shaft, is_loose: false)
     (:gear, [name, teeth, "loose", "on", shaft]) => @add_gear(name, teeth, shaft, is_loose: true)
     (:mesh, [_, _, ..]) => for i in 1..rest.size { @add_mesh(rest[i - 1], rest[i]) }
+    (:planetary, [name, "sun", s, "on", sun, "ring", r, "on", ring, "carrier", "on", carrier]) =>
+      @add_set(Planetary {
+        name,
+        sun_teeth: read_teeth(s),
+        ring_teeth: read_teeth(r),
+        sun: @shafts.find(sun),
+        ring: @shafts.find(ring),
+        carrier: @shafts.find(carrier),
+      })
     (:clutch, [name, gear]) => @add_clutch(name, @gear_grip(gear))
     (:clutch, [name, a, b]) => @add_clutch(name, @shaft_grip(a, b))
+    (:brake, [name, shaft]) => @add_clutch(name, :brake(@shafts.find(shaft)))
     (:speed, [name, ..]) => @add_speed(name, rest[1..])
     else => fail BadLine { message: "expected {statement.form}" }
   }
@@ -107,10 +120,14 @@ fn Reader.add_shaft(edit self, name: Str, neighbor: Size?, is_around: Bool) {
   }
 }
 
+fn read_teeth(count: Str) -> Teeth {
+  Teeth.of(count.to_int() else 0)
+    else fail BadLine { message: "{count} isn't a tooth count, which is a whole number from 1 up" }
+}
+
 fn Reader.add_gear(edit self, name: Str, count: Str, shaft: Str, is_loose: Bool) {
   @gears.declare(name)
-  teeth = Teeth.of(count.to_int() else 0)
-    else fail BadLine { message: "{count} isn't a tooth count, which is a whole number from 1 up" }
+  teeth = read_teeth(count)
   @box.gears.push(Gear { name, teeth, shaft: @shafts.find(shaft), is_loose })
 }
 
@@ -126,6 +143,24 @@ fn Reader.add_mesh(edit self, first: Str, second: Str) {
   }
 
   @box.meshes.push(Mesh { a, b })
+}
+
+fn Reader.add_set(edit self, take set: Planetary) {
+  @sets.declare(set.name)
+  shafts = [set.sun, set.ring, set.carrier]
+  if Set.of(shafts).size < 3 {
+    fail BadLine { message: "a set's sun, ring and carrier must be on three different shafts" }
+  }
+
+  if shafts.any(shaft => @box.shafts[shaft].axis != @box.shafts[set.sun].axis) {
+    fail BadLine { message: "a set's three shafts must share an axis" }
+  }
+
+  if set.ring_teeth <= set.sun_teeth {
+    fail BadLine { message: "a set's ring must have more teeth than its sun" }
+  }
+
+  @box.sets.push(set)
 }
 
 fn Reader.gear_grip(self, name: Str) -> Grip {
@@ -148,8 +183,16 @@ fn Reader.shaft_grip(self, first: Str, second: Str) -> Grip {
 }
 
 fn Reader.add_clutch(edit self, name: Str, grip: Grip) {
+  if @clutches.numbers.get(name) is some(taken) and @box.clutches[taken].grip is :brake(_) {
+    fail BadLine { message: "there's already a brake named {name}" }
+  }
+
   @clutches.declare(name)
   if @box.clutches.first_where(clutch => clutch.grip == grip) is some(other) {
+    if grip is :brake(_) {
+      fail BadLine { message: "brake {other.name} already holds that shaft" }
+    }
+
     fail BadLine { message: "clutch {other.name} already locks the same parts" }
   }
 

@@ -75,7 +75,7 @@ const bad_lines: List<(Text, Text)> = [
   ("shaft c\u{ffff}", "the line has a control character"),
   (
     "cog s",
-    "a line can't begin with cog, only with one of: title, shaft, input, output, gear, mesh, clutch, speed",
+    "a line can't begin with cog, only with one of: title, shaft, input, output, gear, mesh, planetary, clutch, brake, speed",
   ),
 ]
 
@@ -83,6 +83,62 @@ test "a mistake is reported with its line" {
   (line, message) = bad_lines[each(0..bad_lines.size)]
   _ = read(start + line) catch e {
     expect e == Mistake { line: 11, message }
+    return
+  }
+
+  expect false
+}
+
+const with_set: Text = start + """
+  shaft arm with a
+  planetary P sun 30 on a ring 60 on tube carrier on arm
+  brake B tube
+
+  """
+
+test "reads a set, and a brake that goes wherever a clutch does" {
+  box = read(with_set + "speed low B K")
+  expect box.sets
+    == [Planetary { name: "P", sun_teeth: 30, ring_teeth: 60, sun: 0, ring: 2, carrier: 3 }]
+  expect box.clutches[1] == Clutch { name: "B", grip: :brake(2) }
+  expect box.speeds == [Speed { name: "low", clutches: [1, 0] }]
+  expect read(start).is_ordinary() and not read(start + "brake B a").is_ordinary()
+}
+
+test "a mistake in a set or a brake is reported with its line" {
+  same_shaft = "a set's sun, ring and carrier must be on three different shafts"
+  other_axis = "a set's three shafts must share an axis"
+  small_ring = "a set's ring must have more teeth than its sun"
+  (line, message) = each(
+    ("planetary Q sun 30 on a ring 60 on a carrier on arm", same_shaft),
+    ("planetary Q sun 30 on a ring 60 on arm carrier on arm", same_shaft),
+    ("planetary Q sun 30 on a ring 60 on arm carrier on a", same_shaft),
+    ("planetary Q sun 30 on b ring 60 on tube carrier on arm", other_axis),
+    ("planetary Q sun 30 on a ring 60 on b carrier on arm", other_axis),
+    ("planetary Q sun 30 on a ring 60 on tube carrier on b", other_axis),
+    ("planetary Q sun 30 on a ring 30 on tube carrier on arm", small_ring),
+    ("planetary Q sun 31 on a ring 30 on tube carrier on arm", small_ring),
+    (
+      "planetary Q sun 0 on a ring 30 on tube carrier on arm",
+      "0 isn't a tooth count, which is a whole number from 1 up",
+    ),
+    ("planetary Q sun 9 on a ring 30 on tube carrier on c", "no shaft named c is listed above"),
+    (
+      "planetary P sun 9 on a ring 30 on tube carrier on arm",
+      "there's already a planetary set named P",
+    ),
+    (
+      "planetary Q sun 9 on a ring 30 on tube",
+      "expected planetary NAME sun TEETH on SHAFT ring TEETH on SHAFT carrier on SHAFT",
+    ),
+    ("brake C tube", "brake B already holds that shaft"),
+    ("brake K a", "there's already a clutch named K"),
+    ("clutch B a arm", "there's already a brake named B"),
+    ("brake C q", "no shaft named q is listed above"),
+    ("brake C", "expected brake NAME SHAFT"),
+  )
+  _ = read(with_set + line) catch e {
+    expect e == Mistake { line: 14, message }
     return
   }
 

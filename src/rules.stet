@@ -161,6 +161,7 @@ pub spec fn clutch_is_clear(box: Gearbox, layout: Layout, clutch: Int) -> Bool {
       and every drum in layout.along.drums {
         drum.clutch != clutch or stands_on(box, layout, drum, a, b)
       }
+    :brake(_) => false
   }
 }
 
