@@ -13,7 +13,7 @@ pub fn Ratio.of(top: Integer, bottom: Integer) -> Ratio {
   Ratio { top: divide_exactly(top, common), bottom: divide_exactly(bottom, common) }
 }
 
-fn divide_exactly(n: Integer, divisor: Integer) -> Integer {
+pub fn divide_exactly(n: Integer, divisor: Integer) -> Integer {
   claim result.value() * divisor.value() == n.value()
 
   division = n.div_rem_truncated(divisor) else panic("a common divisor isn't zero")
