@@ -51,3 +51,7 @@ pub fn Gearbox.axis_of_gear(self, gear: Size) -> Size { @shafts[@gears[gear].sha
 pub fn Gearbox.is_ordinary(self) -> Bool {
   @sets.is_empty() and not @clutches.any(clutch => clutch.grip is :brake(_))
 }
+
+pub fn Gearbox.without_brakes(self, engaged: [Size]) -> List<Size> {
+  engaged.filter(clutch => @clutches[clutch].grip is not :brake(_))
+}

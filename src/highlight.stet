@@ -84,7 +84,7 @@ pub fn of_speed(box: Gearbox, layout: Layout, engaged: [Size], flow: Flow) -> Hi
       if conflict.driver == box.input { lit.add_input(box, layout) }
       if conflict.part < box.shafts.size { lit.shafts[conflict.part].tone = :locked }
     }
-    :neutral => {}
+    :neutral | :stalled | :held => {}
   }
 
   lit
@@ -110,6 +110,7 @@ fn Highlight.add_joint(edit self, box: Gearbox, layout: Layout, joint: Joint) {
       @reach(drum.left_shaft, drum.tube.left)
       @reach(drum.right_shaft, drum.tube.right)
     }
+    :set(_) => {}
   }
 }
 

@@ -4,8 +4,9 @@ import ./gearbox { Gearbox, Grip }
 import ./motion { balances, has_ratio }
 import ./ratio { Ratio }
 
-// A key holds a gear that isn't loose to its shaft, and has that gear's number.
-pub type Joint = mesh(Size) | key(Size) | clutch(Size)
+// A key holds a gear that isn't loose to its shaft, and has that gear's number. A planetary set
+// ties three parts, so it's the one joint that's never a link.
+pub type Joint = mesh(Size) | key(Size) | clutch(Size) | set(Size)
 
 // It demands that a's speed times a_factor equals b's speed times b_factor.
 pub data Link { joint: Joint, a: Int, b: Int, a_factor: Int = 1, b_factor: Int = 1 }
@@ -37,6 +38,7 @@ pub spec fn Joint.ties(self, box: Gearbox, engaged: [Size], a: Int, b: Int) -> B
         :shafts(first, second) => a == first and b == second
         :brake(shaft) => a == shaft and b == shaft
       }
+    :set(_) => false
   }
 }
 
@@ -45,6 +47,7 @@ pub spec fn Joint.allows(self, box: Gearbox, speeds: [Ratio]) -> Bool {
     :mesh(mesh) => motion.obeys_mesh(box, mesh, speeds)
     :key(gear) => motion.turns_with_shaft(box, gear, speeds)
     :clutch(clutch) => motion.obeys_clutch(box, clutch, speeds)
+    :set(_) => true
   }
 }
 

@@ -127,7 +127,10 @@ fn run(options: Options) {
     }
   }
 
-  if not box.is_ordinary() { fail bad_request("sets and brakes can't be worked out yet") }
+  if not box.is_ordinary() and (not options.table or box.speeds.is_empty()) {
+    fail bad_request("with sets and brakes, only the table of listed speeds works yet")
+  }
+
   chosen = chosen_speeds(box, options)
   text = if options.table {
     report.ratio_table(box, chosen)

@@ -123,6 +123,31 @@ test "a large step-up has three significant digits, in the table and on the shee
   })
 }
 
+test "listed speeds may hold the output, or stop the input" with scenarios {
+  with_tool(() => {
+    listed = samples.simpson + """
+      speed 2 band forward
+      speed N forward
+      speed hill band low
+      speed tie forward direct band
+      speed stall forward band low
+      speed P
+      """
+    expect run_command("--table", input: listed).stdout == """
+      speed  clutches                 ratio              result
+      2      band + forward           35/24 (1.458 : 1)  the output turns with the input
+      N      forward                  neutral            the output isn't driven
+      hill   band + low               held               the output is held still
+      tie    forward + direct + band  LOCKED             the input can't turn
+      stall  forward + band + low     LOCKED             the input can't turn
+      P      none                     neutral            the output isn't driven
+
+      """
+    expect run_command("--table", input: samples.shuttle.replace("arm with in", "arm"))
+      == refusal(1, "line 8: a set's three shafts must share an axis")
+  })
+}
+
 test "each refusal has its message and exit code" with scenarios {
   with_tool(() => {
     expect run_command("", input: "shaft a\nshaft a")

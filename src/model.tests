@@ -1,6 +1,8 @@
 // A slow, plain model of a gearbox's motion, which shares nothing with the code that it checks. It
 // writes the spec's rules as equations in the parts' speeds, and solves them by elimination.
 import ./gearbox { Gearbox }
+import ./linkage { Joint }
+import ./ratio { Ratio }
 
 // Each is a list of factors, one for each shaft and then each gear, whose terms add up to zero.
 pub type Equations = List<List<Int>>
@@ -16,6 +18,7 @@ pub fn equations(
   has_mesh: fn(Int) -> Bool,
   has_key: fn(Int) -> Bool,
   has_clutch: fn(Int) -> Bool,
+  has_set: fn(Int) -> Bool,
 ) -> Equations {
   first_gear = box.shafts.size
   var pairs = List<List<(Int, Int)>>()
@@ -40,11 +43,35 @@ pub fn equations(
     }
   }
 
+  for i, set in box.sets {
+    (s, r) = (set.sun_teeth, set.ring_teeth)
+    if has_set(i) {
+      pairs.push([(set.sun, s), (set.ring, r), (set.carrier, -(s + r))])
+    }
+  }
+
   pairs.map(terms => equation(box, terms))
 }
 
 pub fn with_engaged(box: Gearbox, engaged: [Size]) -> Equations {
-  equations(box, _ => true, _ => true, clutch => engaged.any(each => each == clutch))
+  equations(box, _ => true, _ => true, clutch => engaged.any(each => each == clutch), _ => true)
+}
+
+pub fn of_joints(box: Gearbox, joints: [Joint]) -> Equations {
+  equations(
+    box,
+    i => joints.has(:mesh(i)),
+    i => joints.has(:key(i)),
+    i => joints.has(:clutch(i)),
+    i => joints.has(:set(i)),
+  )
+}
+
+// The terms of "a turns `ratio` times for each turn of b".
+pub fn turns_as(a: Int, ratio: Ratio, b: Int) -> List<(Int, Int)> {
+  top = ratio.top.to_int() else panic("a small gearbox has small ratios")
+  bottom = ratio.bottom.to_int() else panic("a small gearbox has small ratios")
+  [(a, bottom), (b, -top)]
 }
 
 // Whether the equations force these terms to add up to zero.
@@ -81,6 +108,26 @@ pub fn is_jammed(box: Gearbox, known: Equations) -> Bool {
 // Whether holding the output still would stop the input.
 pub fn is_connected(box: Gearbox, known: Equations) -> Bool {
   force(box, known + [equation(box, [(box.output, 1)])], [(box.input, 1)])
+}
+
+pub type Answer = jam | stall | held | neutral | ratio
+
+// The first of the five answers that fits.
+pub fn answer(box: Gearbox, engaged: [Size]) -> Answer {
+  known = with_engaged(box, engaged)
+  is_plain_clutch =
+    List.filled_by(box.clutches.size, i => engaged.has(i) and box.clutches[i].grip is not :brake(_))
+  if is_jammed(box, equations(box, _ => true, _ => true, i => is_plain_clutch[i], _ => false)) {
+    :jam
+  } else if force(box, known, [(box.input, 1)]) {
+    :stall
+  } else if force(box, known, [(box.output, 1)]) {
+    :held
+  } else if force(box, known + [equation(box, [(box.input, 1)])], [(box.output, 1)]) {
+    :ratio
+  } else {
+    :neutral
+  }
 }
 
 // The fewest meshes on any way from the input to the output. Each equation ties two parts, and only

@@ -1,4 +1,5 @@
-// Works out what a gearbox does with some of its clutches engaged.
+// Works out what a gearbox's ordinary meshes and clutches do by themselves. drive.stet adds its
+// planetary sets and brakes.
 import ./forest { Circuit, Forest }
 import ./gearbox { Gearbox }
 import ./linkage { Joint, Link }
@@ -10,12 +11,18 @@ import ./routes
 pub data Conflict { part: Int, driver: Int, first: Ratio, second: Ratio }
 
 // A ratio is the input's turns for each turn of the output, and is negative if they're opposed.
-pub type Verdict = drives(Ratio) | neutral | locked(Conflict)
+pub type Verdict =
+  | drives(Ratio)
+  | neutral
+  | locked(Conflict)
+  | stalled  // Sets or brakes keep the input from turning,
+  | held     // or the output.
 
 pub data Flow {
   verdict: Verdict,
-  route: List<Joint>,   // What carries the power, or in a locked gearbox, the two rival demands.
-  turns: List<Ratio?>,  // Each part's turns for one of the input, or none if it isn't driven.
+  route: List<Joint>,     // What carries the power, or in a locked gearbox, what stops it.
+  turns: List<Ratio?>,    // Each part's turns for one of the input, or none if it isn't driven.
+  held: List<Bool> = [],  // Whether each part is held still, if there's a set or a brake.
 }
 
 pub fn trace(box: Gearbox, engaged: [Size]) -> Flow {

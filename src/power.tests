@@ -8,6 +8,7 @@ fn summary(text: Str, clutches: Str) -> Text {
   match trace(box, samples.engage(box, clutches)).verdict {
     :drives(ratio) => ratio.fraction()
     :neutral => "neutral"
+    :stalled | :held => panic("only sets and brakes do that")
     :locked(conflict) => {
       part = linkage.part_name(box, conflict.part)
       driver = linkage.part_name(box, conflict.driver)
@@ -71,22 +72,6 @@ test "three loose gears in a ring jam with no shaft involved" {
   expect summary(text, "") == "q: -1 and 1 of p"
 }
 
-// The terms of "a turns `ratio` times for each turn of b".
-fn turns_as(a: Int, ratio: Ratio, b: Int) -> List<(Int, Int)> {
-  top = ratio.top.to_int() else panic("a small gearbox has small ratios")
-  bottom = ratio.bottom.to_int() else panic("a small gearbox has small ratios")
-  [(a, bottom), (b, -top)]
-}
-
-fn equations_of(box: Gearbox, route: [Joint]) -> model.Equations {
-  model.equations(
-    box,
-    i => route.has(:mesh(i)),
-    i => route.has(:key(i)),
-    i => route.has(:clutch(i)),
-  )
-}
-
 test "agrees with the equations of motion" {
   var rng = random.new(1), counts = [0, 0, 0]
   for seed in 0..1500 {
@@ -98,13 +83,13 @@ test "agrees with the equations of motion" {
 
     known = model.with_engaged(box, engaged)
     flow = trace(box, engaged)
-    on_route = equations_of(box, flow.route)
+    on_route = model.of_joints(box, flow.route)
     expect (flow.verdict is :locked(_)) == model.is_jammed(box, known)
     expect flow.route.all(joint => joint is not :clutch(_) or engaged.any(c => joint == :clutch(c)))
     match flow.verdict {
       :drives(ratio) => {
-        expect model.force(box, known, turns_as(box.input, ratio, box.output))
-        expect model.force(box, on_route, turns_as(box.input, ratio, box.output))
+        expect model.force(box, known, model.turns_as(box.input, ratio, box.output))
+        expect model.force(box, on_route, model.turns_as(box.input, ratio, box.output))
         expect_no_dead_ends(box, on_route)
         counts[0] += 1
       }
@@ -114,18 +99,19 @@ test "agrees with the equations of motion" {
       }
       :locked(conflict) => {
         for speed in [conflict.first, conflict.second] {
-          expect model.force(box, on_route, turns_as(conflict.part, speed, conflict.driver))
+          expect model.force(box, on_route, model.turns_as(conflict.part, speed, conflict.driver))
         }
 
         expect model.force(box, on_route, [(conflict.part, 1)])
         counts[2] += 1
       }
+      :stalled | :held => panic("only sets and brakes do that")
     }
 
     if flow.verdict is :locked(_) { continue }
     for part, turns in flow.turns {
       if turns is some(speed) {
-        expect model.force(box, known, turns_as(part, speed, box.input))
+        expect model.force(box, known, model.turns_as(part, speed, box.input))
       } else {
         expect not model.force(box, known + [model.equation(box, [(box.input, 1)])], [(part, 1)])
       }

@@ -1,5 +1,6 @@
 // Says in words what each speed does.
 import unicode
+import ./drive
 import ./gearbox { Gearbox, Speed }
 import ./linkage
 import ./power { Conflict, Verdict }
@@ -9,12 +10,13 @@ pub fn clutch_names(box: Gearbox, speed: Speed) -> Text {
   speed.clutches.map(clutch => box.clutches[clutch].name).join(" + ")
 }
 
-// As in "527/147 (3.585 : 1)", "locked" or "neutral".
+// As in "527/147 (3.585 : 1)", "LOCKED", "held" or "neutral".
 pub fn headline(verdict: Verdict) -> Text {
   match verdict {
     :drives(ratio) => "{ratio.fraction()} ({ratio.decimal()} : 1)"
     :neutral => "neutral"
-    :locked(_) => "LOCKED"
+    :locked(_) | :stalled => "LOCKED"
+    :held => "held"
   }
 }
 
@@ -24,6 +26,8 @@ pub fn explanation(box: Gearbox, verdict: Verdict) -> Text {
     :drives(_) => "the output turns with the input"
     :neutral => "the output isn't driven"
     :locked(conflict) => describe_conflict(box, conflict)
+    :stalled => "the input can't turn"
+    :held => "the output is held still"
   }
 }
 
@@ -40,7 +44,7 @@ pub fn ratio_table(box: Gearbox, speeds: [Speed]) -> Text {
   if speeds.is_empty() { return "{no_speeds}\n" }
   var rows: List<List<Text>> = [["speed", "clutches", "ratio", "result"]]
   for speed in speeds {
-    verdict = power.trace(box, speed.clutches).verdict
+    verdict = drive.trace(box, speed.clutches).verdict
     rows.push([speed.name, clutch_names(box, speed), headline(verdict), explanation(box, verdict)])
   }
 

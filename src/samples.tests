@@ -60,6 +60,132 @@ pub const tractor: Str = """
   clutch hi h2
   """
 
+// Two sets with one sun shaft.
+pub const simpson: Str = """
+  title Simpson three-speed automatic
+  shaft in
+  shaft ring1 with in
+  shaft suns with in
+  shaft arm2 with in
+  shaft out with in
+  input in
+  output out
+  planetary front sun 33 on suns ring 72 on ring1 carrier on out
+  planetary rear sun 33 on suns ring 72 on out carrier on arm2
+  clutch forward in ring1
+  clutch direct in suns
+  brake band suns
+  brake low arm2
+
+  """
+
+// Four sets, two brakes and three clutches.
+pub const eight: Str = """
+  title Eight-speed automatic
+  shaft in
+  shaft suns with in
+  shaft ring1 with in
+  shaft link with in
+  shaft mid with in
+  shaft sun4 with in
+  shaft arm3 with in
+  shaft out with in
+  input in
+  output out
+  planetary P1 sun 48 on suns ring 96 on ring1 carrier on link
+  planetary P2 sun 48 on suns ring 96 on mid carrier on in
+  planetary P3 sun 69 on mid ring 111 on sun4 carrier on arm3
+  planetary P4 sun 23 on sun4 ring 85 on link carrier on out
+  brake A suns
+  brake B ring1
+  clutch C in sun4
+  clutch D arm3 out
+  clutch E mid sun4
+
+  """
+
+// Three speeds and reverse, and then a range.
+pub const truck: Str = """
+  title Truck box with a planetary range
+  shaft in
+  shaft main with in
+  shaft drum with in
+  shaft out with in
+  shaft lay
+  shaft idler
+  input in
+  output out
+  gear head 24 on in
+  gear drive 36 on lay
+  mesh head drive
+  gear l1 20 on lay
+  gear m1 40 loose on main
+  mesh l1 m1
+  gear l2 28 on lay
+  gear m2 32 loose on main
+  mesh l2 m2
+  gear lr 18 on lay
+  gear ir 21 on idler
+  gear mr 34 loose on main
+  mesh lr ir mr
+  clutch c1 m1
+  clutch c2 m2
+  clutch c3 in main
+  clutch cR mr
+  planetary range sun 22 on main ring 74 on drum carrier on out
+  brake low drum
+  clutch high drum out
+
+  """
+
+// A set that reverses, and then a plain pair.
+pub const shuttle: Str = """
+  title Planetary reverse with a drop gear
+  shaft in
+  shaft arm with in
+  shaft drum with in
+  shaft out
+  input in
+  output out
+  planetary P sun 40 on in ring 64 on drum carrier on arm
+  brake astern arm
+  clutch ahead in arm
+  gear pinion 20 on drum
+  gear wheel 50 on out
+  mesh pinion wheel
+
+  """
+
+// The input drives both the sun and the ring.
+pub const split: Str = """
+  title Split power
+  shaft in
+  shaft drum with in
+  shaft out with in
+  shaft lay
+  shaft idler
+  input in
+  output out
+  planetary P sun 30 on in ring 60 on drum carrier on out
+  gear a 20 on in
+  gear i 17 on idler
+  gear b 40 on lay
+  mesh a i b
+  gear l1 20 loose on lay
+  gear d1 40 on drum
+  mesh l1 d1
+  gear l2 30 loose on lay
+  gear d2 30 on drum
+  mesh l2 d2
+  gear l3 36 loose on lay
+  gear d3 24 on drum
+  mesh l3 d3
+  clutch slow l1
+  clutch even l2
+  clutch fast l3
+
+  """
+
 pub fn engage(box: Gearbox, names: Str) -> List<Size> {
   names.words()
     .map(name => box.clutches.find_where(clutch => clutch.name == name) else panic("typo"))
@@ -194,4 +320,47 @@ pub fn spare_text(seed: Int) -> Text {
 
   for i in 0..rng.between(0, 2) { text.add("gear g{i} 20 on s{rng.below(count)}\n") }
   text + "input s{rng.below(count)}\noutput s{rng.below(count)}\n"
+}
+
+// Describes one to three sets on an axis, with clutches, brakes and often a countershaft. It has
+// few tooth counts, so that branches sometimes agree or cancel.
+pub fn planetary_text(seed: Int) -> Text {
+  var rng = random.new(seed), text = "shaft s0\nshaft lay\ninput s0\n"
+  count = rng.between(3, 6)
+  shafts = List.filled_by(count, i => "s{i}")
+  for i in 1..count {
+    text.add("shaft s{i} {if rng.chance(0.9) { "with" } else { "around" }} s{rng.below(i)}\n")
+  }
+
+  for i in 0..rng.between(1, count / 2) {
+    on = rng.sample(shafts, 3)
+    (sun, ring) = [(2, 4), (2, 4), (2, 6), (3, 5)][rng.below(4)]
+    text.add("planetary P{i} sun {sun} on {on[0]} ring {ring} on {on[1]} carrier on {on[2]}\n")
+  }
+
+  for a in 0..count {
+    if rng.chance(0.3) { text.add("brake B{a} s{a}\n") }
+    for b in 0..a {
+      if rng.chance(0.2) { text.add("clutch K{a}{b} s{a} s{b}\n") }
+    }
+  }
+
+  trains = if rng.chance(0.5) { 0 } else { rng.between(1, 3) }
+  for i in 0..trains {
+    is_loose = rng.chance(0.5)
+    text.add("gear a{i} {rng.between(1, 2)} on s{rng.below(count)}\n")
+    text.add("gear b{i} {rng.between(1, 2)} {if is_loose { "loose " } else { "" }}on lay\n")
+    text.add(
+      if rng.chance(0.3) {
+        "shaft j{i}\ngear i{i} 1 on j{i}\nmesh a{i} i{i} b{i}\n"
+      } else {
+        "mesh a{i} b{i}\n"
+      }
+    )
+
+    if is_loose { text.add("clutch C{i} b{i}\n") }
+  }
+
+  if trains > 0 and rng.chance(0.2) { text.add("brake stop lay\n") }
+  text + "output {if trains > 0 and rng.chance(0.3) { "lay" } else { shafts[count - 1] }}\n"
 }

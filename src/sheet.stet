@@ -40,8 +40,8 @@ fn speed_panel(box: Gearbox, layout: Layout, speed: Speed, width: Int) -> Panel 
   flow = power.trace(box, speed.clutches)
   tone: Tone = match flow.verdict {
     :drives(_) => :power
-    :neutral => :idle
-    :locked(_) => :locked
+    :neutral | :held => :idle
+    :locked(_) | :stalled => :locked
   }
 
   kind = if flow.verdict is :drives(_) { "ratio " } else { "" }

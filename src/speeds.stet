@@ -69,7 +69,7 @@ pub fn find(box: Gearbox, limit: Int) -> List<Speed> {
     match power.trace(box, clutches).verdict {
       :drives(ratio) => driving.push((ratio, clutches))
       :locked(_) => locked.push(clutches)
-      :neutral => panic("a path of clutches connects the input to the output")
+      :neutral | :stalled | :held => panic("a path of clutches connects the input to the output")
     }
   }
 

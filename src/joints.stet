@@ -1,0 +1,45 @@
+// The equation that each joint of a gearbox holds its parts to.
+import ./equations { Equation, System, term }
+import ./gearbox { Gearbox }
+import ./linkage { Joint, gear_part }
+
+pub fn equation_of(box: Gearbox, joint: Joint) -> Equation {
+  match joint {
+    :mesh(index) => {
+      (a, b) = (box.meshes[index].a, box.meshes[index].b)
+      Equation.of([
+        term(gear_part(box, a), box.gears[a].teeth),
+        term(gear_part(box, b), box.gears[b].teeth),
+      ])
+    }
+    :key(gear) => as_one(box.gears[gear].shaft, gear_part(box, gear))
+    :clutch(index) => match box.clutches[index].grip {
+      :gear(gear) => as_one(box.gears[gear].shaft, gear_part(box, gear))
+      :shafts(a, b) => as_one(a, b)
+      :brake(shaft) => standing_still(shaft)
+    }
+    :set(index) => {
+      set = box.sets[index]
+      Equation.of([
+        term(set.sun, set.sun_teeth),
+        term(set.ring, set.ring_teeth),
+        term(set.carrier, -set.sun_teeth),
+        term(set.carrier, -set.ring_teeth),
+      ])
+    }
+  }
+}
+
+pub fn as_one(a: Int, b: Int) -> Equation { Equation.of([term(a, 1), term(b, -1)]) }
+
+pub fn standing_still(part: Int) -> Equation { Equation.of([term(part, 1)]) }
+
+pub fn sets_of(box: Gearbox) -> List<Joint> { List.filled_by(box.sets.size, set => :set(set)) }
+
+pub fn in_force(box: Gearbox, engaged: [Size]) -> List<Joint> {
+  linkage.links_of(box, engaged).map(link => link.joint) + sets_of(box)
+}
+
+pub fn system_of(box: Gearbox, joints: [Joint]) -> System {
+  System.of(box.input, joints.map(joint => equation_of(box, joint)))
+}
