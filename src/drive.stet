@@ -5,6 +5,7 @@ import ./joints
 import ./linkage { Joint }
 import ./power { Flow, Verdict }
 import ./ratio { Ratio }
+import ./torque
 
 pub fn trace(box: Gearbox, engaged: [Size]) -> Flow {
   if box.is_ordinary() { power.trace(box, engaged) } else { solve(box, engaged) }
@@ -28,7 +29,7 @@ fn solve(box: Gearbox, engaged: [Size]) -> Flow {
       :free => :neutral
       :turns(turns) => :drives(Ratio.of(turns.bottom, turns.top))
     },
-    route: [],
+    route: if fates[box.output] is :turns(_) { torque.route(box, engaged, held) } else { [] },
     turns: fates.map(fate => if fate is :turns(turns) { some(turns) } else { none }),
     held,
   }

@@ -45,7 +45,7 @@ fn in_lowest_terms(take terms: List<Term>) -> List<Term> {
   terms.map(each => Term { ..each, factor: ratio.divide_exactly(each.factor, divisor) })
 }
 
-fn scaled(terms: [Term], scale: Integer) -> List<Term> {
+pub fn scaled(terms: [Term], scale: Integer) -> List<Term> {
   terms.map(each => Term { ..each, factor: each.factor.mul(scale) })
 }
 

@@ -1,0 +1,97 @@
+// Finds the joints that take a load, in a gearbox with sets or brakes whose ordinary parts don't
+// jam.
+//
+// The balance of torques says which sets are loaded, and what they put on each shaft. Meshes, keys
+// and clutches carry that from the shafts where it's put in to those where it's taken out.
+import big { Integer }
+import graph
+import ./balances
+import ./equations { Equation, Term }
+import ./forest { Forest }
+import ./gearbox { Gearbox }
+import ./joints
+import ./linkage { Joint, Link }
+
+// The power that something other than a link puts into a shaft, as the fraction top / bottom.
+type Port { shaft: Int, top: Integer, bottom: Integer }
+
+// The joints that carry the power in a gearbox that drives its output. If there's a choice, those
+// are the ways through the fewest sets, and all the shortest ways between them.
+pub fn route(box: Gearbox, engaged: [Size], held: [Bool]) -> List<Joint> {
+  sets = joints.sets_of(box).map(set => joints.equation_of(box, set))
+  system = joints.system_of(box, linkage.links_of(box, engaged).map(link => link.joint))
+  var fewest = List<Equation>()
+  balances.find(system, box.output, sets, balance => {
+    if fewest.first() is some(best) and best.tags().size > balance.tags().size { fewest.clear() }
+    if fewest.first().map(best => best.tags().size == balance.tags().size) else true {
+      fewest.push(balance)
+    }
+  })
+
+  links = linkage.links_of(box, box.without_brakes(engaged))
+  forest = Forest.of(box, links)
+  tagged = sets + [joints.standing_still(box.output)]
+  var found = Set<Joint>()
+  for balance in fewest {
+    for (tag, _) in balance.tags() {
+      if tag < sets.size { _ = found.add(:set(tag)) }
+    }
+
+    ports = ports_of(box, forest, tagged, balance)
+    found.extend(carriers(box, links, ports.filter(port => not held[port.shaft])))
+  }
+
+  found.keys()
+}
+
+// The shafts on which a balance of these tagged equations leaves a torque. Each has the power that
+// it would take in if its tree's root had a speed of 1.
+fn ports_of(box: Gearbox, forest: Forest, tagged: [Equation], balance: Equation) -> List<Port> {
+  torques = [Term { unknown: box.input, factor: balance.factor_of(box.input).neg() }]
+    + balance.tags().flat_map(((tag, share)) => equations.scaled(tagged[tag].terms, share))
+  Equation.of(torques).terms.map(torque => {
+    speed = forest.speeds[torque.unknown]
+    Port { shaft: torque.unknown, top: torque.factor.mul(speed.top), bottom: speed.bottom }
+  })
+}
+
+fn network_of(box: Gearbox, links: [Link]) -> graph.Network {
+  graph.Network.undirected(linkage.part_count(box), links.map(link => (link.a, link.b)))
+    else panic("links join the gearbox's parts")
+}
+
+// The links on the shortest ways from each port that gives power to each that takes it.
+fn carriers(box: Gearbox, links: [Link], ports: [Port]) -> List<Joint> {
+  network = network_of(box, links)
+  costs = links.map(_ => u32(1))
+  paths = ports.map(port => network.shortest_paths([port.shaft], costs))
+  var crossed = Set<(Int, Bool)>()  // A link, and whether that was from its a to its b.
+  for from, source in ports {
+    for to, sink in ports {
+      if source.top.negative or not sink.top.negative { continue }
+      length = paths[from].cost(sink.shaft) else continue
+      for at, link in links {
+        for (near, far) in [(link.a, link.b), (link.b, link.a)] {
+          (some(before), some(after)) = (paths[from].cost(near), paths[to].cost(far)) else continue
+          if before + 1 + after == length { _ = crossed.add((at, near == link.a)) }
+        }
+      }
+    }
+  }
+
+  crossed
+    .filter(((at, way)) => not (crossed.has((at, not way)) and is_slack(box, links, at, ports)))
+    .map(((at, _)) => links[at].joint)
+}
+
+// Whether this is the only link between two sides that each use up their own power.
+fn is_slack(box: Gearbox, links: [Link], at: Int, ports: [Port]) -> Bool {
+  side = network_of(box, links[..at] + links[at + 1..]).graph.reached([links[at].a])
+  var top = Integer.from_int(0), bottom = Integer.from_int(1)
+  for port in ports.filter(each => side[each.shaft]) {
+    top = top.mul(port.bottom).add(port.top.mul(bottom))
+    bottom = bottom.mul(port.bottom)
+  }
+
+  not side[links[at].b] and top.is_zero()
+}
