@@ -19,7 +19,12 @@ fn solve(box: Gearbox, engaged: [Size]) -> Flow {
   ordinary = power.trace(box, box.without_brakes(engaged))
   if ordinary.verdict is :locked(_) { return Flow { ..ordinary, held } }
   if held[box.input] {
-    return Flow { verdict: :stalled, route: [], turns: fates.map(_ => none), held }
+    return Flow {
+      verdict: :stalled,
+      route: torque.stoppers(box, engaged),
+      turns: fates.map(_ => none),
+      held,
+    }
   }
 
   check_example(box, in_force, system)

@@ -44,6 +44,23 @@ pub fn route(box: Gearbox, engaged: [Size], held: [Bool]) -> List<Joint> {
   found.keys()
 }
 
+// Joints that are enough to stop an input that can't turn, with none to spare.
+pub fn stoppers(box: Gearbox, engaged: [Size]) -> List<Joint> {
+  links = linkage.links_of(box, box.without_brakes(engaged))
+  brakes = engaged.filter(clutch => box.clutches[clutch].grip is :brake(_))
+  suspects = brakes.map(brake => Joint.clutch(brake)) + joints.sets_of(box)
+  tagged = suspects.map(joint => joints.equation_of(box, joint))
+  var system = joints.system_of(box, links.map(link => link.joint))
+  for tag, equation in tagged { system.add(equation.tagged(tag)) }
+  stall = system.stall() else panic("the input can't turn")
+
+  // The links of a tree leave no second way, which could be spared.
+  forest = Forest.of(box, links)
+  ports = ports_of(box, forest, tagged, stall)
+  tree = Set.of(ports.flat_map(port => forest.walk_to(port.shaft, links))).map(at => copy links[at])
+  stall.tags().map(((tag, _)) => suspects[tag]) + carriers(box, tree, ports)
+}
+
 // The shafts on which a balance of these tagged equations leaves a torque. Each has the power that
 // it would take in if its tree's root had a speed of 1.
 fn ports_of(box: Gearbox, forest: Forest, tagged: [Equation], balance: Equation) -> List<Port> {
@@ -79,9 +96,13 @@ fn carriers(box: Gearbox, links: [Link], ports: [Port]) -> List<Joint> {
     }
   }
 
-  crossed
-    .filter(((at, way)) => not (crossed.has((at, not way)) and is_slack(box, links, at, ports)))
-    .map(((at, _)) => links[at].joint)
+  List
+    .filled_by(links.size, at => at)
+    .filter(at => match (crossed.has((at, true)), crossed.has((at, false))) {
+      (true, true) => not is_slack(box, links, at, ports)
+      (forward, backward) => forward or backward
+    })
+    .map(at => links[at].joint)
 }
 
 // Whether this is the only link between two sides that each use up their own power.

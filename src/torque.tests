@@ -112,3 +112,28 @@ test "a route gives the ratio by itself, and has just the joints that it needs i
 
   expect exact > 500 and with_choice > 50
 }
+
+test "what stops the input leaves out an engaged brake that isn't needed" {
+  expect loaded(samples.simpson, "forward direct band low") == "band direct"
+  expect loaded(samples.simpson, "forward band low") == "band forward front low rear"
+}
+
+test "what stops the input is enough to, and has nothing to spare" {
+  var rng = random.new(1), stalls = 0
+  for seed in 0..4000 {
+    box = parse.read(samples.planetary_text(seed))
+    engaged = List.filled_by(box.clutches.size, i => Size(i)).filter(_ => rng.chance(0.7))
+    flow = drive.trace(box, engaged)
+    if flow.verdict is not :stalled { continue }
+    expect flow.route.all(joint => joints.in_force(box, engaged).has(joint))
+    expect model.force(box, model.of_joints(box, flow.route), [(box.input, 1)])
+    for spared in flow.route {
+      rest = flow.route.filter(joint => joint != spared)
+      expect not model.force(box, model.of_joints(box, rest), [(box.input, 1)])
+    }
+
+    stalls += 1
+  }
+
+  expect stalls > 500
+}
