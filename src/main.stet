@@ -127,8 +127,8 @@ fn run(options: Options) {
     }
   }
 
-  if not box.is_ordinary() and (not options.table or box.speeds.is_empty()) {
-    fail bad_request("with sets and brakes, only the table of listed speeds works yet")
+  if not box.is_ordinary() and not options.table {
+    fail bad_request("with sets and brakes, only the table works yet")
   }
 
   chosen = chosen_speeds(box, options)

@@ -123,6 +123,57 @@ test "a large step-up has three significant digits, in the table and on the shee
   })
 }
 
+test "the speeds of gearboxes with sets are found" with scenarios {
+  with_tool(() => {
+    expect run_command("--table", input: samples.truck).stdout == """
+      speed  clutches   ratio                  result
+      1      c1 + low   144/11 (13.091 : 1)    the output turns with the input
+      2      c2 + low   576/77 (7.481 : 1)     the output turns with the input
+      3      c3 + low   48/11 (4.364 : 1)      the output turns with the input
+      4      c1 + high  3 (3.000 : 1)          the output turns with the input
+      5      c2 + high  12/7 (1.714 : 1)       the output turns with the input
+      6      c3 + high  1 (1.000 : 1)          the output turns with the input
+      R1     cR + low   -136/11 (-12.364 : 1)  the output turns against the input
+      R2     cR + high  -17/6 (-2.833 : 1)     the output turns against the input
+
+      """
+    expect run_command("--table", input: samples.simpson).stdout == """
+      speed  clutches          ratio                result
+      1      forward + low     59/24 (2.458 : 1)    the output turns with the input
+      2      forward + band    35/24 (1.458 : 1)    the output turns with the input
+      3      forward + direct  1 (1.000 : 1)        the output turns with the input
+      R      direct + low      -24/11 (-2.182 : 1)  the output turns against the input
+
+      """
+    expect run_command("--table", input: samples.eight).stdout == """
+      speed  clutches   ratio                   result
+      1      A + B + C  108/23 (4.696 : 1)      the output turns with the input
+      2      A + B + E  72/23 (3.130 : 1)       the output turns with the input
+      3      B + C + E  162/77 (2.104 : 1)      the output turns with the input
+      4      B + D + E  5/3 (1.667 : 1)         the output turns with the input
+      5      B + C + D  8826/6871 (1.285 : 1)   the output turns with the input
+      6      C + D + E  1 (1.000 : 1)           the output turns with the input
+      7      A + C + D  120/143 (0.839 : 1)     the output turns with the input
+      8      A + D + E  2/3 (0.667 : 1)         the output turns with the input
+      R      A + B + D  -1744/529 (-3.297 : 1)  the output turns against the input
+
+      """
+    expect run_command("--table", input: samples.shuttle).stdout == """
+      speed  clutches  ratio              result
+      1      ahead     -5/2 (-2.500 : 1)  the output turns against the input
+      R      astern    4 (4.000 : 1)      the output turns with the input
+
+      """
+    expect run_command("--table -s 1 -s R -e even", input: samples.split).stdout == """
+      speed  clutches  ratio            result
+      1      slow      6 (6.000 : 1)    the output turns with the input
+      R      fast      -6 (-6.000 : 1)  the output turns against the input
+      trial  even      held             the output is held still
+
+      """
+  })
+}
+
 test "listed speeds may hold the output, or stop the input" with scenarios {
   with_tool(() => {
     listed = samples.simpson + """

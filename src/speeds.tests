@@ -213,3 +213,63 @@ test "finds just the combinations that connect with no clutch to spare" {
 
   expect total > 100
 }
+
+test "with sets, finds just the combinations that give a ratio with nothing to spare" {
+  set_time_limit(120s)
+  var total = 0, locked = 0
+  for seed in 0..1000 {
+    box = parse.read(samples.planetary_text(seed))
+    all = model.combinations(box)
+    if all.size > 128 { continue }
+    if model.answer(box, []) is :jam | :stall {
+      expect find(box, 100) == [Speed { name: "X", clutches: [] }]
+      locked += 1
+      continue
+    }
+
+    driving = all.filter(chosen => model.answer(box, chosen) == :ratio)
+    least = driving.filter(a => driving.all(b => a == b or b.any(c => not a.has(c))))
+    expect find(box, 100).map(speed => speed.clutches).sorted() == least.sorted()
+    total += least.size
+  }
+
+  expect total > 1000 and locked > 10
+}
+
+test "a brake doesn't make clutches that lead nowhere cost anything" {
+  expect find(parse.read(stages(3, 3) + "brake park s3"), 8).size == 8
+  expect find(parse.read(stages(60, 60) + "brake park s1"), 50) fails TooManySpeeds { limit: 50 }
+  expect find(parse.read(stages(60, 1) + "brake park s60"), 50).size == 2
+  expect find(parse.read(stages(60, 60).replace("input s0", "shaft x\ninput x\nbrake B x")), 50)
+    .is_empty()
+}
+
+// A set that reverses, beside a way through this many meshes that doesn't.
+fn set_or_meshes(meshes: Int) -> Text {
+  var text = """
+    shaft in
+    shaft arm with in
+    shaft out with in
+    input in
+    output out
+    planetary P sun 20 on in ring 60 on out carrier on arm
+    brake set arm
+    gear g0 20 loose on in
+    clutch meshes g0
+
+    """
+  for i in 1..meshes {
+    text.add("shaft s{i}\ngear g{i} 20 on s{i}\nmesh g{i - 1} g{i}\n")
+  }
+
+  text + "gear last 30 on out\nmesh g{meshes - 1} last\n"
+}
+
+test "passing through a set counts two meshes, and a set that idles is no way through" {
+  expect listing(set_or_meshes(2)) == "1=meshes R=set"
+  expect listing(set_or_meshes(4)) == "1=set R=meshes"
+}
+
+test "a set that turns as one counts no meshes" {
+  expect listing(samples.shuttle) == "1=ahead R=astern"
+}
