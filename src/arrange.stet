@@ -1,5 +1,6 @@
 // Chooses a tidy order for the axes from top to bottom, and for the stations from left to right.
 import random
+import ./crossings
 import ./flanges
 import ./gearbox { Gearbox }
 import ./nesting { Fit, Nesting, Span }
@@ -16,6 +17,8 @@ pub data Arrangement {
 const work_per_effort = 10_000_000
 
 // What each blemish costs.
+const gear_across_drum = 25_000
+const disc_across_drum = 10_000
 const mesh_across_shaft = 2000   // The two gears can't be drawn touching.
 const output_beside_input = 400  // Both are at the same end of one axis.
 const needless_hollow = 300      // A shaft is hollow though the designer didn't ask for that.
@@ -86,8 +89,32 @@ fn tidy(
   tolerances = [0, 3000, 300, 3000, 300, 3000, 30, 0]
   size = all.size + box.gears.size + box.shafts.size
   steps = min(work_per_effort * Int(effort) / (tolerances.size * size), 3 * size * size * effort)
+  if scoring.empty.may_cross { best = uncross(box, all, scoring, best, effort, edit rng) }
   for tolerance in tolerances {
     best = anneal(box, all, scoring, best, tolerance, steps, edit rng)
+  }
+
+  best
+}
+
+// Getting rid of one crossing may take moves that add others, and any one try often gets stuck. So
+// this makes several afresh, and more for as long as a crossing is left.
+fn uncross(
+  box: Gearbox,
+  all: [Station],
+  scoring: Scoring,
+  start: Candidate,
+  effort: u16,
+  edit rng: random.Rng,
+) -> Candidate {
+  size = all.size + box.gears.size + box.shafts.size
+  steps = min(work_per_effort / (5 * size), 30 * size * size)
+  var best = copy start
+  for round in 0..40 * Int(effort) {
+    if round >= 8 and crossings.count(box, all, best.order).total() == 0 { break }
+    rough = anneal(box, all, scoring, start, 4 * disc_across_drum, steps, edit rng)
+    found = anneal(box, all, scoring, rough, needless_hollow, steps / 4, edit rng)
+    if found.cost < best.cost { best = found }
   }
 
   best
@@ -165,8 +192,14 @@ fn assess(
         if first_feet[clutch] is some(first) { cost += drum_length * (position - first) }
         first_feet[clutch] = position
       }
-      :train(_) | :bare => {}
+      :train(_) | :set(_) | :ring(_) | :carrier(_) | :brake(_) | :bare => {}
     }
+  }
+
+  if scoring.empty.may_cross {
+    crossed = crossings.count(box, all, order)
+    cost += gear_across_drum * crossed.by_gears + disc_across_drum * crossed.by_discs
+    cost += drum_length * crossed.drum_length
   }
 
   cost += out_of_listed_order * (descents(order) + descents(axes))

@@ -138,3 +138,43 @@ test "a gearbox is called impossible only if no order and no nesting can be buil
 
   expect refused > 10
 }
+
+fn crossings_in(text: Str) -> Int {
+  box = parse.read(text)
+  order = arrange(box, 1).stations
+  crossings.count(box, order, counting(order.size)).total()
+}
+
+test "a truck's range and a Simpson need no crossing, and an eight-speed just one" {
+  set_time_limit(120s)
+  expect crossings_in(samples.truck) == 0 and crossings_in(samples.simpson) == 0
+  expect crossings_in(samples.eight) == 1
+}
+
+test "a small gearbox with sets has a crossing only if every order has one" {
+  set_time_limit(120s)
+  orders = List.filled_by(9, count => permutations(count))
+  var clear = 0, crossed = 0
+  for seed in 0..300 {
+    text = samples.planetary_text(seed)
+    box = parse.read(text)
+    all = stations.list(box)
+    if all.size > 9 { continue }
+    if crossings_in(text) == 0 {
+      clear += 1
+      continue
+    }
+
+    // The input's flange can always come first.
+    direct = Nesting.new(box, all, :direct)
+    for rest in orders[all.size - 1] {
+      order: List<Size> = [0] + rest.map(index => Size(index + 1))
+      expect direct.spans_for(box, all, order) is none
+        or crossings.count(box, all, order).total() > 0
+    }
+
+    crossed += 1
+  }
+
+  expect clear > 20 and crossed > 0
+}

@@ -151,7 +151,7 @@ fn Placer.room(self, box: Gearbox, station: Station, at: Int) -> (Int, Int) {
       half = terminal_half_width(box, station.shafts[at])
       (half, half)
     }
-    :bare => (0, 0)
+    :set(_) | :ring(_) | :carrier(_) | :brake(_) | :bare => (0, 0)
   }
 }
 
@@ -188,7 +188,7 @@ fn Placer.add(edit self, box: Gearbox, arrangement: Arrangement, position: Int, 
     :foot(clutch) => @add_foot(box, clutch, station.shafts[0], x)
     :input => @columns.input_x = x
     :output => @columns.output_x = x
-    :bare => {}
+    :set(_) | :ring(_) | :carrier(_) | :brake(_) | :bare => {}
   }
 }
 

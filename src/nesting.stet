@@ -3,7 +3,8 @@
 // Stations are placed from left to right. A shaft runs from its first station to its last, so on
 // each axis the shafts begin and end like brackets. One that begins before another has ended is
 // hollow, and hides that other until it ends. A clutch between shafts is a drum that reaches from
-// one foot to the other. Drums nest like brackets too, and no gear fits inside one.
+// one foot to the other. Drums nest like brackets too, and no gear fits inside one. In a
+// gearbox with sets or brakes, drums may be crossed instead, so they're left to crossings.stet.
 import ./gearbox { Gearbox }
 import ./stations { Station }
 
@@ -27,6 +28,7 @@ type Reach { first: Int, last: Int, has_shown: Bool = false }
 
 pub type Nesting {
   fit: Fit,
+  pub readonly may_cross: Bool,
   axes: List<Axis>,
   stations_left: List<Int>,  // For each shaft, with those of the shafts that were put around it.
   reaches: List<Reach?>,
@@ -50,10 +52,21 @@ pub fn Nesting.new(box: Gearbox, all: [Station], fit: Fit) -> Nesting {
     if shaft.core is some(core) { stations_left[core] += stations_left[index] }
   }
 
-  Nesting { fit, axes, stations_left, reaches: box.shafts.map(_ => none) }
+  Nesting {
+    fit,
+    may_cross: not box.is_ordinary(),
+    axes,
+    stations_left,
+    reaches: box.shafts.map(_ => none),
+  }
 }
 
 pub fn Nesting.is_shared(self, axis: Size) -> Bool { @axes[axis].shaft_count > 1 }
+
+// The clutch whose drum begins or ends at this station, if that has to nest with the others.
+fn Nesting.drum_at(self, station: Station) -> Size? {
+  if station.purpose is :foot(clutch) and not @may_cross { clutch } else { none }
+}
 
 pub fn Nesting.can_place(self, box: Gearbox, station: Station) -> Bool {
   for shaft in station.shafts {
@@ -68,7 +81,7 @@ pub fn Nesting.can_place(self, box: Gearbox, station: Station) -> Bool {
       :train(_) => axis.open_drums.is_empty()
       :foot(clutch) => axis.open_drums.last() == clutch or not axis.open_drums.has(clutch)
       :output => axis.inner_placed == 0 or axis.inner_placed == axis.inner_count
-      :input | :bare => true
+      :set(_) | :ring(_) | :carrier(_) | :brake(_) | :input | :bare => true
     }
 
     if not fits { return false }
@@ -117,7 +130,7 @@ pub fn Nesting.is_harmless(self, box: Gearbox, station: Station) -> Bool {
     }
 
     decides_nesting = @is_shared(index) and not is_settled
-    begins_drum = station.purpose is :foot(clutch) and not axis.open_drums.has(clutch)
+    begins_drum = @drum_at(station) is some(clutch) and not axis.open_drums.has(clutch)
     shuts_out_output = station.is_inner()
       and not @has_output
       and axis.inner_placed == 0
@@ -137,7 +150,7 @@ pub fn Nesting.growth(self, box: Gearbox, station: Station) -> Int {
       next = box.shafts[layer].core
     }
 
-    :foot(clutch) = station.purpose else continue
+    clutch = @drum_at(station) else continue
     growth += if @axes[box.shafts[shaft].axis].open_drums.has(clutch) { -1 } else { 1 }
   }
 
@@ -149,9 +162,10 @@ pub fn Nesting.place(edit self, box: Gearbox, station: Station) {
   for shaft in station.shafts {
     @begin(box, shaft)
     @show(box, shaft)
+    drum = @drum_at(station)
     edit axis = @axes[box.shafts[shaft].axis]
     if station.is_inner() { axis.inner_placed += 1 }
-    if station.purpose is :foot(clutch) {
+    if drum is some(clutch) {
       if axis.open_drums.last() == clutch {
         _ = axis.open_drums.pop()
       } else {

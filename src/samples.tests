@@ -104,6 +104,17 @@ pub const eight: Str = """
 
   """
 
+// The eight-speed, and then a range. It has five sets, and eight clutches and brakes.
+pub const five_sets: Text = eight.replace("output out", "") + """
+  shaft drum with in
+  shaft tail with in
+  output tail
+  planetary P5 sun 30 on out ring 70 on drum carrier on tail
+  brake L drum
+  clutch H drum tail
+  clutch F in link
+  """
+
 // Three speeds and reverse, and then a range.
 pub const truck: Str = """
   title Truck box with a planetary range
