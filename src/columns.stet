@@ -4,8 +4,9 @@
 // different trains can't touch, whatever their sizes.
 import unicode
 import ./arrange { Arrangement }
-import ./gearbox { Gearbox }
+import ./gearbox { Gearbox, Planetary }
 import ./lanes { Lane }
+import ./limbs { Limb }
 import ./stations { Station }
 
 pub const gear_half_width = 8
@@ -17,6 +18,9 @@ const sleeve_step = 6        // How much wider a hollow shaft is than its core.
 const drum_step = 18
 const bearing_room = 16
 const gap = 6
+const wide_gap = 16  // Between stations, where drums may be broken.
+pub const set_label_offset = 11
+pub const housing_half_width = 14
 
 // Labels are in a monospaced font of 11 pixels.
 pub fn label_width(text: Str) -> Int { 7 * unicode.display_width(text) }
@@ -24,6 +28,14 @@ pub fn label_width(text: Str) -> Int { 7 * unicode.display_width(text) }
 // The input and the output have a word above them, and their shaft's name below.
 pub fn terminal_half_width(box: Gearbox, shaft: Size) -> Int {
   max(18, label_width(box.shafts[shaft].name) / 2)
+}
+
+pub fn set_label_reach(set: Planetary) -> Int {
+  set_label_offset + max(label_width(set.name), label_width("{set.ring_teeth}"))
+}
+
+pub fn brake_half_width(box: Gearbox, clutch: Size) -> Int {
+  max(housing_half_width, label_width(box.clutches[clutch].name) / 2)
 }
 
 // A stretch of an axis. The radius is 0 for a solid shaft.
@@ -54,11 +66,32 @@ pub fn GearPlace.label_x(self, sign: Int) -> Int { @x + sign * (label_offset + @
 // A clutch between two shafts, which has a foot on each at its ends.
 pub data Drum { clutch: Size, tube: Tube, left_shaft: Size, right_shaft: Size }
 
+// A planetary set's column, and the feet of its ring and its carrier. The carrier leaves the
+// planets on `side`, and the labels are on the other.
+pub data SetPlace {
+  side: Side,
+  x: Int = 0,
+  ring_x: Int = 0,
+  carrier_x: Int = 0,
+  sun_radius: Int = 0,
+  planet_radius: Int = 0,
+}
+
+pub fn SetPlace.pin_radius(self) -> Int { @sun_radius + @planet_radius }
+
+pub fn SetPlace.ring_radius(self) -> Int { @sun_radius + 2 * @planet_radius }
+
+// A brake's disc, which has its pads at this radius.
+pub data BrakePlace { clutch: Size, shaft: Size, x: Int, radius: Int = 0 }
+
 pub data Columns {
   shafts: List<ShaftPlace>,
   gears: List<GearPlace>,
   lanes: List<Lane?>,  // For each mesh.
   drums: List<Drum> = [],
+  sets: List<SetPlace> = [],
+  brakes: List<BrakePlace> = [],
+  limbs: List<Limb> = [],  // Only in a gearbox with sets or brakes.
   input_x: Int = 0,
   output_x: Int = 0,
   width: Int = 0,
@@ -71,6 +104,7 @@ type Placer {
   last_column: Int = 0,  // Where the latest train's column ends.
   open_drums: List<Drum> = [],
   named: Set<Size>,
+  spacing: Int,  // Between stations on an axis.
 }
 
 pub fn place(box: Gearbox, arrangement: Arrangement) -> Columns {
@@ -88,13 +122,15 @@ pub fn place(box: Gearbox, arrangement: Arrangement) -> Columns {
   for gear, margin in ties.margins { gears[gear].margin = margin }
 
   var placer = Placer {
-    columns: Columns { shafts, gears, lanes: ties.lanes },
+    columns: Columns { shafts, gears, lanes: ties.lanes, sets: facing_carriers(box, arrangement) },
     collars,
     free_from: List.filled(box.axis_count, 0),
     named: Set.of([box.input, box.output]),
+    spacing: if box.is_ordinary() { gap } else { wide_gap },
   }
 
   for position, station in arrangement.stations { placer.add(box, arrangement, position, station) }
+  if not box.is_ordinary() { limbs.join(box, edit placer.columns) }
   placer.columns
 }
 
@@ -129,6 +165,15 @@ fn facing_pairs(box: Gearbox, arrangement: Arrangement, collars: [Size?]) -> Lis
   places
 }
 
+fn facing_carriers(box: Gearbox, arrangement: Arrangement) -> List<SetPlace> {
+  List.filled_by(box.sets.size, set => {
+    first = arrangement.stations.first_where(
+      each => each.purpose == :set(set) or each.purpose == :carrier(set)
+    )
+    SetPlace { side: if first?.purpose == :set(set) { :right } else { :left } }
+  })
+}
+
 // The room that a station takes on one of its shafts, to the left and the right of its center.
 fn Placer.room(self, box: Gearbox, station: Station, at: Int) -> (Int, Int) {
   match station.purpose {
@@ -151,7 +196,12 @@ fn Placer.room(self, box: Gearbox, station: Station, at: Int) -> (Int, Int) {
       half = terminal_half_width(box, station.shafts[at])
       (half, half)
     }
-    :set(_) | :ring(_) | :carrier(_) | :brake(_) | :bare => (0, 0)
+    :set(set) => {
+      (arm, label) = (limbs.carrier_offset, set_label_reach(box.sets[set]))
+      if @columns.sets[set].side is :left { (arm, label) } else { (label, arm) }
+    }
+    :brake(clutch) => (brake_half_width(box, clutch), brake_half_width(box, clutch))
+    :ring(_) | :carrier(_) | :bare => (0, 0)
   }
 }
 
@@ -176,19 +226,23 @@ fn Placer.add(edit self, box: Gearbox, arrangement: Arrangement, position: Int, 
 
     for end in plan.left.ends { @columns.shafts[end.shaft].end_at(:left, x, end) }
     for end in plan.right.ends { @columns.shafts[end.shaft].end_at(:right, x, end) }
-    @free_from[box.shafts[shaft].axis] = x + plan.right.reach + gap
-    @columns.width = max(@columns.width, x + plan.right.reach + gap)
+    @free_from[box.shafts[shaft].axis] = x + plan.right.reach + @spacing
+    @columns.width = max(@columns.width, x + plan.right.reach + @spacing)
   }
 
   match station.purpose {
     :train(gears) => {
       for gear in gears { @columns.gears[gear].x = x }
-      @last_column = x + @half_column(gears) + gap
+      @last_column = x + @half_column(gears) + @spacing
     }
     :foot(clutch) => @add_foot(box, clutch, station.shafts[0], x)
     :input => @columns.input_x = x
     :output => @columns.output_x = x
-    :set(_) | :ring(_) | :carrier(_) | :brake(_) | :bare => {}
+    :set(set) => @columns.sets[set].x = x
+    :ring(set) => @columns.sets[set].ring_x = x
+    :carrier(set) => @columns.sets[set].carrier_x = x
+    :brake(clutch) => @columns.brakes.push(BrakePlace { clutch, shaft: station.shafts[0], x })
+    :bare => {}
   }
 }
 
@@ -206,15 +260,29 @@ fn Placer.plan(
 ) -> Plan {
   shaft = station.shafts[at]
   (left, right) = @room(box, station, at)
-  is_named_here = station.purpose is :train(_) | :bare and not @named.has(shaft)
-  named_left = left + if is_named_here { label_width(box.shafts[shaft].name) + gap } else { 0 }
   layers = [shaft] + cores(arrangement, shaft)
+  beginning = layers.filter(s => arrangement.spans[s].first == position)
+  ending = layers.filter(s => arrangement.spans[s].last == position)
   flush = if station.purpose is :train(_) | :bare { none } else { some(shaft) }
-  Plan {
-    left: @flank(named_left, layers.filter(s => arrangement.spans[s].first == position), flush),
-    right: @flank(right, layers.filter(s => arrangement.spans[s].last == position), flush),
-    name_offset: if is_named_here { some(named_left) } else { none },
+  var plan = Plan {
+    left: @flank(left, beginning, flush),
+    right: @flank(right, ending, flush),
+    name_offset: none,
   }
+
+  if station.purpose is :foot(_) or @named.has(shaft) { return plan }
+
+  // A shaft that would end flush is named on the side where it goes on, to keep it short.
+  name_room = label_width(box.shafts[shaft].name) + gap
+  if flush is not none and not ending.has(shaft) {
+    plan.name_offset = -right - gap
+    plan.right = @flank(right + name_room - gap, ending, flush)
+  } else {
+    plan.name_offset = left + name_room
+    plan.left = @flank(left + name_room, beginning, none)
+  }
+
+  plan
 }
 
 // Staggers the shafts that end on one side of a station, so that each core sticks out of its

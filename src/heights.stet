@@ -7,6 +7,7 @@
 import ./arrange { Arrangement }
 import ./columns { Columns, Tube }
 import ./gearbox { Gearbox, Mesh }
+import ./limbs
 
 pub data Heights { axes: List<Int>, radii: List<Int>, height: Int }
 
@@ -62,7 +63,7 @@ fn wheels_of(box: Gearbox, arrangement: Arrangement, placed: Columns) -> List<Li
   trains
 }
 
-// Every shaft and drum, with its row.
+// Every shaft, drum, set and brake, with its row.
 fn tubes(box: Gearbox, arrangement: Arrangement, placed: Columns) -> List<(Size, Tube)> {
   var found = List<(Size, Tube)>()
   for index, shaft in box.shafts {
@@ -71,6 +72,10 @@ fn tubes(box: Gearbox, arrangement: Arrangement, placed: Columns) -> List<(Size,
 
   for drum in placed.drums {
     found.push((arrangement.rows[box.shafts[drum.left_shaft].axis], drum.tube))
+  }
+
+  for (shaft, tube) in limbs.envelopes(box, placed) {
+    found.push((arrangement.rows[box.shafts[shaft].axis], tube))
   }
 
   found

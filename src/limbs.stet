@@ -1,0 +1,249 @@
+// Joins each sun, ring, carrier, brake and clutch drum to its shaft, in a gearbox with sets or
+// brakes. The columns say where each stands. This says how far out it reaches, and where its line
+// is broken to let another cross.
+import ./columns { Columns, SetPlace, Tube, gear_half_width }
+import ./gearbox { Gearbox, Planetary }
+
+pub const carrier_offset = 22  // From a set's column to where its carrier may turn outward.
+pub const pad_depth = 11  // From the end of a clutch's plate or a brake's disc to what it grips.
+pub const housing_depth = 6
+const drum_step = 20     // From one drum to the next, which leaves room for a label.
+const least_height = 28  // Of a sun or a drum above the shafts, which leaves room for their labels.
+const half_gap = 7
+
+// The drawing is a section, so a point appears at this radius both above its axis and below it.
+pub data Point { x: Int, radius: Int }
+
+// It runs either along the axis or straight across.
+pub data Line { from: Point, to: Point }
+
+// A clutch between shafts has a bell on one and a plate on the other.
+pub type Role = sun(Size) | ring(Size) | carrier(Size) | brake(Size) | bell(Size) | plate(Size)
+
+// The lines that lead from a shaft's wall to something that turns with it.
+pub data Limb { role: Role, shaft: Size, lines: List<Line> }
+
+// The stretch of a limb that runs along the axis, from above its foot.
+type Arch { role: Role, axis: Size, foot: Int, end: Int, radius: Int }
+
+fn Arch.covers(self, axis: Size, x: Int) -> Bool {
+  axis == @axis and min(@foot, @end) < x < max(@foot, @end)
+}
+
+pub fn join(box: Gearbox, edit placed: Columns) {
+  var floors = List.filled(box.axis_count, least_height)
+  for index, shaft in box.shafts {
+    floors[shaft.axis] = max(floors[shaft.axis], placed.shafts[index].tube.radius + least_height)
+  }
+
+  for index, set in box.sets {
+    placed.sets[index].sun_radius = floors[box.shafts[set.sun].axis]
+    placed.sets[index].planet_radius = planet_radius(set, placed.sets[index].sun_radius)
+  }
+
+  arches = stacked(box, placed, lowest_arches(box, placed, floors))
+  for edit drum in placed.drums { drum.tube.radius = radius_of(arches, :bell(drum.clutch)) }
+
+  // The brakes stand outside everything else on their axis, as the housing does.
+  for edit brake in placed.brakes {
+    axis = box.shafts[brake.shaft].axis
+    brake.radius = floors[axis]
+    for arch in arches.filter(each => each.axis == axis) {
+      brake.radius =
+        max(brake.radius, arch.radius + if arch.covers(axis, brake.x) { drum_step } else { 0 })
+    }
+  }
+
+  whole = limbs_of(box, placed, arches)
+  placed.limbs = whole.map(limb => Limb {
+    ..limb,
+    lines: limb.lines.flat_map(line => broken(line, gaps_in(box, placed, whole, limb, line))),
+  })
+}
+
+// The ring and the sun are in proportion to their teeth, unless the planet would be tiny or huge.
+fn planet_radius(set: Planetary, sun_radius: Int) -> Int {
+  excess = F64(set.ring_teeth - set.sun_teeth) / F64(set.sun_teeth)
+  (F64(sun_radius) * excess / 2.0).round().to_int_clamped(14, 32)
+}
+
+fn lowest_arches(box: Gearbox, placed: Columns, floors: [Int]) -> List<Arch> {
+  var arches = List<Arch>()
+  for index, place in placed.sets {
+    axis = box.shafts[box.sets[index].sun].axis
+    (ring, turn) = (place.ring_radius() + drum_step, place.x + place.side.sign * carrier_offset)
+    arches.push(Arch { role: :ring(index), axis, foot: place.ring_x, end: place.x, radius: ring })
+    arches.push(Arch {
+      role: :carrier(index),
+      axis,
+      foot: place.carrier_x,
+      end: turn,
+      radius: place.pin_radius(),
+    })
+  }
+
+  for drum in placed.drums {
+    axis = box.shafts[drum.left_shaft].axis
+    (foot, end) = (drum.tube.left, drum.tube.right)
+    arches.push(Arch { role: :bell(drum.clutch), axis, foot, end, radius: floors[axis] })
+  }
+
+  arches
+}
+
+// Raises each arch over the sets that it passes, and over the shorter arches that it overlaps.
+fn stacked(box: Gearbox, placed: Columns, arches: [Arch]) -> List<Arch> {
+  var done = List<Arch>()
+  for arch in arches.sorted_by(each => (each.end - each.foot).abs()) {
+    var radius = arch.radius
+    for index, place in placed.sets {
+      if arch.covers(box.shafts[box.sets[index].sun].axis, place.x) {
+        radius = max(radius, place.ring_radius() + drum_step + half_gap)
+      }
+    }
+
+    for lower in done {
+      if arch.covers(lower.axis, lower.foot) or arch.covers(lower.axis, lower.end) {
+        radius = max(radius, lower.radius + drum_step)
+      }
+    }
+
+    // A carrier that has to turn outward at all goes far enough to show it.
+    if radius > arch.radius { radius = max(radius, arch.radius + drum_step) }
+    done.push(Arch { ..arch, radius })
+  }
+
+  done
+}
+
+fn radius_of(arches: [Arch], role: Role) -> Int {
+  arches.first_where(arch => arch.role == role)?.radius else panic("it has an arch")
+}
+
+// A limb that goes out from its shaft at `foot`, and then through these points.
+fn limb(placed: Columns, role: Role, shaft: Size, foot: Int, points: [(Int, Int)]) -> Limb {
+  var lines = List<Line>(), from = Point { x: foot, radius: placed.shafts[shaft].tube.radius }
+  for (x, radius) in points {
+    to = Point { x, radius }
+    lines.push(Line { from, to })
+    from = to
+  }
+
+  Limb { role, shaft, lines }
+}
+
+// Ends a limb with the bar that stands for a gear's teeth.
+fn Limb.with_teeth(take self) -> Limb {
+  (rim, bar) = (@lines[@lines.size - 1].to, gear_half_width - 1)
+  teeth = Line { from: Point { ..rim, x: rim.x - bar }, to: Point { ..rim, x: rim.x + bar } }
+  Limb { ..self, lines: @lines + [teeth] }
+}
+
+fn limbs_of(box: Gearbox, placed: Columns, arches: [Arch]) -> List<Limb> {
+  var found = List<Limb>()
+  for index, set in box.sets {
+    // As with other gears, the bars are a pixel inside the rims, so that those that mesh just meet.
+    place = placed.sets[index]
+    found.push(
+      limb(placed, :sun(index), set.sun, place.x, [(place.x, place.sun_radius - 1)]).with_teeth()
+    )
+
+    top = radius_of(arches, :ring(index))
+    points = [(place.ring_x, top), (place.x, top), (place.x, place.ring_radius() + 1)]
+    found.push(limb(placed, :ring(index), set.ring, place.ring_x, points).with_teeth())
+
+    arm = carrier_points(place, radius_of(arches, :carrier(index)))
+    found.push(limb(placed, :carrier(index), set.carrier, place.carrier_x, arm))
+  }
+
+  for brake in placed.brakes {
+    found.push(limb(placed, :brake(brake.clutch), brake.shaft, brake.x, [(brake.x, brake.radius)]))
+  }
+
+  for drum in placed.drums {
+    Tube { left, right, radius } = drum.tube
+    found.push(limb(placed, :bell(drum.clutch), drum.left_shaft, left, [
+      (left, radius),
+      (right + 5, radius),
+    ]))
+    found.push(limb(placed, :plate(drum.clutch), drum.right_shaft, right, [
+      (right, radius - pad_depth),
+    ]))
+  }
+
+  found
+}
+
+// A carrier ends in a pin, which runs through the planet and sticks out of its far side.
+fn carrier_points(place: SetPlace, top: Int) -> List<(Int, Int)> {
+  (turn, pin) = (place.x + place.side.sign * carrier_offset, place.pin_radius())
+  tip = (place.x - place.side.sign * (gear_half_width + 3), pin)
+  if top == pin { return [(place.carrier_x, pin), tip] }
+  [(place.carrier_x, top), (turn, top), (turn, pin), tip]
+}
+
+fn is_between(n: Int, a: Int, b: Int) -> Bool { min(a, b) < n < max(a, b) }
+
+// The middle and the half width of each gap that a line needs, for a disc or a gear that crosses
+// it.
+fn gaps_in(box: Gearbox, placed: Columns, all: [Limb], own: Limb, line: Line) -> List<(Int, Int)> {
+  axis = box.shafts[own.shaft].axis
+  var gaps = List<(Int, Int)>()
+  for other in all {
+    if box.shafts[other.shaft].axis != axis { continue }
+    for disc in other.lines {
+      if is_between(line.from.radius, disc.from.radius, disc.to.radius) {
+        gaps.push((disc.from.x, half_gap))
+      }
+    }
+  }
+
+  // A gear's gap has room for the dashed ties in its column too.
+  for gear, place in placed.gears {
+    if box.axis_of_gear(gear) == axis {
+      gaps.push((place.x, columns.lane_offset + place.margin + 4))
+    }
+  }
+
+  gaps.filter(((x, _)) => is_between(x, line.from.x, line.to.x))
+}
+
+fn broken(line: Line, gaps: [(Int, Int)]) -> List<Line> {
+  sign = (line.to.x - line.from.x).sign()
+  var pieces = List<Line>(), from = line.from
+  for (x, half) in gaps.sorted_by(((x, _)) => sign * x) {
+    pieces.push(Line { from, to: Point { ..from, x: x - sign * half } })
+    from.x = x + sign * half
+  }
+
+  pieces + [Line { from, to: line.to }]
+}
+
+// The room that each set, brake, ring and carrier takes around a shaft's axis.
+pub fn envelopes(box: Gearbox, placed: Columns) -> List<(Size, Tube)> {
+  var found = List<(Size, Tube)>()
+  for each in placed.limbs {
+    for line in each.lines {
+      (left, right) = (min(line.from.x, line.to.x), max(line.from.x, line.to.x))
+      found.push((each.shaft, Tube { left, right, radius: max(line.from.radius, line.to.radius) }))
+    }
+  }
+
+  for index, place in placed.sets {
+    half = columns.set_label_reach(box.sets[index])
+    found.push(
+      (
+        box.sets[index].sun,
+        Tube { left: place.x - half, right: place.x + half, radius: place.ring_radius() },
+      )
+    )
+  }
+
+  for brake in placed.brakes {
+    half = columns.brake_half_width(box, brake.clutch)
+    radius = brake.radius + pad_depth + housing_depth
+    found.push((brake.shaft, Tube { left: brake.x - half, right: brake.x + half, radius }))
+  }
+
+  found
+}
