@@ -1,8 +1,11 @@
 // A finished layout, which is checked against the rules of a schematic before anything draws it.
+part joining
+
 import ./arrange
 import ./columns { Columns, Tube, gear_half_width }
 import ./gearbox { Gearbox, Mesh }
 import ./heights { Heights }
+import ./limbs { Limb, Line, Role }
 import ./rules
 
 pub data Layout { along: Columns, across: Heights }
@@ -59,6 +62,7 @@ fn is_sound(box: Gearbox, layout: Layout) -> Bool {
     and gears_are_clear(box, layout)
     and clutches_are_clear(box, layout)
     and flanges_are_outermost(box, layout)
+    and limbs_are_sound(box, layout)
 }
 
 fn meshes_line_up(meshes: [Mesh], sticks: [Stick]) -> Bool {
@@ -135,10 +139,11 @@ fn is_exposed(box: Gearbox, layout: Layout, shaft: Size, left: Int, right: Int) 
 }
 
 // Each gear stands out from an exposed part of its shaft, and misses other axes' shafts and all
-// drums.
+// drums that aren't limbs.
 fn gears_are_clear(box: Gearbox, layout: Layout) -> Bool {
   claim result == every gear in 0..box.gears.size { rules.gear_is_clear(box, layout, gear) }
 
+  is_ordinary = box.is_ordinary()
   for index, gear in box.gears {
     stick = layout.stick(box, index)
     (left, right) = (stick.x - gear_half_width, stick.x + gear_half_width)
@@ -151,9 +156,10 @@ fn gears_are_clear(box: Gearbox, layout: Layout) -> Bool {
       }
     }
 
-    if layout.along.drums.any(
-      drum => cuts(stick, drum.tube, layout.shaft_y(box, drum.left_shaft))
-    ) {
+    if is_ordinary
+        and layout.along.drums.any(
+          drum => cuts(stick, drum.tube, layout.shaft_y(box, drum.left_shaft))
+        ) {
       return false
     }
   }
@@ -174,7 +180,7 @@ fn clutches_are_clear(box: Gearbox, layout: Layout) -> Bool {
     is_clear = match clutch.grip {
       :gear(gear) => is_collar_clear(box, layout, gear)
       :shafts(a, b) => is_drum_clear(box, layout, index, a, b)
-      :brake(_) => false
+      :brake(_) => has_limb(layout, :brake(index))
     }
 
     if not is_clear { return false }
@@ -237,4 +243,7 @@ fn output_faces_left(box: Gearbox, layout: Layout) -> Bool {
   }
 
   layout.along.drums.any(drum => box.shafts[drum.left_shaft].axis == axis and drum.tube.left > x)
+    or layout.along.limbs.any(
+      limb => box.shafts[limb.shaft].axis == axis and limb.lines.any(line => line.from.x > x)
+    )
 }

@@ -136,3 +136,74 @@ test "a short sleeve that buries only the middle of a collar is caught" {
   layout.along.shafts[1].tube.right = middle + 2
   expect not is_sound(box, layout)
 }
+
+test "every random gearbox with sets gets a sound layout" {
+  set_time_limit(120s)
+  for seed in 0..15 {
+    box = parse.read(samples.planetary_text(seed))
+    expect lay_out(box, 1).along.limbs.size >= 3 * box.sets.size
+  }
+}
+
+test "any order with sets that's accepted gets a sound layout, however many crossings it has" {
+  set_time_limit(120s)
+  var rng = random.new(1), built = 0
+  for seed in 0..1500 {
+    box = parse.read(samples.planetary_text(seed))
+    all = stations.list(box)
+    empty = Nesting.new(box, all, :stacked)
+    var order = search.buildable_order(box, all, empty, 1_000_000) catch _ { continue }
+    for _ in 0..100 {
+      var next = copy order
+      next.insert(rng.below(order.size), next.remove(rng.below(order.size)))
+      if empty.spans_for(box, all, next) is not none { order = next }
+    }
+
+    expect laid_out(box, all, order) is not none
+    built += 1
+  }
+
+  expect built > 1490
+}
+
+table Harm {
+  member_is_missing
+  brake_is_missing
+  plate_is_missing
+  ring_is_on_the_carriers_shaft
+  brake_is_on_another_shaft
+  carrier_floats
+  ring_comes_apart
+  carrier_misses_the_planets
+  drum_runs_into_another
+  planet_misses_the_ring
+}
+
+test "the check catches each harm to a set or a brake" {
+  set_time_limit(120s)
+  box = parse.read(samples.simpson)
+  sound = lay_out(box, 1)
+  for harm in Harm.all {
+    // The limbs begin with each set's sun, ring and carrier, and then come the brakes.
+    var layout = copy sound
+    edit all = layout.along.limbs
+    match harm {
+      :member_is_missing => _ = all.remove(4)
+      :brake_is_missing => _ = all.remove(6)
+      :plate_is_missing => _ = all.pop()
+      :ring_is_on_the_carriers_shaft => all[1].role = replace(edit all[2].role, :ring(0))
+      :brake_is_on_another_shaft => all[6].role = replace(edit all[7].role, all[6].role)
+      :carrier_floats => all[2].lines[0].from.radius += 1
+      :ring_comes_apart => all[1].lines[0].to.radius -= 1
+      :carrier_misses_the_planets => all[2].lines[all[2].lines.size - 1].to.x = all[2].lines[0].to.x
+      :drum_runs_into_another => {
+        drum = layout.along.drums.first_where(each => each.clutch == 0) else panic("it has a drum")
+        edit bell = all.first_where(each => each.role == :bell(0)) else panic("it has a bell")
+        bell.lines[1].to.x = drum.tube.right + 200
+      }
+      :planet_misses_the_ring => layout.along.sets[0].planet_radius += 1
+    }
+
+    expect not is_sound(box, layout)
+  }
+}

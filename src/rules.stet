@@ -3,6 +3,7 @@
 import ./columns { Drum, Tube, collar_width, gear_half_width }
 import ./gearbox { Gearbox, Mesh }
 import ./layout { Layout }
+import ./limbs { Limb, Line, Role }
 
 // A rectangle around an axis, with its edges.
 pub spec data Area { left: Int, right: Int, y: Int, radius: Int }
@@ -119,7 +120,8 @@ pub spec fn is_bare(box: Gearbox, layout: Layout, shaft: Int, left: Int, right: 
   }
 }
 
-// Rule 3 for a gear: it isn't buried, and cuts no other axis's shaft and no clutch's drum.
+// Rule 3 for a gear: it isn't buried, and cuts no other axis's shaft and no clutch's drum. In
+// a gearbox with sets or brakes, the drums are limbs, and may be broken to let a gear through.
 pub spec fn gear_is_clear(box: Gearbox, layout: Layout, gear: Int) -> Bool {
   (area, shaft) = (gear_area(box, layout, gear), shaft_of(box, gear))
   area.radius > shaft_area(box, layout, shaft).radius
@@ -127,9 +129,9 @@ pub spec fn gear_is_clear(box: Gearbox, layout: Layout, gear: Int) -> Bool {
     and (every other in 0..box.shafts.size {
       axis_of(box, other) == axis_of(box, shaft) or area.misses(shaft_area(box, layout, other))
     })
-    and every drum in layout.along.drums {
+    and (not box.is_ordinary() or every drum in layout.along.drums {
       area.misses(tube_area(drum.tube, axis_y(box, layout, drum.left_shaft)))
-    }
+    })
 }
 
 // The room beside a loose gear in which its clutch slides.
@@ -161,7 +163,7 @@ pub spec fn clutch_is_clear(box: Gearbox, layout: Layout, clutch: Int) -> Bool {
       and every drum in layout.along.drums {
         drum.clutch != clutch or stands_on(box, layout, drum, a, b)
       }
-    :brake(_) => false
+    :brake(_) => has_limb(layout, :brake(clutch))
   }
 }
 
@@ -172,8 +174,8 @@ pub spec fn clutches_are_clear(box: Gearbox, layout: Layout) -> Bool {
     and is_bare(box, layout, box.output, layout.along.output_x, layout.along.output_x)
 }
 
-// The output's flange faces away from the gears and clutches on its axis, or right if there are
-// none.
+// The output's flange faces away from the gears, clutches, sets and brakes on its axis, or right if
+// there are none.
 pub spec fn output_faces_left(box: Gearbox, layout: Layout) -> Bool {
   (axis, x) = (axis_of(box, box.output), layout.along.output_x)
   (any gear in 0..box.gears.size {
@@ -181,6 +183,9 @@ pub spec fn output_faces_left(box: Gearbox, layout: Layout) -> Bool {
   })
     or any drum in layout.along.drums {
       axis_of(box, drum.left_shaft) == axis and drum.tube.left > x
+    }
+    or any limb in layout.along.limbs {
+      axis_of(box, limb.shaft) == axis and any line in limb.lines { line.from.x > x }
     }
 }
 
@@ -203,6 +208,134 @@ pub spec fn flanges_are_outermost(box: Gearbox, layout: Layout) -> Bool {
   }
 }
 
+// The two strips of the page that something covers above its axis and below it, from `near` the
+// axis to `far` from it.
+pub spec data Band { left: Int, right: Int, y: Int, near: Int, far: Int }
+
+pub spec fn Area.band(self) -> Band {
+  Band { left: @left, right: @right, y: @y, near: 0, far: @radius }
+}
+
+// There's room between them even if both are drawn bold.
+pub spec fn Band.clears(self, other: Band) -> Bool {
+  @right + 4 < other.left
+    or other.right + 4 < @left
+    or (@y - other.y).abs() > @far + other.far + 4
+    or (@y == other.y and (@far + 4 < other.near or other.far + 4 < @near))
+}
+
+pub spec fn line_band(line: Line, y: Int) -> Band {
+  Band {
+    left: min(line.from.x, line.to.x),
+    right: max(line.from.x, line.to.x),
+    y,
+    near: min(line.from.radius, line.to.radius),
+    far: max(line.from.radius, line.to.radius),
+  }
+}
+
+pub spec fn limb_clears(box: Gearbox, layout: Layout, limb: Limb, band: Band) -> Bool {
+  every line in limb.lines {
+    line_band(line, axis_y(box, layout, limb.shaft)).clears(band)
+  }
+}
+
+pub spec fn has_limb(layout: Layout, role: Role) -> Bool {
+  any limb in layout.along.limbs { limb.role == role }
+}
+
+// Whether the description puts this limb's member or brake on its shaft, and it ends in the column
+// where that's drawn.
+pub spec fn serves(box: Gearbox, layout: Layout, limb: Limb) -> Bool {
+  last = limb.lines.last() else return false
+  tip = line_band(last, 0)
+  match limb.role {
+    :sun(index) | :ring(index) | :carrier(index) => {
+      (some(set), some(place)) =
+        (box.sets.get(index), layout.along.sets.get(index)) else return false
+      (shaft, radius) = match limb.role {
+        :sun(_) => (set.sun, place.sun_radius - 1)
+        :carrier(_) => (set.carrier, place.sun_radius + place.planet_radius)
+        else => (set.ring, place.sun_radius + 2 * place.planet_radius + 1)
+      }
+
+      limb.shaft == shaft and tip.left < place.x < tip.right and tip.near == tip.far == radius
+    }
+    :brake(clutch) => box.clutches.get(clutch)?.grip == :brake(limb.shaft)
+      and any brake in layout.along.brakes {
+        brake.clutch == clutch and brake.x == last.to.x and brake.radius == last.to.radius
+      }
+    :bell(clutch) => any drum in layout.along.drums {
+      drum.clutch == clutch and drum.left_shaft == limb.shaft
+    }
+    :plate(clutch) => any drum in layout.along.drums {
+      drum.clutch == clutch and drum.right_shaft == limb.shaft
+    }
+  }
+}
+
+// A line begins on the end of the one before, or carries straight on after a break.
+pub spec fn follows(before: Line, after: Line) -> Bool {
+  (band, end) = (line_band(after, 0), before.to)
+  (band.left <= end.x <= band.right and band.near <= end.radius <= band.far)
+    or before.from.radius == end.radius == band.near == band.far
+}
+
+// The start of rule 11. A limb stands on the wall of its own shaft, where that's in the open.
+pub spec fn is_joined(box: Gearbox, layout: Layout, limb: Limb) -> Bool {
+  first = limb.lines.first() else return false
+  first.from.radius == shaft_area(box, layout, limb.shaft).radius
+    and is_bare(box, layout, limb.shaft, first.from.x, first.from.x)
+    and (every at in 1..limb.lines.size { follows(limb.lines[at - 1], limb.lines[at]) })
+    and serves(box, layout, limb)
+}
+
+pub spec fn set_band(box: Gearbox, layout: Layout, set: Int) -> Band {
+  (some(own), some(place)) = (box.sets.get(set), layout.along.sets.get(set))
+    else return Band { left: 0, right: 0, y: 0, near: 0, far: 0 }
+  Band {
+    left: place.x - gear_half_width,
+    right: place.x + gear_half_width,
+    y: axis_y(box, layout, own.sun),
+    near: 0,
+    far: place.sun_radius + 2 * place.planet_radius,
+  }
+}
+
+// The rest of rule 11. It touches no other shaft, no limb of another, no gear, and no set but its
+// own.
+pub spec fn is_apart(box: Gearbox, layout: Layout, limb: Limb) -> Bool {
+  (every shaft in 0..box.shafts.size {
+    shaft == limb.shaft or limb_clears(box, layout, limb, shaft_area(box, layout, shaft).band())
+  })
+    and (every other in layout.along.limbs {
+      other.shaft == limb.shaft or every line in other.lines {
+        limb_clears(box, layout, limb, line_band(line, axis_y(box, layout, other.shaft)))
+      }
+    })
+    and (every gear in 0..box.gears.size {
+      limb_clears(box, layout, limb, gear_area(box, layout, gear).band())
+    })
+    and every set in 0..box.sets.size {
+      (limb.role is :sun(own) | :ring(own) | :carrier(own) and own == set)
+        or limb_clears(box, layout, limb, set_band(box, layout, set))
+    }
+}
+
+pub spec fn limbs_are_sound(box: Gearbox, layout: Layout) -> Bool {
+  (every limb in layout.along.limbs {
+    is_joined(box, layout, limb) and is_apart(box, layout, limb)
+  })
+    and (every set in 0..box.sets.size {
+      has_limb(layout, :sun(set))
+        and has_limb(layout, :ring(set))
+        and has_limb(layout, :carrier(set))
+    })
+    and (box.is_ordinary() or every drum in layout.along.drums {
+      has_limb(layout, :bell(drum.clutch)) and has_limb(layout, :plate(drum.clutch))
+    })
+}
+
 pub spec fn are_kept(box: Gearbox, layout: Layout) -> Bool {
   meshes_line_up(box, layout)
     and only_meshes_touch(box, layout)
@@ -210,6 +343,7 @@ pub spec fn are_kept(box: Gearbox, layout: Layout) -> Bool {
     and (every gear in 0..box.gears.size { gear_is_clear(box, layout, gear) })
     and clutches_are_clear(box, layout)
     and flanges_are_outermost(box, layout)
+    and limbs_are_sound(box, layout)
 }
 
 // What the rules are for, said of single points. No two gears share one, unless they mesh.
