@@ -18,9 +18,12 @@ const sleeve_step = 6        // How much wider a hollow shaft is than its core.
 const drum_step = 18
 const bearing_room = 16
 const gap = 6
-const wide_gap = 16  // Between stations, where drums may be broken.
 pub const set_label_offset = 11
 pub const housing_half_width = 14
+
+// With sets or brakes, sleeves run far and drums may be broken, so both get more room.
+const wide_sleeve_step = 10
+const wide_gap = 16
 
 // Labels are in a monospaced font of 11 pixels.
 pub fn label_width(text: Str) -> Int { 7 * unicode.display_width(text) }
@@ -113,8 +116,9 @@ pub fn place(box: Gearbox, arrangement: Arrangement) -> Columns {
     if clutch.grip is :gear(gear) { collars[gear] = index }
   }
 
+  step = if box.is_ordinary() { sleeve_step } else { wide_sleeve_step }
   shafts = List.filled_by(box.shafts.size, shaft => ShaftPlace {
-    tube: Tube { left: 0, right: 0, radius: sleeve_step * cores(arrangement, shaft).size },
+    tube: Tube { left: 0, right: 0, radius: step * cores(arrangement, shaft).size },
   })
 
   var gears = facing_pairs(box, arrangement, collars)

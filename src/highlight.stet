@@ -11,6 +11,7 @@ pub table Tone | color: Literal | line_width: F64 {
   power        | "#e8590c"      | 3.5
   idle         | "#52606d"      | 1.6
   still        | "#aab4be"      | 1.6
+  held         | "#1971c2"      | 2.5
   locked       | "#c2185b"      | 3.5
 }
 
@@ -22,6 +23,7 @@ pub data Highlight {
   gears: List<Look>,
   stretches: List<(Int, Int)?>,  // The part of each shaft that's on the route, from left to right.
   route_tone: Tone = :plain,
+  off_route: Tone = :plain,  // For what's only fixed to a part of the route.
   route: Set<Joint> = Set(),
   engaged: Set<Size> = Set(),
   terminals: (Look, Look),  // The input and the output.
@@ -45,6 +47,7 @@ pub spec fn Look.shows(self, turns: [Ratio?], part: Int) -> Bool {
 
 pub spec fn Highlight.shows_directions(self, box: Gearbox, turns: [Ratio?]) -> Bool {
   (every gear, look in @gears { look.shows(turns, box.shafts.size + gear) })
+    and (every shaft, look in @shafts { look.shows(turns, shaft) })
     and @terminals.0.shows(turns, box.input)
     and @terminals.1.shows(turns, box.output)
 }
@@ -53,16 +56,18 @@ pub fn of_speed(box: Gearbox, layout: Layout, engaged: [Size], flow: Flow) -> Hi
   claim result.gears.size == flow.turns.size - box.shafts.size
   claim result.shows_directions(box, flow.turns)
 
-  looks = flow.turns.map(turns => match turns {
+  looks = List.filled_by(flow.turns.size, part => match flow.turns[part] {
     some(speed) => Look { tone: :idle, direction: if speed.is_negative() { -1 } else { 1 } }
-    none => Look { tone: :still }
+    none => Look { tone: if flow.held.get(part) == true { :held } else { :still } }
   })
 
+  is_locked = flow.verdict is :locked(_) | :stalled
   var lit = Highlight {
     shafts: looks[..box.shafts.size],
     gears: looks[box.shafts.size..],
     stretches: box.shafts.map(_ => none),
-    route_tone: if flow.verdict is :locked(_) { :locked } else { :power },
+    route_tone: if is_locked { :locked } else { :power },
+    off_route: if not is_locked { :idle } else if box.is_ordinary() { :still } else { :held },
     route: Set.of(flow.route),
     engaged: Set.of(engaged),
     terminals: (looks[box.input], looks[box.output]),
@@ -84,7 +89,8 @@ pub fn of_speed(box: Gearbox, layout: Layout, engaged: [Size], flow: Flow) -> Hi
       if conflict.driver == box.input { lit.add_input(box, layout) }
       if conflict.part < box.shafts.size { lit.shafts[conflict.part].tone = :locked }
     }
-    :neutral | :stalled | :held => {}
+    :stalled => lit.add_input(box, layout)
+    :neutral | :held => {}
   }
 
   lit
@@ -104,13 +110,24 @@ fn Highlight.add_joint(edit self, box: Gearbox, layout: Layout, joint: Joint) {
     :clutch(clutch) => if box.clutches[clutch].grip is :gear(gear) {
       place = layout.along.gears[gear]
       @reach(box.gears[gear].shaft, place.x + place.side.sign * gear_half_width)
+    } else if layout.along.brakes.first_where(each => each.clutch == clutch) is some(brake) {
+      @reach(brake.shaft, brake.x)
     } else {
       drum = layout.along.drums.first_where(each => each.clutch == clutch)
         else panic("a clutch between shafts has a drum")
       @reach(drum.left_shaft, drum.tube.left)
       @reach(drum.right_shaft, drum.tube.right)
     }
-    :set(_) => {}
+    :set(index) => {
+      (set, place) = (box.sets[index], layout.along.sets[index])
+      for (shaft, x) in [
+        (set.sun, place.x),
+        (set.ring, place.ring_x),
+        (set.carrier, place.carrier_x),
+      ] {
+        if @tone_of(joint, @shafts[shaft]) == @route_tone { @reach(shaft, x) }
+      }
+    }
   }
 }
 
@@ -120,17 +137,21 @@ fn Highlight.reach(edit self, shaft: Size, x: Int) {
   @stretches[shaft] = (min(left, x), max(right, x))
 }
 
-// A mesh or a clutch that's off the route looks like `part`, which it belongs to.
+// A joint that's off the route looks like `part`, which it belongs to. So does a member of a set
+// that's held, since it carries no power even if it takes the reaction.
 pub fn Highlight.tone_of(self, joint: Joint, part: Look) -> Tone {
-  if @route.has(joint) {
+  if @route.has(joint) and not (part.tone is :held and @route_tone is :power) {
     @route_tone
   } else if part.tone is :power | :locked {
-    @off_route()
+    @off_route
   } else {
     part.tone
   }
 }
 
-fn Highlight.off_route(self) -> Tone {
-  if @route_tone is :locked { :still } else { :idle }
+// The planets are only held if the whole set is, and otherwise look like its busiest member.
+pub fn Highlight.planet_tone(self, box: Gearbox, index: Size) -> Tone {
+  set = box.sets[index]
+  tones = [set.sun, set.ring, set.carrier].map(shaft => @tone_of(:set(index), @shafts[shaft]))
+  [@route_tone, :idle, :still].first_where(tone => tones.has(tone)) else :held
 }

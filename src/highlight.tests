@@ -1,3 +1,4 @@
+import ./drive
 import ./parse
 import ./samples
 
@@ -52,4 +53,34 @@ test "a lock lights both demands, and the shaft that they fight over" {
     expect lit.shafts.map(look => look.tone) == [:still, :locked, :still, :still]
     expect lit.gears.all(look => look.direction == 0)
   })
+}
+
+test "a set is lit if it carries power, but for a member that's held" {
+  set_time_limit(120s)
+  box = parse.read(samples.simpson)
+  laid_out = layout.lay_out(box, 1)
+
+  // Each set's planets, and then its sun, ring and carrier.
+  for (clutches, wanted) in [
+    ("forward low", "power: power power power, power: power power held"),
+    ("forward band", "power: held power power, idle: held idle idle"),
+    ("direct low", "idle: idle idle idle, power: power power held"),
+    ("forward", "idle: still idle still, still: still still still"),
+    ("band low", "held: held held held, held: held held held"),
+    ("forward band low", "locked: locked locked locked, locked: locked locked locked"),
+    ("forward direct band", "held: held held held, held: held held held"),
+  ] {
+    engaged = samples.engage(box, clutches)
+    lit = of_speed(box, laid_out, engaged, drive.trace(box, engaged))
+    tones = List.filled_by(2, index => {
+      set = box.sets[index]
+      members = [set.sun, set.ring, set.carrier].map(
+        shaft => lit.tone_of(:set(index), lit.shafts[shaft]).name
+      )
+      "{lit.planet_tone(box, index).name}: {members.join(" ")}"
+    })
+
+    expect tones.join(", ") == wanted
+    expect lit.shafts.all(look => look.tone != :held or look.direction == 0)
+  }
 }

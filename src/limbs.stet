@@ -9,6 +9,7 @@ pub const pad_depth = 11  // From the end of a clutch's plate or a brake's disc 
 pub const housing_depth = 6
 const drum_step = 20     // From one drum to the next, which leaves room for a label.
 const least_height = 28  // Of a sun or a drum above the shafts, which leaves room for their labels.
+const ring_stub = 26     // From a ring to its drum, which leaves room for an arrow.
 const half_gap = 7
 
 // The drawing is a section, so a point appears at this radius both above its axis and below it.
@@ -64,14 +65,14 @@ pub fn join(box: Gearbox, edit placed: Columns) {
 // The ring and the sun are in proportion to their teeth, unless the planet would be tiny or huge.
 fn planet_radius(set: Planetary, sun_radius: Int) -> Int {
   excess = F64(set.ring_teeth - set.sun_teeth) / F64(set.sun_teeth)
-  (F64(sun_radius) * excess / 2.0).round().to_int_clamped(14, 32)
+  (F64(sun_radius) * excess / 2.0).round().to_int_clamped(14, 36)
 }
 
 fn lowest_arches(box: Gearbox, placed: Columns, floors: [Int]) -> List<Arch> {
   var arches = List<Arch>()
   for index, place in placed.sets {
     axis = box.shafts[box.sets[index].sun].axis
-    (ring, turn) = (place.ring_radius() + drum_step, place.x + place.side.sign * carrier_offset)
+    (ring, turn) = (place.ring_radius() + ring_stub, place.x + place.side.sign * carrier_offset)
     arches.push(Arch { role: :ring(index), axis, foot: place.ring_x, end: place.x, radius: ring })
     arches.push(Arch {
       role: :carrier(index),
@@ -98,7 +99,7 @@ fn stacked(box: Gearbox, placed: Columns, arches: [Arch]) -> List<Arch> {
     var radius = arch.radius
     for index, place in placed.sets {
       if arch.covers(box.shafts[box.sets[index].sun].axis, place.x) {
-        radius = max(radius, place.ring_radius() + drum_step + half_gap)
+        radius = max(radius, place.ring_radius() + ring_stub + half_gap)
       }
     }
 

@@ -35,7 +35,7 @@ test "a ring and its sun are in proportion, unless the planet would be tiny or h
     ring => columns_of(samples.shuttle.replace("64", "{ring}")).sets[0]
   )
   expect (places[0].ring_radius() - places[0].sun_radius * 110 / 40).abs() <= 1
-  expect places[1].planet_radius == 14 and places[2].planet_radius == 32
+  expect places[1].planet_radius == 14 and places[2].planet_radius == 36
 }
 
 test "an ordinary gearbox has no limbs" { expect columns_of(samples.dual_clutch).limbs.is_empty() }

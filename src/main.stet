@@ -127,10 +127,6 @@ fn run(options: Options) {
     }
   }
 
-  if not box.is_ordinary() and not options.table {
-    fail bad_request("with sets and brakes, only the table works yet")
-  }
-
   chosen = chosen_speeds(box, options)
   text = if options.table {
     report.ratio_table(box, chosen)

@@ -261,6 +261,21 @@ test "the sheet has the plain diagram and a copy for each speed" with scenarios 
   })
 }
 
+test "an automatic's sheet has its sets and brakes in every copy" with scenarios {
+  set_time_limit(120s)
+  with_tool(() => {
+    expect run_command("-s 2 -e band -e low -o saved", input: samples.simpson) == CommandResult {}
+    picture = read_file("saved") else panic("it was saved")
+    for title in ["front sun", "front ring", "rear carrier", "rear"] {
+      expect picture.count("<title>{title}</title>") == 3
+    }
+
+    expect picture.count("brake held") == 3 and picture.count("housing plain") == 6
+    expect picture.contains(">Speed trial: held</text>")
+    expect picture.contains(">the output is held still</text>")
+  })
+}
+
 test "a mesh that can't touch is drawn with a dashed tie" with scenarios {
   with_tool(() => {
     ring = """

@@ -1,9 +1,12 @@
 // Draws one copy of a gearbox as a stick diagram.
+part planetary
+
 import markup
-import ./columns { Drum, Side, gear_half_width }
+import ./columns { BrakePlace, Drum, Side, gear_half_width }
 import ./gearbox { Gearbox }
 import ./highlight { Highlight, Look, Tone }
 import ./layout { Layout }
+import ./limbs { Limb, Role }
 import ./svg { Anchor }
 
 pub fn draw(box: Gearbox, layout: Layout, lit: Highlight) -> Html {
@@ -22,6 +25,8 @@ pub fn draw(box: Gearbox, layout: Layout, lit: Highlight) -> Html {
   }
 
   for drum in layout.along.drums { parts.push(draw_drum(box, layout, drum, lit)) }
+  for set in 0..box.sets.size { parts.push(draw_set(box, layout, set, lit)) }
+  for brake in layout.along.brakes { parts.push(draw_brake(box, layout, brake, lit)) }
 
   // These go on top, so that the route isn't broken by the open clutches that it passes through.
   for shaft, stretch in lit.stretches {
@@ -113,6 +118,10 @@ fn anchor_toward(sign: Int) -> Anchor {
   if sign < 0 { :end } else { :start }
 }
 
+fn dots(x: Int, y: Int, wall: Int) -> List<Html> {
+  if wall == 0 { [svg.dot(x, y, 4.0)] } else { [-1, 1].map(up => svg.dot(x, y + up * wall, 3.2)) }
+}
+
 // A fixed gear is joined to its shaft with a dot, and a loose one rides on a hub that clears it.
 fn draw_gear(box: Gearbox, layout: Layout, index: Size, look: Look) -> Html {
   gear = box.gears[index]
@@ -128,10 +137,8 @@ fn draw_gear(box: Gearbox, layout: Layout, index: Size, look: Look) -> Html {
 
   if gear.is_loose {
     shapes.push(svg.stroke(walls(y, hub, x - gear_half_width, x + gear_half_width), 2.0))
-  } else if wall == 0 {
-    shapes.push(svg.dot(x, y, 4.0))
   } else {
-    for up in [-1, 1] { shapes.push(svg.dot(x, y + up * wall, 3.2)) }
+    shapes.append(dots(x, y, wall))
   }
 
   away = -layout.along.gears[index].side.sign
@@ -161,24 +168,34 @@ fn draw_collar(box: Gearbox, layout: Layout, clutch: Size, gear: Size, lit: High
 // A clutch between shafts is a drum on the left one, whose pads grip a plate on the right one.
 fn draw_drum(box: Gearbox, layout: Layout, drum: Drum, lit: Highlight) -> Html {
   (tube, y) = (drum.tube, layout.shaft_y(box, drum.left_shaft))
-  (left_wall, right_wall) =
-    (layout.tube(drum.left_shaft).radius, layout.tube(drum.right_shaft).radius)
   tone = lit.tone_of(:clutch(drum.clutch), lit.shafts[drum.left_shaft])
   is_engaged = lit.engaged.has(drum.clutch)
-  (outer, inner) = (tube.radius - if is_engaged { 0 } else { 4 }, tube.radius - 11)
-  bell = mirrored(up => "M{tube.left} {y + up * left_wall}V{y + up * tube.radius}H{tube.right + 5}")
-  plate = mirrored(up => "M{tube.right} {y + up * right_wall}V{y + up * inner}")
+  (outer, inner) = (tube.radius - if is_engaged { 0 } else { 4 }, tube.radius - limbs.pad_depth)
   name = box.clutches[drum.clutch].name
-  var shapes: List<Html> = [
-    svg.stroke(bell + plate, tone.line_width),
-    svg.label(tube.left, y - tube.radius - 4, :start, name),
-  ]
+  var shapes = if box.is_ordinary() {
+    (left_wall, right_wall) =
+      (layout.tube(drum.left_shaft).radius, layout.tube(drum.right_shaft).radius)
+    bell =
+      mirrored(up => "M{tube.left} {y + up * left_wall}V{y + up * tube.radius}H{tube.right + 5}")
+    plate = mirrored(up => "M{tube.right} {y + up * right_wall}V{y + up * inner}")
+    List.filled(1, svg.stroke(bell + plate, tone.line_width))
+  } else {
+    limb_shapes(box, layout, :bell(drum.clutch), tone)
+  }
 
+  shapes.push(svg.label(tube.left, y - tube.radius - 4, :start, name))
   for up in [-1, 1] {
     shapes.push(
       svg.block(tube.right - 5, y + up * outer, tube.right + 5, y + up * inner, is_engaged)
     )
   }
 
-  part("clutch", tone, name, shapes)
+  if box.is_ordinary() { return part("clutch", tone, name, shapes) }
+
+  // One of the two shafts may be held while the other turns, so the plate has a tone of its own.
+  plate_tone = lit.tone_of(:clutch(drum.clutch), lit.shafts[drum.right_shaft])
+  Html.join([
+    part("plate", plate_tone, name, limb_shapes(box, layout, :plate(drum.clutch), plate_tone)),
+    part("clutch", tone, name, shapes),
+  ])
 }

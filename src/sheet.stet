@@ -2,10 +2,10 @@
 import markup
 import unicode/wrapping
 import ./columns { label_width }
+import ./drive
 import ./gearbox { Gearbox, Speed }
 import ./highlight { Highlight, Tone }
 import ./layout { Layout }
-import ./power
 import ./report
 import ./rules
 import ./schematic
@@ -27,20 +27,28 @@ fn wrap(text: Str, width: Int) -> List<Text> {
 }
 
 fn plain_panel(box: Gearbox, has_speeds: Bool, width: Int) -> Panel {
-  counts = [
+  brakes = box.clutches.count(clutch => clutch.grip is :brake(_))
+  var counts: List<Text> = [
     box.shafts.size.with_noun("shaft", "shafts"),
     box.gears.size.with_noun("gear", "gears"),
-    box.clutches.size.with_noun("clutch", "clutches"),
-  ].join(", ")
-  lines = wrap(counts, width) + if has_speeds { [] } else { wrap(report.no_speeds, width) }
+    (box.clutches.size - brakes).with_noun("clutch", "clutches"),
+  ]
+  if brakes > 0 { counts.push(brakes.with_noun("brake", "brakes")) }
+  if box.sets.size > 0 {
+    counts.push(box.sets.size.with_noun("planetary set", "planetary sets"))
+  }
+
+  lines = wrap(counts.join(", "), width)
+    + if has_speeds { [] } else { wrap(report.no_speeds, width) }
   Panel { heading: "Arrangement", tone: :plain, lines, lit: highlight.plain(box) }
 }
 
 fn speed_panel(box: Gearbox, layout: Layout, speed: Speed, width: Int) -> Panel {
-  flow = power.trace(box, speed.clutches)
+  flow = drive.trace(box, speed.clutches)
   tone: Tone = match flow.verdict {
     :drives(_) => :power
-    :neutral | :held => :idle
+    :neutral => :idle
+    :held => :held
     :locked(_) | :stalled => :locked
   }
 
