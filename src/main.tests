@@ -276,6 +276,25 @@ test "an automatic's sheet has its sets and brakes in every copy" with scenarios
   })
 }
 
+test "the key explains every symbol" with scenarios {
+  with_tool(() => {
+    picture = run_command("five -s 1").stdout
+    for text in [
+      "bearing",
+      "clutch drum",
+      "sun",
+      "planet on its carrier",
+      "ring on its drum",
+      "brake at the housing",
+      "brake engaged",
+      "crosses without touching",
+      "held still",
+    ] {
+      expect picture.count(">{text}</text>") == 1
+    }
+  })
+}
+
 test "a mesh that can't touch is drawn with a dashed tie" with scenarios {
   with_tool(() => {
     ring = """

@@ -60,6 +60,10 @@ fn walls(y: Int, radius: Int, left: Int, right: Int) -> Text {
   }
 }
 
+pub fn bearing(x: Int, y: Int) -> Html {
+  svg.stroke(mirrored(up => "M{x - 5} {y + up * 9}v{-up * 5}h10v{up * 5}"), 1.2)
+}
+
 fn draw_shaft(box: Gearbox, layout: Layout, shaft: Size, tone: Tone) -> Html {
   place = layout.along.shafts[shaft]
   (tube, y) = (place.tube, layout.shaft_y(box, shaft))
@@ -71,9 +75,7 @@ fn draw_shaft(box: Gearbox, layout: Layout, shaft: Size, tone: Tone) -> Html {
     }
   }
 
-  for x in place.bearings {
-    shapes.push(svg.stroke(mirrored(up => "M{x - 5} {y + up * 9}v{-up * 5}h10v{up * 5}"), 1.2))
-  }
+  for x in place.bearings { shapes.push(bearing(x, y)) }
 
   name = box.shafts[shaft].name
   if place.name_x is some(x) {

@@ -139,8 +139,27 @@ fn key_entries() -> List<(Tone, Text, List<Html>)> {
     (:plain, "fixed gear", [shaft, svg.stroke("M12 -10v20", 2.0), svg.dot(12, 0, 4.0)]),
     (:plain, "loose gear", [shaft, svg.stroke("M12 -10v6m-7 0h14M12 10v-6m-7 0h14", 2.0)]),
     (:plain, "hollow shaft", [shaft, svg.stroke("M3 -3v-3h18v3M3 3v3h18v-3", 2.0)]),
+    (:plain, "bearing", [shaft, schematic.bearing(12, 0)]),
     (:plain, "clutch", [shaft, svg.block(7, -7, 17, 7, is_filled: false)]),
     (:plain, "engaged", [shaft, svg.block(7, -7, 17, 7, is_filled: true)]),
+    (
+      :plain,
+      "clutch drum",
+      [
+        svg.stroke("M3 10V-9H23M18 -1V10M0 10H3M18 10h6", 2.0),
+        svg.block(14, -6, 22, -1, is_filled: false),
+      ],
+    ),
+    (:plain, "sun", [svg.stroke("M0 8h24M12 8V-8m-7 0h14", 2.0), svg.dot(12, 8, 3.2)]),
+    (
+      :plain,
+      "planet on its carrier",
+      [svg.stroke(schematic.planet(10, 0, 12) + "M1 0H23V11", 1.6)],
+    ),
+    (:plain, "ring on its drum", [svg.stroke("M1 3h14m-7 0V-9H23V11", 2.0)]),
+    (:plain, "brake at the housing", brake_sample(is_engaged: false)),
+    (:plain, "brake engaged", brake_sample(is_engaged: true)),
+    (:plain, "crosses without touching", [svg.stroke("M12 -10v20M0 0h7M17 0h7", 2.0)]),
     (
       :plain,
       "mesh drawn apart",
@@ -154,6 +173,7 @@ fn key_entries() -> List<(Tone, Text, List<Html>)> {
     (Tone.power, "carries power"),
     (Tone.idle, "idles"),
     (Tone.still, "not driven"),
+    (Tone.held, "held still"),
     (Tone.locked, "locked"),
   ] {
     entries.push((tone, text, [svg.stroke("M0 0h24", tone.line_width)]))
@@ -162,9 +182,17 @@ fn key_entries() -> List<(Tone, Text, List<Html>)> {
   entries
 }
 
+fn brake_sample(is_engaged: Bool) -> List<Html> {
+  [
+    schematic.housing(12, -6, -1),
+    svg.block(5, if is_engaged { -6 } else { -2 }, 19, 4, is_engaged),
+    svg.stroke("M12 4v8", 2.0),
+  ]
+}
+
 // Returns the key, in as many rows as this width needs, and its height.
 fn draw_key(width: Int) -> (Html, Int) {
-  row_height = 26
+  row_height = 30
   var parts = List<Html>(), x = 0, y = row_height / 2
   for (tone, text, sample) in key_entries() {
     entry_width = 30 + label_width(text)
