@@ -23,7 +23,7 @@ pub const housing_half_width = 14
 
 // With sets or brakes, sleeves run far and drums may be broken, so both get more room.
 const wide_sleeve_step = 10
-const wide_gap = 16
+const wide_gap = 20
 
 // Labels are in a monospaced font of 11 pixels.
 pub fn label_width(text: Str) -> Int { 7 * unicode.display_width(text) }

@@ -5,6 +5,9 @@ import ./gearbox { Gearbox }
 pub const five_speed: Str = embed "../examples/five-speed.box"
 pub const twin_countershaft: Str = embed "../examples/twin-countershaft.box"
 pub const dual_clutch: Str = embed "../examples/dual-clutch.box"
+pub const simpson: Str = embed "../examples/simpson.box"
+pub const eight: Str = embed "../examples/eight.box"
+pub const truck: Str = embed "../examples/truck.box"
 
 // Ahead is a plain pair, and astern goes through an idler.
 pub const marine: Str = """
@@ -58,95 +61,6 @@ pub const tractor: Str = """
   mesh h1 h2
   clutch lo l2
   clutch hi h2
-  """
-
-// Two sets with one sun shaft.
-pub const simpson: Str = """
-  title Simpson three-speed automatic
-  shaft in
-  shaft ring1 with in
-  shaft suns with in
-  shaft arm2 with in
-  shaft out with in
-  input in
-  output out
-  planetary front sun 33 on suns ring 72 on ring1 carrier on out
-  planetary rear sun 33 on suns ring 72 on out carrier on arm2
-  clutch forward in ring1
-  clutch direct in suns
-  brake band suns
-  brake low arm2
-
-  """
-
-// Four sets, two brakes and three clutches.
-pub const eight: Str = """
-  title Eight-speed automatic
-  shaft in
-  shaft suns with in
-  shaft ring1 with in
-  shaft link with in
-  shaft mid with in
-  shaft sun4 with in
-  shaft arm3 with in
-  shaft out with in
-  input in
-  output out
-  planetary P1 sun 48 on suns ring 96 on ring1 carrier on link
-  planetary P2 sun 48 on suns ring 96 on mid carrier on in
-  planetary P3 sun 69 on mid ring 111 on sun4 carrier on arm3
-  planetary P4 sun 23 on sun4 ring 85 on link carrier on out
-  brake A suns
-  brake B ring1
-  clutch C in sun4
-  clutch D arm3 out
-  clutch E mid sun4
-
-  """
-
-// The eight-speed, and then a range. It has five sets, and eight clutches and brakes.
-pub const five_sets: Text = eight.replace("output out", "") + """
-  shaft drum with in
-  shaft tail with in
-  output tail
-  planetary P5 sun 30 on out ring 70 on drum carrier on tail
-  brake L drum
-  clutch H drum tail
-  clutch F in link
-  """
-
-// Three speeds and reverse, and then a range.
-pub const truck: Str = """
-  title Truck box with a planetary range
-  shaft in
-  shaft main with in
-  shaft drum with in
-  shaft out with in
-  shaft lay
-  shaft idler
-  input in
-  output out
-  gear head 24 on in
-  gear drive 36 on lay
-  mesh head drive
-  gear l1 20 on lay
-  gear m1 40 loose on main
-  mesh l1 m1
-  gear l2 28 on lay
-  gear m2 32 loose on main
-  mesh l2 m2
-  gear lr 18 on lay
-  gear ir 21 on idler
-  gear mr 34 loose on main
-  mesh lr ir mr
-  clutch c1 m1
-  clutch c2 m2
-  clutch c3 in main
-  clutch cR mr
-  planetary range sun 22 on main ring 74 on drum carrier on out
-  brake low drum
-  clutch high drum out
-
   """
 
 // A set that reverses, and then a plain pair.

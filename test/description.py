@@ -3,6 +3,7 @@ from collections import namedtuple
 from fractions import Fraction
 
 Gear = namedtuple("Gear", "teeth is_loose shaft")
+Set = namedtuple("Set", "sun_teeth ring_teeth shafts")  # The shafts are by member.
 
 # Part b turns `factor` times for each turn of part a. A part is ("shaft", name) or ("gear", name).
 Joint = namedtuple("Joint", "kind name a b factor")
@@ -15,6 +16,8 @@ class Gearbox:
         self.gears = {}
         self.meshes = set()
         self.clutches = {}  # Each has a loose gear, or two shafts.
+        self.sets = {}
+        self.brakes = {}
         self.speeds = {}
         for line in text.splitlines():
             match line.split("#")[0].split():
@@ -34,6 +37,11 @@ class Gearbox:
                     self.meshes |= {frozenset(pair) for pair in zip(names, names[1:])}
                 case ["clutch", name, *parts]:
                     self.clutches[name] = parts
+                case ["planetary", name, _, s, _, sun, _, r, _, ring, _, _, carrier]:
+                    shafts = {"sun": sun, "ring": ring, "carrier": carrier}
+                    self.sets[name] = Set(int(s), int(r), shafts)
+                case ["brake", name, shaft]:
+                    self.brakes[name] = shaft
                 case ["speed", name, *clutches]:
                     self.speeds[name] = clutches
 
