@@ -16,14 +16,13 @@ pub table Tone | color: Literal | line_width: F64 {
 }
 
 // `direction` is 1 for a part that turns with the input, -1 against it, and 0 if it isn't driven.
-pub data Look { tone: Tone, direction: Int = 0 }
+pub data Look { tone: Tone, direction: Int = 0, is_held: Bool = false }
 
 pub data Highlight {
   shafts: List<Look>,
   gears: List<Look>,
   stretches: List<(Int, Int)?>,  // The part of each shaft that's on the route, from left to right.
   route_tone: Tone = :plain,
-  off_route: Tone = :plain,  // For what's only fixed to a part of the route.
   route: Set<Joint> = Set(),
   engaged: Set<Size> = Set(),
   terminals: (Look, Look),  // The input and the output.
@@ -58,16 +57,15 @@ pub fn of_speed(box: Gearbox, layout: Layout, engaged: [Size], flow: Flow) -> Hi
 
   looks = List.filled_by(flow.turns.size, part => match flow.turns[part] {
     some(speed) => Look { tone: :idle, direction: if speed.is_negative() { -1 } else { 1 } }
-    none => Look { tone: if flow.held.get(part) == true { :held } else { :still } }
+    none if flow.held.get(part) == true => Look { tone: :held, is_held: true }
+    none => Look { tone: :still }
   })
 
-  is_locked = flow.verdict is :locked(_) | :stalled
   var lit = Highlight {
     shafts: looks[..box.shafts.size],
     gears: looks[box.shafts.size..],
     stretches: box.shafts.map(_ => none),
-    route_tone: if is_locked { :locked } else { :power },
-    off_route: if not is_locked { :idle } else if box.is_ordinary() { :still } else { :held },
+    route_tone: if flow.verdict is :locked(_) | :stalled { :locked } else { :power },
     route: Set.of(flow.route),
     engaged: Set.of(engaged),
     terminals: (looks[box.input], looks[box.output]),
@@ -140,13 +138,19 @@ fn Highlight.reach(edit self, shaft: Size, x: Int) {
 // A joint that's off the route looks like `part`, which it belongs to. So does a member of a set
 // that's held, since it carries no power even if it takes the reaction.
 pub fn Highlight.tone_of(self, joint: Joint, part: Look) -> Tone {
-  if @route.has(joint) and not (part.tone is :held and @route_tone is :power) {
+  if @route.has(joint) and not (part.is_held and @route_tone is :power) {
     @route_tone
+  } else if part.is_held {
+    :held
   } else if part.tone is :power | :locked {
-    @off_route
+    @off_route()
   } else {
     part.tone
   }
+}
+
+fn Highlight.off_route(self) -> Tone {
+  if @route_tone is :locked { :still } else { :idle }
 }
 
 // The planets are only held if the whole set is, and otherwise look like its busiest member.

@@ -84,3 +84,26 @@ test "a set is lit if it carries power, but for a member that's held" {
     expect lit.shafts.all(look => look.tone != :held or look.direction == 0)
   }
 }
+
+test "a gear that helps to stop the input may be free to turn, and its other meshes aren't held" {
+  box = parse.read("""
+    shaft in
+    shaft drum with in
+    shaft out with in
+    shaft lay
+    shaft pump
+    input in
+    output out
+    planetary P sun 24 on in ring 48 on drum carrier on out
+    gear a 24 on drum
+    gear b 36 on lay
+    gear p 10 on pump
+    mesh b a p
+    gear c 24 on out
+    gear d 24 on lay
+    mesh c d
+    """)
+  lit = of_speed(box, layout.lay_out(box, 1), [], drive.trace(box, []))
+  expect gears_where(box, lit, look => look.tone == :locked) == "a b c d"
+  expect lit.tone_of(:mesh(1), lit.gears[0]) == :still
+}
