@@ -49,6 +49,8 @@ pub fn Gearbox.axis_of_gear(self, gear: Size) -> Size { @shafts[@gears[gear].sha
 
 // Whether it has no planetary set and no brake.
 pub fn Gearbox.is_ordinary(self) -> Bool {
+  claim result == (@sets.size == 0 and every clutch in @clutches { clutch.grip is not :brake(_) })
+
   @sets.is_empty() and not @clutches.any(clutch => clutch.grip is :brake(_))
 }
 

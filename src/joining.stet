@@ -28,7 +28,13 @@ fn Extent.touches(self, other: Extent) -> Bool {
     and (@y != other.y or (@near <= other.far + pen_room and other.near <= @far + pen_room))
 }
 
+spec fn Extent.band(self) -> rules.Band {
+  rules.Band { left: @left, right: @right, y: @y, near: @near, far: @far }
+}
+
 fn touches(box: Gearbox, layout: Layout, limb: Limb, other: Extent) -> Bool {
+  claim result == not rules.limb_clears(box, layout, limb, other.band())
+
   y = layout.shaft_y(box, limb.shaft)
   limb.lines.any(line => Extent.of(line, y).touches(other))
 }
@@ -38,6 +44,8 @@ fn has_limb(layout: Layout, role: Role) -> Bool {
 }
 
 fn limbs_are_sound(box: Gearbox, layout: Layout) -> Bool {
+  claim result == rules.limbs_are_sound(box, layout)
+
   for set in 0..box.sets.size {
     if not (has_limb(layout, :sun(set))
         and has_limb(layout, :ring(set))
@@ -55,6 +63,8 @@ fn limbs_are_sound(box: Gearbox, layout: Layout) -> Bool {
 }
 
 fn is_joined(box: Gearbox, layout: Layout, limb: Limb) -> Bool {
+  claim result == rules.is_joined(box, layout, limb)
+
   foot = limb.lines.first()?.from else return false
   for at in 1..limb.lines.size {
     (before, next) = (limb.lines[at - 1], Extent.of(limb.lines[at], 0))
@@ -70,6 +80,8 @@ fn is_joined(box: Gearbox, layout: Layout, limb: Limb) -> Bool {
 
 // Whether it's on the shaft that its role calls for, and ends where that is drawn.
 fn serves(box: Gearbox, layout: Layout, limb: Limb) -> Bool {
+  claim result == rules.serves(box, layout, limb)
+
   last = limb.lines.last() else return false
   along = layout.along
   match limb.role {
@@ -96,6 +108,8 @@ fn crosses(line: Line, x: Int, radius: Int) -> Bool {
 }
 
 fn is_apart(box: Gearbox, layout: Layout, limb: Limb) -> Bool {
+  claim result == rules.is_apart(box, layout, limb)
+
   for shaft in 0..box.shafts.size {
     (tube, y) = (layout.tube(shaft), layout.shaft_y(box, shaft))
     extent = Extent { left: tube.left, right: tube.right, y, near: 0, far: tube.radius }

@@ -145,6 +145,8 @@ fn gears_are_clear(box: Gearbox, layout: Layout) -> Bool {
 
   is_ordinary = box.is_ordinary()
   for index, gear in box.gears {
+    invariant every done in 0..index { rules.gear_is_clear(box, layout, done) }
+
     stick = layout.stick(box, index)
     (left, right) = (stick.x - gear_half_width, stick.x + gear_half_width)
     if stick.radius <= layout.tube(gear.shaft).radius { return false }

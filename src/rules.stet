@@ -366,3 +366,20 @@ pub proof fn no_shaft_hits_a_gear(
   require gear_area(box, layout, gear).covers(x, y) and shaft_area(box, layout, shaft).covers(x, y)
   claim shaft == shaft_of(box, gear) or surrounds(box, layout, shaft_of(box, gear), shaft)
 }
+
+// Nor do the lines of two shafts ever share a point, on either side of their axes.
+pub proof fn no_limbs_touch(box: Gearbox, layout: Layout, a: Limb, b: Limb, x: Int, y: Int) {
+  require are_kept(box, layout)
+  require (any limb in layout.along.limbs { limb == a })
+    and any limb in layout.along.limbs { limb == b }
+  require passes_through(box, layout, a, x, y) and passes_through(box, layout, b, x, y)
+  claim a.shaft == b.shaft
+}
+
+pub spec fn passes_through(box: Gearbox, layout: Layout, limb: Limb, x: Int, y: Int) -> Bool {
+  radius = (y - axis_y(box, layout, limb.shaft)).abs()
+  any line in limb.lines {
+    min(line.from.x, line.to.x) <= x <= max(line.from.x, line.to.x)
+      and min(line.from.radius, line.to.radius) <= radius <= max(line.from.radius, line.to.radius)
+  }
+}
