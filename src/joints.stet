@@ -1,9 +1,13 @@
 // The equation that each joint of a gearbox holds its parts to.
+import big { Integer }
 import ./equations { Equation, System, term }
 import ./gearbox { Gearbox }
+import ./laws
 import ./linkage { Joint, gear_part }
 
 pub fn equation_of(box: Gearbox, joint: Joint) -> Equation {
+  claim every motion: List<Integer> { result.holds(motion) == laws.obeys(box, joint, motion) }
+
   match joint {
     :mesh(index) => {
       (a, b) = (box.meshes[index].a, box.meshes[index].b)
@@ -37,9 +41,26 @@ pub fn standing_still(part: Int) -> Equation { Equation.of([term(part, 1)]) }
 pub fn sets_of(box: Gearbox) -> List<Joint> { List.filled_by(box.sets.size, set => :set(set)) }
 
 pub fn in_force(box: Gearbox, engaged: [Size]) -> List<Joint> {
-  linkage.links_of(box, engaged).map(link => link.joint) + sets_of(box)
+  claim every joint: Joint { result.has(joint) == laws.is_in_force(box, engaged, joint) }
+
+  var found = List<Joint>()
+  for index, gear in box.gears {
+    invariant every joint: Joint {
+      found.has(joint) == (joint is :key(done) and done < index and not box.gears[done].is_loose)
+    }
+
+    if not gear.is_loose { found.push(:key(index)) }
+  }
+
+  meshes = List.filled_by(box.meshes.size, mesh => Joint.mesh(mesh))
+  found + meshes + engaged.map(clutch => Joint.clutch(clutch)) + sets_of(box)
 }
 
 pub fn system_of(box: Gearbox, joints: [Joint]) -> System {
+  claim result.input == box.input
+  claim every motion: List<Integer> {
+    if every joint in joints { laws.obeys(box, joint, motion) } { result.holds(motion) }
+  }
+
   System.of(box.input, joints.map(joint => equation_of(box, joint)))
 }
