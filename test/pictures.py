@@ -1,5 +1,6 @@
 #!/usr/bin/env python3
 """Reads the built program's SVG files back, and checks the rules on what's really drawn."""
+import hashlib
 import os
 import pathlib
 import random
@@ -131,9 +132,21 @@ def check_long_chain(count):
     assert not groups(low, "tie")
 
 
-for example in (pathlib.Path(__file__).parent.parent / "examples").glob("*.box"):
+examples = pathlib.Path(__file__).parent.parent / "examples"
+for example in examples.glob("*.box"):
     if not Gearbox(example.read_text()).sets:  # automatics.py has the others.
         assert len(draw(example.read_text())) > 3, example
+
+# Rule 12: these are the digests of their copies from before there were sets and brakes.
+for name, digest in {
+    "dual-clutch.box": "13fcd959cae6ed7e",
+    "five-speed.box": "7e46a289a16806a3",
+    "lathe-feed.box": "714b89264556795f",
+    "twin-countershaft.box": "6d6fbcbc774121c0",
+}.items():
+    sheet = subprocess.check_output([os.environ["PROGRAM"], examples / name], text=True)
+    copies = "".join(re.split(r"<g class='copy'.*", sheet)[1:])
+    assert hashlib.sha256(copies.encode()).hexdigest().startswith(digest), f"{name} has changed"
 
 for count in range(2, 13):
     assert draw(splitter(count))
