@@ -1,7 +1,7 @@
 # Notes
 
 ## Open questions about the spec
-None.
+- Should a gearbox with a set or a brake be drawn even if its ordinary gears can't be nested, as when each of three shafts on one axis meshes with each of three on another? The ticket says to break a line instead of refusing, but here that would mean a gear coming out through a hollow shaft, which rule 3 forbids. It's still refused, as it is without the set.
 
 ## Rules that must always hold
 1. Gears that mesh line up.
@@ -36,7 +36,7 @@ None.
 - Gears that mesh touch wherever the program finds room, and are otherwise tied by a dashed line. Dashed ties never run along each other, though they may cross.
 - A gear that meshes with two on one axis isn't drawn, nor are any two gears on one axis that are joined through meshes, since they can't both line up. List a wide idler as two gears on one shaft. `--table` works for any gearbox, even one that can't be drawn.
 - Outside planetary sets, all gears are external and all axes are parallel and fixed: there are no bevels. A set is a simple one, and its planets' teeth aren't given.
-- In a gearbox with a set or a brake, a drum may reach over sets. Where no arrangement is found without a crossing, the drum's line is broken there, and the disc or the gear that crosses it is whole. Such a gearbox is still refused if its shafts can't be nested without burying something, which rule 3 forbids.
+- In a gearbox with a set or a brake, a drum may reach over sets. Where no arrangement is found without a crossing, the drum's line is broken there, and the disc or the gear that crosses it is whole.
 - Two clutches that lock the same parts, two brakes on one shaft, and a mesh that's listed twice, are mistakes. Brakes share their names with the clutches, and sets have a list of their own.
 - The search may give up on a tangle of hollow shafts. It says so, and `--effort` gives it longer.
 - The same description and options always give the same picture.

@@ -1,8 +1,8 @@
 # Gearbox stick diagrams
 
-`gearbox` reads a list of shafts, gears and clutches, finds an arrangement for them, and draws it as
-a stick diagram in SVG. The sheet has one more copy for each speed, which highlights the route from
-input to output, shows which way each gear turns, and gives the exact ratio.
+`gearbox` reads a list of shafts, gears, planetary sets, clutches and brakes, finds an arrangement for
+them, and draws it as a stick diagram in SVG. The sheet has one more copy for each speed, which
+highlights the route from input to output, shows which way each gear turns, and gives the exact ratio.
 
     stet build -o tmp/gearbox
 
@@ -10,6 +10,7 @@ input to output, shows which way each gear turns, and gives the exact ratio.
     tmp/gearbox examples/dual-clutch.box -s 2 -s R > two.svg  # just these speeds
     tmp/gearbox examples/lathe-feed.box --table               # the ratios, as text
     tmp/gearbox examples/five-speed.box -t -e C1 -e C4        # try a clutch combination
+    tmp/gearbox examples/simpson.box -o simpson.svg           # an automatic
 
 With no file, it reads standard input. It exits with 1 for a gearbox that has a mistake or that it
 can't arrange, 2 for a bad option or a file that can't be read, and 3 if it can't write the output.
@@ -42,8 +43,10 @@ can't arrange, 2 for a bad option or a file that can't be read, and 3 if it can'
 | `input SHAFT`, `output SHAFT` | Where the power enters and leaves. Both are required. |
 | `gear NAME TEETH [loose] on SHAFT` | A gear that's fixed to the shaft, or spins freely on it. |
 | `mesh GEAR GEAR...` | Each gear meshes with the next. |
+| `planetary NAME sun TEETH on SHAFT ring TEETH on SHAFT carrier on SHAFT` | A planetary set. Its three shafts are different and share an axis, and its ring has more teeth than its sun. With S and R teeth, S × sun + R × ring = (S + R) × carrier. |
 | `clutch NAME GEAR`, `clutch NAME SHAFT SHAFT` | As above. |
-| `speed NAME [CLUTCH...]` | A combination to draw. With no such lines, every combination that connects the input to the output with no clutch to spare is found. |
+| `brake NAME SHAFT` | It holds the shaft still when it's engaged, and goes wherever a clutch does. |
+| `speed NAME [CLUTCH...]` | A combination to draw. With no such lines, every combination that gives a ratio with no clutch or brake to spare is found. |
 | `title TEXT` | The sheet's title. |
 
 A name is one word, and is listed before it's used. `#` begins a comment.
@@ -53,9 +56,14 @@ The example's are 7/2 and 1. Gears are drawn in proportion to their mates where 
 not to scale. Two that mesh but can't touch on a flat page, as with three axes in a triangle, are
 lined up and tied with a dashed line.
 
+A combination with no ratio is LOCKED if its meshes and clutches jam or the input can't turn, held if
+the output can't turn, and otherwise neutral. Rings and carriers are joined to their shafts by discs
+and drums. Where no arrangement is found without a crossing, the drum's line is broken there, as it is
+once in examples/eight.box.
+
 ## How far you can trust it
 
-**Proved,** for every gearbox and clutch combination for which the program gives an answer:
+**Proved,** for every gearbox with no set or brake, and every clutch combination for which the program gives an answer:
 - However the gearbox turns, its input and output have exactly the ratio that's worked out, sign included.
 - A ratio's decimal never reads as zero. That its digits are the right ones is only tested.
 - A combination is found to be locked just when there's no way for all its shafts and gears to turn.
@@ -63,31 +71,45 @@ lined up and tied with a dashed line.
 - Each gear, and the input and the output, is given the direction that the input turns it in. It's given none just when it's free of the input, or the gearbox is locked.
 - A route is made of meshes, fixed gears and engaged clutches. A drive's has all of those that are on a shortest way from input to output, and no others, and they'd give the ratio by themselves. Neutral has none. A lock's would jam by itself.
 
+**Proved,** for every gearbox with a set or a brake:
+- However it turns, with each set obeying its law and each braked shaft still, it has the ratio that's worked out, and each part that's given a speed has that one. So a braked shaft is never given a direction.
+- A part or an output that's found to be held really can't turn, and nor can an input that's found to be stopped.
+- It's found to jam just when its ordinary meshes and clutches are, by themselves.
+
+For those gearboxes, it's checked on every call that the input really can turn unless it's said to be
+locked. It's only tested that nothing held is missed, and that a part with no direction, or an output
+in neutral, is really free.
+
 Those proofs stop at the numbers, decimals and lists that the picture is drawn from. They rest on a few tests
 that the program makes on every call: that a walk really leads to its end, that a fraction reduces
 exactly, and that the two speeds which a lock names differ. It would stop with a panic if one failed.
-src/motion.stet and src/routes.stet define their terms.
+src/motion.stet, src/routes.stet and src/laws.stet define their terms.
 
 **Checked on every run,** before anything is drawn: meshing gears line up, and others don't touch.
 Hollow shafts nest and bury no gear or clutch, and no gear cuts another shaft. No shaft but the input
-or the output lies wholly beyond a flange on its axis. src/rules.stet states these rules for the space
-that each part is given. It's proved that the check passes just the layouts that keep them, and that
-no sheet is drawn from any other. It isn't proved that the program's layouts always pass, and it would
-panic on one that didn't.
+or the output lies wholly beyond a flange on its axis. With sets or brakes, the lines of each sun,
+ring, carrier, brake and clutch drum begin on its own shaft, and touch no gear, no other set, and
+nothing of another shaft. src/rules.stet states these rules for the space that each part is given.
+It's proved that the check passes just the layouts that keep them, and that no sheet is drawn from any
+other. It isn't proved that the program's layouts always pass, and it would panic on one that didn't.
 
 **Only tested:** reading the description; finding the speeds, and which of them are reverse; that an
 arrangement is found when there is one, passes the check and is tidy; that a lock names the right part
-and speeds, and that its route has nothing to spare; lowest terms; and turning all this into text and
-SVG. That includes the arrows, the colors, the bold stretches of shaft, the dashed ties, and keeping
-each part inside its space.
+and speeds, and that its route has nothing to spare; with sets or brakes, what carries the power, what
+stops the input, and that a line is broken only at a crossing that can't be helped; lowest terms; and
+turning all this into text and SVG. That includes the arrows, the colors, the bold stretches of shaft,
+the dashed ties, and keeping each part inside its space.
 
-The motion is compared with a solver of equations, and the searches with trying everything, on
-random gearboxes. A refusal to nest the shafts is compared with a model that tries every nesting, on
-small ones. test/pictures.py, which needs Python 3.10 or later, reads back the SVG of the examples
-and of some 400 random gearboxes. In every copy it compares the ratio or lock, the arrows, the
-clutches and the highlighting with a model of its own. In each sheet's first three it measures the
-gears, shafts, flanges and ties too.
+The motion is compared with a solver of equations, and the searches with trying everything, on random
+gearboxes. A refusal to nest the shafts is compared with a model that tries every nesting, on small
+ones. test/pictures.py, which needs Python 3.10 or later, reads back the SVG of the examples and of
+some 400 random gearboxes. In every copy it compares the ratio or lock, the arrows, the clutches and
+the highlighting with a model of its own. In each sheet's first three it measures the gears, shafts,
+flanges and ties too. test/automatics.py does the like for the automatics and 80 random gearboxes with
+sets: it follows every line from its shaft, and checks the answers, the arrows, what's held, and that
+no set that's needed is left unlit.
 
-Real gearboxes take a moment, and a chain of 1,000 shafts about a second. The search may give up
-on dozens of hollow shafts tangled together, or on as few as six if clutches join most pairs of them.
-It says so, and `--effort N` gives it longer.
+Real gearboxes take a moment, and a chain of 1,000 shafts about a second. An automatic with five sets
+and eight clutches and brakes takes two or three. It may have a crossing that a longer search would
+avoid. The search may give up on dozens of hollow shafts tangled together, or on as few as six if
+clutches join most pairs of them. It says so, and `--effort N` gives it longer.

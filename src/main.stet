@@ -19,7 +19,7 @@ data Options {
   file: cli.File?,
   out: cli.File?,               // save to this file instead of printing
   speed: List<Text>,            // show only this speed
-  engage: List<Text>,           // try a combination with this clutch in it
+  engage: List<Text>,           // try a combination with this clutch or brake in it
   table: Bool,                  // list the ratios as text instead of drawing
   effort: Effort = 1,           // search this many times as long for an arrangement
   max_speeds: Positive = 1000,  // the most speeds to find, if the file lists none
