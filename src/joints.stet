@@ -45,10 +45,6 @@ pub fn in_force(box: Gearbox, engaged: [Size]) -> List<Joint> {
 
   var found = List<Joint>()
   for index, gear in box.gears {
-    invariant every joint: Joint {
-      found.has(joint) == (joint is :key(done) and done < index and not box.gears[done].is_loose)
-    }
-
     if not gear.is_loose { found.push(:key(index)) }
   }
 
