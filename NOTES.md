@@ -1,7 +1,8 @@
 # Notes
 
 ## Open questions about the spec
-- Should a gearbox with a set or a brake be drawn even if its ordinary gears can't be nested, as when each of three shafts on one axis meshes with each of three on another? The ticket says to break a line instead of refusing, but here that would mean a gear coming out through a hollow shaft, which rule 3 forbids. It's still refused, as it is without the set.
+- What should happen to an `order` that has no mistake, but that no sheet can show? It may put a gear to the left of one that it has to line up with (rule 1), or need a hollow shaft to bury a gear (rule 3), as `order G1 G2 G3 G4` would in examples/dual-clutch.box. The sheet is refused with the reason, and `--table` still works.
+- May the input move to the right to keep an order? It doesn't, so an order is refused if it puts a core's gear to the left of a gear on the input, and the input is `around` that core.
 
 ## Rules that must always hold
 1. Gears that mesh line up.
@@ -15,7 +16,10 @@
 9. No shaft but the input or the output lies wholly beyond a flange on its axis.
 10. In every ratio and arrow, each set obeys its law and each braked shaft stands still.
 11. The picture joins each sun, ring, carrier and brake to its own shaft, and to no other. Lines of different shafts never touch.
-12. A gearbox with no set or brake gets the same table and, apart from the key, the same diagrams as before there were any.
+12. A gearbox with no set, brake or `order` line gets the same table and, apart from the key, the same diagrams as before there were any.
+13. Every sheet that's drawn shows the gears of each `order` line from left to right.
+14. An `order` line with no mistake never changes the table, nor which gears and clutches carry the power.
+15. A description with no `order` line gets the same table and the same sheet as before there were any.
 
 ## Other rules
 - Where several routes agree on the ratio, all those with the fewest joints are highlighted, as with twin countershafts. Longer ones are drawn as idling, even a twin that's made in two clutched pieces and shares the load. With sets, the routes through the fewest sets come first, so a set that agrees with an ordinary route is drawn as idling.
@@ -37,6 +41,9 @@
 - A gear that meshes with two on one axis isn't drawn, nor are any two gears on one axis that are joined through meshes, since they can't both line up. List a wide idler as two gears on one shaft. `--table` works for any gearbox, even one that can't be drawn.
 - Outside planetary sets, all gears are external and all axes are parallel and fixed: there are no bevels. A set is a simple one, and its planets' teeth aren't given.
 - In a gearbox with a set or a brake, a drum may reach over sets. Where no arrangement is found without a crossing, the drum's line is broken there, and the disc or the gear that crosses it is whole.
+- A gearbox whose ordinary gears can't be nested is refused, with or without a set, as when each of three shafts on one axis meshes with each of three on another.
+- An order comes before tidiness. So a gearbox with an `order` line may have a broken drum even if it has no set or brake, but then only if no arrangement is found with whole drums, not even by stacking sleeves.
+- An `order` line goes against those above it only by the gears that they name. If they clash only because meshing gears line up, that's no mistake, and just the sheet is refused.
 - Two clutches that lock the same parts, two brakes on one shaft, and a mesh that's listed twice, are mistakes. Brakes share their names with the clutches, and sets have a list of their own.
 - The search may give up on a tangle of hollow shafts. It says so, and `--effort` gives it longer.
 - The same description and options always give the same picture.
