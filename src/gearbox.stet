@@ -1,5 +1,5 @@
-// A gearbox as its designer describes it, with nothing yet about where things go. Shafts, gears,
-// sets and clutches refer to each other by their positions in the Gearbox's lists.
+// A gearbox as its designer describes it, before anything has a place. Shafts, gears, sets and
+// clutches refer to each other by their positions in the Gearbox's lists.
 
 pub type Teeth = Int where it >= 1
 
@@ -32,6 +32,9 @@ pub data Clutch { name: Text, grip: Grip }
 // A combination of clutches that are engaged together.
 pub data Speed { name: Text, clutches: List<Size> }
 
+// Gears that the sheet has to show from left to right, and the line that says so.
+pub data GearOrder { line: Int, gears: List<Size> }
+
 pub data Gearbox {
   title: Text? = none,
   axis_count: Size = 0,
@@ -41,6 +44,7 @@ pub data Gearbox {
   sets: List<Planetary> = [],
   clutches: List<Clutch> = [],
   speeds: List<Speed> = [],
+  orders: List<GearOrder> = [],
   input: Size = 0,
   output: Size = 0,
 }

@@ -215,6 +215,23 @@ test "each refusal has its message and exit code" with scenarios {
   })
 }
 
+test "a mistake in an order has its line and its reason, also with --table" with scenarios {
+  with_tool(() => {
+    options = each("", "--table")
+    for (lines, message) in [
+      ("order b2", "line 17: an order needs at least two gears"),
+      ("order b2 C1", "line 17: no gear named C1 is listed above"),
+      ("order b3 b1 b3", "line 17: b3 is named twice"),
+      (
+        "order b1 b2\norder b2 b3\norder b3 b1",
+        "line 19: the order lines above put b3 to the right of b1",
+      ),
+    ] {
+      expect run_command(options, input: samples.three_speed + lines) == refusal(1, message)
+    }
+  })
+}
+
 test "a description that arrives on standard input isn't overwritten" with scenarios {
   with_tool(() => {
     expect run_command("-o five", input: samples.five_speed)

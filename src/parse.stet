@@ -1,5 +1,6 @@
 // Reads a gearbox's description, which has one statement on each line. README.md gives the format.
-import ./gearbox { Clutch, Gear, Gearbox, Grip, Mesh, Planetary, Shaft, Speed, Teeth }
+import ./gearbox { Clutch, Gear, GearOrder, Gearbox, Grip, Mesh, Planetary, Shaft, Speed, Teeth }
+import ./precedence { Precedence }
 
 // The line is none if the mistake is something that the whole file lacks.
 pub data Mistake { line: Int?, message: Text }
@@ -17,6 +18,7 @@ table Statement | form: Str {
   clutch        | "clutch NAME GEAR, or clutch NAME SHAFT SHAFT"
   brake         | "brake NAME SHAFT"
   speed         | "speed NAME [CLUTCH...]"
+  order         | "order GEAR GEAR..."
 }
 
 // The names of one kind of thing, numbered in the order of their declarations.
@@ -42,12 +44,14 @@ type Reader {
   clutches: Names = Names { kind: "clutch" },
   speeds: Names = Names { kind: "speed" },
   given: Set<Statement> = Set(),
+  ordered: Precedence = Precedence.new(),
 }
 
 pub fn read(text: Str) -> Gearbox {
   var reader = Reader {}
   for index, line in text.trim_prefix("\u{feff}").lines() {
-    reader.read_line(line) catch e { fail Mistake { line: index + 1, message: e.message } }
+    number = index + 1
+    reader.read_line(line, number) catch e { fail Mistake { line: number, message: e.message } }
   }
 
   for needed in [Statement.input, Statement.output] {
@@ -64,7 +68,7 @@ fn is_unprintable(c: Char) -> Bool {
   (c.is_unsafe_to_print() and c != '\t') or Int(c) is 0xfffe | 0xffff
 }
 
-fn Reader.read_line(edit self, line: Str) {
+fn Reader.read_line(edit self, line: Str, number: Int) {
   (content, _) = line.cut('#')
   if content.chars.any(is_unprintable) {
     fail BadLine { message: "the line has a control character" }
@@ -105,6 +109,8 @@ fn Reader.read_line(edit self, line: Str) {
     (:clutch, [name, a, b]) => @add_clutch(name, @shaft_grip(a, b))
     (:brake, [name, shaft]) => @add_clutch(name, :brake(@shafts.find(shaft)))
     (:speed, [name, ..]) => @add_speed(name, rest[1..])
+    (:order, [_, _, ..]) => @add_order(rest, number)
+    (:order, _) => fail BadLine { message: "an order needs at least two gears" }
     else => fail BadLine { message: "expected {statement.form}" }
   }
 }
@@ -209,4 +215,20 @@ fn Reader.add_speed(edit self, name: Str, clutch_names: [Str]) {
   }
 
   @box.speeds.push(Speed { name, clutches })
+}
+
+fn Reader.add_order(edit self, names: [Str], line: Int) {
+  var gears = List<Size>()
+  for name in names {
+    gear = @gears.find(name)
+    if gears.has(gear) { fail BadLine { message: "{name} is named twice" } }
+    gears.push(gear)
+  }
+
+  @ordered.add(gears) catch clash {
+    (left, right) = (names[clash.left], names[clash.right])
+    fail BadLine { message: "the order lines above put {left} to the right of {right}" }
+  }
+
+  @box.orders.push(GearOrder { line, gears })
 }

@@ -71,11 +71,16 @@ const bad_lines: List<(Text, Text)> = [
   ("clutch L a a", "a clutch can only join two different shafts that share an axis"),
   ("speed 1 L", "no clutch named L is listed above"),
   ("speed 1 K K", "K is named twice"),
+  ("order", "an order needs at least two gears"),
+  ("order p # q", "an order needs at least two gears"),
+  ("order p K", "no gear named K is listed above"),
+  ("order p s\ngear s 9 on a", "no gear named s is listed above"),
+  ("order p r p", "p is named twice"),
   ("shaft c\u{1}", "the line has a control character"),
   ("shaft c\u{ffff}", "the line has a control character"),
   (
     "cog s",
-    "a line can't begin with cog, only with one of: title, shaft, input, output, gear, mesh, planetary, clutch, brake, speed",
+    "a line can't begin with cog, only with one of: title, shaft, input, output, gear, mesh, planetary, clutch, brake, speed, order",
   ),
 ]
 
@@ -143,6 +148,11 @@ test "a mistake in a set or a brake is reported with its line" {
   }
 
   expect false
+}
+
+test "reads order lines, which may repeat each other" {
+  expect read(start + "order r q\n\norder r p q").orders
+    == [GearOrder { line: 11, gears: [2, 1] }, GearOrder { line: 13, gears: [2, 0, 1] }]
 }
 
 test "the input and the output are required" {

@@ -111,6 +111,26 @@ pub const split: Str = """
 
   """
 
+pub const three_speed: Str = """
+  shaft in
+  shaft out
+  input in
+  output out
+  gear a1 14 on in
+  gear b1 42 loose on out
+  mesh a1 b1
+  gear a2 20 on in
+  gear b2 36 loose on out
+  mesh a2 b2
+  gear a3 28 on in
+  gear b3 28 loose on out
+  mesh a3 b3
+  clutch C1 b1
+  clutch C2 b2
+  clutch C3 b3
+
+  """
+
 pub fn engage(box: Gearbox, names: Str) -> List<Size> {
   names.words()
     .map(name => box.clutches.find_where(clutch => clutch.name == name) else panic("typo"))
