@@ -139,6 +139,31 @@ test "a gearbox is called impossible only if no order and no nesting can be buil
   expect refused > 10
 }
 
+test "order lines are kept, and refused only if no order and no nesting can keep them" {
+  set_time_limit(120s)
+  orders = List.filled_by(8, count => permutations(count))
+  var kept = 0, refused = 0
+  for seed in 0..1500 {
+    plain = if seed % 2 == 0 { samples.coaxial_text(seed) } else { samples.crowded_text(seed) }
+    box = parse.read(samples.with_orders(plain, seed))
+    all = stations.list(parse.read(plain))
+    if all.size >= orders.size or box.orders.is_empty() { continue }
+    ways = building.ways_to_nest(box)
+    found = arrange(box, 1) catch _ {
+      expect not orders[all.size].any(
+        order => building.can_build(box, ways, order.map(i => all[i]))
+      )
+      refused += 1
+      continue
+    }
+
+    expect building.can_build(box, ways, found.stations)
+    kept += 1
+  }
+
+  expect kept > 50 and refused > 50
+}
+
 fn crossings_in(text: Str) -> Int {
   box = parse.read(text)
   order = arrange(box, 1).stations

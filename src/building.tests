@@ -38,6 +38,7 @@ fn layers_of(box: Gearbox, cores: [Size?]) -> Layers? {
 }
 
 pub fn can_build(box: Gearbox, ways: [Layers], order: [Station]) -> Bool {
+  if not keeps_the_order_lines(box, order) { return false }
   for axis in 0..box.axis_count {
     row = order.filter(station => station.shafts.any(shaft => box.shafts[shaft].axis == axis))
     if not (has_flanges_outside(row) and has_clear_drums(row)) { return false }
@@ -46,6 +47,16 @@ pub fn can_build(box: Gearbox, ways: [Layers], order: [Station]) -> Bool {
   }
 
   true
+}
+
+pub fn keeps_the_order_lines(box: Gearbox, order: [Station]) -> Bool {
+  box.orders.all(line => {
+    columns = line.gears.map(
+      gear => order.find_where(station => station.purpose is :train(gears) and gears.has(gear))
+        else panic("it has a train")
+    )
+    columns.is_sorted() and Set.of(columns).size == columns.size
+  })
 }
 
 fn has_flanges_outside(row: [Station]) -> Bool {

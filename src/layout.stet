@@ -63,6 +63,18 @@ fn is_sound(box: Gearbox, layout: Layout) -> Bool {
     and clutches_are_clear(box, layout)
     and flanges_are_outermost(box, layout)
     and limbs_are_sound(box, layout)
+    and box.orders.all(order => run_left_to_right(box, layout, order.gears))
+}
+
+fn run_left_to_right(box: Gearbox, layout: Layout, gears: [Size]) -> Bool {
+  claim result == rules.run_left_to_right(box, layout, gears)
+
+  for at in 1..gears.size {
+    (before, own) = (layout.stick(box, gears[at - 1]), layout.stick(box, gears[at]))
+    if own.x - before.x <= 2 * gear_half_width { return false }
+  }
+
+  true
 }
 
 fn meshes_line_up(meshes: [Mesh], sticks: [Stick]) -> Bool {

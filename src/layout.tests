@@ -98,6 +98,18 @@ test "the check catches each kind of damage" {
   expect not is_sound(box, layout)
 }
 
+test "gears that aren't in the order given are caught" {
+  layout = lay_out(parse.read(samples.three_speed + "order a3 b1 a2"), 1)
+  (lines, is_kept) = each(
+    ("order b3 a1 b2\norder a3 a2", true),
+    ("order a3 a2 a1", false),
+    ("order a3 a1\norder a2 a1", false),
+    ("order a1 b1", false),
+    ("order b1 a1", false),
+  )
+  expect is_sound(parse.read(samples.three_speed + lines), layout) == is_kept
+}
+
 test "a shaft that's wholly beyond a flange is caught, whichever way that faces" {
   box = parse.read(
     "shaft a\nshaft b\nshaft p with a\nshaft q with b\ninput a\noutput b\ngear g 9 on b"

@@ -85,6 +85,16 @@ fn chosen_speeds(box: Gearbox, options: Options) -> List<Speed> {
   chosen
 }
 
+// Whether a gearbox that can't be nested might be, but for its order lines.
+fn is_order_to_blame(box: Gearbox, effort: Effort) -> Bool {
+  if box.orders.is_empty() { return false }
+  _ = layout.lay_out(Gearbox { ..box, orders: [] }, effort) catch e {
+    return e is not search.NoOrder(:impossible(_))
+  }
+
+  true
+}
+
 fn lay_out(box: Gearbox, effort: Effort) -> Layout {
   layout.lay_out(box, effort) catch e {
     message = match e {
@@ -92,9 +102,19 @@ fn lay_out(box: Gearbox, effort: Effort) -> Layout {
         names = "{box.gears[pair.first].name} and {box.gears[pair.second].name}"
         "{names} are on one axis, so they can't both line up with the gears that join them"
       }
+      stations.Misordered(pair) => {
+        (left, right) = (box.gears[pair.left].name, box.gears[pair.right].name)
+        "line {pair.line}: {left} can't be to the left of {right}, since gears that mesh line up"
+      }
       search.NoOrder(:impossible(shafts)) => {
         names = shafts.map(shaft => box.shafts[shaft].name).join(", ")
-        "however these shafts are nested, one hides a gear or a clutch of another: {names}"
+        when = if is_order_to_blame(box, effort) {
+          "with the gears in the order given, "
+        } else {
+          ""
+        }
+
+        "{when}however these shafts are nested, one hides a gear or a clutch of another: {names}"
       }
       search.NoOrder(:gave_up) =>
         "no way to nest the shafts was found in time: try a higher --effort"

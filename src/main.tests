@@ -232,6 +232,40 @@ test "a mistake in an order has its line and its reason, also with --table" with
   })
 }
 
+test "an order that no sheet can show is refused, but leaves the table as it was" with scenarios {
+  with_tool(() => {
+    line_up = "since gears that mesh line up"
+    hides = "however these shafts are nested, one hides a gear or a clutch of another"
+    for (plain, lines, message) in [
+      (samples.three_speed, "order a1 a2 b1", "line 17: a1 can't be to the left of b1, {line_up}"),
+      (
+        samples.three_speed,
+        "order a1 a2\norder b2 b1",
+        "line 18: b2 can't be to the left of b1, {line_up}",
+      ),
+      (
+        samples.dual_clutch,
+        "order G1 G2 G3 G4",
+        "with the gears in the order given, {hides}: engine, odd, even",
+      ),
+      (samples.unbuildable[..], "\norder ac ad", "{hides}: p, a, b, q, c, d"),
+    ] {
+      expect run_command("-o saved", input: plain + lines) == refusal(1, message)
+      expect read_file("saved") is none
+      expect run_command("-t", input: plain + lines) == run_command("-t", input: plain)
+    }
+  })
+}
+
+test "order lines never change the table" {
+  for seed in 0..400 {
+    text = if seed % 4 == 0 { samples.planetary_text(seed) } else { samples.random_text(seed) }
+    (plain, ordered) = (parse.read(text), parse.read(samples.with_orders(text, seed)))
+    expect report.ratio_table(ordered, speeds.find(ordered, 1000))
+      == report.ratio_table(plain, speeds.find(plain, 1000))
+  }
+}
+
 test "a description that arrives on standard input isn't overwritten" with scenarios {
   with_tool(() => {
     expect run_command("-o five", input: samples.five_speed)

@@ -5,6 +5,7 @@
 // hollow, and hides that other until it ends. A clutch between shafts is a drum that reaches from
 // one foot to the other. Drums nest like brackets too, and no gear fits inside one. In a
 // gearbox with sets or brakes, drums may be crossed instead, so they're left to crossings.stet.
+// A train has to wait for the gears that an order line puts before its own.
 import ./gearbox { Gearbox }
 import ./stations { Station }
 
@@ -32,6 +33,7 @@ pub type Nesting {
   axes: List<Axis>,
   stations_left: List<Int>,  // For each shaft, with those of the shafts that were put around it.
   reaches: List<Reach?>,
+  gears_placed: List<Int>,  // For each order line.
   position: Int = 0,
   has_input: Bool = false,
   has_output: Bool = false,
@@ -58,6 +60,7 @@ pub fn Nesting.new(box: Gearbox, all: [Station], fit: Fit) -> Nesting {
     axes,
     stations_left,
     reaches: box.shafts.map(_ => none),
+    gears_placed: box.orders.map(_ => 0),
   }
 }
 
@@ -69,6 +72,7 @@ fn Nesting.drum_at(self, station: Station) -> Size? {
 }
 
 pub fn Nesting.can_place(self, box: Gearbox, station: Station) -> Bool {
+  if station.ranks.any(rank => @gears_placed[rank.order] != rank.at) { return false }
   for shaft in station.shafts {
     index = box.shafts[shaft].axis
     axis = @axes[index]
@@ -176,6 +180,7 @@ pub fn Nesting.place(edit self, box: Gearbox, station: Station) {
     @count_off(box, shaft)
   }
 
+  for rank in station.ranks { @gears_placed[rank.order] += 1 }
   if station.purpose is :input { @has_input = true }
   if station.purpose is :output { @has_output = true }
   @position += 1

@@ -336,6 +336,17 @@ pub spec fn limbs_are_sound(box: Gearbox, layout: Layout) -> Bool {
     })
 }
 
+// Rule 13. Each gear of an order line is wholly to the left of all those that are named after it.
+pub spec fn orders_are_kept(box: Gearbox, layout: Layout) -> Bool {
+  every order in box.orders { run_left_to_right(box, layout, order.gears) }
+}
+
+pub spec fn run_left_to_right(box: Gearbox, layout: Layout, gears: [Size]) -> Bool {
+  every later in 0..gears.size, earlier in 0..later {
+    gear_area(box, layout, gears[earlier]).right < gear_area(box, layout, gears[later]).left
+  }
+}
+
 pub spec fn are_kept(box: Gearbox, layout: Layout) -> Bool {
   meshes_line_up(box, layout)
     and only_meshes_touch(box, layout)
@@ -344,6 +355,7 @@ pub spec fn are_kept(box: Gearbox, layout: Layout) -> Bool {
     and clutches_are_clear(box, layout)
     and flanges_are_outermost(box, layout)
     and limbs_are_sound(box, layout)
+    and orders_are_kept(box, layout)
 }
 
 // What the rules are for, said of single points. No two gears share one, unless they mesh.

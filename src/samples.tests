@@ -1,6 +1,7 @@
 // Gearboxes that several modules' tests use.
 import random
 import ./gearbox { Gearbox }
+import ./parse
 
 pub const five_speed: Str = embed "../examples/five-speed.box"
 pub const twin_countershaft: Str = embed "../examples/twin-countershaft.box"
@@ -180,6 +181,18 @@ pub fn random_text(seed: Int) -> Text {
   }
 
   text
+}
+
+// Adds order lines that have no mistake, though no sheet may be able to show them.
+pub fn with_orders(text: Str, seed: Int) -> Text {
+  var rng = random.new(seed), names = parse.read(text).gears.map(gear => gear.name), lines = ""
+  rng.shuffle(edit names)
+  for _ in 0..rng.between(1, 3) {
+    picked = names.filter(_ => rng.chance(0.4))
+    if picked.size > 1 { lines.add("order {picked.join(" ")}\n") }
+  }
+
+  "{text}\n{lines}"
 }
 
 // Two axes with three shafts each. With the hollow ones side by side, their gears would have to

@@ -35,24 +35,27 @@ pub fn buildable_order(box: Gearbox, all: [Station], empty: Nesting, work: Int) 
   attempt.order
 }
 
-// Stations only get in each other's way on an axis that has several shafts. So each group that such
-// axes tie together is solved by itself, and a failure in one never revisits another. The first
-// group has the rest, which go in any order once the input and the output are placed.
+// Stations only get in each other's way on an axis that has several shafts, or in an order line. So
+// each group that those tie together is solved by itself, and a failure in one never revisits
+// another. The first group has the rest, which go in any order once the input and the output are
+// placed.
 fn tangles(box: Gearbox, all: [Station], nesting: Nesting) -> List<List<Size>> {
-  shared_axes = all.map(
+  // The order lines are numbered after the axes.
+  ties = all.map(
     station => station.shafts
-      .map(shaft => box.shafts[shaft].axis)
-      .filter(axis => nesting.is_shared(axis))
+        .map(shaft => box.shafts[shaft].axis)
+        .filter(axis => nesting.is_shared(axis))
+      + station.ranks.map(rank => Size(box.axis_count + rank.order))
   )
   var joined = graph.UnionFind.new()
-  for axes in shared_axes {
-    for axis in axes { _ = joined.union(axes[0], axis) }
+  for own in ties {
+    for tie in own { _ = joined.union(own[0], tie) }
   }
 
   var free = List<Size>(), by_root = Map<Size, List<Size>>()
-  for index, axes in shared_axes {
-    if axes.first() is some(axis) {
-      by_root.get_or_insert(joined.find(axis), []).push(index)
+  for index, own in ties {
+    if own.first() is some(tie) {
+      by_root.get_or_insert(joined.find(tie), []).push(index)
     } else {
       free.push(index)
     }

@@ -1,4 +1,5 @@
 import random
+import ./building
 import ./parse
 import ./samples
 
@@ -49,6 +50,28 @@ test "an order is found just when trying them all finds one" {
   }
 
   expect possible > 1000 and impossible > 50
+}
+
+test "with order lines too, an order is found just when trying them all finds one" {
+  set_time_limit(120s)
+  fit = each(nesting.Fit.all)
+  var possible = 0, impossible = 0
+  for seed in 0..4000 {
+    plain = if seed % 2 == 0 { samples.random_text(seed) } else { samples.crowded_text(seed) }
+    text = samples.with_orders(plain, seed)
+    box = parse.read(text)
+    all = stations.list(box) catch stations.Misordered(_) { continue }
+    if all.size > 10 or box.orders.is_empty() { continue }
+    if can_finish(box, Nesting.new(box, all, fit), all) {
+      expect building.keeps_the_order_lines(box, solve(text, plenty, fit).map(index => all[index]))
+      possible += 1
+    } else {
+      expect solve(text, plenty, fit) fails NoOrder.impossible(_)
+      impossible += 1
+    }
+  }
+
+  expect possible > 300 and impossible > 50
 }
 
 test "an impossible corner of a large gearbox is named, and isn't mistaken for a hard search" {

@@ -1,6 +1,7 @@
 // The things that need a place of their own along a gearbox's length.
 import graph
 import ./gearbox { Gearbox }
+import ./precedence { Precedence }
 
 pub type Purpose =
   | train(List<Size>)  // Gears that mesh, directly or through others, and so have to line up.
@@ -13,11 +14,17 @@ pub type Purpose =
   | output
   | bare  // A stretch that shows a shaft with no gear, member or brake, and has room for its name.
 
+// A gear's position in one of the gearbox's order lines.
+pub data Rank { order: Size, at: Size }
+
 // Each of these shafts has to be in the open here, with no hollow shaft around it.
-pub data Station { purpose: Purpose, shafts: List<Size> }
+pub data Station { purpose: Purpose, shafts: List<Size>, ranks: List<Rank> = [] }
 
 // Two gears on one axis that would both have to line up with the same train.
 pub data Crowded { first: Size, second: Size }
+
+// Two gears of an order line that can't be this way round, since each lines up with its train.
+pub data Misordered { line: Int, left: Size, right: Size }
 
 // The input and the output have to be outside all the stations for which this is true.
 pub fn Station.is_inner(self) -> Bool { @purpose is not :input | :output | :bare }
@@ -56,7 +63,27 @@ pub fn list(box: Gearbox) -> List<Station> {
   }
 
   stations.push(Station { purpose: :output, shafts: [box.output] })
+  add_ranks(box, edit stations)
   stations
+}
+
+fn add_ranks(box: Gearbox, edit stations: List<Station>) {
+  var station_of = Map<Size, Size>()
+  for index, station in stations {
+    :train(gears) = station.purpose else continue
+    for gear in gears { station_of[gear] = index }
+  }
+
+  var ordered = Precedence.new()
+  for index, order in box.orders {
+    row: List<Size> = order.gears.map(gear => station_of.get(gear) else panic("it has a train"))
+    ordered.add(row) catch clash {
+      (left, right) = (order.gears[clash.left], order.gears[clash.right])
+      fail Misordered { line: order.line, left, right }
+    }
+
+    for at, station in row { stations[station].ranks.push(Rank { order: index, at }) }
+  }
 }
 
 fn trains(box: Gearbox) -> List<List<Size>> {
