@@ -11,6 +11,7 @@ pub data Arrangement {
   rows: List<Size>,         // Each axis's row, counted from the top.
   stations: List<Station>,  // From left to right.
   spans: List<Span>,        // For each shaft.
+  may_cross: Bool,          // Whether drums may be broken to let something through.
 }
 
 // The steps of search that each unit of effort allows, which take well under a second.
@@ -34,18 +35,26 @@ const stray_shaft = 1_000_000_000_000
 type Scoring { empty: Nesting, stray_cost: Int }
 type Candidate { axes: List<Size>, order: List<Size>, spans: List<Span>, strays: Int, cost: Int }
 
-// The result is always one that can be built, but it isn't always the tidiest. Sleeves sit right on
-// the cores that the designer named, unless no such arrangement is found.
+// The result is always one that can be built, but it isn't always the tidiest. With no set or
+// brake, a drum is only broken as the last way to keep the order lines.
 pub fn arrange(box: Gearbox, effort: u16) -> Arrangement {
-  arrange_with(box, :direct, effort) catch search.NoOrder(reason) {
-    if box.shafts.all(shaft => shaft.core is none) { fail reason }
-    arrange_with(box, :stacked, effort)
+  arrange_any_fit(box, breaks_drums: false, effort) catch search.NoOrder(reason) {
+    if box.orders.is_empty() or not box.is_ordinary() { fail reason }
+    arrange_any_fit(box, breaks_drums: true, effort)
   }
 }
 
-fn arrange_with(box: Gearbox, fit: Fit, effort: u16) -> Arrangement {
+// Sleeves sit right on the cores that the designer named, unless no such arrangement is found.
+fn arrange_any_fit(box: Gearbox, breaks_drums: Bool, effort: u16) -> Arrangement {
+  arrange_with(box, :direct, breaks_drums, effort) catch search.NoOrder(reason) {
+    if box.shafts.all(shaft => shaft.core is none) { fail reason }
+    arrange_with(box, :stacked, breaks_drums, effort)
+  }
+}
+
+fn arrange_with(box: Gearbox, fit: Fit, breaks_drums: Bool, effort: u16) -> Arrangement {
   all = stations.list(box)
-  empty = Nesting.new(box, all, fit)
+  empty = Nesting.new(box, all, fit, breaks_drums)
   listed = counting(all.size)
   order = if empty.spans_for(box, all, listed) is none {
     search.buildable_order(box, all, empty, work_per_effort * Int(effort))
@@ -63,7 +72,11 @@ fn arrange_with(box: Gearbox, fit: Fit, effort: u16) -> Arrangement {
   }
 
   if best.strays > 0 {
-    stacked = Scoring { empty: Nesting.new(box, all, :stacked), stray_cost: stray_shaft }
+    stacked = Scoring {
+      empty: Nesting.new(box, all, :stacked, breaks_drums),
+      stray_cost: stray_shaft,
+    }
+
     best = tidy(box, all, stacked, best.axes, flanges.tuck_in(box, all, best.order), effort)
   }
 
@@ -71,6 +84,7 @@ fn arrange_with(box: Gearbox, fit: Fit, effort: u16) -> Arrangement {
     rows: positions_in(best.axes),
     stations: best.order.map(index => all[index]),
     spans: best.spans,
+    may_cross: empty.may_cross,
   }
 }
 

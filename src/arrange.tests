@@ -151,17 +151,43 @@ test "order lines are kept, and refused only if no order and no nesting can keep
     ways = building.ways_to_nest(box)
     found = arrange(box, 1) catch _ {
       expect not orders[all.size].any(
-        order => building.can_build(box, ways, order.map(i => all[i]))
+        order => building.can_build(box, ways, order.map(i => all[i]), may_cross: true)
       )
       refused += 1
       continue
     }
 
-    expect building.can_build(box, ways, found.stations)
+    expect building.can_build(box, ways, found.stations, found.may_cross)
     kept += 1
   }
 
   expect kept > 50 and refused > 50
+}
+
+test "with no set or brake, a drum is broken just when nothing else can keep the order" {
+  set_time_limit(120s)
+  orders = List.filled_by(9, count => permutations(count))
+  var whole = 0, broken = 0, refused = 0
+  for seed in 0..200 {
+    box = parse.read(samples.clutched_text(seed))
+    all = stations.list(box)
+    if all.size >= orders.size { continue }
+    ways = building.ways_to_nest(box)
+    buildable = orders[all.size]
+      .map(order => order.map(i => all[i]))
+      .filter(order => building.can_build(box, ways, order, may_cross: true))
+    found = arrange(box, 1) catch search.NoOrder(:impossible(_)) {
+      expect buildable.is_empty()
+      refused += 1
+      continue
+    }
+
+    expect buildable.has(found.stations)
+    expect found.may_cross == not buildable.any(order => building.can_build(box, ways, order))
+    if found.may_cross { broken += 1 } else { whole += 1 }
+  }
+
+  expect whole > 20 and broken > 3 and refused > 3
 }
 
 fn crossings_in(text: Str) -> Int {
@@ -174,6 +200,12 @@ test "a truck's range and a Simpson need no crossing, and an eight-speed just on
   set_time_limit(120s)
   expect crossings_in(samples.truck) == 0 and crossings_in(samples.simpson) == 0
   expect crossings_in(samples.eight) == 1
+}
+
+test "a dual clutch's drum is broken once for an order with odd gears on both sides of the even" {
+  set_time_limit(120s)
+  expect crossings_in(samples.dual_clutch + "order G1 G2 G3") == 1
+  expect crossings_in(samples.dual_clutch + "order G2 G1 G3") == 0
 }
 
 test "a small gearbox with sets has a crossing only if every order has one" {

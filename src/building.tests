@@ -37,11 +37,11 @@ fn layers_of(box: Gearbox, cores: [Size?]) -> Layers? {
   all
 }
 
-pub fn can_build(box: Gearbox, ways: [Layers], order: [Station]) -> Bool {
+pub fn can_build(box: Gearbox, ways: [Layers], order: [Station], may_cross: Bool = false) -> Bool {
   if not keeps_the_order_lines(box, order) { return false }
   for axis in 0..box.axis_count {
     row = order.filter(station => station.shafts.any(shaft => box.shafts[shaft].axis == axis))
-    if not (has_flanges_outside(row) and has_clear_drums(row)) { return false }
+    if not (has_flanges_outside(row) and (may_cross or has_clear_drums(row))) { return false }
     shown = row.flat_map(station => station.shafts).filter(shaft => box.shafts[shaft].axis == axis)
     if not ways.any(way => buries_nothing(way, shown)) { return false }
   }

@@ -21,7 +21,7 @@ const gap = 6
 pub const set_label_offset = 11
 pub const housing_half_width = 14
 
-// With sets or brakes, sleeves run far and drums may be broken, so both get more room.
+// Where drums may be broken, sleeves run far too, so both get more room.
 const wide_sleeve_step = 10
 const wide_gap = 20
 
@@ -94,7 +94,7 @@ pub data Columns {
   drums: List<Drum> = [],
   sets: List<SetPlace> = [],
   brakes: List<BrakePlace> = [],
-  limbs: List<Limb> = [],  // Only in a gearbox with sets or brakes.
+  limbs: List<Limb> = [],  // Only where drums may be broken.
   input_x: Int = 0,
   output_x: Int = 0,
   width: Int = 0,
@@ -116,7 +116,7 @@ pub fn place(box: Gearbox, arrangement: Arrangement) -> Columns {
     if clutch.grip is :gear(gear) { collars[gear] = index }
   }
 
-  step = if box.is_ordinary() { sleeve_step } else { wide_sleeve_step }
+  step = if arrangement.may_cross { wide_sleeve_step } else { sleeve_step }
   shafts = List.filled_by(box.shafts.size, shaft => ShaftPlace {
     tube: Tube { left: 0, right: 0, radius: step * cores(arrangement, shaft).size },
   })
@@ -130,11 +130,11 @@ pub fn place(box: Gearbox, arrangement: Arrangement) -> Columns {
     collars,
     free_from: List.filled(box.axis_count, 0),
     named: Set.of([box.input, box.output]),
-    spacing: if box.is_ordinary() { gap } else { wide_gap },
+    spacing: if arrangement.may_cross { wide_gap } else { gap },
   }
 
   for position, station in arrangement.stations { placer.add(box, arrangement, position, station) }
-  if not box.is_ordinary() { limbs.join(box, edit placer.columns) }
+  if arrangement.may_cross { limbs.join(box, edit placer.columns) }
   placer.columns
 }
 

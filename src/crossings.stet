@@ -1,4 +1,4 @@
-// Counts the crossings in an order of stations, for a gearbox with sets or brakes.
+// Counts the crossings in an order of stations, for a gearbox whose drums may be broken.
 //
 // The shafts nest near their axis, and never cross. Further out, a drum reaches from a ring or a
 // carrier to its foot, or from one foot of a clutch to the other. A drum may reach over a set, or

@@ -54,7 +54,7 @@ fn limbs_are_sound(box: Gearbox, layout: Layout) -> Bool {
     }
   }
 
-  has_drums = box.is_ordinary()
+  has_drums = layout.has_plain_drums(box)
     or layout.along.drums.all(
       drum => has_limb(layout, :bell(drum.clutch)) and has_limb(layout, :plate(drum.clutch))
     )

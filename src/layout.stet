@@ -27,6 +27,13 @@ pub fn Layout.shaft_y(self, box: Gearbox, shaft: Size) -> Int {
   @across.axes[box.shafts[shaft].axis]
 }
 
+// Whether each clutch's drum is a plain bell that nothing crosses, and not a limb.
+pub fn Layout.has_plain_drums(self, box: Gearbox) -> Bool {
+  claim result == not rules.drums_are_limbs(box, self)
+
+  box.is_ordinary() and (box.orders.is_empty() or @along.limbs.is_empty())
+}
+
 spec fn Stick.area(self) -> rules.Area {
   rules.Area { left: @x - gear_half_width, right: @x + gear_half_width, y: @y, radius: @radius }
 }
@@ -155,7 +162,7 @@ fn is_exposed(box: Gearbox, layout: Layout, shaft: Size, left: Int, right: Int) 
 fn gears_are_clear(box: Gearbox, layout: Layout) -> Bool {
   claim result == every gear in 0..box.gears.size { rules.gear_is_clear(box, layout, gear) }
 
-  is_ordinary = box.is_ordinary()
+  has_plain_drums = layout.has_plain_drums(box)
   for index, gear in box.gears {
     invariant every done in 0..index { rules.gear_is_clear(box, layout, done) }
 
@@ -170,7 +177,7 @@ fn gears_are_clear(box: Gearbox, layout: Layout) -> Bool {
       }
     }
 
-    if is_ordinary
+    if has_plain_drums
         and layout.along.drums.any(
           drum => cuts(stick, drum.tube, layout.shaft_y(box, drum.left_shaft))
         ) {

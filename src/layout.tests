@@ -20,10 +20,22 @@ test "every random gearbox that can be built gets a sound layout" {
 }
 
 // Returns none if the order can't be built.
-fn laid_out(box: Gearbox, all: [stations.Station], order: [Size]) -> Layout? {
-  spans = try Nesting.new(box, all, :stacked).spans_for(box, all, order)
+fn laid_out(
+  box: Gearbox,
+  all: [stations.Station],
+  order: [Size],
+  breaks_drums: Bool = false,
+) -> Layout? {
+  empty = Nesting.new(box, all, :stacked, breaks_drums)
+  spans = try empty.spans_for(box, all, order)
   rows = List.filled_by(box.axis_count, axis => Size(axis))
-  arrangement = arrange.Arrangement { rows, stations: order.map(i => all[i]), spans }
+  arrangement = arrange.Arrangement {
+    rows,
+    stations: order.map(i => all[i]),
+    spans,
+    may_cross: empty.may_cross,
+  }
+
   along = columns.place(box, arrangement)
   layout = Layout { along, across: heights.choose(box, arrangement, along, 100) }
   expect is_sound(box, layout) == (flanges.count_strays(box, all, order, spans) == 0)
@@ -176,6 +188,44 @@ test "any order with sets that's accepted gets a sound layout, however many cros
   }
 
   expect built > 1490
+}
+
+test "with no set or brake, any order that's accepted gets a sound layout with broken drums" {
+  set_time_limit(120s)
+  var rng = random.new(1), built = 0
+  for seed in 0..1500 {
+    box = parse.read(samples.clutched_text(seed))
+    all = stations.list(box)
+    empty = Nesting.new(box, all, :stacked, breaks_drums: true)
+    var order = search.buildable_order(box, all, empty, 1_000_000) catch _ { continue }
+    for _ in 0..100 {
+      var next = copy order
+      next.insert(rng.below(order.size), next.remove(rng.below(order.size)))
+      if empty.spans_for(box, all, next) is not none { order = next }
+    }
+
+    expect laid_out(box, all, order, breaks_drums: true) is not none
+    built += 1
+  }
+
+  expect built > 500
+}
+
+test "with no set or brake, a gear may only pass a drum where that's broken for an order" {
+  set_time_limit(120s)
+  box = parse.read(samples.dual_clutch + "order G1 G2 G3")
+  var layout = lay_out(box, 1)
+  expect not is_sound(Gearbox { ..box, orders: [] }, layout)
+
+  edit bell = layout.along.limbs.first_where(limb => limb.role == :bell(1)) else panic("K2 has one")
+  bell.lines = [
+    bell.lines[0],
+    Line { from: bell.lines[0].to, to: bell.lines[bell.lines.size - 1].to },
+  ]
+  expect not is_sound(box, layout)
+
+  layout.along.limbs.clear()
+  expect not is_sound(box, layout)
 }
 
 table Harm {

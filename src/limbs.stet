@@ -1,6 +1,6 @@
-// Joins each sun, ring, carrier, brake and clutch drum to its shaft, in a gearbox with sets or
-// brakes. The columns say where each stands. This says how far out it reaches, and where its line
-// is broken to let another cross.
+// Joins each sun, ring, carrier, brake and clutch drum to its shaft, in a gearbox whose drums may
+// be broken. The columns say where each stands. This says how far out it reaches, and where its
+// line is broken to let another cross.
 import ./columns { Columns, SetPlace, Tube, gear_half_width }
 import ./gearbox { Gearbox, Planetary }
 

@@ -4,8 +4,8 @@
 // each axis the shafts begin and end like brackets. One that begins before another has ended is
 // hollow, and hides that other until it ends. A clutch between shafts is a drum that reaches from
 // one foot to the other. Drums nest like brackets too, and no gear fits inside one. In a
-// gearbox with sets or brakes, drums may be crossed instead, so they're left to crossings.stet.
-// A train has to wait for the gears that an order line puts before its own.
+// gearbox with sets or brakes, or where an order line needs it, drums may be crossed instead, so
+// they're left to crossings.stet. A train waits for the gears that an order line puts before it.
 import ./gearbox { Gearbox }
 import ./stations { Station }
 
@@ -39,7 +39,7 @@ pub type Nesting {
   has_output: Bool = false,
 }
 
-pub fn Nesting.new(box: Gearbox, all: [Station], fit: Fit) -> Nesting {
+pub fn Nesting.new(box: Gearbox, all: [Station], fit: Fit, breaks_drums: Bool = false) -> Nesting {
   var axes = List.filled(box.axis_count, Axis {})
   var stations_left = List.filled(box.shafts.size, 0)
   for shaft in box.shafts { axes[shaft.axis].shaft_count += 1 }
@@ -56,7 +56,7 @@ pub fn Nesting.new(box: Gearbox, all: [Station], fit: Fit) -> Nesting {
 
   Nesting {
     fit,
-    may_cross: not box.is_ordinary(),
+    may_cross: breaks_drums or not box.is_ordinary(),
     axes,
     stations_left,
     reaches: box.shafts.map(_ => none),

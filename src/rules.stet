@@ -120,8 +120,13 @@ pub spec fn is_bare(box: Gearbox, layout: Layout, shaft: Int, left: Int, right: 
   }
 }
 
-// Rule 3 for a gear: it isn't buried, and cuts no other axis's shaft and no clutch's drum. In
-// a gearbox with sets or brakes, the drums are limbs, and may be broken to let a gear through.
+// The clutches' drums are limbs in a gearbox with sets or brakes, and may be in one with an order.
+pub spec fn drums_are_limbs(box: Gearbox, layout: Layout) -> Bool {
+  not box.is_ordinary() or (box.orders.size > 0 and layout.along.limbs.size > 0)
+}
+
+// Rule 3 for a gear: it isn't buried, and cuts no other axis's shaft and no clutch's drum. Drums
+// that are limbs may be broken to let a gear through.
 pub spec fn gear_is_clear(box: Gearbox, layout: Layout, gear: Int) -> Bool {
   (area, shaft) = (gear_area(box, layout, gear), shaft_of(box, gear))
   area.radius > shaft_area(box, layout, shaft).radius
@@ -129,7 +134,7 @@ pub spec fn gear_is_clear(box: Gearbox, layout: Layout, gear: Int) -> Bool {
     and (every other in 0..box.shafts.size {
       axis_of(box, other) == axis_of(box, shaft) or area.misses(shaft_area(box, layout, other))
     })
-    and (not box.is_ordinary() or every drum in layout.along.drums {
+    and (drums_are_limbs(box, layout) or every drum in layout.along.drums {
       area.misses(tube_area(drum.tube, axis_y(box, layout, drum.left_shaft)))
     })
 }
@@ -331,7 +336,7 @@ pub spec fn limbs_are_sound(box: Gearbox, layout: Layout) -> Bool {
         and has_limb(layout, :ring(set))
         and has_limb(layout, :carrier(set))
     })
-    and (box.is_ordinary() or every drum in layout.along.drums {
+    and (not drums_are_limbs(box, layout) or every drum in layout.along.drums {
       has_limb(layout, :bell(drum.clutch)) and has_limb(layout, :plate(drum.clutch))
     })
 }

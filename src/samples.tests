@@ -266,6 +266,25 @@ pub fn coaxial_text(seed: Int) -> Text {
   text + "output {if rng.chance(0.7) { "apart" } else { "s{rng.below(count)}" }}\n"
 }
 
+// Describes three shafts on one axis, with a clutch or two, and an order for all of their gears.
+pub fn clutched_text(seed: Int) -> Text {
+  var rng = random.new(seed), text = "shaft s0\n", order = "order"
+  for i in 1..3 {
+    text.add("shaft s{i} {if rng.chance(0.6) { "with" } else { "around" }} s{rng.below(i)}\n")
+  }
+
+  for (a, b) in rng.sample([(0, 1), (0, 2), (1, 2)], rng.between(1, 2)) {
+    text.add("clutch K{a}{b} s{a} s{b}\n")
+  }
+
+  for i in 0..rng.between(3, 4) {
+    text.add("gear g{i} 20 on s{rng.below(3)}\n")
+    order.add(" g{i}")
+  }
+
+  text + "input s{rng.below(3)}\noutput s{rng.below(3)}\n{order}\n"
+}
+
 // Describes up to seven shafts on the input's axis, of which most have no gear or clutch.
 pub fn spare_text(seed: Int) -> Text {
   var rng = random.new(seed), text = "shaft s0\n"

@@ -174,7 +174,8 @@ fn draw_drum(box: Gearbox, layout: Layout, drum: Drum, lit: Highlight) -> Html {
   is_engaged = lit.engaged.has(drum.clutch)
   (outer, inner) = (tube.radius - if is_engaged { 0 } else { 4 }, tube.radius - limbs.pad_depth)
   name = box.clutches[drum.clutch].name
-  var shapes = if box.is_ordinary() {
+  is_plain = layout.has_plain_drums(box)
+  var shapes = if is_plain {
     (left_wall, right_wall) =
       (layout.tube(drum.left_shaft).radius, layout.tube(drum.right_shaft).radius)
     bell =
@@ -192,7 +193,7 @@ fn draw_drum(box: Gearbox, layout: Layout, drum: Drum, lit: Highlight) -> Html {
     )
   }
 
-  if box.is_ordinary() { return part("clutch", tone, name, shapes) }
+  if is_plain { return part("clutch", tone, name, shapes) }
 
   // One of the two shafts may be held while the other turns, so the plate has a tone of its own.
   plate_tone = lit.tone_of(:clutch(drum.clutch), lit.shafts[drum.right_shaft])
