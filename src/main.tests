@@ -215,6 +215,23 @@ test "each refusal has its message and exit code" with scenarios {
   })
 }
 
+test "a transaxle with an order has its table, and its sheet is saved" with scenarios {
+  with_tool(() => {
+    expect run_command("--table", input: samples.transaxle).stdout == """
+      speed  clutches  ratio                  result
+      1      S1        2622/187 (14.021 : 1)  the output turns with the input
+      2      S2        920/119 (7.731 : 1)    the output turns with the input
+      3      S3        2622/493 (5.318 : 1)   the output turns with the input
+      4      S4        736/187 (3.936 : 1)    the output turns with the input
+      5      S5        2139/646 (3.311 : 1)   the output turns with the input
+      R      SR        -897/68 (-13.191 : 1)  the output turns against the input
+
+      """
+    expect run_command("-o saved", input: samples.transaxle) == CommandResult {}
+    expect read_file("saved")?.count("diagram") == 7
+  })
+}
+
 test "a mistake in an order has its line and its reason, also with --table" with scenarios {
   with_tool(() => {
     options = each("", "--table")

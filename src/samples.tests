@@ -9,6 +9,7 @@ pub const dual_clutch: Str = embed "../examples/dual-clutch.box"
 pub const simpson: Str = embed "../examples/simpson.box"
 pub const eight: Str = embed "../examples/eight.box"
 pub const truck: Str = embed "../examples/truck.box"
+pub const transaxle: Str = embed "../examples/transaxle.box"
 
 // Ahead is a plain pair, and astern goes through an idler.
 pub const marine: Str = """

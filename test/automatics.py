@@ -10,7 +10,7 @@ from fractions import Fraction
 
 from description import Gearbox, is_jammed
 from ink import MEMBERS, check_ink, ink
-from measures import check_geometry, check_ties
+from measures import check_geometry, check_order, check_ties
 from motion import arrows, caption, check_ratio, engaged_in, heading, is_filled
 from shapes import blocks, groups, named, outline, touch
 
@@ -112,6 +112,8 @@ def check_copy(copy, box, meanings):
 def draw(text):
     """Returns the number of crossings, and the sets that are highlighted in each speed."""
     run = subprocess.run([os.environ["PROGRAM"]], input=text, capture_output=True, text=True)
+    if run.returncode == 1 and "with the gears in the order given" in run.stderr:
+        return None
     assert run.returncode == 0, run.stderr + text
     box, sheet = Gearbox(text), ET.fromstring(run.stdout)
     meanings = {group.get("color"): name for name, group in named(sheet, "sample").items()}
@@ -120,7 +122,8 @@ def draw(text):
         check_geometry(plain, box.meshes)
         check_ties(plain)
         crossings = check_ink(groups(plain, "diagram")[0], box)
-        for copy in copies:
+        for copy in [plain, *copies]:
+            check_order(copy, box)
             for kind in (*MEMBERS, "planet", "brake", "plate"):
                 assert list(map(ink, groups(copy, kind))) == list(map(ink, groups(plain, kind)))
         return crossings, {heading(c).split(":")[0]: check_copy(c, box, meanings) for c in copies}
@@ -168,24 +171,25 @@ def example(name):
     return (pathlib.Path(__file__).parent.parent / "examples" / name).read_text()
 
 
-lit = {"1": {"front", "rear"}, "2": {"front"}, "3": {"front"}, "R": {"rear"}}
-assert draw(example("simpson.box")) == (0, {f"Speed {name}": lit[name] for name in lit})
-assert draw(example("truck.box"))[0] == 0
-assert draw(example("eight.box"))[0] == 1
+if __name__ == "__main__":
+    lit = {"1": {"front", "rear"}, "2": {"front"}, "3": {"front"}, "R": {"rear"}}
+    assert draw(example("simpson.box")) == (0, {f"Speed {name}": lit[name] for name in lit})
+    assert draw(example("truck.box"))[0] == 0
+    assert draw(example("eight.box"))[0] == 1
 
-# Five sets, and eight clutches and brakes.
-five_sets = example("eight.box").replace("output out", "") + """
-    shaft drum with in
-    shaft tail with in
-    output tail
-    planetary P5 sun 30 on out ring 70 on drum carrier on tail
-    brake L drum
-    clutch H drum tail
-    clutch F in link
-"""
-assert draw(five_sets)[0] <= 2
+    # Five sets, and eight clutches and brakes.
+    five_sets = example("eight.box").replace("output out", "") + """
+        shaft drum with in
+        shaft tail with in
+        output tail
+        planetary P5 sun 30 on out ring 70 on drum carrier on tail
+        brake L drum
+        clutch H drum tail
+        clutch F in link
+    """
+    assert draw(five_sets)[0] <= 2
 
-seeds = range(int(os.environ.get("GEARBOXES", "80")))
-crossed = sum(draw(random_gearbox(random.Random(seed)))[0] > 0 for seed in seeds)
-assert crossed > len(seeds) / 10, crossed
-assert len(seen) == 6 and min(seen.values()) >= 3, seen
+    seeds = range(int(os.environ.get("GEARBOXES", "80")))
+    crossed = sum(draw(random_gearbox(random.Random(seed)))[0] > 0 for seed in seeds)
+    assert crossed > len(seeds) / 10, crossed
+    assert len(seen) == 6 and min(seen.values()) >= 3, seen

@@ -19,6 +19,7 @@ class Gearbox:
         self.sets = {}
         self.brakes = {}
         self.speeds = {}
+        self.orders = []
         for line in text.splitlines():
             match line.split("#")[0].split():
                 case ["shaft", name]:
@@ -44,6 +45,8 @@ class Gearbox:
                     self.brakes[name] = shaft
                 case ["speed", name, *clutches]:
                     self.speeds[name] = clutches
+                case ["order", *names]:
+                    self.orders.append(names)
 
     def joints(self, engaged):
         """Returns all that ties one part's speed to another's, with these clutches engaged."""

@@ -1,7 +1,7 @@
-"""Checks rules 1 and 2 on a copy of the diagram, and that its labels and ties can be read."""
+"""Checks rules 1, 2 and 13 on a copy of the diagram, and that its labels and ties can be read."""
 import itertools
 
-from shapes import SVG, groups, lines, numbers, paths, title, touch
+from shapes import SVG, groups, lines, named, numbers, paths, title, touch
 
 
 def gear_box(group):
@@ -37,6 +37,13 @@ def check_geometry(copy, meshes):
     _, _, width, height, _ = numbers(groups(copy, "frame")[0].find(SVG + "path").get("d"))
     for left, top, right, bottom in labels + list(gears.values()):
         assert -dx < left and right + dx < width and 0 <= top and bottom + dy < height
+
+
+def check_order(copy, box):
+    gears = named(copy, "gear")
+    for names in box.orders:
+        for a, b in zip(names, names[1:]):
+            assert gear_box(gears[a])[2] < gear_box(gears[b])[0], f"{a} isn't to the left of {b}"
 
 
 def check_ties(copy):

@@ -11,7 +11,8 @@ from collections import Counter
 from fractions import Fraction
 
 from description import Gearbox
-from measures import check_geometry, check_ties
+from ink import check_ink
+from measures import check_geometry, check_order, check_ties
 from motion import check_key, check_motion, heading
 from route import check_route, legend
 from shafts import check_shafts
@@ -37,6 +38,10 @@ def draw(text, *options):
                 check_geometry(copy, box.meshes)
                 check_ties(copy)
                 check_shafts(groups(copy, "diagram")[0], box)
+                if groups(copy, "plate"):
+                    assert box.orders, "only an order may break a drum"
+                    seen["broken"] += check_ink(groups(copy, "diagram")[0], box) > 0
+            check_order(copy, box)
             kind = check_motion(copy, box)
             check_route(copy, box, kind, meanings)
             seen[kind] += 1
@@ -132,41 +137,42 @@ def check_long_chain(count):
     assert not groups(low, "tie")
 
 
-examples = pathlib.Path(__file__).parent.parent / "examples"
-for example in examples.glob("*.box"):
-    if not Gearbox(example.read_text()).sets:  # automatics.py has the others.
-        assert len(draw(example.read_text())) > 3, example
+if __name__ == "__main__":
+    examples = pathlib.Path(__file__).parent.parent / "examples"
+    for example in examples.glob("*.box"):
+        if not Gearbox(example.read_text()).sets:  # automatics.py has the others.
+            assert len(draw(example.read_text())) > 3, example
 
-# Rule 12: these are the digests of their copies from before there were sets and brakes.
-for name, digest in {
-    "dual-clutch.box": "13fcd959cae6ed7e",
-    "five-speed.box": "7e46a289a16806a3",
-    "lathe-feed.box": "714b89264556795f",
-    "twin-countershaft.box": "6d6fbcbc774121c0",
-}.items():
-    sheet = subprocess.check_output([os.environ["PROGRAM"], examples / name], text=True)
-    copies = "".join(re.split(r"<g class='copy'.*", sheet)[1:])
-    assert hashlib.sha256(copies.encode()).hexdigest().startswith(digest), f"{name} has changed"
+    # Rule 12: these are the digests of their copies from before there were sets and brakes.
+    for name, digest in {
+        "dual-clutch.box": "13fcd959cae6ed7e",
+        "five-speed.box": "7e46a289a16806a3",
+        "lathe-feed.box": "714b89264556795f",
+        "twin-countershaft.box": "6d6fbcbc774121c0",
+    }.items():
+        sheet = subprocess.check_output([os.environ["PROGRAM"], examples / name], text=True)
+        copies = "".join(re.split(r"<g class='copy'.*", sheet)[1:])
+        assert hashlib.sha256(copies.encode()).hexdigest().startswith(digest), f"{name} has changed"
 
-for count in range(2, 13):
-    assert draw(splitter(count))
+    for count in range(2, 13):
+        assert draw(splitter(count))
 
-seeds = range(int(os.environ.get("GEARBOXES", "100")))
-drawn = 0
-for seed in seeds:
-    rng = random.Random(seed)
-    text = random_gearbox(rng)
-    if draw(text):
-        drawn += 1
-        assert draw(with_spares(text, rng)), f"spare shafts got this refused:\n{text}"
-assert drawn > 0.8 * len(seeds), drawn
+    seeds = range(int(os.environ.get("GEARBOXES", "100")))
+    drawn = 0
+    for seed in seeds:
+        rng = random.Random(seed)
+        text = random_gearbox(rng)
+        if draw(text):
+            drawn += 1
+            assert draw(with_spares(text, rng)), f"spare shafts got this refused:\n{text}"
+    assert drawn > 0.8 * len(seeds), drawn
 
-for seed in range(2 * len(seeds)):
-    rng = random.Random(-seed)
-    draw(with_loops(random_gearbox(rng), rng))
-assert all(seen[kind] > len(seeds) / 2 for kind in ("with", "against", "neutral", "locked")), seen
+    for seed in range(2 * len(seeds)):
+        rng = random.Random(-seed)
+        draw(with_loops(random_gearbox(rng), rng))
+    assert all(seen[kind] > len(seeds) / 2 for kind in ("with", "against", "neutral", "locked")), seen
 
-for seed in range(30):
-    assert len(draw(step_ups(random.Random(seed)))) == 11
+    for seed in range(30):
+        assert len(draw(step_ups(random.Random(seed)))) == 11
 
-check_long_chain(101)
+    check_long_chain(101)

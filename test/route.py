@@ -8,7 +8,7 @@ from motion import caption, engaged_in
 from shafts import drum_feet
 from shapes import blocks, feet, named, outline, tube
 
-KINDS = ("shaft", "stretch", "gear", "tie", "clutch", "terminal")
+KINDS = ("shaft", "stretch", "gear", "tie", "clutch", "plate", "terminal")
 MEANINGS = ("fixed gear", "carries power", "idles", "not driven", "locked")
 
 
@@ -21,7 +21,7 @@ def legend(sheet):
 
 class Picture:
     def __init__(self, copy, box, meanings):
-        self.box = box
+        self.copy, self.box = copy, box
         self.parts = {kind: named(copy, kind) for kind in KINDS}
         self.tubes = {name: tube(group) for name, group in self.parts["shaft"].items()}
         self.colors = {}
@@ -47,7 +47,7 @@ class Picture:
         if gear is not None:
             collar, hub_x = outline(blocks(clutch)[0]), feet(gear)[0][0]
             return [(joint.a[1], collar.left if collar.left > hub_x else collar.right)]
-        on_shafts = drum_feet(clutch, self.box.clutches[joint.name], self.tubes)
+        on_shafts = drum_feet(self.copy, joint.name, self.box.clutches[joint.name], self.tubes)
         return [(shaft, points[0][0]) for shaft, points in on_shafts.items()]
 
     def shows(self, meaning, joints, terminals, shafts=()):
@@ -59,7 +59,7 @@ class Picture:
             contacts.append((shaft, feet(self.parts["terminal"][word])[0][0]))
         for joint in joints:
             lit |= {part for part in (joint.a, joint.b) if part[0] == "gear"}
-            lit |= {(joint.kind, joint.name)} & self.colors.keys()
+            lit |= {(joint.kind, joint.name), ("plate", joint.name)} & self.colors.keys()
 
         stretches = {}
         for shaft, _ in contacts:

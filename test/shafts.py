@@ -58,7 +58,7 @@ def check_shafts(diagram, box):
                 )
                 assert nearest == gear, f"{name} is beside {nearest}"
             case shafts:
-                for shaft, points in drum_feet(group, shafts, tubes).items():
+                for shaft, points in drum_feet(diagram, name, shafts, tubes).items():
                     check_stands_on(shaft, group, points)
                 check_cuts_only(shafts, group)
 
@@ -99,9 +99,11 @@ def check_nesting(tubes, box):
         assert surrounds(tubes[name], tubes[core]), f"{name} isn't around {core}"
 
 
-def drum_feet(group, shafts, tubes):
+def drum_feet(diagram, name, shafts, tubes):
     """Returns where a clutch between two shafts stands on each of them."""
-    bell, plate = feet(group)[:2], feet(group)[2:]
+    group = named(diagram, "clutch")[name]
+    # Where drums may be broken, the plate is a part of its own.
+    bell, plate = feet(group)[:2], feet(group)[2:] or feet(named(diagram, "plate")[name])
     x, y = bell[0]
     first = tubes[shafts[0]]
     has_bell = first.left <= x <= first.right and y == first.y - first.radius

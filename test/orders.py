@@ -1,0 +1,56 @@
+#!/usr/bin/env python3
+"""Reads back sheets with order lines, which have to keep those and all the other rules too."""
+import os
+import random
+
+import automatics
+import pictures
+from automatics import example
+from description import Gearbox
+from shapes import groups
+
+
+def with_orders(text, rng):
+    """Adds lines that agree with each other and with the meshes, though maybe not the nesting."""
+    box = Gearbox(text)
+    trains = {name: {name} for name in box.gears}
+    for a, b in box.meshes:
+        joined = trains[a] | trains[b]
+        trains.update(dict.fromkeys(joined, joined))
+    row = sorted({tuple(sorted(train)) for train in trains.values()})
+    rng.shuffle(row)
+    lines = [[rng.choice(train) for train in row if rng.random() < 0.7] for _ in range(2)]
+    return "\n".join([text] + [f"order {' '.join(names)}" for names in lines if len(names) > 1])
+
+
+assert len(pictures.draw(example("transaxle.box"))) == 7
+dual_clutch = example("dual-clutch.box")
+assert not groups(pictures.draw(dual_clutch + "order PL GR G4 G2\norder G2 G5 G3 G1")[0], "plate")
+assert pictures.draw(dual_clutch + "order G1 G2 G3") and pictures.seen["broken"] == 3
+
+truck = automatics.draw(example("truck.box") + "order head m2 m1 mr\norder m2 mr")
+assert truck == automatics.draw(example("truck.box")), "it has a crossing, or another route"
+
+# One line reverses a long chain of clutch packs, and so ties all their axes together.
+lines = ["shaft s0", "input s0", "speed all"]
+for i in range(1, 101):
+    lines += [f"shaft s{i}", f"shaft t{i} with s{i}", f"clutch K{i} s{i} t{i}"]
+    lines += [f"gear a{i} 20 on s{i - 1}", f"gear b{i} 30 on t{i}", f"mesh a{i} b{i}"]
+lines += ["output s100", "order " + " ".join(f"a{i}" for i in range(100, 0, -1))]
+assert pictures.draw("\n".join(lines))
+
+count = int(os.environ.get("GEARBOXES", "100"))
+drawn = 0
+for seed in range(count):
+    rng = random.Random(seed)
+    text = pictures.with_spares(pictures.random_gearbox(rng), rng)
+    drawn += bool(pictures.draw(with_orders(text, rng)))
+assert drawn > 0.7 * count and pictures.seen["broken"] > 3, (drawn, pictures.seen)
+
+drawn = 0
+for seed in range(count // 8):
+    rng, text = random.Random(seed), ""
+    while "\norder" not in text:
+        text = with_orders(automatics.random_gearbox(rng), rng)
+    drawn += bool(automatics.draw(text))
+assert drawn > 0.7 * (count // 8), drawn
