@@ -155,8 +155,13 @@ fn anneal(
   var best = copy start, current = copy start
   for left in reverse 0..steps {
     kind = rng.below(5)
-    axes = if kind < 2 { move_run(current.axes, edit rng) } else { copy current.axes }
-    order = if kind > 0 { move_run(current.order, edit rng) } else { copy current.order }
+    axes = if kind < 2 { move_run(current.axes, edit rng, _ => false) } else { copy current.axes }
+    order = if kind > 0 {
+      move_run(current.order, edit rng, index => not all[index].ranks.is_empty())
+    } else {
+      copy current.order
+    }
+
     next = assess(box, all, scoring, axes, order) else continue
     allowed = tolerance * left / steps * left / steps
     if next.cost > current.cost + rng.below(allowed + 1) { continue }
@@ -168,14 +173,24 @@ fn anneal(
 }
 
 // Moves one item or a run of them to another place, sometimes turned around.
-fn move_run(items: [Size], edit rng: random.Rng) -> List<Size> {
+fn move_run(items: [Size], edit rng: random.Rng, is_ranked: fn(Size) -> Bool) -> List<Size> {
   length = if rng.chance(0.5) { 1 } else { 1 + rng.below(items.size) }
   from = rng.below(items.size - length + 1)
   var run = copy items[from..from + length]
-  if rng.chance(0.3) { run.reverse() }
+  if rng.chance(0.3) { turn_around(edit run, is_ranked) }
   rest = items[..from] + items[from + length..]
   to = rng.below(rest.size + 1)
   rest[..to] + run + rest[to..]
+}
+
+// The ranked items keep their own order, or a sleeve with two of them could never face the other
+// way.
+fn turn_around(edit run: List<Size>, is_ranked: fn(Size) -> Bool) {
+  run.reverse()
+  var ranked = run.filter(is_ranked)
+  for edit item in run {
+    if is_ranked(item) { item = ranked.pop() else panic("there's one for each place") }
+  }
 }
 
 // Returns none if the order can't be built.

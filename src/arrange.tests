@@ -63,11 +63,13 @@ fn permutations(count: Size) -> List<List<Size>> {
 
 test "a small gearbox gets the tidiest arrangement, apart from following the listed order" {
   set_time_limit(120s)
+  has_orders = each(false, true)
   var tried = 0
-  for seed in 0..300 {
-    box = parse.read(samples.random_text(seed))
-    all = stations.list(box)
-    if all.size > 7 or box.axis_count > 4 { continue }
+  for seed in 0..if has_orders { 3000 } else { 300 } {
+    text = samples.random_text(seed)
+    box = parse.read(if has_orders { samples.with_orders(text, seed) } else { text })
+    all = stations.list(box) catch stations.Misordered(_) { continue }
+    if all.size > 7 or box.axis_count > 4 or (has_orders and box.orders.is_empty()) { continue }
     direct = Scoring { empty: Nesting.new(box, all, :direct), stray_cost: stray_shaft }
     least = permutations(box.axis_count)
         .flat_map(
@@ -86,6 +88,21 @@ test "a small gearbox gets the tidiest arrangement, apart from following the lis
   }
 
   expect tried > 100
+}
+
+test "a sleeve with ordered gears is turned around to put the output on the right" {
+  text = """
+    shaft core
+    shaft sleeve around core
+    input core
+    output sleeve
+    gear a 20 on sleeve
+    gear b 20 on sleeve
+    gear c 20 on core
+    order a b
+    """
+  expect arrange(parse.read(text), 1).stations.map(station => station.purpose)
+    == [:input, :train([2]), :train([0]), :train([1]), :output]
 }
 
 test "two sleeves around one shaft are stacked if they can't stand side by side" {
