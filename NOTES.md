@@ -2,7 +2,7 @@
 
 ## Open questions about the spec
 - What should happen to an `order` that has no mistake, but that no sheet can show? It may put a gear to the left of one that it has to line up with (rule 1), or need a hollow shaft to bury a gear (rule 3), as `order G1 G2 G3 G4` would in examples/dual-clutch.box. The sheet is refused with the reason, and `--table` still works.
-- May the input move to the right to keep an order? It doesn't, so an order is refused if it puts a core's gear to the left of a gear on the input, and the input is `around` that core.
+- May the input move to the right to keep an order? It stays to the left of all the gears on its axis, since the ticket has everything else placed as before. So `order M1 head M2` is refused in examples/five-speed.box, where the input's flange would have to stand between two of the main shaft's gears.
 
 ## Rules that must always hold
 1. Gears that mesh line up.

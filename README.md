@@ -11,6 +11,7 @@ highlights the route from input to output, shows which way each gear turns, and 
     tmp/gearbox examples/lathe-feed.box --table               # the ratios, as text
     tmp/gearbox examples/five-speed.box -t -e C1 -e C4        # try a clutch combination
     tmp/gearbox examples/simpson.box -o simpson.svg           # an automatic
+    tmp/gearbox examples/transaxle.box -o transaxle.svg       # gears in a given order
 
 With no file, it reads standard input. It exits with 1 for a gearbox that has a mistake or that it
 can't arrange, 2 for a bad option or a file that can't be read, and 3 if it can't write the output.
@@ -47,6 +48,7 @@ can't arrange, 2 for a bad option or a file that can't be read, and 3 if it can'
 | `clutch NAME GEAR`, `clutch NAME SHAFT SHAFT` | As above. |
 | `brake NAME SHAFT` | It holds the shaft still when it's engaged, and goes wherever a clutch does. |
 | `speed NAME [CLUTCH...]` | A combination to draw. With no such lines, every combination that gives a ratio with no clutch or brake to spare is found. |
+| `order GEAR GEAR...` | The sheet shows these gears from left to right. They may be on different shafts, and needn't be neighbors. There may be several such lines, which mustn't go against each other. |
 | `title TEXT` | The sheet's title. |
 
 A name is one word, and is listed before it's used. `#` begins a comment.
@@ -60,6 +62,11 @@ A combination with no ratio is LOCKED if its meshes and clutches jam or the inpu
 the output can't turn, and otherwise neutral. Rings and carriers are joined to their shafts by discs
 and drums. Where no arrangement is found without a crossing, the drum's line is broken there, as it is
 once in examples/eight.box.
+
+An order changes only the picture, and comes before tidiness: it's kept even if that takes longer
+shafts, a dashed tie or a broken drum. But gears that mesh still line up, no hollow shaft buries a
+gear, and the input stays to the left of the gears on its axis. If that leaves no way to keep an order,
+the sheet is refused with the reason, and `--table` still works.
 
 ## How far you can trust it
 
@@ -85,20 +92,22 @@ that the program makes on every call: that a walk really leads to its end, that 
 exactly, and that the two speeds which a lock names differ. It would stop with a panic if one failed.
 src/motion.stet, src/routes.stet and src/laws.stet define their terms.
 
-**Checked on every run,** before anything is drawn: meshing gears line up, and others don't touch.
-Hollow shafts nest and bury no gear or clutch, and no gear cuts another shaft. No shaft but the input
-or the output lies wholly beyond a flange on its axis. With sets or brakes, the lines of each sun,
-ring, carrier, brake and clutch drum begin on its own shaft, and touch no gear, no other set, and
-nothing of another shaft. src/rules.stet states these rules for the space that each part is given.
-It's proved that the check passes just the layouts that keep them, and that no sheet is drawn from any
+**Checked on every run,** before anything is drawn: meshing gears line up, and others don't touch. The
+gears of each `order` line run from left to right. Hollow shafts nest and bury no gear or clutch, and
+no gear cuts another shaft. No shaft but the input or the output lies wholly beyond a flange on its
+axis. With sets or brakes, the lines of each sun, ring, carrier, brake and clutch drum begin on its own
+shaft, and touch no gear, no other set, and nothing of another shaft. The same goes for a drum that's
+broken for an order. src/rules.stet states these rules for the space that each part is given. It's
+proved that the check passes just the layouts that keep them, and that no sheet is drawn from any
 other. It isn't proved that the program's layouts always pass, and it would panic on one that didn't.
 
-**Only tested:** reading the description; finding the speeds, and which of them are reverse; that an
-arrangement is found when there is one, passes the check and is tidy; that a lock names the right part
-and speeds, and that its route has nothing to spare; with sets or brakes, what carries the power, what
-stops the input, and that a line is broken only at a crossing that can't be helped; lowest terms; and
-turning all this into text and SVG. That includes the arrows, the colors, the bold stretches of shaft,
-the dashed ties, and keeping each part inside its space.
+**Only tested:** reading the description; that an order never changes the table, and is refused only if
+it can't be kept; finding the speeds, and which of them are reverse; that an arrangement is found when
+there is one, passes the check and is tidy; that a lock names the right part and speeds, and that its
+route has nothing to spare; with sets or brakes, what carries the power, what stops the input, and that
+a line is broken only at a crossing that can't be helped; lowest terms; and turning all this into text
+and SVG. That includes the arrows, the colors, the bold stretches of shaft, the dashed ties, and
+keeping each part inside its space.
 
 The motion is compared with a solver of equations, and the searches with trying everything, on random
 gearboxes. A refusal to nest the shafts is compared with a model that tries every nesting, on small
@@ -107,9 +116,11 @@ some 400 random gearboxes. In every copy it compares the ratio or lock, the arro
 the highlighting with a model of its own. In each sheet's first three it measures the gears, shafts,
 flanges and ties too. test/automatics.py does the like for the automatics and 80 random gearboxes with
 sets: it follows every line from its shaft, and checks the answers, the arrows, what's held, and that
-no set that's needed is left unlit.
+no set that's needed is left unlit. test/orders.py puts some 100 gearboxes with `order` lines through
+the same checks, and measures the order in every copy.
 
 Real gearboxes take a moment, and a chain of 1,000 shafts about a second. An automatic with five sets
 and eight clutches and brakes takes two or three. It may have a crossing that a longer search would
 avoid. The search may give up on dozens of hollow shafts tangled together, or on as few as six if
-clutches join most pairs of them. It says so, and `--effort N` gives it longer.
+clutches join most pairs of them, or on a dozen with an order that's hard or impossible to keep. It
+says so, and `--effort N` gives it longer. An order that needs a broken drum takes a few seconds.
