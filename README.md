@@ -65,8 +65,9 @@ once in examples/eight.box.
 
 An order changes only the picture, and comes before tidiness: it's kept even if that takes longer
 shafts, a dashed tie or a broken drum. But gears that mesh still line up, no hollow shaft buries a
-gear, and the input stays to the left of the gears on its axis. If that leaves no way to keep an order,
-the sheet is refused with the reason, and `--table` still works.
+gear, the input stays to the left of the gears on its axis, and the output stays to one side of those on
+its own. If that leaves no way to keep an order, the sheet is refused with the reason, and `--table`
+still works.
 
 ## How far you can trust it
 
@@ -76,20 +77,22 @@ the sheet is refused with the reason, and `--table` still works.
 - A combination is found to be locked just when there's no way for all its shafts and gears to turn.
 - Otherwise it's found to be in neutral just when the input's speed doesn't settle the output's.
 - Each gear, and the input and the output, is given the direction that the input turns it in. It's given none just when it's free of the input, or the gearbox is locked.
-- A route is made of meshes, fixed gears and engaged clutches. A drive's has all of those that are on a shortest way from input to output, and no others, and they'd give the ratio by themselves. Neutral has none. A lock's would jam by itself.
+- The route to highlight is made of meshes, fixed gears and engaged clutches. Where there's a ratio, it's all the shortest ways from input to output and nothing else, and it would give that ratio by itself. A longer way is left out, even if it shares the load.
+- In neutral there's no route. In a lock, the route would jam by itself.
 
 **Proved,** for every gearbox with a set or a brake:
-- However it turns, with each set obeying its law and each braked shaft still, it has the ratio that's worked out, and each part that's given a speed has that one. So a braked shaft is never given a direction.
+- Every ratio and direction that's given follows from the meshes, the engaged clutches and brakes, and the sets' laws. A braked shaft is never given a direction.
 - A part or an output that's found to be held really can't turn, and nor can an input that's found to be stopped.
-- It's found to jam just when its ordinary meshes and clutches are, by themselves.
+- It's found to jam just when its ordinary meshes and clutches would jam by themselves. Picking those clutches out from among the brakes is only tested.
 
 For those gearboxes, it's checked on every call that the input really can turn unless it's said to be
 locked. It's only tested that nothing held is missed, and that a part with no direction, or an output
 in neutral, is really free.
 
-Those proofs stop at the numbers, decimals and lists that the picture is drawn from. They rest on a few tests
-that the program makes on every call: that a walk really leads to its end, that a fraction reduces
-exactly, and that the two speeds which a lock names differ. It would stop with a panic if one failed.
+Those proofs begin once the description has been read, and stop before the table or the picture is
+written. They rest on a few checks that the program makes on every call: that a route really leads to
+its end, that a fraction reduces exactly, and that the two speeds which a lock names differ. It would
+stop with a panic if one failed.
 src/motion.stet, src/routes.stet and src/laws.stet define their terms.
 
 **Checked on every run,** before anything is drawn: meshing gears line up, and others don't touch. The
@@ -101,13 +104,15 @@ broken for an order. src/rules.stet states these rules for the space that each p
 proved that the check passes just the layouts that keep them, and that no sheet is drawn from any
 other. It isn't proved that the program's layouts always pass, and it would panic on one that didn't.
 
-**Only tested:** reading the description; that an order never changes the table, and is refused only if
-it can't be kept; finding the speeds, and which of them are reverse; that an arrangement is found when
-there is one, passes the check and is tidy; that a lock names the right part and speeds, and that its
-route has nothing to spare; with sets or brakes, what carries the power, what stops the input, and that
-a line is broken only at a crossing that can't be helped; lowest terms; and turning all this into text
-and SVG. That includes the arrows, the colors, the bold stretches of shaft, the dashed ties, and
-keeping each part inside its space.
+**Only tested:**
+- Reading the description.
+- Finding the speeds, which of them are reverse, and that ratios are in lowest terms.
+- That an order never changes the table, and is called impossible only if it can't be kept.
+- That an arrangement is found when there is one, passes the check and is tidy.
+- That a drum's line is broken only where something crosses it. The search tries to avoid crossings, but may leave one that isn't needed.
+- That a lock names the right part and speeds, and that its route has nothing to spare.
+- With sets or brakes, what carries the power, and what stops the input.
+- Turning all this into text and SVG. That includes the arrows, the colors, the bold stretches of shaft, the dashed ties, and keeping each part inside its space.
 
 The motion is compared with a solver of equations, and the searches with trying everything, on random
 gearboxes. A refusal to nest the shafts is compared with a model that tries every nesting, on small
