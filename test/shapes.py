@@ -89,3 +89,9 @@ def feet(group):
 def blocks(clutch):
     """Returns a clutch's two collars or pads."""
     return [path for path in paths(clutch) if path.get("fill") != "none"]
+
+
+def gaps(group):
+    """Returns each place where a drum's line stops, and goes on further along."""
+    drawn = strokes(paths(group)[0])
+    return [bounds([a[-1], b[0]]) for a, b in zip(drawn, drawn[1:]) if a[-1][1] == b[0][1]]
