@@ -9,7 +9,7 @@ from collections import Counter
 from fractions import Fraction
 
 from description import Gearbox, is_jammed
-from ink import MEMBERS, check_ink, ink
+from ink import MEMBERS, check_gaps, check_ink, ink
 from measures import check_geometry, check_order, check_ties
 from motion import arrows, caption, check_ratio, engaged_in, heading, is_filled
 from shapes import blocks, groups, named, outline, touch
@@ -123,6 +123,7 @@ def draw(text):
         check_ties(plain)
         crossings = check_ink(groups(plain, "diagram")[0], box)
         for copy in [plain, *copies]:
+            check_gaps(copy)
             check_order(copy, box)
             for kind in (*MEMBERS, "planet", "brake", "plate"):
                 assert list(map(ink, groups(copy, kind))) == list(map(ink, groups(plain, kind)))

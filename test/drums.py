@@ -1,9 +1,14 @@
 #!/usr/bin/env python3
 """Reads back sheets whose drums pass over gears, and checks where their lines are broken."""
+import os
+import random
+from collections import Counter
+
+import automatics
 import pictures
 from automatics import example
 from measures import gear_box
-from shapes import gaps, named, touch
+from shapes import gaps, groups, named, touch
 
 # G1 reaches up into K2's drum, and nothing reaches its other line.
 for copy in pictures.draw(example("dual-clutch.box") + "order G1 G2 G3"):
@@ -25,3 +30,46 @@ SMALL = """
 """
 for copy in pictures.draw(SMALL):
     assert not gaps(named(copy, "clutch")["K2"])
+
+
+def with_train(text, rng):
+    """Gives gear a any size, and up to four more gears in its column, some of which are tied."""
+    lines, names = [text.replace("gear a 12", f"gear a {rng.randint(8, 60)}")], ["a"]
+    for i in range(rng.randint(0, 4)):
+        lines += [f"shaft lay{i}", f"gear m{i} {rng.randint(8, 60)} on lay{i}"]
+        lines += [f"mesh m{i} {mate}" for mate in rng.sample(names, rng.randint(1, min(i + 1, 2)))]
+        names.append(f"m{i}")
+    return "\n".join(lines)
+
+
+# The gear grows until its rim comes up to the drum's line, and then with a mate until it's past.
+for teeth in range(30, 42):
+    assert pictures.draw(SMALL.replace("gear a 12", f"gear a {teeth}"))
+for teeth in range(20, 100, 2):
+    mate = "shaft lay\ngear m 40 on lay\nmesh a m"
+    assert pictures.draw(SMALL.replace("gear a 12", f"gear a {teeth}") + mate)
+
+count = int(os.environ.get("GEARBOXES", "60"))
+seen = Counter()  # The sheets with none, one and both of the drum's lines broken.
+for seed in range(count):
+    plain, *_ = pictures.draw(with_train(SMALL, random.Random(seed)))
+    seen[sum(len(gaps(clutch)) for clutch in groups(plain, "clutch"))] += 1
+assert all(seen[lines] > count / 10 for lines in (0, 1, 2)), seen
+
+# These orders leave gear a under the ring's drum, or the carrier's.
+UNDER_A_SET = """
+    shaft in
+    shaft drum with in
+    shaft arm with in
+    input in
+    output arm
+    planetary P sun 30 on in ring 60 on drum carrier on arm
+    gear first 12 on {0}
+    gear a 12 on {1}
+    gear b 12 on {1}
+    gear last 12 on drum
+    order first a b last
+"""
+for seed in range(count // 2):
+    text = UNDER_A_SET.format(*[("in", "arm"), ("arm", "in")][seed % 2])
+    assert automatics.draw(with_train(text, random.Random(seed)))

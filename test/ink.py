@@ -3,7 +3,7 @@ import itertools
 
 from measures import label_box
 from shafts import check_nesting
-from shapes import SVG, Box, blocks, groups, lines, named, outline, paths, texts, touch, tube
+from shapes import SVG, Box, blocks, gaps, groups, lines, named, outline, paths, texts, touch, tube
 
 MEMBERS = ("sun", "ring", "carrier")
 
@@ -15,6 +15,10 @@ def widened(box, by):
 def ink(group):
     """Returns the lines of a part's first path, which leaves out its pads and its arrow."""
     return lines(paths(group)[0])
+
+
+def pixels(drawn):
+    return {(x, y) for l, t, r, b in drawn for x in range(l, r + 1) for y in range(t, b + 1)}
 
 
 def shaft_under(group, tubes):
@@ -42,21 +46,35 @@ def limbs_in(diagram, box, tubes):
     return found
 
 
-def count_breaks(own, wall, crossers):
-    """Follows a limb from its shaft's wall. A gap is only allowed where something crosses it."""
-    reached, rest, breaks = [wall], list(own), 0
+def check_gaps(diagram):
+    """A gear, a disc or a dashed tie runs through every gap, and comes out on both sides of it."""
+    limbs = [g for kind in (*MEMBERS, "brake", "clutch", "plate") for g in groups(diagram, kind)]
+    others = groups(diagram, "gear") + groups(diagram, "tie")
+    upright = [line for group in limbs + others for line in ink(group) if line.left == line.right]
+    for group in limbs:
+        for gap in gaps(group):
+            inside = [line for line in upright if gap.left < line.left < gap.right]
+            for y in range(gap.top - 4, gap.top + 5):
+                # The pen reaches a pixel past a gear's bar, to meet its mate's.
+                is_inked = any(line.top - 1 <= y <= line.bottom + 1 for line in inside)
+                assert is_inked, f"nothing passes through the gap at {gap}"
+
+
+def find_breaks(own, wall, crossers):
+    """Follows half a limb from its shaft's wall. Returns each gap, which has just one crosser."""
+    reached, rest, breaks = [wall], list(own), []
     while rest:
         met = [line for line in rest if any(touch(line, other) for other in reached)]
         if not met:
-            gaps = [
+            jumps = [
                 (max(a.left, b.left) - min(a.right, b.right), min(a.right, b.right), a)
                 for a, b in itertools.product(rest, reached[1:])
                 if a.top == a.bottom == b.top == b.bottom
             ]
-            assert gaps, "a limb comes apart"
-            width, left, line = min(gaps)
+            assert jumps, "a limb comes apart"
+            width, left, line = min(jumps)
             assert sum(left < x < left + width for x in crossers) == 1, "a gap has no reason"
-            met, breaks = [line], breaks + 1
+            met, breaks = [line], breaks + [Box(left, line.top, left + width, line.top)]
         reached += met
         rest = [line for line in rest if line not in met]
     return breaks
@@ -85,13 +103,15 @@ def check_ink(diagram, box):
         own = tubes[shaft]
         assert shaft_under(group, tubes) == shaft
         above = [line for line in ink(group) if line.top < own.y]
-        below = {Box(l, 2 * own.y - b, r, 2 * own.y - t) for l, t, r, b in above}
-        assert below == set(ink(group)) - set(above), "the two halves differ"
+        below = [line for line in ink(group) if line not in above]
+        folded = [Box(l, int(2 * own.y - b), r, int(2 * own.y - t)) for l, t, r, b in below]
         coaxial = [other for other, on in limbs if tubes[on].y == own.y]
         coaxial += [gears[name] for name, gear in box.gears.items() if tubes[gear.shaft].y == own.y]
         crossers = {line.left for other in coaxial for line in ink(other) if line.left == line.right}
         wall = Box(own.left, own.y - own.radius, own.right, own.y - own.radius)
-        crossings += count_breaks(above, wall, crossers)
+        upper, lower = (find_breaks(half, wall, crossers) for half in (above, folded))
+        assert pixels(above + upper) == pixels(folded + lower), "the two halves differ"
+        crossings += len({*upper, *lower})
 
     for name in box.sets:
         check_set(diagram, box, name, limbs)

@@ -11,7 +11,7 @@ from collections import Counter
 from fractions import Fraction
 
 from description import Gearbox
-from ink import check_ink
+from ink import check_gaps, check_ink
 from measures import check_geometry, check_order, check_ties
 from motion import check_key, check_motion, heading
 from route import check_route, legend
@@ -41,6 +41,7 @@ def draw(text, *options):
                 if groups(copy, "plate"):
                     assert box.orders, "only an order may break a drum"
                     seen["broken"] += check_ink(groups(copy, "diagram")[0], box) > 0
+            check_gaps(copy)
             check_order(copy, box)
             kind = check_motion(copy, box)
             check_route(copy, box, kind, meanings)

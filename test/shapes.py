@@ -94,4 +94,5 @@ def blocks(clutch):
 def gaps(group):
     """Returns each place where a drum's line stops, and goes on further along."""
     drawn = strokes(paths(group)[0])
-    return [bounds([a[-1], b[0]]) for a, b in zip(drawn, drawn[1:]) if a[-1][1] == b[0][1]]
+    ends = [(a[-2], a[-1], b[0]) for a, b in zip(drawn, drawn[1:])]
+    return [bounds([stop, start]) for before, stop, start in ends if before[1] == stop[1] == start[1]]
