@@ -19,7 +19,8 @@
 12. A gearbox with no set, brake or `order` line gets the same table and, apart from the key, the same diagrams as before there were any.
 13. Every sheet that's drawn shows the gears of each `order` line from left to right.
 14. An `order` line with no mistake never changes the table, nor which gears and clutches carry the power.
-15. A description with no `order` line gets the same table and the same sheet as before there were any.
+15. A description with no `order` line gets the same table and the same sheet as before there were any, except where rule 16 changes the sheet.
+16. Each of a drum's two lines is whole, except where a gear, a disc or a dashed tie passes through that very line.
 
 ## Other rules
 - Where several routes agree on the ratio, all those with the fewest joints are highlighted, as with twin countershafts. Longer ones are drawn as idling, even a twin that's made in two clutched pieces and shares the load. With sets, the routes through the fewest sets come first, so a set that agrees with an ordinary route is drawn as idling.
@@ -41,6 +42,7 @@
 - A gear that meshes with two on one axis isn't drawn, nor are any two gears on one axis that are joined through meshes, since they can't both line up. List a wide idler as two gears on one shaft. `--table` works for any gearbox, even one that can't be drawn.
 - Outside planetary sets, all gears are external and all axes are parallel and fixed: there are no bevels. A set is a simple one, and its planets' teeth aren't given.
 - In a gearbox with a set or a brake, a drum may reach over sets. Where no arrangement is found without a crossing, the drum's line is broken there, and the disc or the gear that crosses it is whole.
+- A gear never ends within 4 pixels of a drum's line, unless a mate or a tie carries on from there. It's drawn a little smaller or larger, so that it either clears the line or passes through it. Its mates follow, or if they have no room to, it's tied to them.
 - A gearbox whose ordinary gears can't be nested is refused, with or without a set, as when each of three shafts on one axis meshes with each of three on another.
 - An order comes before tidiness. So a gearbox with an `order` line may have a broken drum even if it has no set or brake, but then only if no arrangement is found with whole drums, not even by stacking sleeves.
 - An `order` line goes against those above it only by the gears that they name. If they clash only because meshing gears line up, that's no mistake, and just the sheet is refused.

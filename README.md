@@ -61,7 +61,7 @@ lined up and tied with a dashed line.
 A combination with no ratio is LOCKED if its meshes and clutches jam or the input can't turn, held if
 the output can't turn, and otherwise neutral. Rings and carriers are joined to their shafts by discs
 and drums. Where no arrangement is found without a crossing, the drum's line is broken there, as it is
-once in examples/eight.box.
+once in examples/eight.box. A gear that reaches only one of a drum's two lines leaves the other whole.
 
 An order changes only the picture, and comes before tidiness: it's kept even if that takes longer
 shafts, a dashed tie or a broken drum. But gears that mesh still line up, no hollow shaft buries a
@@ -109,7 +109,7 @@ other. It isn't proved that the program's layouts always pass, and it would pani
 - Finding the speeds, which of them are reverse, and that ratios are in lowest terms.
 - That an order never changes the table, and is called impossible only if it can't be kept.
 - That an arrangement is found when there is one, passes the check and is tidy.
-- That a drum's line is broken only where something crosses it. The search tries to avoid crossings, but may leave one that isn't needed.
+- That each of a drum's lines is broken only where something passes through it. The search tries to avoid crossings, but may leave one that isn't needed.
 - That a lock names the right part and speeds, and that its route has nothing to spare.
 - With sets or brakes, what carries the power, and what stops the input.
 - Turning all this into text and SVG. That includes the arrows, the colors, the bold stretches of shaft, the dashed ties, and keeping each part inside its space.

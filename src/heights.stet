@@ -7,7 +7,7 @@
 import ./arrange { Arrangement }
 import ./columns { Columns, Tube }
 import ./gearbox { Gearbox, Mesh }
-import ./limbs
+import ./limbs { pen_room }
 
 pub data Heights { axes: List<Int>, radii: List<Int>, height: Int }
 
@@ -32,19 +32,29 @@ type Wheel {
   least: Int,
   neighbors: List<Neighbor>,
   can_touch_previous: Bool,
+  drums: List<Int>,  // The radii of those around it, if it's at the top or the bottom of its train.
+}
+
+// A rim that ends this near a drum's line neither passes through a gap nor clears a whole line.
+fn Wheel.grazed_drum(self, radius: Int) -> Int? {
+  @drums.first_where(drum => (drum - radius).abs() <= pen_room)
 }
 
 // Each train's gears, from the top.
 fn wheels_of(box: Gearbox, arrangement: Arrangement, placed: Columns) -> List<List<Wheel>> {
   meshes = Set.of(box.meshes.flat_map(mesh => [mesh, Mesh { a: mesh.b, b: mesh.a }] + List<Mesh>()))
+  all_tubes = tubes(box, arrangement, placed)
   var trains = List<List<Wheel>>()
   for station in arrangement.stations {
     :train(gears) = station.purpose else continue
     var wheels = List<Wheel>()
-    column = cross_section(box, arrangement, placed, gears)
+    x = placed.gears[gears[0]].x
+    cut = all_tubes.filter(((_, tube)) => tube.reaches_into(x, x))
+    column = cross_section(box, arrangement, placed, gears, cut)
     for gear in gears.sorted_by(gear => arrangement.rows[box.axis_of_gear(gear)]) {
       row = arrangement.rows[box.axis_of_gear(gear)]
       at = column.find_where(other => other.row == row) else panic("a gear is in its own column")
+      is_outermost = wheels.size == 0 or wheels.size == gears.size - 1
       wheels.push(Wheel {
         gear,
         row,
@@ -54,6 +64,9 @@ fn wheels_of(box: Gearbox, arrangement: Arrangement, placed: Columns) -> List<Li
         can_touch_previous: wheels.last() is some(previous)
           and previous.row == column[at - 1].row
           and meshes.has(Mesh { a: previous.gear, b: gear }),
+        drums: cut
+          .filter(((on, tube)) => is_outermost and on == row and tube.radius > column[at].radius)
+          .map(((_, tube)) => tube.radius),
       })
     }
 
@@ -87,12 +100,10 @@ fn cross_section(
   arrangement: Arrangement,
   placed: Columns,
   gears: [Size],
+  cut: [(Size, Tube)],
 ) -> List<Neighbor> {
-  x = placed.gears[gears[0]].x
   var radii = Map<Size, Int>()
-  for (row, tube) in tubes(box, arrangement, placed) {
-    if not tube.left <= x <= tube.right { continue }
-
+  for (row, tube) in cut {
     edit radius = radii.get_or_insert(row, 0)
     radius = max(radius, tube.radius)
   }
@@ -109,15 +120,16 @@ fn cross_section(
 // its offset plus or minus that radius, by turns.
 type Run { wheels: List<Wheel>, offsets: List<Int>, low: Int, high: Int }
 
-type Fit { radii: List<Int>, cost: F64 }
+type Fit { radii: List<Int>, cost: F64, avoids_drums: Bool }
 
 fn Wheel.largest(self, ys: [Int]) -> Int {
   @neighbors.map(other => (ys[other.row] - ys[@row]).abs() - other.radius - clearance).min()
     else Int.max_value() / 2
 }
 
-fn fit(trains: [List<Wheel>], ys: [Int], gear_count: Size) -> Fit {
-  var found = Fit { radii: List.filled(gear_count, 0), cost: F64(ys[ys.size - 1]) }
+// Only the last fit avoids the drums' lines, so that those few pixels never move an axis.
+fn fit(trains: [List<Wheel>], ys: [Int], gear_count: Size, avoids_drums: Bool = false) -> Fit {
+  var found = Fit { radii: List.filled(gear_count, 0), cost: F64(ys[ys.size - 1]), avoids_drums }
   for train in trains { found.add_train(train, ys) }
   found
 }
@@ -169,6 +181,32 @@ fn sign_at(at: Int) -> Int {
   if at % 2 == 0 { 1 } else { -1 }
 }
 
+fn Run.radii(self, first: Int) -> List<Int> {
+  List.filled_by(@offsets.size, at => @offsets[at] + sign_at(at) * first)
+}
+
+// Returns the nearest radii with which no rim grazes a drum. If the run has no room for those, a
+// gear that grazes one shrinks by itself, and leaves its mesh open.
+fn Run.radii_off_drums(self, first: Int) -> List<Int> {
+  // Each end of the run rules out a band, and the two may be side by side.
+  for shift in 0..=2 * (2 * pen_room + 1) {
+    for tried in [first - shift, first + shift] {
+      radii = @radii(tried)
+      if @low <= tried <= @high
+          and [0, radii.size - 1].all(at => @wheels[at].grazed_drum(radii[at]) is none) {
+        return radii
+      }
+    }
+  }
+
+  var radii = @radii(first)
+  for at, wheel in @wheels {
+    if wheel.grazed_drum(radii[at]) is some(drum) { radii[at] = drum - pen_room - 1 }
+  }
+
+  radii
+}
+
 // A gear that touches nothing is drawn at `free_scale` pixels for each tooth.
 fn Fit.add_run(edit self, run: Run, ys: [Int], free_scale: F64) {
   wheels = run.wheels
@@ -183,7 +221,8 @@ fn Fit.add_run(edit self, run: Run, ys: [Int], free_scale: F64) {
   }
 
   first = (wishes / F64(wheels.size)).round().to_int_clamped(run.low, run.high)
-  for at, wheel in wheels { @radii[wheel.gear] = run.offsets[at] + sign_at(at) * first }
+  radii = if @avoids_drums { run.radii_off_drums(first) } else { run.radii(first) }
+  for at, wheel in wheels { @radii[wheel.gear] = radii[at] }
 
   if wheels.size == 1 {
     @cost += cramped * (scale * wheels[0].teeth - F64(first)).abs()
@@ -261,7 +300,7 @@ pub fn choose(box: Gearbox, arrangement: Arrangement, placed: Columns, work: Int
   trains = wheels_of(box, arrangement, placed)
   rows = footprints(box, arrangement, placed)
   ys = adjust(trains, keepouts(rows), box.gears.size, work)
-  radii = fit(trains, ys, box.gears.size).radii
+  radii = fit(trains, ys, box.gears.size, avoids_drums: true).radii
 
   var circles = List<(Size, Int)>()
   for row, prints in rows { circles.append(prints.map(tube => (Size(row), tube.radius))) }

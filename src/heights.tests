@@ -46,3 +46,22 @@ test "extreme tooth counts still make a picture of a sensible size" {
 test "rows that are side by side don't push each other apart" {
   expect heights_of(parse.read(samples.dual_clutch)).height < 700
 }
+
+test "a rim is moved off a drum's line, with its mate's if there's room for that" {
+  mate = Wheel {
+    gear: 1,
+    row: 1,
+    teeth: 20.0,
+    least: 12,
+    neighbors: [],
+    can_touch_previous: true,
+    drums: [],
+  }
+
+  wheels = [Wheel { ..mate, gear: 0, row: 0, drums: [58] }, mate]
+  roomy = Run { wheels, offsets: [0, 100], low: 12, high: 88 }
+  expect [53, 54, 58, 59, 63].map(first => roomy.radii_off_drums(first))
+    == [[53, 47], [53, 47], [53, 47], [63, 37], [63, 37]]
+  expect Run { ..roomy, low: 56 }.radii_off_drums(56) == [63, 37]
+  expect Run { ..roomy, low: 56, high: 60 }.radii_off_drums(57) == [53, 43]
+}

@@ -1,8 +1,6 @@
 // Checks that each limb is joined to its own shaft, and touches nothing of another.
 part of layout
 
-const pen_room = 4
-
 // What something covers on both sides of the axis at y.
 type Extent { left: Int, right: Int, y: Int, near: Int, far: Int }
 
@@ -28,6 +26,14 @@ fn Extent.touches(self, other: Extent) -> Bool {
     and (@y != other.y or (@near <= other.far + pen_room and other.near <= @far + pen_room))
 }
 
+// The two are measured outward from the same axis, on the same side of it.
+fn Extent.overlaps(self, other: Extent) -> Bool {
+  @left <= other.right + pen_room
+    and other.left <= @right + pen_room
+    and @near <= other.far + pen_room
+    and other.near <= @far + pen_room
+}
+
 spec fn Extent.band(self) -> rules.Band {
   rules.Band { left: @left, right: @right, y: @y, near: @near, far: @far }
 }
@@ -39,8 +45,26 @@ fn touches(box: Gearbox, layout: Layout, limb: Limb, other: Extent) -> Bool {
   limb.lines.any(line => Extent.of(line, y).touches(other))
 }
 
+// A gear may pass through a gap in one half of a drum while the other half is whole.
+fn touches_gear(box: Gearbox, layout: Layout, limb: Limb, stick: Stick) -> Bool {
+  claim result == not rules.limb_misses(box, layout, limb, stick.area())
+
+  y = layout.shaft_y(box, limb.shaft)
+  outward = if limb.half is :upper { y - stick.y } else { stick.y - y }
+  gear = Extent {
+    left: stick.x - gear_half_width,
+    right: stick.x + gear_half_width,
+    y,
+    near: outward - stick.radius,
+    far: outward + stick.radius,
+  }
+
+  limb.lines.any(line => Extent.of(line, y).overlaps(gear))
+}
+
 fn has_limb(layout: Layout, role: Role) -> Bool {
-  layout.along.limbs.any(limb => limb.role == role)
+  layout.along.limbs.any(limb => limb.role == role and limb.half is :upper)
+    and layout.along.limbs.any(limb => limb.role == role and limb.half is :lower)
 }
 
 fn limbs_are_sound(box: Gearbox, layout: Layout) -> Bool {
@@ -123,8 +147,7 @@ fn is_apart(box: Gearbox, layout: Layout, limb: Limb) -> Bool {
   }
 
   for gear in 0..box.gears.size {
-    stick = layout.stick(box, gear)
-    if touches(box, layout, limb, Extent.of_wheel(stick.x, stick.y, stick.radius)) { return false }
+    if touches_gear(box, layout, limb, layout.stick(box, gear)) { return false }
   }
 
   for index, set in box.sets {

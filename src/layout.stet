@@ -1,11 +1,11 @@
 // A finished layout, which is checked against the rules of a schematic before anything draws it.
 part joining
 
-import ./arrange
+import ./arrange { Arrangement }
 import ./columns { Columns, Tube, gear_half_width }
 import ./gearbox { Gearbox, Mesh }
 import ./heights { Heights }
-import ./limbs { Limb, Line, Role }
+import ./limbs { Limb, Line, Role, pen_room }
 import ./rules
 
 pub data Layout { along: Columns, across: Heights }
@@ -44,15 +44,16 @@ pub fn Stick.gap_to(self, other: Stick) -> Int { (@y - other.y).abs() - @radius 
 pub fn lay_out(box: Gearbox, effort: u16) -> Layout {
   claim if succeeds { rules.are_kept(box, result) }
 
-  arrangement = arrange.arrange(box, effort)
-  along = columns.place(box, arrangement)
-  layout = Layout {
-    along,
-    across: heights.choose(box, arrangement, along, 3_000_000 * Int(effort)),
-  }
-
+  layout = measure(box, arrange.arrange(box, effort), 3_000_000 * Int(effort))
   if not is_sound(box, layout) { panic("the layout breaks a rule of the schematic") }
   layout
+}
+
+fn measure(box: Gearbox, arrangement: Arrangement, work: Int) -> Layout {
+  var along = columns.place(box, arrangement)
+  across = heights.choose(box, arrangement, along, work)
+  limbs.break_lines(box, edit along, across)
+  Layout { along, across }
 }
 
 fn is_sound(box: Gearbox, layout: Layout) -> Bool {

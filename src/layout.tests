@@ -36,8 +36,7 @@ fn laid_out(
     may_cross: empty.may_cross,
   }
 
-  along = columns.place(box, arrangement)
-  layout = Layout { along, across: heights.choose(box, arrangement, along, 100) }
+  layout = measure(box, arrangement, 100)
   expect is_sound(box, layout) == (flanges.count_strays(box, all, order, spans) == 0)
   layout
 }
@@ -217,7 +216,8 @@ test "with no set or brake, a gear may only pass a drum where that's broken for 
   var layout = lay_out(box, 1)
   expect not is_sound(Gearbox { ..box, orders: [] }, layout)
 
-  edit bell = layout.along.limbs.first_where(limb => limb.role == :bell(1)) else panic("K2 has one")
+  edit bell = layout.along.limbs.first_where(limb => limb.role == :bell(1) and limb.half is :lower)
+    else panic("K2 has one")
   bell.lines = [
     bell.lines[0],
     Line { from: bell.lines[0].to, to: bell.lines[bell.lines.size - 1].to },
@@ -232,6 +232,7 @@ table Harm {
   member_is_missing
   brake_is_missing
   plate_is_missing
+  lower_half_is_missing
   ring_is_on_the_carriers_shaft
   brake_is_on_another_shaft
   carrier_floats
@@ -246,13 +247,14 @@ test "the check catches each harm to a set or a brake" {
   box = parse.read(samples.simpson)
   sound = lay_out(box, 1)
   for harm in Harm.all {
-    // The limbs begin with each set's sun, ring and carrier, and then come the brakes.
+    // The upper limbs begin with each set's sun, ring and carrier, and then come the brakes.
     var layout = copy sound
     edit all = layout.along.limbs
     match harm {
       :member_is_missing => _ = all.remove(4)
       :brake_is_missing => _ = all.remove(6)
-      :plate_is_missing => _ = all.pop()
+      :plate_is_missing => all.retain(each => each.role != :plate(1))
+      :lower_half_is_missing => _ = all.pop()
       :ring_is_on_the_carriers_shaft => all[1].role = replace(edit all[2].role, :ring(0))
       :brake_is_on_another_shaft => all[6].role = replace(edit all[7].role, all[6].role)
       :carrier_floats => all[2].lines[0].from.radius += 1

@@ -3,16 +3,25 @@
 // line is broken to let another cross.
 import ./columns { Columns, SetPlace, Tube, gear_half_width }
 import ./gearbox { Gearbox, Planetary }
+import ./heights { Heights }
 
 pub const carrier_offset = 22  // From a set's column to where its carrier may turn outward.
 pub const pad_depth = 11  // From the end of a clutch's plate or a brake's disc to what it grips.
 pub const housing_depth = 6
+
+// Two lines that are no farther apart than this run together when they're bold.
+pub const pen_room = 4
 const drum_step = 20     // From one drum to the next, which leaves room for a label.
 const least_height = 28  // Of a sun or a drum above the shafts, which leaves room for their labels.
 const ring_stub = 26     // From a ring to its drum, which leaves room for an arrow.
 const half_gap = 7
 
-// The drawing is a section, so a point appears at this radius both above its axis and below it.
+// The drawing is a section, so each limb appears both above its axis and below it.
+pub table Half | sign: Int {
+  upper        | -1
+  lower        | 1
+}
+
 pub data Point { x: Int, radius: Int }
 
 // It runs either along the axis or straight across.
@@ -21,8 +30,9 @@ pub data Line { from: Point, to: Point }
 // A clutch between shafts has a bell on one and a plate on the other.
 pub type Role = sun(Size) | ring(Size) | carrier(Size) | brake(Size) | bell(Size) | plate(Size)
 
-// The lines that lead from a shaft's wall to something that turns with it.
-pub data Limb { role: Role, shaft: Size, lines: List<Line> }
+// The lines that lead from a shaft's wall to something that turns with it, on one side of the axis.
+// Its two halves differ only in where they're broken.
+pub data Limb { role: Role, shaft: Size, half: Half = :upper, lines: List<Line> }
 
 // The stretch of a limb that runs along the axis, from above its foot.
 type Arch { role: Role, axis: Size, foot: Int, end: Int, radius: Int }
@@ -31,6 +41,7 @@ fn Arch.covers(self, axis: Size, x: Int) -> Bool {
   axis == @axis and min(@foot, @end) < x < max(@foot, @end)
 }
 
+// The lines are left whole, since the gears have no sizes yet.
 pub fn join(box: Gearbox, edit placed: Columns) {
   var floors = List.filled(box.axis_count, least_height)
   for index, shaft in box.shafts {
@@ -55,11 +66,8 @@ pub fn join(box: Gearbox, edit placed: Columns) {
     }
   }
 
-  whole = limbs_of(box, placed, arches)
-  placed.limbs = whole.map(limb => Limb {
-    ..limb,
-    lines: limb.lines.flat_map(line => broken(line, gaps_in(box, placed, whole, limb, line))),
-  })
+  upper = limbs_of(box, placed, arches)
+  placed.limbs = upper + upper.map(limb => Limb { ..limb, half: :lower })
 }
 
 // The ring and the sun are in proportion to their teeth, unless the planet would be tiny or huge.
@@ -185,28 +193,58 @@ fn carrier_points(place: SetPlace, top: Int) -> List<(Int, Int)> {
 
 fn is_between(n: Int, a: Int, b: Int) -> Bool { min(a, b) < n < max(a, b) }
 
-// The middle and the half width of each gap that a line needs, for a disc or a gear that crosses
-// it.
-fn gaps_in(box: Gearbox, placed: Columns, all: [Limb], own: Limb, line: Line) -> List<(Int, Int)> {
+// Breaks each line wherever a disc, a gear or a dashed tie passes through it.
+pub fn break_lines(box: Gearbox, edit placed: Columns, across: Heights) {
+  placed.limbs = placed.limbs.map(limb => Limb {
+    ..limb,
+    lines: limb.lines.flat_map(line => broken(line, gaps_in(box, placed, across, limb, line))),
+  })
+}
+
+// The middle and the half width of each gap that a line needs.
+fn gaps_in(
+  box: Gearbox,
+  placed: Columns,
+  across: Heights,
+  own: Limb,
+  line: Line,
+) -> List<(Int, Int)> {
   axis = box.shafts[own.shaft].axis
   var gaps = List<(Int, Int)>()
-  for other in all {
-    if box.shafts[other.shaft].axis != axis { continue }
+  for other in placed.limbs {
+    if box.shafts[other.shaft].axis != axis or other.half != own.half { continue }
     for disc in other.lines {
-      if is_between(line.from.radius, disc.from.radius, disc.to.radius) {
+      if is_between(disc.from.x, line.from.x, line.to.x)
+          and is_between(line.from.radius, disc.from.radius, disc.to.radius) {
         gaps.push((disc.from.x, half_gap))
       }
     }
   }
 
   // A gear's gap has room for the dashed ties in its column too.
+  y = across.axes[axis] + own.half.sign * line.from.radius
   for gear, place in placed.gears {
-    if box.axis_of_gear(gear) == axis {
+    if box.axis_of_gear(gear) == axis
+        and is_between(place.x, line.from.x, line.to.x)
+        and train_passes(box, placed, across, place.x, y) {
       gaps.push((place.x, columns.lane_offset + place.margin + 4))
     }
   }
 
-  gaps.filter(((x, _)) => is_between(x, line.from.x, line.to.x))
+  gaps
+}
+
+// A train's gears and ties fill its column, from its highest rim to its lowest.
+fn train_passes(box: Gearbox, placed: Columns, across: Heights, x: Int, y: Int) -> Bool {
+  var is_above = false, is_below = false
+  for gear, place in placed.gears {
+    if place.x != x { continue }
+    center = across.axes[box.axis_of_gear(gear)]
+    if center - across.radii[gear] < y { is_above = true }
+    if center + across.radii[gear] > y { is_below = true }
+  }
+
+  is_above and is_below
 }
 
 fn broken(line: Line, gaps: [(Int, Int)]) -> List<Line> {
@@ -224,6 +262,7 @@ fn broken(line: Line, gaps: [(Int, Int)]) -> List<Line> {
 pub fn envelopes(box: Gearbox, placed: Columns) -> List<(Size, Tube)> {
   var found = List<(Size, Tube)>()
   for each in placed.limbs {
+    if each.half is :lower { continue }
     for line in each.lines {
       (left, right) = (min(line.from.x, line.to.x), max(line.from.x, line.to.x))
       found.push((each.shaft, Tube { left, right, radius: max(line.from.radius, line.to.radius) }))

@@ -1,24 +1,27 @@
-import ./arrange
+import ./layout
 import ./parse
 import ./samples
 
-fn columns_of(text: Str) -> Columns {
-  box = parse.read(text)
-  columns.place(box, arrange.arrange(box, 1))
-}
+fn columns_of(text: Str) -> Columns { layout.lay_out(parse.read(text), 1).along }
 
-// The places where a line along the axis stops, and goes on further along.
-fn breaks(placed: Columns) -> Int {
-  placed.limbs.sum(each => List.filled_by(each.lines.size - 1, at => at).count(at => {
-    (before, after) = (each.lines[at], each.lines[at + 1])
-    before.from.radius == after.to.radius and before.to != after.from
-  }))
+// The half that has each place where a line along the axis stops, and goes on further along.
+fn breaks(text: Str) -> List<Half> {
+  var found = List<Half>()
+  for each in columns_of(text).limbs {
+    for at in 1..each.lines.size {
+      (before, after) = (each.lines[at - 1], each.lines[at])
+      if before.from.radius == after.to.radius and before.to != after.from { found.push(each.half) }
+    }
+  }
+
+  found
 }
 
 test "a line is broken once for each crossing" {
   set_time_limit(120s)
-  expect breaks(columns_of(samples.truck)) == 0 and breaks(columns_of(samples.simpson)) == 0
-  expect breaks(columns_of(samples.eight)) == 1
+  expect breaks(samples.truck).is_empty() and breaks(samples.simpson).is_empty()
+  expect breaks(samples.eight) == [:upper, :lower]
+  expect breaks(samples.dual_clutch + "order G1 G2 G3") == [:lower]
 }
 
 test "a line is broken the same whichever way it runs" {

@@ -1,28 +1,31 @@
 // Draws planetary sets and brakes.
 part of schematic
 
-fn limb_of(layout: Layout, role: Role) -> Limb {
-  layout.along.limbs.first_where(limb => limb.role == role) else panic("the layout has every limb")
+fn limb_of(layout: Layout, role: Role, half: Half = :upper) -> Limb {
+  layout.along.limbs.first_where(limb => limb.role == role and limb.half == half)
+    else panic("the layout has every limb")
 }
 
 // A limb's lines, and the dots that fix it to its shaft.
 fn limb_shapes(box: Gearbox, layout: Layout, role: Role, tone: Tone) -> List<Html> {
   limb = limb_of(layout, role)
   (foot, y) = (limb.lines[0].from, layout.shaft_y(box, limb.shaft))
-  path = mirrored(up => {
-    var half = ""
-    for at, line in limb.lines {
-      if at == 0 or limb.lines[at - 1].to != line.from {
-        half.add("M{line.from.x} {y + up * line.from.radius}")
-      }
+  path = limb_path(limb, y) + limb_path(limb_of(layout, role, :lower), y)
+  [svg.stroke(path, tone.line_width)] + dots(foot.x, y, foot.radius)
+}
 
-      half.add(if line.to.x == line.from.x { "V{y + up * line.to.radius}" } else { "H{line.to.x}" })
+fn limb_path(limb: Limb, y: Int) -> Text {
+  up = limb.half.sign
+  var path = ""
+  for at, line in limb.lines {
+    if at == 0 or limb.lines[at - 1].to != line.from {
+      path.add("M{line.from.x} {y + up * line.from.radius}")
     }
 
-    half
-  })
+    path.add(if line.to.x == line.from.x { "V{y + up * line.to.radius}" } else { "H{line.to.x}" })
+  }
 
-  [svg.stroke(path, tone.line_width)] + dots(foot.x, y, foot.radius)
+  path
 }
 
 // The set's name is above the axis, and the teeth of its sun and its ring are below.

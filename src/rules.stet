@@ -3,7 +3,7 @@
 import ./columns { Drum, Tube, collar_width, gear_half_width }
 import ./gearbox { Gearbox, Mesh }
 import ./layout { Layout }
-import ./limbs { Limb, Line, Role }
+import ./limbs { Half, Limb, Line, Role }
 
 // A rectangle around an axis, with its edges.
 pub spec data Area { left: Int, right: Int, y: Int, radius: Int }
@@ -245,8 +245,28 @@ pub spec fn limb_clears(box: Gearbox, layout: Layout, limb: Limb, band: Band) ->
   }
 }
 
+// On the side of its axis where it's drawn, there's as much room between a limb and this area.
+pub spec fn limb_misses(box: Gearbox, layout: Layout, limb: Limb, area: Area) -> Bool {
+  every line in limb.lines {
+    line_misses(line_band(line, axis_y(box, layout, limb.shaft)), limb.half, area)
+  }
+}
+
+pub spec fn line_misses(band: Band, half: Half, area: Area) -> Bool {
+  (top, bottom) = match half {
+    :upper => (band.y - band.far, band.y - band.near)
+    :lower => (band.y + band.near, band.y + band.far)
+  }
+
+  band.right + 4 < area.left
+    or area.right + 4 < band.left
+    or bottom + 4 < area.y - area.radius
+    or area.y + area.radius + 4 < top
+}
+
 pub spec fn has_limb(layout: Layout, role: Role) -> Bool {
-  any limb in layout.along.limbs { limb.role == role }
+  (any limb in layout.along.limbs { limb.role == role and limb.half is :upper })
+    and any limb in layout.along.limbs { limb.role == role and limb.half is :lower }
 }
 
 // Whether the description puts this limb's member or brake on its shaft, and it ends in the column
@@ -319,7 +339,7 @@ pub spec fn is_apart(box: Gearbox, layout: Layout, limb: Limb) -> Bool {
       }
     })
     and (every gear in 0..box.gears.size {
-      limb_clears(box, layout, limb, gear_area(box, layout, gear).band())
+      limb_misses(box, layout, limb, gear_area(box, layout, gear))
     })
     and every set in 0..box.sets.size {
       (limb.role is :sun(own) | :ring(own) | :carrier(own) and own == set)

@@ -6,7 +6,7 @@ import ./columns { BrakePlace, Drum, Side, gear_half_width }
 import ./gearbox { Gearbox }
 import ./highlight { Highlight, Look, Tone }
 import ./layout { Layout }
-import ./limbs { Limb, Role }
+import ./limbs { Half, Limb, Role }
 import ./svg { Anchor }
 
 pub fn draw(box: Gearbox, layout: Layout, lit: Highlight) -> Html {

@@ -3,6 +3,7 @@
 import os
 import random
 from collections import Counter
+from concurrent.futures import ThreadPoolExecutor
 
 import automatics
 import pictures
@@ -42,17 +43,19 @@ def with_train(text, rng):
     return "\n".join(lines)
 
 
+# Nearly all the time goes on the program's search, so several run at once.
+pool = ThreadPoolExecutor(4)
+
 # The gear grows until its rim comes up to the drum's line, and then with a mate until it's past.
-for teeth in range(30, 42):
-    assert pictures.draw(SMALL.replace("gear a 12", f"gear a {teeth}"))
-for teeth in range(20, 100, 2):
-    mate = "shaft lay\ngear m 40 on lay\nmesh a m"
-    assert pictures.draw(SMALL.replace("gear a 12", f"gear a {teeth}") + mate)
+sizes = [(teeth, "") for teeth in range(30, 42)]
+sizes += [(teeth, "shaft lay\ngear m 40 on lay\nmesh a m") for teeth in range(20, 100, 2)]
+texts = [SMALL.replace("gear a 12", f"gear a {teeth}") + mate for teeth, mate in sizes]
+assert all(pool.map(pictures.draw, texts))
 
 count = int(os.environ.get("GEARBOXES", "60"))
+texts = [with_train(SMALL, random.Random(seed)) for seed in range(count)]
 seen = Counter()  # The sheets with none, one and both of the drum's lines broken.
-for seed in range(count):
-    plain, *_ = pictures.draw(with_train(SMALL, random.Random(seed)))
+for plain, *_ in pool.map(pictures.draw, texts):
     seen[sum(len(gaps(clutch)) for clutch in groups(plain, "clutch"))] += 1
 assert all(seen[lines] > count / 10 for lines in (0, 1, 2)), seen
 
@@ -70,6 +73,6 @@ UNDER_A_SET = """
     gear last 12 on drum
     order first a b last
 """
-for seed in range(count // 2):
-    text = UNDER_A_SET.format(*[("in", "arm"), ("arm", "in")][seed % 2])
-    assert automatics.draw(with_train(text, random.Random(seed)))
+both = [UNDER_A_SET.format("in", "arm"), UNDER_A_SET.format("arm", "in")]
+texts = [with_train(both[seed % 2], random.Random(seed)) for seed in range(count // 2)]
+assert all(pool.map(automatics.draw, texts))
