@@ -19,6 +19,21 @@ def legend(sheet):
     return meanings
 
 
+def contacts_of(copy, box, tubes, joint):
+    """Returns each shaft that a joint is on, and where."""
+    if joint.kind == "mesh":
+        return []
+    gear = named(copy, "gear")[joint.b[1]] if joint.b[0] == "gear" else None
+    if joint.kind == "key":
+        return [(joint.a[1], feet(gear)[0][0])]
+    clutch = named(copy, "clutch")[joint.name]
+    if gear is not None:
+        collar, hub_x = outline(blocks(clutch)[0]), feet(gear)[0][0]
+        return [(joint.a[1], collar.left if collar.left > hub_x else collar.right)]
+    on_shafts = drum_feet(copy, joint.name, box.clutches[joint.name], tubes)
+    return [(shaft, points[0][0]) for shaft, points in on_shafts.items()]
+
+
 class Picture:
     def __init__(self, copy, box, meanings):
         self.copy, self.box = copy, box
@@ -36,24 +51,10 @@ class Picture:
     def colored(self, meaning):
         return {key for key, color in self.colors.items() if color == meaning}
 
-    def contacts(self, joint):
-        """Returns each shaft that a joint is on, and where."""
-        if joint.kind == "mesh":
-            return []
-        gear = self.parts["gear"][joint.b[1]] if joint.b[0] == "gear" else None
-        if joint.kind == "key":
-            return [(joint.a[1], feet(gear)[0][0])]
-        clutch = self.parts["clutch"][joint.name]
-        if gear is not None:
-            collar, hub_x = outline(blocks(clutch)[0]), feet(gear)[0][0]
-            return [(joint.a[1], collar.left if collar.left > hub_x else collar.right)]
-        on_shafts = drum_feet(self.copy, joint.name, self.box.clutches[joint.name], self.tubes)
-        return [(shaft, points[0][0]) for shaft, points in on_shafts.items()]
-
     def shows(self, meaning, joints, terminals, shafts=()):
         """Whether just these are highlighted, with each shaft bold from one of them to the next."""
         lit = {("terminal", word) for word in terminals} | set(shafts)
-        contacts = [contact for joint in joints for contact in self.contacts(joint)]
+        contacts = [c for joint in joints for c in contacts_of(self.copy, self.box, self.tubes, joint)]
         for word in terminals:
             shaft = self.box.input if word == "IN" else self.box.output
             contacts.append((shaft, feet(self.parts["terminal"][word])[0][0]))
