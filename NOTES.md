@@ -10,7 +10,7 @@
 3. A hollow shaft surrounds a longer one on its axis, and never buries a gear, a clutch, a brake or a set's member of the shaft inside it. No gear cuts through another shaft.
 4. A ratio is the exact fraction that the tooth counts give, with the right direction.
 5. A combination is marked as locked if its ordinary meshes and clutches demand two speeds of one shaft or gear, or if the input can't turn, and only then.
-6. The highlighted route is the one that carries the power, and nothing else is highlighted. That's both branches where it splits, and no set that only idles.
+6. The highlighted route is the one that carries the power, and nothing else is highlighted. That's both branches where it splits, but no set that only idles, and no stretch of shaft that can't have torque in it.
 7. Of two found speeds that turn the output opposite ways, in a gearbox with no others, the one through more meshes is R.
 8. No ratio's decimal reads as zero.
 9. No shaft but the input or the output lies wholly beyond a flange on its axis.
@@ -19,11 +19,12 @@
 12. A gearbox with no set, brake or `order` line gets the same table and, apart from the key, the same diagrams as before there were any.
 13. Every sheet that's drawn shows the gears of each `order` line from left to right.
 14. An `order` line with no mistake never changes the table, nor which gears and clutches carry the power.
-15. A description with no `order` line gets the same table and the same sheet as before there were any, except where rule 16 changes the sheet.
+15. A description with no `order` line gets the same table and the same sheet as before there were any, except where rule 6 or 16 changes the sheet.
 16. Each of a drum's two lines is whole, except where a gear, a disc or a dashed tie passes through that very line.
 
 ## Other rules
 - Where several routes agree on the ratio, all those with the fewest joints are highlighted, as with twin countershafts. Longer ones are drawn as idling, even a twin that's made in two clutched pieces and shares the load. With sets, the routes through the fewest sets come first, so a set that agrees with an ordinary route is drawn as idling.
+- A shaft is bold from the first place where the route meets it to the last. In a speed with a ratio, that leaves out each stretch that has no torque however the load is shared, so a shaft may have several bold stretches.
 - The answer is the first that fits of these: ordinary meshes and clutches jam (LOCKED), the input can't turn (LOCKED), the output can't turn (held), the input doesn't settle the output (neutral), and the ratio.
 - Whatever can't turn is drawn as held, with no arrow, even if it takes the reaction. In a locked copy that goes for all that isn't marked as locked. Nothing carries power to an output that's held.
 - A sun, ring or carrier has an arrow just when the input settles its speed and it turns.

@@ -111,7 +111,7 @@ other. It isn't proved that the program's layouts always pass, and it would pani
 - That an arrangement is found when there is one, passes the check and is tidy.
 - That each of a drum's lines is broken only where something passes through it. The search tries to avoid crossings, but may leave one that isn't needed.
 - That a lock names the right part and speeds, and that its route has nothing to spare.
-- With sets or brakes, what carries the power, and what stops the input.
+- With sets or brakes, what carries the power, which stretches of shaft have no torque, and what stops the input.
 - Turning all this into text and SVG. That includes the arrows, the colors, the bold stretches of shaft, the dashed ties, and keeping each part inside its space.
 
 The motion is compared with a solver of equations, and the searches with trying everything, on random
@@ -122,7 +122,9 @@ the highlighting with a model of its own. In each sheet's first three it measure
 flanges and ties too. test/automatics.py does the like for the automatics and 80 random gearboxes with
 sets: it follows every line from its shaft, and checks the answers, the arrows, what's held, and that
 no set that's needed is left unlit. test/orders.py puts some 100 gearboxes with `order` lines through
-the same checks, and measures the order in every copy.
+the same checks, and measures the order in every copy. test/drums.py puts gears of every size under
+drums, and looks for what passes through each gap. test/stretches.py compares the bold stretches of
+some 50 gearboxes with sets against a model that saws each shaft through.
 
 Real gearboxes take a moment, and a chain of 1,000 shafts about a second. An automatic with five sets
 and eight clutches and brakes takes two or three. It may have a crossing that a longer search would

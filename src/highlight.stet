@@ -1,10 +1,10 @@
 // Decides how each part looks in the copy of the diagram for one speed.
-import ./columns { gear_half_width }
 import ./gearbox { Gearbox }
 import ./layout { Layout }
 import ./linkage { Joint }
 import ./power { Flow }
 import ./ratio { Ratio }
+import ./stretches { Stretch }
 
 pub table Tone | color: Literal | line_width: F64 {
   plain        | "#1f2933"      | 2.0
@@ -21,7 +21,7 @@ pub data Look { tone: Tone, direction: Int = 0, is_held: Bool = false }
 pub data Highlight {
   shafts: List<Look>,
   gears: List<Look>,
-  stretches: List<(Int, Int)?>,  // The part of each shaft that's on the route, from left to right.
+  stretches: List<List<Stretch>>,  // The parts of each shaft that are on the route.
   route_tone: Tone = :plain,
   route: Set<Joint> = Set(),
   engaged: Set<Size> = Set(),
@@ -33,7 +33,7 @@ pub fn plain(box: Gearbox) -> Highlight {
   Highlight {
     shafts: box.shafts.map(_ => look),
     gears: box.gears.map(_ => look),
-    stretches: box.shafts.map(_ => none),
+    stretches: box.shafts.map(_ => []),
     terminals: (look, look),
   }
 }
@@ -64,7 +64,7 @@ pub fn of_speed(box: Gearbox, layout: Layout, engaged: [Size], flow: Flow) -> Hi
   var lit = Highlight {
     shafts: looks[..box.shafts.size],
     gears: looks[box.shafts.size..],
-    stretches: box.shafts.map(_ => none),
+    stretches: stretches.find(box, layout, engaged, flow),
     route_tone: if flow.verdict is :locked(_) | :stalled { :locked } else { :power },
     route: Set.of(flow.route),
     engaged: Set.of(engaged),
@@ -74,65 +74,17 @@ pub fn of_speed(box: Gearbox, layout: Layout, engaged: [Size], flow: Flow) -> Hi
   for joint in flow.route {
     invariant lit.shows_directions(box, flow.turns)
 
-    lit.add_joint(box, layout, joint)
+    :mesh(mesh) = joint else continue
+    for gear in [box.meshes[mesh].a, box.meshes[mesh].b] { lit.gears[gear].tone = lit.route_tone }
   }
 
-  match flow.verdict {
-    :drives(_) => {
-      lit.add_input(box, layout)
-      lit.terminals.1.tone = :power
-      lit.reach(box.output, layout.along.output_x)
-    }
-    :locked(conflict) => {
-      if conflict.driver == box.input { lit.add_input(box, layout) }
-      if conflict.part < box.shafts.size { lit.shafts[conflict.part].tone = :locked }
-    }
-    :stalled => lit.add_input(box, layout)
-    :neutral | :held => {}
+  if flow.loads_input(box) { lit.terminals.0.tone = lit.route_tone }
+  if flow.verdict is :drives(_) { lit.terminals.1.tone = :power }
+  if flow.verdict is :locked(conflict) and conflict.part < box.shafts.size {
+    lit.shafts[conflict.part].tone = :locked
   }
 
   lit
-}
-
-fn Highlight.add_input(edit self, box: Gearbox, layout: Layout) {
-  @terminals.0.tone = @route_tone
-  @reach(box.input, layout.along.input_x)
-}
-
-fn Highlight.add_joint(edit self, box: Gearbox, layout: Layout, joint: Joint) {
-  match joint {
-    :mesh(mesh) => for gear in [box.meshes[mesh].a, box.meshes[mesh].b] {
-      @gears[gear].tone = @route_tone
-    }
-    :key(gear) => @reach(box.gears[gear].shaft, layout.along.gears[gear].x)
-    :clutch(clutch) => if box.clutches[clutch].grip is :gear(gear) {
-      place = layout.along.gears[gear]
-      @reach(box.gears[gear].shaft, place.x + place.side.sign * gear_half_width)
-    } else if layout.along.brakes.first_where(each => each.clutch == clutch) is some(brake) {
-      @reach(brake.shaft, brake.x)
-    } else {
-      drum = layout.along.drums.first_where(each => each.clutch == clutch)
-        else panic("a clutch between shafts has a drum")
-      @reach(drum.left_shaft, drum.tube.left)
-      @reach(drum.right_shaft, drum.tube.right)
-    }
-    :set(index) => {
-      (set, place) = (box.sets[index], layout.along.sets[index])
-      for (shaft, x) in [
-        (set.sun, place.x),
-        (set.ring, place.ring_x),
-        (set.carrier, place.carrier_x),
-      ] {
-        if @tone_of(joint, @shafts[shaft]) == @route_tone { @reach(shaft, x) }
-      }
-    }
-  }
-}
-
-// Extends a shaft's stretch to a point where the route enters or leaves it.
-fn Highlight.reach(edit self, shaft: Size, x: Int) {
-  (left, right) = @stretches[shaft] else (x, x)
-  @stretches[shaft] = (min(left, x), max(right, x))
 }
 
 // A joint that's off the route looks like `part`, which it belongs to. So does a member of a set

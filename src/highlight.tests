@@ -1,3 +1,4 @@
+import ./columns { gear_half_width }
 import ./drive
 import ./parse
 import ./samples
@@ -22,12 +23,12 @@ test "a speed lights its gears, and each shaft only between where the power ente
   light("C5", (box, laid_out, lit) => {
     expect gears_where(box, lit, look => look.tone == :power) == "head drive L5 M5"
     along = laid_out.along
-    expect lit.stretches[0] == (along.input_x, along.gears[0].x)
-    expect lit.stretches[1] == (along.gears[9].x, along.output_x)
-    expect lit.stretches[2] is some((left, right))
+    expect lit.stretches[0] == [(along.input_x, along.gears[0].x)]
+    expect lit.stretches[1] == [(along.gears[9].x, along.output_x)]
+    expect lit.stretches[2] is [(left, right)]
       and left == along.gears[1].x
       and (right - along.gears[8].x).abs() == gear_half_width
-    expect lit.stretches[3] is none
+    expect lit.stretches[3].is_empty()
   })
 }
 
@@ -42,7 +43,7 @@ test "in reverse, the output turns against the input" {
 test "in neutral nothing is lit, and what the output holds stands still" {
   light("", (box, _, lit) => {
     expect gears_where(box, lit, look => look.tone != :idle) == "L5 M5"
-    expect lit.stretches.all(stretch => stretch is none)
+    expect lit.stretches.all(row => row.is_empty())
     expect lit.terminals.1 == Look { tone: :still }
   })
 }

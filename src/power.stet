@@ -25,6 +25,15 @@ pub data Flow {
   held: List<Bool> = [],  // Whether each part is held still, if there's a set or a brake.
 }
 
+// Whether the route begins at the input, which a jam elsewhere doesn't.
+pub fn Flow.loads_input(self, box: Gearbox) -> Bool {
+  match @verdict {
+    :drives(_) | :stalled => true
+    :locked(conflict) => conflict.driver == box.input
+    :neutral | :held => false
+  }
+}
+
 pub fn trace(box: Gearbox, engaged: [Size]) -> Flow {
   // However the gearbox turns, it has the ratio that's reported.
   claim if result.verdict is :drives(ratio) {

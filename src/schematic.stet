@@ -29,11 +29,12 @@ pub fn draw(box: Gearbox, layout: Layout, lit: Highlight) -> Html {
   for brake in layout.along.brakes { parts.push(draw_brake(box, layout, brake, lit)) }
 
   // These go on top, so that the route isn't broken by the open clutches that it passes through.
-  for shaft, stretch in lit.stretches {
-    some((left, right)) = stretch else continue
-    path = walls(layout.shaft_y(box, shaft), layout.tube(shaft).radius, left, right)
-    line = svg.stroke(path, lit.route_tone.line_width)
-    parts.push(part("stretch", lit.route_tone, box.shafts[shaft].name, [line]))
+  for shaft, stretches in lit.stretches {
+    for (left, right) in stretches {
+      path = walls(layout.shaft_y(box, shaft), layout.tube(shaft).radius, left, right)
+      line = svg.stroke(path, lit.route_tone.line_width)
+      parts.push(part("stretch", lit.route_tone, box.shafts[shaft].name, [line]))
+    }
   }
 
   Html.join(parts)
@@ -67,7 +68,7 @@ pub fn bearing(x: Int, y: Int) -> Html {
 fn draw_shaft(box: Gearbox, layout: Layout, shaft: Size, tone: Tone) -> Html {
   place = layout.along.shafts[shaft]
   (tube, y) = (place.tube, layout.shaft_y(box, shaft))
-  width = min(tone.line_width, Tone.plain.line_width)  // Only the stretch on the route is bold.
+  width = min(tone.line_width, Tone.plain.line_width)  // Only stretches on the route are bold.
   var shapes: List<Html> = [svg.stroke(walls(y, tube.radius, tube.left, tube.right), width)]
   if tube.radius > 0 {
     for x in [tube.left, tube.right] {
