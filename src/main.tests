@@ -274,6 +274,32 @@ test "an order that no sheet can show is refused, but leaves the table as it was
   })
 }
 
+const boxed_in_output = """
+  shaft in
+  shaft core
+  shaft out around core
+  input in
+  output out
+  gear A 30 on core
+  gear B 40 on out
+  gear C 50 on core
+  order A B C
+
+  """
+
+test "an order that only a flange's place rules out is blamed on that flange" with scenarios {
+  with_tool(() => {
+    given = "with the gears in the order given"
+    between = "would have to stand between the parts on its axis"
+    expect run_command("", input: boxed_in_output)
+      == refusal(1, "{given}, OUT on shaft out {between}")
+    expect run_command("", input: samples.five_speed + "order M1 head M2")
+      == refusal(1, "{given}, IN on shaft input {between}")
+    expect run_command("-o saved", input: boxed_in_output.replace("output out", "output core"))
+      == CommandResult {}
+  })
+}
+
 test "order lines never change the table" {
   for seed in 0..400 {
     text = if seed % 4 == 0 { samples.planetary_text(seed) } else { samples.random_text(seed) }
