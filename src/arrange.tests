@@ -1,4 +1,4 @@
-import ./building
+import ./building { permutations }
 import ./parse
 import ./samples
 
@@ -53,12 +53,6 @@ test "a chain of shafts that's listed in a jumble is put in order" {
   }
 
   expect shafts_in(text + "input s0\noutput s6") is "s0 s1 s2 s3 s4 s5 s6" | "s6 s5 s4 s3 s2 s1 s0"
-}
-
-fn permutations(count: Size) -> List<List<Size>> {
-  if count == 0 { return [[]] }
-  permutations(count - 1)
-    .flat_map(rest => List.filled_by(count, at => rest[..at] + [Size(count - 1)] + rest[at..]))
 }
 
 test "a small gearbox gets the tidiest arrangement, apart from following the listed order" {

@@ -37,6 +37,12 @@ fn layers_of(box: Gearbox, cores: [Size?]) -> Layers? {
   all
 }
 
+pub fn permutations(count: Size) -> List<List<Size>> {
+  if count == 0 { return [[]] }
+  permutations(count - 1)
+    .flat_map(rest => List.filled_by(count, at => rest[..at] + [Size(count - 1)] + rest[at..]))
+}
+
 pub fn can_build(box: Gearbox, ways: [Layers], order: [Station], may_cross: Bool = false) -> Bool {
   if not keeps_the_order_lines(box, order) { return false }
   for axis in 0..box.axis_count {

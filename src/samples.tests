@@ -286,6 +286,24 @@ pub fn clutched_text(seed: Int) -> Text {
   text + "input s{rng.below(3)}\noutput s{rng.below(3)}\n{order}\n"
 }
 
+// Describes two axes whose flanges are often on sleeves, with an order for some of their meshes.
+pub fn flanged_text(seed: Int) -> Text {
+  var rng = random.new(seed), text = "", names = List<Text>()
+  for axis in ["p", "q"] {
+    relation = if rng.chance(0.2) { "with" } else { "around" }
+    text.add("shaft {axis}0\nshaft {axis}1 {relation} {axis}0\n")
+  }
+
+  text.add("input {["p0", "p1", "p1", "p1"][rng.below(4)]}\n")
+  text.add("output {["p0", "p1", "q0", "q1", "q1", "q1"][rng.below(6)]}\n")
+  for i in 0..rng.between(3, 4) {
+    text.add("gear a{i} 20 on p{rng.below(2)}\ngear b{i} 30 on q{rng.below(2)}\nmesh a{i} b{i}\n")
+    names.push("a{i}")
+  }
+
+  text + "order {names.first_items(rng.between(2, 4)).join(" ")}\n"
+}
+
 // Describes up to seven shafts on the input's axis, of which most have no gear or clutch.
 pub fn spare_text(seed: Int) -> Text {
   var rng = random.new(seed), text = "shaft s0\n"
