@@ -46,6 +46,7 @@
 - A gear never ends within 4 pixels of a drum's line, unless a mate or a tie carries on from there. It's drawn a little smaller or larger, so that it either clears the line or passes through it. Its mates follow, or if they have no room to, it's tied to them.
 - A gearbox whose ordinary gears can't be nested is refused, with or without a set, as when each of three shafts on one axis meshes with each of three on another.
 - An order comes before tidiness. So a gearbox with an `order` line may have a broken drum even if it has no set or brake, but then only if no arrangement is found with whole drums, not even by stacking sleeves.
+- Where only a flange's place rules an order out, the refusal names IN or OUT and its shaft. It names both if both would have to move, or if moving either would do. A gearbox that can't be nested in any order keeps the words about nesting, even if a flange is the cause.
 - An `order` line goes against those above it only by the gears that they name. If they clash only because meshing gears line up, that's no mistake, and just the sheet is refused.
 - Two clutches that lock the same parts, two brakes on one shaft, and a mesh that's listed twice, are mistakes. Brakes share their names with the clutches, and sets have a list of their own.
 - The search may give up on a tangle of hollow shafts. It says so, and `--effort` gives it longer.

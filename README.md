@@ -67,7 +67,8 @@ An order changes only the picture, and comes before tidiness: it's kept even if 
 shafts, a dashed tie or a broken drum. But gears that mesh still line up, no hollow shaft buries a
 gear, the input stays to the left of the gears on its axis, and the output stays to one side of those on
 its own. If that leaves no way to keep an order, the sheet is refused with the reason, and `--table`
-still works.
+still works. If only the place of IN or OUT is in the way, the message says which, and putting it on
+another shaft may help.
 
 ## How far you can trust it
 
@@ -107,7 +108,7 @@ other. It isn't proved that the program's layouts always pass, and it would pani
 **Only tested:**
 - Reading the description.
 - Finding the speeds, which of them are reverse, and that ratios are in lowest terms.
-- That an order never changes the table, and is called impossible only if it can't be kept.
+- That an order never changes the table, is called impossible only if it can't be kept, and is blamed on the right flange.
 - That an arrangement is found when there is one, passes the check and is tidy.
 - That each of a drum's lines is broken only where something passes through it. The search tries to avoid crossings, but may leave one that isn't needed.
 - That a lock names the right part and speeds, and that its route has nothing to spare.

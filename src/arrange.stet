@@ -5,7 +5,7 @@ import ./flanges
 import ./gearbox { Gearbox }
 import ./nesting { Fit, Nesting, Span }
 import ./search
-import ./stations { Station }
+import ./stations { Purpose, Station }
 
 pub data Arrangement {
   rows: List<Size>,         // Each axis's row, counted from the top.
@@ -86,6 +86,41 @@ fn arrange_with(box: Gearbox, fit: Fit, breaks_drums: Bool, effort: u16) -> Arra
     spans: best.spans,
     may_cross: empty.may_cross,
   }
+}
+
+// The flanges that would have to leave their places for an order to be kept.
+pub type Misplaced = input | output | either | both
+
+// Says which flanges keep a gearbox from being arranged in its order. Returns none if something
+// else does too, or if it can't be arranged in any order. Moving those that it names is always
+// enough, even if a search gives up.
+pub fn misplaced_flanges(box: Gearbox, effort: u16) -> Misplaced? {
+  if box.orders.is_empty() or not can_nest(box, [:input, :output], effort) { return none }
+  if not can_nest(Gearbox { ..box, orders: [] }, [], effort) { return none }
+  match (can_nest(box, [:input], effort), can_nest(box, [:output], effort)) {
+    (true, false) => :input
+    (false, true) => :output
+    (true, true) => :either
+    (false, false) => :both
+  }
+}
+
+// Whether an order of stations is found, if drums may be broken and the `loose` flanges may stand
+// wherever their shafts are in the open.
+fn can_nest(box: Gearbox, loose: [Purpose], effort: u16) -> Bool {
+  var all = stations.list(box) catch _ { panic("its trains have been listed before") }
+  for edit station in all {
+    if loose.has(station.purpose) { station.purpose = :bare }
+  }
+
+  Fit.all.any(fit => {
+    empty = Nesting.new(box, all, fit, breaks_drums: true)
+    _ = search.buildable_order(box, all, empty, work_per_effort * Int(effort)) catch _ {
+      return false
+    }
+
+    true
+  })
 }
 
 fn tidy(

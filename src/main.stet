@@ -2,6 +2,7 @@
 import cli
 import io
 import system
+import ./arrange
 import ./gearbox { Gearbox, Speed }
 import ./layout { Layout }
 import ./parse
@@ -95,6 +96,25 @@ fn is_order_to_blame(box: Gearbox, effort: Effort) -> Bool {
   true
 }
 
+fn why_impossible(box: Gearbox, tangled: [Size], effort: Effort) -> Text {
+  in_order = "with the gears in the order given, "
+  misplaced = arrange.misplaced_flanges(box, effort) else {
+    names = tangled.map(shaft => box.shafts[shaft].name).join(", ")
+    when = if is_order_to_blame(box, effort) { in_order } else { "" }
+    return "{when}however these shafts are nested, one hides a gear or a clutch of another: {names}"
+  }
+
+  input = "IN on shaft {box.shafts[box.input].name}"
+  output = "OUT on shaft {box.shafts[box.output].name}"
+  between = "would have to stand between the parts on its axis"
+  match misplaced {
+    :input => "{in_order}{input} {between}"
+    :output => "{in_order}{output} {between}"
+    :either => "{in_order}{input} {between}, or else {output} would"
+    :both => "{in_order}{input} {between}, and so would {output}"
+  }
+}
+
 fn lay_out(box: Gearbox, effort: Effort) -> Layout {
   layout.lay_out(box, effort) catch e {
     message = match e {
@@ -106,16 +126,7 @@ fn lay_out(box: Gearbox, effort: Effort) -> Layout {
         (left, right) = (box.gears[pair.left].name, box.gears[pair.right].name)
         "line {pair.line}: {left} can't be to the left of {right}, since gears that mesh line up"
       }
-      search.NoOrder(:impossible(shafts)) => {
-        names = shafts.map(shaft => box.shafts[shaft].name).join(", ")
-        when = if is_order_to_blame(box, effort) {
-          "with the gears in the order given, "
-        } else {
-          ""
-        }
-
-        "{when}however these shafts are nested, one hides a gear or a clutch of another: {names}"
-      }
+      search.NoOrder(:impossible(shafts)) => why_impossible(box, shafts, effort)
       search.NoOrder(:gave_up) =>
         "no way to nest the shafts was found in time: try a higher --effort"
     }

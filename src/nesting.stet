@@ -34,9 +34,9 @@ pub type Nesting {
   stations_left: List<Int>,  // For each shaft, with those of the shafts that were put around it.
   reaches: List<Reach?>,
   gears_placed: List<Int>,  // For each order line.
+  awaits_input: Bool,
+  awaits_output: Bool,
   position: Int = 0,
-  has_input: Bool = false,
-  has_output: Bool = false,
 }
 
 pub fn Nesting.new(box: Gearbox, all: [Station], fit: Fit, breaks_drums: Bool = false) -> Nesting {
@@ -61,6 +61,8 @@ pub fn Nesting.new(box: Gearbox, all: [Station], fit: Fit, breaks_drums: Bool = 
     stations_left,
     reaches: box.shafts.map(_ => none),
     gears_placed: box.orders.map(_ => 0),
+    awaits_input: all.any(station => station.purpose is :input),
+    awaits_output: all.any(station => station.purpose is :output),
   }
 }
 
@@ -77,9 +79,7 @@ pub fn Nesting.can_place(self, box: Gearbox, station: Station) -> Bool {
     index = box.shafts[shaft].axis
     axis = @axes[index]
     if not @can_show(box, shaft) { return false }
-    if station.is_inner() and not @has_input and index == box.shafts[box.input].axis {
-      return false
-    }
+    if station.is_inner() and @awaits_input and index == box.shafts[box.input].axis { return false }
 
     fits = match station.purpose {
       :train(_) => axis.open_drums.is_empty()
@@ -136,7 +136,7 @@ pub fn Nesting.is_harmless(self, box: Gearbox, station: Station) -> Bool {
     decides_nesting = @is_shared(index) and not is_settled
     begins_drum = @drum_at(station) is some(clutch) and not axis.open_drums.has(clutch)
     shuts_out_output = station.is_inner()
-      and not @has_output
+      and @awaits_output
       and axis.inner_placed == 0
       and index == box.shafts[box.output].axis
     not (decides_nesting or begins_drum or shuts_out_output)
@@ -181,8 +181,8 @@ pub fn Nesting.place(edit self, box: Gearbox, station: Station) {
   }
 
   for rank in station.ranks { @gears_placed[rank.order] += 1 }
-  if station.purpose is :input { @has_input = true }
-  if station.purpose is :output { @has_output = true }
+  if station.purpose is :input { @awaits_input = false }
+  if station.purpose is :output { @awaits_output = false }
   @position += 1
 }
 
