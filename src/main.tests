@@ -371,6 +371,23 @@ test "the picture has every part, with names escaped" with scenarios {
   })
 }
 
+test "a title keeps its #, though on another line that begins a comment" with scenarios {
+  with_tool(() => {
+    text = """
+      title Box #2
+      shaft in #engine
+      shaft out
+      input in
+      output out
+      gear a 20 on in
+      gear b 40 on out
+      mesh a b
+      """
+    expect run_command("-o saved", input: text) == CommandResult {}
+    expect read_file("saved")?.count(">Box #2</text>") == 1
+  })
+}
+
 test "a gearbox that can't be arranged is refused, but its ratios can still be listed"
     with scenarios {
   with_tool(() => {

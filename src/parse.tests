@@ -46,6 +46,10 @@ test "reads every kind of statement" {
   }
 }
 
+test "a title may have a # in it" {
+  expect read(start + each("title Box #2", "title Box #2 # draft")).title == "Box #2"
+}
+
 test "a mesh of three gears is a chain" {
   box = read(start + "shaft c\ngear s 9 on c\nmesh q s r")
   expect box.meshes[1..] == [Mesh { a: 1, b: 3 }, Mesh { a: 3, b: 2 }]
