@@ -50,6 +50,31 @@ test "a title may have a # in it" {
   expect read(start + each("title Box #2", "title Box #2 # draft")).title == "Box #2"
 }
 
+table Piece | text: Str {
+  letter    | "a"
+  accented  | "é"
+  hash      | "#"
+  markup    | "<&"
+}
+
+fn word_of(pieces: [Piece]) -> Text { pieces.map(piece => piece.text).join("") }
+
+test "a title's words are all kept, up to a # that ends one" (words: List<List<Piece>>) {
+  kept = ["A"] + words.map(pieces => word_of(pieces) + "2")
+  blank = each(" ", "\t", "  ")
+  comment = each("", "#", " #", "# draft", " #\tdraft #3", " #\r\n")
+  for from in 0..kept.size {
+    box = read(start + " title{blank}{kept[from..].join(blank)}{comment}")
+    expect box.title == kept[from..].join(" ")
+  }
+}
+
+test "on any other line, every # begins a comment" (pieces: List<Piece>) {
+  comment = each("#", " #", "#title ") + word_of(pieces)
+  expect read(with_set.replace("\n", "{comment}\n")) == read(with_set)
+  expect read(start + "shaft title {comment}") == read(start + "shaft title")
+}
+
 test "a mesh of three gears is a chain" {
   box = read(start + "shaft c\ngear s 9 on c\nmesh q s r")
   expect box.meshes[1..] == [Mesh { a: 1, b: 3 }, Mesh { a: 3, b: 2 }]
