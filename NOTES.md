@@ -49,6 +49,7 @@
 - Where only a flange's place rules an order out, the refusal names IN or OUT and its shaft. It names both if both would have to move, or if moving either would do. A gearbox that can't be nested in any order keeps the words about nesting, even if a flange is the cause.
 - An `order` line goes against those above it only by the gears that they name. If they clash only because meshing gears line up, that's no mistake, and just the sheet is refused.
 - Two clutches that lock the same parts, two brakes on one shaft, and a mesh that's listed twice, are mistakes. Brakes share their names with the clutches, and sets have a list of their own.
+- A control character before a line's first `#` is a mistake. One that's later in a title is shown as U+FFFD.
 - The search may give up on a tangle of hollow shafts. It says so, and `--effort` gives it longer.
 - The same description and options always give the same picture.
 - `--out` never replaces a file that holds just the description that was read, however that arrived, so an exact copy is refused too. It leaves an old file alone if the run fails.

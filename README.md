@@ -51,7 +51,8 @@ can't arrange, 2 for a bad option or a file that can't be read, and 3 if it can'
 | `order GEAR GEAR...` | The sheet shows these gears from left to right. They may be on different shafts, and needn't be neighbors. There may be several such lines, which mustn't go against each other. |
 | `title TEXT` | The sheet's title. |
 
-A name is one word, and is listed before it's used. `#` begins a comment.
+A name is one word, and is listed before it's used. `#` begins a comment. In a title's text, it does so
+only if a blank or the line's end follows it, so `title Box #2 # draft` gives "Box #2".
 
 A ratio is the input's turns for each turn of the output, and is negative if they turn opposite ways.
 The example's are 7/2 and 1. Gears are drawn in proportion to their mates where there's room, and

@@ -68,13 +68,34 @@ fn is_unprintable(c: Char) -> Bool {
   (c.is_unsafe_to_print() and c != '\t') or Int(c) is 0xfffe | 0xffff
 }
 
-fn Reader.read_line(edit self, line: Str, number: Int) {
+// In a title's text, a # begins a comment only if a blank or the line's end follows it.
+fn without_comment(line: Str) -> Str {
   (content, _) = line.cut('#')
-  if content.chars.any(is_unprintable) {
+  is_in_title = content.words().first() == "title" and content.trim_start() != "title"
+  if not is_in_title { return content }
+  for at, byte in line.bytes {
+    if byte == '#' and (at + 1 == line.size or line[at + 1].is_space()) { return line[..at] }
+  }
+
+  line
+}
+
+fn printable(text: Str) -> Text {
+  var shown = ""
+  for c in text.chars {
+    shown.push_char(if is_unprintable(c) { '\u{fffd}' } else { c })
+  }
+
+  shown
+}
+
+fn Reader.read_line(edit self, line: Str, number: Int) {
+  // Nothing after a # gets a gearbox refused, even where it's part of the title.
+  if line.cut('#').0.chars.any(is_unprintable) {
     fail BadLine { message: "the line has a control character" }
   }
 
-  words = content.words().list()
+  words = without_comment(line).words().list()
   first = words.first() else return
   statement = Statement.from_name(first) else {
     known = Statement.all.map(each => each.name).join(", ")
@@ -87,7 +108,7 @@ fn Reader.read_line(edit self, line: Str, number: Int) {
 
   rest = words[1..]
   match (statement, rest) {
-    (:title, [_, ..]) => @box.title = rest.join(" ")
+    (:title, [_, ..]) => @box.title = printable(rest.join(" "))
     (:shaft, [name]) => @add_shaft(name, none, is_around: false)
     (:shaft, [name, "with", other]) => @add_shaft(name, @shafts.find(other), is_around: false)
     (:shaft, [name, "around", other]) => @add_shaft(name, @shafts.find(other), is_around: true)

@@ -50,6 +50,10 @@ test "a title may have a # in it" {
   expect read(start + each("title Box #2", "title Box #2 # draft")).title == "Box #2"
 }
 
+test "a control character after a title's # is shown as a stand-in, and gets nothing refused" {
+  expect read(start + "title Box #2\u{1}\u{ffff} # \u{2}").title == "Box #2\u{fffd}\u{fffd}"
+}
+
 table Piece | text: Str {
   letter    | "a"
   accented  | "é"
@@ -105,6 +109,9 @@ const bad_lines: List<(Text, Text)> = [
   ("order p K", "no gear named K is listed above"),
   ("order p s\ngear s 9 on a", "no gear named s is listed above"),
   ("order p r p", "p is named twice"),
+  ("title # 2", "expected title TEXT"),
+  ("title#2", "expected title TEXT"),
+  ("title Box\u{1} #2", "the line has a control character"),
   ("shaft c\u{1}", "the line has a control character"),
   ("shaft c\u{ffff}", "the line has a control character"),
   (
