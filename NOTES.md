@@ -1,8 +1,7 @@
 # Notes
 
 ## Open questions about the spec
-- What should happen to an `order` that has no mistake, but that no sheet can show? It may put a gear to the left of one that it has to line up with (rule 1), or need a hollow shaft to bury a gear (rule 3), as `order G1 G2 G3 G4` would in examples/dual-clutch.box. The sheet is refused with the reason, and `--table` still works.
-- May the input move to the right to keep an order? It stays to the left of all the gears on its axis, since the ticket has everything else placed as before. So `order M1 head M2` is refused in examples/five-speed.box, where the input's flange would have to stand between two of the main shaft's gears.
+None.
 
 ## Rules that must always hold
 1. Gears that mesh line up.
@@ -10,7 +9,7 @@
 3. A hollow shaft surrounds a longer one on its axis, and never buries a gear, a clutch, a brake or a set's member of the shaft inside it. No gear cuts through another shaft.
 4. A ratio is the exact fraction that the tooth counts give, with the right direction.
 5. A combination is marked as locked if its ordinary meshes and clutches demand two speeds of one shaft or gear, or if the input can't turn, and only then.
-6. The highlighted route is the one that carries the power, and nothing else is highlighted. That's both branches where it splits, but no set that only idles, and no stretch of shaft that can't have torque in it.
+6. The highlighted route is the one that carries the power, and nothing else is highlighted. That's both branches where it splits, except that a longer twin route is drawn as idling. It's no set that only idles, and no stretch of shaft that can't have torque in it.
 7. Of two found speeds that turn the output opposite ways, in a gearbox with no others, the one through more meshes is R.
 8. No ratio's decimal reads as zero.
 9. No shaft but the input or the output lies wholly beyond a flange on its axis.
@@ -19,7 +18,7 @@
 12. A gearbox with no set, brake or `order` line gets the same table and, apart from the key, the same diagrams as before there were any.
 13. Every sheet that's drawn shows the gears of each `order` line from left to right.
 14. An `order` line with no mistake never changes the table, nor which gears and clutches carry the power.
-15. A description with no `order` line gets the same table and the same sheet as before there were any, except where rule 6 or 16 changes the sheet.
+15. A description with no `order` line gets the same table and the same sheet as before there were any, apart from a title with a `#` in it, and what rules 6 and 16 say of stretches and gaps.
 16. Each of a drum's two lines is whole, except where a gear, a disc or a dashed tie passes through that very line.
 
 ## Other rules
@@ -37,7 +36,7 @@
 - A ratio's decimal has three places, with halves rounded to even. Where those would all be zeros, it has three significant digits and no exponent, as in 0.000278 or -0.000200.
 - The number of speeds can double with each stage, so finding more than 1,000 is refused unless `--max-speeds` allows it. Listed speeds have no limit.
 - `--engage` shows its combination as the speed "trial", and leaves out the others unless `--speed` names them.
-- The input is to the left of all the gears, clutches, sets and brakes on its axis. The output is to one side of all those on its own, and preferably the right.
+- The input is to the left of all the gears, clutches, sets and brakes on its axis. The output is to one side of all those on its own, and preferably the right. Neither gives up that place to keep an order.
 - Beyond IN means to its left. Beyond OUT means away from those parts on its axis, or to its right if there are none. A shaft with none of them stands between the others or is hollow around one, and never gets a gearbox refused for rule 9. A core may stick out past the flange of a sleeve around it.
 - Gears that mesh touch wherever the program finds room, and are otherwise tied by a dashed line. Dashed ties never run along each other, though they may cross.
 - A gear that meshes with two on one axis isn't drawn, nor are any two gears on one axis that are joined through meshes, since they can't both line up. List a wide idler as two gears on one shaft. `--table` works for any gearbox, even one that can't be drawn.
@@ -47,7 +46,7 @@
 - A gearbox whose ordinary gears can't be nested is refused, with or without a set, as when each of three shafts on one axis meshes with each of three on another.
 - An order comes before tidiness. So a gearbox with an `order` line may have a broken drum even if it has no set or brake, but then only if no arrangement is found with whole drums, not even by stacking sleeves.
 - Where only a flange's place rules an order out, the refusal names IN or OUT and its shaft. It names both if both would have to move, or if moving either would do. A gearbox that can't be nested in any order keeps the words about nesting, even if a flange is the cause.
-- An `order` line goes against those above it only by the gears that they name. If they clash only because meshing gears line up, that's no mistake, and just the sheet is refused.
+- An `order` line goes against those above it only by the gears that they name. If they clash only because meshing gears line up, that's no mistake, and just the sheet is refused. So it is for any other order that no sheet can show.
 - Two clutches that lock the same parts, two brakes on one shaft, and a mesh that's listed twice, are mistakes. Brakes share their names with the clutches, and sets have a list of their own.
 - A control character before a line's first `#` is a mistake. One that's later in a title is shown as U+FFFD.
 - The search may give up on a tangle of hollow shafts. It says so, and `--effort` gives it longer.

@@ -59,6 +59,10 @@ The example's are 7/2 and 1. Gears are drawn in proportion to their mates where 
 not to scale. Two that mesh but can't touch on a flat page, as with three axes in a triangle, are
 lined up and tied with a dashed line.
 
+Which of the found speeds are forward and which are reverse is a guess, from the ways that they turn
+the output and the meshes that they pass through. Adding a final drive can swap them. `speed` lines
+settle it, since those speeds keep the names that you give them.
+
 A combination with no ratio is LOCKED if its meshes and clutches jam or the input can't turn, held if
 the output can't turn, and otherwise neutral. Rings and carriers are joined to their shafts by discs
 and drums. Where no arrangement is found without a crossing, the drum's line is broken there, as it is
@@ -130,6 +134,8 @@ some 50 gearboxes with sets against a model that saws each shaft through.
 
 Real gearboxes take a moment, and a chain of 1,000 shafts about a second. An automatic with five sets
 and eight clutches and brakes takes two or three. It may have a crossing that a longer search would
-avoid. The search may give up on dozens of hollow shafts tangled together, or on as few as six if
-clutches join most pairs of them, or on a dozen with an order that's hard or impossible to keep. It
-says so, and `--effort N` gives it longer. An order that needs a broken drum takes a few seconds.
+avoid, and there's no warning of that. Finding the speeds can be slow if a set's member also drives a
+long branch that leads nowhere. The search for an arrangement may give up on dozens of hollow shafts
+tangled together, or on as few as six if clutches join most pairs of them, or on a dozen with an order
+that's hard or impossible to keep. It says so, and `--effort N` gives it longer. An order that needs a
+broken drum takes a few seconds.
