@@ -127,7 +127,7 @@ fn Wheel.largest(self, ys: [Int]) -> Int {
     else Int.max_value() / 2
 }
 
-// Only the last fit avoids the drums' lines, so that those few pixels never move an axis.
+// Only the last fit avoids the drums' lines, so that those few pixels never change the spacing.
 fn fit(trains: [List<Wheel>], ys: [Int], gear_count: Size, avoids_drums: Bool = false) -> Fit {
   var found = Fit { radii: List.filled(gear_count, 0), cost: F64(ys[ys.size - 1]), avoids_drums }
   for train in trains { found.add_train(train, ys) }

@@ -21,12 +21,19 @@ from shapes import groups, title
 seen = Counter()  # The copies of each kind, to show that the random gearboxes reach them all.
 
 
+def is_refusal(message, box):
+    """Whether it blames the nesting, or for an order, a flange on the shaft that has it."""
+    flanges = [("IN", box.input), ("OUT", box.output)] if box.orders else []
+    reasons = [f"{word} on shaft {shaft} would have to stand between" for word, shaft in flanges]
+    return any(reason in message for reason in ["however these shafts are nested", *reasons])
+
+
 def draw(text, *options):
     run = subprocess.run([os.environ["PROGRAM"], *options], input=text, capture_output=True, text=True)
-    if run.returncode == 1 and "however these shafts are nested" in run.stderr:
+    box = Gearbox(text)
+    if run.returncode == 1 and is_refusal(run.stderr, box):
         return None
     assert run.returncode == 0, run.stderr + text
-    box = Gearbox(text)
     sheet = ET.fromstring(run.stdout)
     check_key(sheet)
     meanings = legend(sheet)
