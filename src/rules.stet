@@ -361,7 +361,7 @@ pub spec fn limbs_are_sound(box: Gearbox, layout: Layout) -> Bool {
     })
 }
 
-// Rule 13. Each gear of an order line is wholly to the left of all those that are named after it.
+// Rule 12. Each gear of an order line is wholly to the left of all those that are named after it.
 pub spec fn orders_are_kept(box: Gearbox, layout: Layout) -> Bool {
   every order in box.orders { run_left_to_right(box, layout, order.gears) }
 }

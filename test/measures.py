@@ -1,4 +1,4 @@
-"""Checks rules 1, 2 and 13 on a copy of the diagram, and that its labels and ties can be read."""
+"""Checks rules 1, 2 and 12 on a copy of the diagram, and that its labels and ties can be read."""
 import itertools
 
 from shapes import SVG, groups, lines, named, numbers, paths, title, touch

@@ -151,7 +151,7 @@ if __name__ == "__main__":
         if not Gearbox(example.read_text()).sets:  # automatics.py has the others.
             assert len(draw(example.read_text())) > 3, example
 
-    # Rule 12: these are the digests of their copies from before there were sets and brakes.
+    # These are the digests of their copies from before there were sets and brakes.
     for name, digest in {
         "dual-clutch.box": "13fcd959cae6ed7e",
         "five-speed.box": "7e46a289a16806a3",
