@@ -4,7 +4,7 @@ import ./building
 import ./samples
 
 fn with_tool(scene: fn()) {
-  files = [("five", samples.five_speed), ("dual", samples.dual_clutch)]
+  files = [("two", samples.two_speed), ("five", samples.five_speed), ("dual", samples.dual_clutch)]
   scenarios.run(main, autostart: false, files: files.map(x => (x.0, x.1.bytes)), scene)
 }
 
@@ -25,12 +25,33 @@ const five_speed_table = """
 
   """
 
+const two_speed_table = """
+  speed  clutches  ratio            result
+  1      low       7/2 (3.500 : 1)  the output turns with the input
+  2      direct    1 (1.000 : 1)    the output turns with the input
+
+  """
+
+const two_speed_trial = """
+  speed  clutches      ratio   result
+  trial  low + direct  LOCKED  main would make both 2/7 and 1 turns for each turn of engine
+
+  """
+
 test "the table is printed or saved, from a file or standard input" with scenarios {
   with_tool(() => {
     expect run_command("five -t") == CommandResult { stdout: five_speed_table }
     expect run_command("--table", input: samples.five_speed).stdout == five_speed_table
     expect run_command("five -t -o saved") == CommandResult {}
     expect read_file("saved") == five_speed_table
+  })
+}
+
+test "the README's example has the tables that it shows" with scenarios {
+  with_tool(() => {
+    expect run_command("--table", input: samples.two_speed)
+      == CommandResult { stdout: two_speed_table }
+    expect run_command("two -t -e low -e direct") == CommandResult { stdout: two_speed_trial }
   })
 }
 
@@ -200,6 +221,43 @@ test "listed speeds may hold the output, or stop the input" with scenarios {
   })
 }
 
+test "a brake with no set holds the output, or stops the input" with scenarios {
+  with_tool(() => {
+    parked = samples.two_speed + "brake park main\nspeed 1 low\nspeed P park\nspeed stall low park"
+    expected = """
+      speed  clutches    ratio            result
+      1      low         7/2 (3.500 : 1)  the output turns with the input
+      P      park        held             the output is held still
+      stall  low + park  LOCKED           the input can't turn
+
+      """
+    expect run_command("--table", input: parked) == CommandResult { stdout: expected }
+  })
+}
+
+test "a gear that meshes with two on one axis still has its table" with scenarios {
+  with_tool(() => {
+    wide = """
+      shaft in
+      shaft out with in
+      shaft lay
+      input in
+      output out
+      gear a 20 on in
+      gear wide 30 on lay
+      gear b 25 on out
+      mesh a wide b
+
+      """
+    expected = """
+      speed  clutches  ratio            result
+      1      none      5/4 (1.250 : 1)  the output turns with the input
+
+      """
+    expect run_command("--table", input: wide) == CommandResult { stdout: expected }
+  })
+}
+
 test "each refusal has its message and exit code" with scenarios {
   with_tool(() => {
     expect run_command("", input: "shaft a\nshaft a")
@@ -210,6 +268,8 @@ test "each refusal has its message and exit code" with scenarios {
     expect run_command("five -e K1") == refusal(2, "there's no clutch named K1")
     expect run_command("dual --max-speeds 6")
       == refusal(2, "there are more than 6 speeds: list some, or raise --max-speeds")
+    expect run_command("two --table --max-speeds 1")
+      == refusal(2, "there are more than 1 speeds: list some, or raise --max-speeds")
     expect run_command("five -o five")
       == refusal(2, "--out would overwrite the gearbox's description")
     expect run_command("five -o nowhere/saved").exit_code == 3
@@ -301,6 +361,43 @@ test "an order that only a flange's place rules out is blamed on that flange" wi
   })
 }
 
+test "a refusal names both flanges if both would have to move, or if either would do"
+    with scenarios {
+  with_tool(() => {
+    sleeves = "shaft p0\nshaft p1 around p0\nshaft q0\nshaft q1 around q0\ninput p1\noutput q1\n"
+    both = """
+      gear a0 20 on p0
+      gear b0 30 on q0
+      mesh a0 b0
+      gear a1 20 on p1
+      gear b1 30 on q1
+      mesh a1 b1
+      gear a2 20 on p0
+      gear b2 30 on q0
+      mesh a2 b2
+      order a0 a1 a2
+      """
+    either = """
+      gear a0 20 on p0
+      gear b0 30 on q1
+      mesh a0 b0
+      gear a1 20 on p0
+      gear b1 30 on q0
+      mesh a1 b1
+      gear a2 20 on p1
+      gear b2 30 on q0
+      mesh a2 b2
+      order a0 a1
+      """
+    input = "with the gears in the order given, IN on shaft p1"
+    between = "would have to stand between the parts on its axis"
+    expect run_command("", input: sleeves + both)
+      == refusal(1, "{input} {between}, and so would OUT on shaft q1")
+    expect run_command("", input: sleeves + either)
+      == refusal(1, "{input} {between}, or else OUT on shaft q1 would")
+  })
+}
+
 // Whether the model can build it in any order, if the flanges with these purposes may go anywhere.
 fn can_build(box: Gearbox, all: [stations.Station], loose: [stations.Purpose]) -> Bool {
   ways = building.ways_to_nest(box)
@@ -354,8 +451,11 @@ test "order lines never change the table" {
   }
 }
 
-test "a description that arrives on standard input isn't overwritten" with scenarios {
+test "a description isn't overwritten, whether it's named or on standard input" with scenarios {
   with_tool(() => {
+    expect run_command("two -o two")
+      == refusal(2, "--out would overwrite the gearbox's description")
+    expect read_file("two") == samples.two_speed
     expect run_command("-o five", input: samples.five_speed)
       == refusal(2, "--out would overwrite the gearbox's description")
     expect read_file("five") == samples.five_speed

@@ -113,6 +113,25 @@ pub const split: Str = """
 
   """
 
+// The example in README.md.
+pub const two_speed: Str = """
+  title Two speeds
+  shaft engine
+  shaft main with engine
+  shaft lay
+  input engine
+  output main
+  gear head 20 on engine
+  gear drive 30 on lay
+  mesh head drive
+  gear small 15 on lay
+  gear large 35 loose on main
+  mesh small large
+  clutch low large
+  clutch direct engine main
+
+  """
+
 pub const three_speed: Str = """
   shaft in
   shaft out
