@@ -1,6 +1,7 @@
 // Chooses a tidy order for the axes from top to bottom, and for the stations from left to right.
 import random
 import ./crossings
+import ./drums { DrumStyle }
 import ./flanges
 import ./gearbox { Gearbox }
 import ./nesting { Fit, Nesting, Span }
@@ -11,7 +12,7 @@ pub data Arrangement {
   rows: List<Size>,         // Each axis's row, counted from the top.
   stations: List<Station>,  // From left to right.
   spans: List<Span>,        // For each shaft.
-  may_cross: Bool,          // Whether drums may be broken to let something through.
+  drum_style: DrumStyle,
 }
 
 // The steps of search that each unit of effort allows, which take well under a second.
@@ -35,26 +36,31 @@ const stray_shaft = 1_000_000_000_000
 type Scoring { empty: Nesting, stray_cost: Int }
 type Candidate { axes: List<Size>, order: List<Size>, spans: List<Span>, strays: Int, cost: Int }
 
-// The result is always one that can be built, but it isn't always the tidiest. With no set or
-// brake, a drum is only broken as the last way to keep the order lines.
+// The result is always one that can be built, but it isn't always the tidiest. It has the first
+// style of drum, and with that the first fit, for which an arrangement is found.
 pub fn arrange(box: Gearbox, effort: u16) -> Arrangement {
-  arrange_any_fit(box, breaks_drums: false, effort) catch search.NoOrder(reason) {
-    if box.orders.is_empty() or not box.is_ordinary() { fail reason }
-    arrange_any_fit(box, breaks_drums: true, effort)
-  }
-}
-
-// Sleeves sit right on the cores that the designer named, unless no such arrangement is found.
-fn arrange_any_fit(box: Gearbox, breaks_drums: Bool, effort: u16) -> Arrangement {
-  arrange_with(box, :direct, breaks_drums, effort) catch search.NoOrder(reason) {
-    if box.shafts.all(shaft => shaft.core is none) { fail reason }
-    arrange_with(box, :stacked, breaks_drums, effort)
-  }
-}
-
-fn arrange_with(box: Gearbox, fit: Fit, breaks_drums: Bool, effort: u16) -> Arrangement {
   all = stations.list(box)
-  empty = Nesting.new(box, all, fit, breaks_drums)
+  var last_reason: search.NoOrder? = none
+  for drum_style in drums.styles_for(box) {
+    for fit in nesting.fits_for(box) {
+      return arrange_with(box, all, fit, drum_style, effort) catch reason {
+        last_reason = reason
+        continue
+      }
+    }
+  }
+
+  fail last_reason else panic("there's always a style and a fit to try")
+}
+
+fn arrange_with(
+  box: Gearbox,
+  all: [Station],
+  fit: Fit,
+  drum_style: DrumStyle,
+  effort: u16,
+) -> Arrangement {
+  empty = Nesting.new(box, all, fit, drum_style)
   listed = counting(all.size)
   order = if empty.spans_for(box, all, listed) is none {
     search.buildable_order(box, all, empty, work_per_effort * Int(effort))
@@ -73,7 +79,7 @@ fn arrange_with(box: Gearbox, fit: Fit, breaks_drums: Bool, effort: u16) -> Arra
 
   if best.strays > 0 {
     stacked = Scoring {
-      empty: Nesting.new(box, all, :stacked, breaks_drums),
+      empty: Nesting.new(box, all, :stacked, drum_style),
       stray_cost: stray_shaft,
     }
 
@@ -84,7 +90,7 @@ fn arrange_with(box: Gearbox, fit: Fit, breaks_drums: Bool, effort: u16) -> Arra
     rows: positions_in(best.axes),
     stations: best.order.map(index => all[index]),
     spans: best.spans,
-    may_cross: empty.may_cross,
+    drum_style,
   }
 }
 
@@ -114,7 +120,7 @@ fn can_nest(box: Gearbox, loose: [Purpose], effort: u16) -> Bool {
   }
 
   Fit.all.any(fit => {
-    empty = Nesting.new(box, all, fit, breaks_drums: true)
+    empty = Nesting.new(box, all, fit, :breakable)
     _ = search.buildable_order(box, all, empty, work_per_effort * Int(effort)) catch _ {
       return false
     }
@@ -138,7 +144,10 @@ fn tidy(
   tolerances = [0, 3000, 300, 3000, 300, 3000, 30, 0]
   size = all.size + box.gears.size + box.shafts.size
   steps = min(work_per_effort * Int(effort) / (tolerances.size * size), 3 * size * size * effort)
-  if scoring.empty.may_cross { best = uncross(box, all, scoring, best, effort, edit rng) }
+  if scoring.empty.drum_style is :breakable {
+    best = uncross(box, all, scoring, best, effort, edit rng)
+  }
+
   for tolerance in tolerances {
     best = anneal(box, all, scoring, best, tolerance, steps, edit rng)
   }
@@ -260,7 +269,7 @@ fn assess(
     }
   }
 
-  if scoring.empty.may_cross {
+  if scoring.empty.drum_style is :breakable {
     crossed = crossings.count(box, all, order)
     cost += gear_across_drum * crossed.by_gears + disc_across_drum * crossed.by_discs
     cost += drum_length * crossed.drum_length

@@ -64,7 +64,7 @@ test "a small gearbox gets the tidiest arrangement, apart from following the lis
     box = parse.read(if has_orders { samples.with_orders(text, seed) } else { text })
     all = stations.list(box) catch stations.Misordered(_) { continue }
     if all.size > 7 or box.axis_count > 4 or (has_orders and box.orders.is_empty()) { continue }
-    direct = Scoring { empty: Nesting.new(box, all, :direct), stray_cost: stray_shaft }
+    direct = Scoring { empty: Nesting.new(box, all, :direct, :plain), stray_cost: stray_shaft }
     least = permutations(box.axis_count)
         .flat_map(
           axes => permutations(all.size)
@@ -118,7 +118,7 @@ test "spare shafts are never refused, and stack no sleeve that could sit right o
       continue
     }
 
-    direct = Scoring { empty: Nesting.new(box, all, :direct), stray_cost: stray_shaft }
+    direct = Scoring { empty: Nesting.new(box, all, :direct, :plain), stray_cost: stray_shaft }
     expect orders[all.size]
       .filter_map(order => assess(box, all, direct, [0], order)?.strays)
       .all(strays => strays > 0)
@@ -140,7 +140,7 @@ test "a gearbox is called impossible only if no order and no nesting can be buil
     _ = arrange(box, 1) catch search.NoOrder(:impossible(_)) {
       ways = building.ways_to_nest(box)
       expect not orders[all.size].any(
-        order => building.can_build(box, ways, order.map(i => all[i]))
+        order => building.can_build(box, ways, order.map(i => all[i]), :plain)
       )
       refused += 1
       continue
@@ -162,13 +162,13 @@ test "order lines are kept, and refused only if no order and no nesting can keep
     ways = building.ways_to_nest(box)
     found = arrange(box, 1) catch _ {
       expect not orders[all.size].any(
-        order => building.can_build(box, ways, order.map(i => all[i]), may_cross: true)
+        order => building.can_build(box, ways, order.map(i => all[i]), :breakable)
       )
       refused += 1
       continue
     }
 
-    expect building.can_build(box, ways, found.stations, found.may_cross)
+    expect building.can_build(box, ways, found.stations, found.drum_style)
     kept += 1
   }
 
@@ -186,7 +186,7 @@ test "with no set or brake, a drum is broken just when nothing else can keep the
     ways = building.ways_to_nest(box)
     buildable = orders[all.size]
       .map(order => order.map(i => all[i]))
-      .filter(order => building.can_build(box, ways, order, may_cross: true))
+      .filter(order => building.can_build(box, ways, order, :breakable))
     found = arrange(box, 1) catch search.NoOrder(:impossible(_)) {
       expect buildable.is_empty()
       refused += 1
@@ -194,8 +194,9 @@ test "with no set or brake, a drum is broken just when nothing else can keep the
     }
 
     expect buildable.has(found.stations)
-    expect found.may_cross == not buildable.any(order => building.can_build(box, ways, order))
-    if found.may_cross { broken += 1 } else { whole += 1 }
+    expect (found.drum_style is :plain)
+      == buildable.any(order => building.can_build(box, ways, order, :plain))
+    if found.drum_style is :plain { whole += 1 } else { broken += 1 }
   }
 
   expect whole > 20 and broken > 3 and refused > 3
@@ -234,7 +235,7 @@ test "a small gearbox with sets has a crossing only if every order has one" {
     }
 
     // The input's flange can always come first.
-    direct = Nesting.new(box, all, :direct)
+    direct = Nesting.new(box, all, :direct, :breakable)
     for rest in orders[all.size - 1] {
       order: List<Size> = [0] + rest.map(index => Size(index + 1))
       expect direct.spans_for(box, all, order) is none

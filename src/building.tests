@@ -1,5 +1,6 @@
 // A slow, plain model of which orders of stations can be built, which shares nothing with
 // nesting.stet. It tries every way of putting the shafts around each other.
+import ./drums { DrumStyle }
 import ./gearbox { Gearbox }
 import ./stations { Station }
 
@@ -43,11 +44,14 @@ pub fn permutations(count: Size) -> List<List<Size>> {
     .flat_map(rest => List.filled_by(count, at => rest[..at] + [Size(count - 1)] + rest[at..]))
 }
 
-pub fn can_build(box: Gearbox, ways: [Layers], order: [Station], may_cross: Bool = false) -> Bool {
+pub fn can_build(box: Gearbox, ways: [Layers], order: [Station], drum_style: DrumStyle) -> Bool {
   if not keeps_the_order_lines(box, order) { return false }
   for axis in 0..box.axis_count {
     row = order.filter(station => station.shafts.any(shaft => box.shafts[shaft].axis == axis))
-    if not (has_flanges_outside(row) and (may_cross or has_clear_drums(row))) { return false }
+    if not (has_flanges_outside(row) and (drum_style is :breakable or has_clear_drums(row))) {
+      return false
+    }
+
     shown = row.flat_map(station => station.shafts).filter(shaft => box.shafts[shaft].axis == axis)
     if not ways.any(way => buries_nothing(way, shown)) { return false }
   }

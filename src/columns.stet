@@ -4,6 +4,7 @@
 // different trains can't touch, whatever their sizes.
 import unicode
 import ./arrange { Arrangement }
+import ./drums { DrumStyle }
 import ./gearbox { Gearbox, Planetary }
 import ./lanes { Lane }
 import ./limbs { Limb }
@@ -14,16 +15,11 @@ pub const collar_width = 22  // The room beside a loose gear for its clutch.
 pub const label_room = 22    // How far a label reaches from the surface that it's beside.
 pub const lane_offset = 11   // From a gear to the first lane for dashed ties.
 const label_offset = 14      // From a gear to its labels, which leaves room for that lane.
-const sleeve_step = 6        // How much wider a hollow shaft is than its core.
 const drum_step = 18
 const bearing_room = 16
 const gap = 6
 pub const set_label_offset = 11
 pub const housing_half_width = 14
-
-// Where drums may be broken, sleeves run far too, so both get more room.
-const wide_sleeve_step = 10
-const wide_gap = 20
 
 // Labels are in a monospaced font of 11 pixels.
 pub fn label_width(text: Str) -> Int { 7 * unicode.display_width(text) }
@@ -91,10 +87,11 @@ pub data Columns {
   shafts: List<ShaftPlace>,
   gears: List<GearPlace>,
   lanes: List<Lane?>,  // For each mesh.
+  drum_style: DrumStyle,
   drums: List<Drum> = [],
   sets: List<SetPlace> = [],
   brakes: List<BrakePlace> = [],
-  limbs: List<Limb> = [],  // Only where drums may be broken.
+  limbs: List<Limb> = [],  // Only with breakable drums.
   input_x: Int = 0,
   output_x: Int = 0,
   width: Int = 0,
@@ -107,7 +104,6 @@ type Placer {
   last_column: Int = 0,  // Where the latest train's column ends.
   open_drums: List<Drum> = [],
   named: Set<Size>,
-  spacing: Int,  // Between stations on an axis.
 }
 
 pub fn place(box: Gearbox, arrangement: Arrangement) -> Columns {
@@ -116,9 +112,13 @@ pub fn place(box: Gearbox, arrangement: Arrangement) -> Columns {
     if clutch.grip is :gear(gear) { collars[gear] = index }
   }
 
-  step = if arrangement.may_cross { wide_sleeve_step } else { sleeve_step }
+  drum_style = arrangement.drum_style
   shafts = List.filled_by(box.shafts.size, shaft => ShaftPlace {
-    tube: Tube { left: 0, right: 0, radius: step * cores(arrangement, shaft).size },
+    tube: Tube {
+      left: 0,
+      right: 0,
+      radius: drum_style.sleeve_step * cores(arrangement, shaft).size,
+    },
   })
 
   var gears = facing_pairs(box, arrangement, collars)
@@ -126,15 +126,20 @@ pub fn place(box: Gearbox, arrangement: Arrangement) -> Columns {
   for gear, margin in ties.margins { gears[gear].margin = margin }
 
   var placer = Placer {
-    columns: Columns { shafts, gears, lanes: ties.lanes, sets: facing_carriers(box, arrangement) },
+    columns: Columns {
+      shafts,
+      gears,
+      lanes: ties.lanes,
+      drum_style,
+      sets: facing_carriers(box, arrangement),
+    },
     collars,
     free_from: List.filled(box.axis_count, 0),
     named: Set.of([box.input, box.output]),
-    spacing: if arrangement.may_cross { wide_gap } else { gap },
   }
 
   for position, station in arrangement.stations { placer.add(box, arrangement, position, station) }
-  if arrangement.may_cross { limbs.join(box, edit placer.columns) }
+  if drum_style is :breakable { limbs.join(box, edit placer.columns) }
   placer.columns
 }
 
@@ -221,6 +226,7 @@ fn Placer.add(edit self, box: Gearbox, arrangement: Arrangement, position: Int, 
     x = max(x, max(@free_from[box.shafts[shaft].axis], @last_column) + plans[at].left.reach)
   }
 
+  spacing = @columns.drum_style.spacing
   for at, shaft in station.shafts {
     plan = plans[at]
     if plan.name_offset is some(offset) {
@@ -230,14 +236,14 @@ fn Placer.add(edit self, box: Gearbox, arrangement: Arrangement, position: Int, 
 
     for end in plan.left.ends { @columns.shafts[end.shaft].end_at(:left, x, end) }
     for end in plan.right.ends { @columns.shafts[end.shaft].end_at(:right, x, end) }
-    @free_from[box.shafts[shaft].axis] = x + plan.right.reach + @spacing
-    @columns.width = max(@columns.width, x + plan.right.reach + @spacing)
+    @free_from[box.shafts[shaft].axis] = x + plan.right.reach + spacing
+    @columns.width = max(@columns.width, x + plan.right.reach + spacing)
   }
 
   match station.purpose {
     :train(gears) => {
       for gear in gears { @columns.gears[gear].x = x }
-      @last_column = x + @half_column(gears) + @spacing
+      @last_column = x + @half_column(gears) + spacing
     }
     :foot(clutch) => @add_foot(box, clutch, station.shafts[0], x)
     :input => @columns.input_x = x

@@ -78,7 +78,7 @@ fn limbs_are_sound(box: Gearbox, layout: Layout) -> Bool {
     }
   }
 
-  has_drums = layout.has_plain_drums(box)
+  has_drums = layout.along.drum_style is :plain
     or layout.along.drums.all(
       drum => has_limb(layout, :bell(drum.clutch)) and has_limb(layout, :plate(drum.clutch))
     )

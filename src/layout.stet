@@ -3,6 +3,7 @@ part joining
 
 import ./arrange { Arrangement }
 import ./columns { Columns, Tube, gear_half_width }
+import ./drums
 import ./gearbox { Gearbox, Mesh }
 import ./heights { Heights }
 import ./limbs { Limb, Line, Role, pen_room }
@@ -25,13 +26,6 @@ pub fn Layout.tube(self, shaft: Size) -> Tube { @along.shafts[shaft].tube }
 
 pub fn Layout.shaft_y(self, box: Gearbox, shaft: Size) -> Int {
   @across.axes[box.shafts[shaft].axis]
-}
-
-// Whether each clutch's drum is a plain bell that nothing crosses, and not a limb.
-pub fn Layout.has_plain_drums(self, box: Gearbox) -> Bool {
-  claim result == not rules.drums_are_limbs(box, self)
-
-  box.is_ordinary() and (box.orders.is_empty() or @along.limbs.is_empty())
 }
 
 spec fn Stick.area(self) -> rules.Area {
@@ -70,8 +64,15 @@ fn is_sound(box: Gearbox, layout: Layout) -> Bool {
     and gears_are_clear(box, layout)
     and clutches_are_clear(box, layout)
     and flanges_are_outermost(box, layout)
+    and drum_style_is_allowed(box, layout)
     and limbs_are_sound(box, layout)
     and box.orders.all(order => run_left_to_right(box, layout, order.gears))
+}
+
+fn drum_style_is_allowed(box: Gearbox, layout: Layout) -> Bool {
+  claim result == rules.drum_style_is_allowed(box, layout)
+
+  drums.styles_for(box).has(layout.along.drum_style)
 }
 
 fn run_left_to_right(box: Gearbox, layout: Layout, gears: [Size]) -> Bool {
@@ -159,11 +160,10 @@ fn is_exposed(box: Gearbox, layout: Layout, shaft: Size, left: Int, right: Int) 
 }
 
 // Each gear stands out from an exposed part of its shaft, and misses other axes' shafts and all
-// drums that aren't limbs.
+// plain drums.
 fn gears_are_clear(box: Gearbox, layout: Layout) -> Bool {
   claim result == every gear in 0..box.gears.size { rules.gear_is_clear(box, layout, gear) }
 
-  has_plain_drums = layout.has_plain_drums(box)
   for index, gear in box.gears {
     invariant every done in 0..index { rules.gear_is_clear(box, layout, done) }
 
@@ -178,7 +178,7 @@ fn gears_are_clear(box: Gearbox, layout: Layout) -> Bool {
       }
     }
 
-    if has_plain_drums
+    if layout.along.drum_style is :plain
         and layout.along.drums.any(
           drum => cuts(stick, drum.tube, layout.shaft_y(box, drum.left_shaft))
         ) {

@@ -24,17 +24,12 @@ fn laid_out(
   box: Gearbox,
   all: [stations.Station],
   order: [Size],
-  breaks_drums: Bool = false,
+  drum_style: drums.DrumStyle,
 ) -> Layout? {
-  empty = Nesting.new(box, all, :stacked, breaks_drums)
+  empty = Nesting.new(box, all, :stacked, drum_style)
   spans = try empty.spans_for(box, all, order)
   rows = List.filled_by(box.axis_count, axis => Size(axis))
-  arrangement = arrange.Arrangement {
-    rows,
-    stations: order.map(i => all[i]),
-    spans,
-    may_cross: empty.may_cross,
-  }
+  arrangement = arrange.Arrangement { rows, stations: order.map(i => all[i]), spans, drum_style }
 
   layout = measure(box, arrangement, 100)
   expect is_sound(box, layout) == (flanges.count_strays(box, all, order, spans) == 0)
@@ -50,10 +45,11 @@ test "any order of stacked sleeves that's accepted gets a sound layout, once str
     all = stations.list(box)
     var order = List.filled_by(all.size, index => Size(index))
     rng.shuffle(edit order[if has_spares { 0 } else { 1 }..])
-    layout = laid_out(box, all, order) else continue
+    layout = laid_out(box, all, order, :plain) else continue
     tucked = flanges.tuck_in(box, all, order)
     expect tucked.sorted() == order.sorted()
-    expect laid_out(box, all, tucked) is some(tucked_layout) and is_sound(box, tucked_layout)
+    expect laid_out(box, all, tucked, :plain) is some(tucked_layout)
+      and is_sound(box, tucked_layout)
     built += 1
     if not is_sound(box, layout) { mended += 1 }
   }
@@ -174,7 +170,7 @@ test "any order with sets that's accepted gets a sound layout, however many cros
   for seed in 0..1500 {
     box = parse.read(samples.planetary_text(seed))
     all = stations.list(box)
-    empty = Nesting.new(box, all, :stacked)
+    empty = Nesting.new(box, all, :stacked, :breakable)
     var order = search.buildable_order(box, all, empty, 1_000_000) catch _ { continue }
     for _ in 0..100 {
       var next = copy order
@@ -182,7 +178,7 @@ test "any order with sets that's accepted gets a sound layout, however many cros
       if empty.spans_for(box, all, next) is not none { order = next }
     }
 
-    expect laid_out(box, all, order) is not none
+    expect laid_out(box, all, order, :breakable) is not none
     built += 1
   }
 
@@ -195,7 +191,7 @@ test "with no set or brake, any order that's accepted gets a sound layout with b
   for seed in 0..1500 {
     box = parse.read(samples.clutched_text(seed))
     all = stations.list(box)
-    empty = Nesting.new(box, all, :stacked, breaks_drums: true)
+    empty = Nesting.new(box, all, :stacked, :breakable)
     var order = search.buildable_order(box, all, empty, 1_000_000) catch _ { continue }
     for _ in 0..100 {
       var next = copy order
@@ -203,7 +199,7 @@ test "with no set or brake, any order that's accepted gets a sound layout with b
       if empty.spans_for(box, all, next) is not none { order = next }
     }
 
-    expect laid_out(box, all, order, breaks_drums: true) is not none
+    expect laid_out(box, all, order, :breakable) is not none
     built += 1
   }
 
@@ -225,6 +221,9 @@ test "with no set or brake, a gear may only pass a drum where that's broken for 
   expect not is_sound(box, layout)
 
   layout.along.limbs.clear()
+  expect not is_sound(box, layout)
+
+  layout.along.drum_style = :plain
   expect not is_sound(box, layout)
 }
 

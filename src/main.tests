@@ -407,7 +407,7 @@ fn can_build(box: Gearbox, all: [stations.Station], loose: [stations.Purpose]) -
   })
 
   building.permutations(all.size)
-    .any(order => building.can_build(box, ways, order.map(at => freed[at]), may_cross: true))
+    .any(order => building.can_build(box, ways, order.map(at => freed[at]), :breakable))
 }
 
 test "a refusal names just the flanges whose places rule the order out" {

@@ -3,9 +3,10 @@
 // Stations are placed from left to right. A shaft runs from its first station to its last, so on
 // each axis the shafts begin and end like brackets. One that begins before another has ended is
 // hollow, and hides that other until it ends. A clutch between shafts is a drum that reaches from
-// one foot to the other. Drums nest like brackets too, and no gear fits inside one. In a
-// gearbox with sets or brakes, or where an order line needs it, drums may be crossed instead, so
-// they're left to crossings.stet. A train waits for the gears that an order line puts before it.
+// one foot to the other. Plain drums nest like brackets too, and no gear fits inside one. Breakable
+// ones may be crossed, so they're left to crossings.stet. A train waits for the gears that an order
+// line puts before it.
+import ./drums { DrumStyle }
 import ./gearbox { Gearbox }
 import ./stations { Station }
 
@@ -15,6 +16,11 @@ pub data Span { first: Int, last: Int, core: Size? }
 // Whether a shaft that the designer put around another sits right on it, or may have others
 // between.
 pub type Fit = direct | stacked
+
+// The fits to try, in turn. They differ only if the designer put some shaft around another.
+pub fn fits_for(box: Gearbox) -> List<Fit> {
+  if box.shafts.any(shaft => shaft.core is not none) { [:direct, :stacked] } else { [:direct] }
+}
 
 type Axis {
   shaft_count: Int = 0,
@@ -29,7 +35,7 @@ type Reach { first: Int, last: Int, has_shown: Bool = false }
 
 pub type Nesting {
   fit: Fit,
-  pub readonly may_cross: Bool,
+  pub readonly drum_style: DrumStyle,
   axes: List<Axis>,
   stations_left: List<Int>,  // For each shaft, with those of the shafts that were put around it.
   reaches: List<Reach?>,
@@ -39,7 +45,7 @@ pub type Nesting {
   position: Int = 0,
 }
 
-pub fn Nesting.new(box: Gearbox, all: [Station], fit: Fit, breaks_drums: Bool = false) -> Nesting {
+pub fn Nesting.new(box: Gearbox, all: [Station], fit: Fit, drum_style: DrumStyle) -> Nesting {
   var axes = List.filled(box.axis_count, Axis {})
   var stations_left = List.filled(box.shafts.size, 0)
   for shaft in box.shafts { axes[shaft.axis].shaft_count += 1 }
@@ -56,7 +62,7 @@ pub fn Nesting.new(box: Gearbox, all: [Station], fit: Fit, breaks_drums: Bool = 
 
   Nesting {
     fit,
-    may_cross: breaks_drums or not box.is_ordinary(),
+    drum_style,
     axes,
     stations_left,
     reaches: box.shafts.map(_ => none),
@@ -70,7 +76,7 @@ pub fn Nesting.is_shared(self, axis: Size) -> Bool { @axes[axis].shaft_count > 1
 
 // The clutch whose drum begins or ends at this station, if that has to nest with the others.
 fn Nesting.drum_at(self, station: Station) -> Size? {
-  if station.purpose is :foot(clutch) and not @may_cross { clutch } else { none }
+  if station.purpose is :foot(clutch) and @drum_style is :plain { clutch } else { none }
 }
 
 pub fn Nesting.can_place(self, box: Gearbox, station: Station) -> Bool {

@@ -9,7 +9,7 @@ fn nest(text: Str, order: Str, fit: Fit = :direct) -> Text {
   box = parse.read(text)
   indexes: List<Size> = order.bytes.map(letter => Size(letter - 'a'))
   all = stations.list(box)
-  spans = Nesting.new(box, all, fit).spans_for(box, all, indexes) else return "impossible"
+  spans = Nesting.new(box, all, fit, :plain).spans_for(box, all, indexes) else return "impossible"
   var parts = List<Text>()
   for shaft, span in spans {
     around = if span.core is some(core) { " around {box.shafts[core].name}" } else { "" }
@@ -98,8 +98,9 @@ test "with a stacked fit, just the orders that the model can build are accepted"
     var order = List.filled_by(all.size, index => Size(index))
     for _ in 0..100 {
       rng.shuffle(edit order[1..])
-      can_build = building.can_build(box, ways, order.map(index => all[index]))
-      expect (Nesting.new(box, all, :stacked).spans_for(box, all, order) is not none) == can_build
+      can_build = building.can_build(box, ways, order.map(index => all[index]), :plain)
+      expect (Nesting.new(box, all, :stacked, :plain).spans_for(box, all, order) is not none)
+        == can_build
       counts[if can_build { 1 } else { 0 }] += 1
     }
   }

@@ -120,13 +120,17 @@ pub spec fn is_bare(box: Gearbox, layout: Layout, shaft: Int, left: Int, right: 
   }
 }
 
-// The clutches' drums are limbs in a gearbox with sets or brakes, and may be in one with an order.
-pub spec fn drums_are_limbs(box: Gearbox, layout: Layout) -> Bool {
-  not box.is_ordinary() or (box.orders.size > 0 and layout.along.limbs.size > 0)
+// Part of rule 14. Only a gearbox with a set, a brake or an order line may have its drums broken.
+// One with a set or a brake never has plain drums.
+pub spec fn drum_style_is_allowed(box: Gearbox, layout: Layout) -> Bool {
+  match layout.along.drum_style {
+    :plain => box.is_ordinary()
+    :breakable => not box.is_ordinary() or box.orders.size > 0
+  }
 }
 
-// Rule 3 for a gear: it isn't buried, and cuts no other axis's shaft and no clutch's drum. Drums
-// that are limbs may be broken to let a gear through.
+// Rule 3 for a gear: it isn't buried, and cuts no other axis's shaft and no plain drum. Breakable
+// drums are limbs, which have their own rule below.
 pub spec fn gear_is_clear(box: Gearbox, layout: Layout, gear: Int) -> Bool {
   (area, shaft) = (gear_area(box, layout, gear), shaft_of(box, gear))
   area.radius > shaft_area(box, layout, shaft).radius
@@ -134,7 +138,7 @@ pub spec fn gear_is_clear(box: Gearbox, layout: Layout, gear: Int) -> Bool {
     and (every other in 0..box.shafts.size {
       axis_of(box, other) == axis_of(box, shaft) or area.misses(shaft_area(box, layout, other))
     })
-    and (drums_are_limbs(box, layout) or every drum in layout.along.drums {
+    and (layout.along.drum_style is :breakable or every drum in layout.along.drums {
       area.misses(tube_area(drum.tube, axis_y(box, layout, drum.left_shaft)))
     })
 }
@@ -356,7 +360,7 @@ pub spec fn limbs_are_sound(box: Gearbox, layout: Layout) -> Bool {
         and has_limb(layout, :ring(set))
         and has_limb(layout, :carrier(set))
     })
-    and (not drums_are_limbs(box, layout) or every drum in layout.along.drums {
+    and (layout.along.drum_style is :plain or every drum in layout.along.drums {
       has_limb(layout, :bell(drum.clutch)) and has_limb(layout, :plate(drum.clutch))
     })
 }
@@ -379,6 +383,7 @@ pub spec fn are_kept(box: Gearbox, layout: Layout) -> Bool {
     and (every gear in 0..box.gears.size { gear_is_clear(box, layout, gear) })
     and clutches_are_clear(box, layout)
     and flanges_are_outermost(box, layout)
+    and drum_style_is_allowed(box, layout)
     and limbs_are_sound(box, layout)
     and orders_are_kept(box, layout)
 }

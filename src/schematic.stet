@@ -175,7 +175,7 @@ fn draw_drum(box: Gearbox, layout: Layout, drum: Drum, lit: Highlight) -> Html {
   is_engaged = lit.engaged.has(drum.clutch)
   (outer, inner) = (tube.radius - if is_engaged { 0 } else { 4 }, tube.radius - limbs.pad_depth)
   name = box.clutches[drum.clutch].name
-  is_plain = layout.has_plain_drums(box)
+  is_plain = layout.along.drum_style is :plain
   var shapes = if is_plain {
     (left_wall, right_wall) =
       (layout.tube(drum.left_shaft).radius, layout.tube(drum.right_shaft).radius)

@@ -8,7 +8,7 @@ const plenty = 10_000_000
 fn solve(text: Str, work: Int, fit: nesting.Fit = :direct) -> List<Size> {
   box = parse.read(text)
   all = stations.list(box)
-  empty = Nesting.new(box, all, fit)
+  empty = Nesting.new(box, all, fit, :plain)
   order = buildable_order(box, all, empty, work)
   expect order.sorted() == List.filled_by(all.size, i => Size(i))
   expect empty.spans_for(box, all, order) is not none
@@ -40,7 +40,7 @@ test "an order is found just when trying them all finds one" {
     box = parse.read(text)
     all = stations.list(box)
     if all.size > 10 { continue }
-    if can_finish(box, Nesting.new(box, all, fit), all) {
+    if can_finish(box, Nesting.new(box, all, fit, :plain), all) {
       _ = solve(text, plenty, fit)
       possible += 1
     } else {
@@ -62,7 +62,7 @@ test "with order lines too, an order is found just when trying them all finds on
     box = parse.read(text)
     all = stations.list(box) catch stations.Misordered(_) { continue }
     if all.size > 10 or box.orders.is_empty() { continue }
-    if can_finish(box, Nesting.new(box, all, fit), all) {
+    if can_finish(box, Nesting.new(box, all, fit, :plain), all) {
       expect building.keeps_the_order_lines(box, solve(text, plenty, fit).map(index => all[index]))
       possible += 1
     } else {
