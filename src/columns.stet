@@ -15,7 +15,6 @@ pub const collar_width = 22  // The room beside a loose gear for its clutch.
 pub const label_room = 22    // How far a label reaches from the surface that it's beside.
 pub const lane_offset = 11   // From a gear to the first lane for dashed ties.
 const label_offset = 14      // From a gear to its labels, which leaves room for that lane.
-const drum_step = 18
 const bearing_room = 16
 const gap = 6
 pub const set_label_offset = 11
@@ -139,7 +138,7 @@ pub fn place(box: Gearbox, arrangement: Arrangement) -> Columns {
   }
 
   for position, station in arrangement.stations { placer.add(box, arrangement, position, station) }
-  if drum_style is :breakable { limbs.join(box, edit placer.columns) }
+  limbs.join(box, edit placer.columns)
   placer.columns
 }
 
@@ -245,7 +244,7 @@ fn Placer.add(edit self, box: Gearbox, arrangement: Arrangement, position: Int, 
       for gear in gears { @columns.gears[gear].x = x }
       @last_column = x + @half_column(gears) + spacing
     }
-    :foot(clutch) => @add_foot(box, clutch, station.shafts[0], x)
+    :foot(clutch) => @add_foot(clutch, station.shafts[0], x)
     :input => @columns.input_x = x
     :output => @columns.output_x = x
     :set(set) => @columns.sets[set].x = x
@@ -321,7 +320,8 @@ fn ShaftPlace.end_at(edit self, side: Side, x: Int, end: ShaftEnd) {
   }
 }
 
-fn Placer.add_foot(edit self, box: Gearbox, clutch: Size, shaft: Size, x: Int) {
+// A drum gets its radius from `limbs.join`, once all that it has to clear has a place.
+fn Placer.add_foot(edit self, clutch: Size, shaft: Size, x: Int) {
   open = @open_drums.find_where(drum => drum.clutch == clutch) else {
     tube = Tube { left: x, right: x, radius: 0 }
     @open_drums.push(Drum { clutch, tube, left_shaft: shaft, right_shaft: shaft })
@@ -331,20 +331,5 @@ fn Placer.add_foot(edit self, box: Gearbox, clutch: Size, shaft: Size, x: Int) {
   var drum = @open_drums.remove(open)
   drum.right_shaft = shaft
   drum.tube.right = x
-
-  // It has to clear the drums inside it, which are finished, and every shaft on its axis.
-  axis = box.shafts[shaft].axis
-  var inside = 0
-  for other, placed in @columns.shafts {
-    if box.shafts[other].axis == axis { inside = max(inside, placed.tube.radius) }
-  }
-
-  for other in @columns.drums {
-    if box.shafts[other.left_shaft].axis == axis and other.tube.left > drum.tube.left {
-      inside = max(inside, other.tube.radius)
-    }
-  }
-
-  drum.tube.radius = inside + drum_step
   @columns.drums.push(drum)
 }

@@ -5,11 +5,14 @@ import ./gearbox { Gearbox }
 // limb, whose lines are broken to let a gear or a disc through. With those, sleeves run far, so
 // everything gets more room.
 //
-// The columns are in pixels. They give how much wider a hollow shaft is than its core, and the
-// space between stations on an axis.
-pub table DrumStyle | sleeve_step: Int | spacing: Int {
-  plain             | 6                | 6
-  breakable         | 10               | 20
+// The columns are in pixels:
+// - `sleeve_step` is how much wider a hollow shaft is than its core.
+// - `spacing` is between the stations on an axis.
+// - `least_height` is of a drum or a sun above the shafts, and leaves room for their labels.
+// - `drum_step` is from one drum to the next, and leaves room for a label.
+pub table DrumStyle | sleeve_step: Int | spacing: Int | least_height: Int | drum_step: Int {
+  plain             | 6                | 6            | 18                | 18
+  breakable         | 10               | 20           | 28                | 20
 }
 
 // The styles to try, in turn. With no set or brake, a drum is only broken as the last way to keep

@@ -1,7 +1,6 @@
-// Joins each sun, ring, carrier, brake and clutch drum to its shaft, in a gearbox whose drums may
-// be broken. The columns say where each stands. This says how far out it reaches, and where its
-// line is broken to let another cross.
-import ./columns { Columns, SetPlace, Tube, gear_half_width }
+// Joins each sun, ring, carrier, brake and clutch drum to its shaft. The columns say where each
+// stands. This says how far out it reaches, and where its line is broken to let another cross.
+import ./columns { Columns, Drum, SetPlace, Tube, gear_half_width }
 import ./gearbox { Gearbox, Planetary }
 import ./heights { Heights }
 
@@ -11,9 +10,7 @@ pub const housing_depth = 6
 
 // Two lines that are no farther apart than this run together when they're bold.
 pub const pen_room = 4
-const drum_step = 20     // From one drum to the next, which leaves room for a label.
-const least_height = 28  // Of a sun or a drum above the shafts, which leaves room for their labels.
-const ring_stub = 26     // From a ring to its drum, which leaves room for an arrow.
+const ring_stub = 26  // From a ring to its drum, which leaves room for an arrow.
 const half_gap = 7
 
 // The drawing is a section, so each limb appears both above its axis and below it.
@@ -43,6 +40,7 @@ fn Arch.covers(self, axis: Size, x: Int) -> Bool {
 
 // The lines are left whole, since the gears have no sizes yet.
 pub fn join(box: Gearbox, edit placed: Columns) {
+  (least_height, drum_step) = (placed.drum_style.least_height, placed.drum_style.drum_step)
   var floors = List.filled(box.axis_count, least_height)
   for index, shaft in box.shafts {
     floors[shaft.axis] = max(floors[shaft.axis], placed.shafts[index].tube.radius + least_height)
@@ -66,6 +64,8 @@ pub fn join(box: Gearbox, edit placed: Columns) {
     }
   }
 
+  // Nothing crosses a plain drum, so it has no lines to break, and is given room as a whole tube.
+  if placed.drum_style is :plain { return }
   upper = limbs_of(box, placed, arches)
   placed.limbs = upper + upper.map(limb => Limb { ..limb, half: :lower })
 }
@@ -102,6 +102,7 @@ fn lowest_arches(box: Gearbox, placed: Columns, floors: [Int]) -> List<Arch> {
 
 // Raises each arch over the sets that it passes, and over the shorter arches that it overlaps.
 fn stacked(box: Gearbox, placed: Columns, arches: [Arch]) -> List<Arch> {
+  drum_step = placed.drum_style.drum_step
   var done = List<Arch>()
   for arch in arches.sorted_by(each => (each.end - each.foot).abs()) {
     var radius = arch.radius
@@ -169,18 +170,19 @@ fn limbs_of(box: Gearbox, placed: Columns, arches: [Arch]) -> List<Limb> {
     found.push(limb(placed, :brake(brake.clutch), brake.shaft, brake.x, [(brake.x, brake.radius)]))
   }
 
-  for drum in placed.drums {
-    Tube { left, right, radius } = drum.tube
-    found.push(limb(placed, :bell(drum.clutch), drum.left_shaft, left, [
-      (left, radius),
-      (right + 5, radius),
-    ]))
-    found.push(limb(placed, :plate(drum.clutch), drum.right_shaft, right, [
-      (right, radius - pad_depth),
-    ]))
-  }
-
+  for drum in placed.drums { found.extend([bell(placed, drum), plate(placed, drum)]) }
   found
+}
+
+// The outer part of a clutch, which reaches from its left shaft to just past its plate.
+pub fn bell(placed: Columns, drum: Drum) -> Limb {
+  Tube { left, right, radius } = drum.tube
+  limb(placed, :bell(drum.clutch), drum.left_shaft, left, [(left, radius), (right + 5, radius)])
+}
+
+pub fn plate(placed: Columns, drum: Drum) -> Limb {
+  (x, radius) = (drum.tube.right, drum.tube.radius - pad_depth)
+  limb(placed, :plate(drum.clutch), drum.right_shaft, x, [(x, radius)])
 }
 
 // A carrier ends in a pin, which runs through the planet and sticks out of its far side.

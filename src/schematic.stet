@@ -175,31 +175,27 @@ fn draw_drum(box: Gearbox, layout: Layout, drum: Drum, lit: Highlight) -> Html {
   is_engaged = lit.engaged.has(drum.clutch)
   (outer, inner) = (tube.radius - if is_engaged { 0 } else { 4 }, tube.radius - limbs.pad_depth)
   name = box.clutches[drum.clutch].name
-  is_plain = layout.along.drum_style is :plain
-  var shapes = if is_plain {
-    (left_wall, right_wall) =
-      (layout.tube(drum.left_shaft).radius, layout.tube(drum.right_shaft).radius)
-    bell =
-      mirrored(up => "M{tube.left} {y + up * left_wall}V{y + up * tube.radius}H{tube.right + 5}")
-    plate = mirrored(up => "M{tube.right} {y + up * right_wall}V{y + up * inner}")
-    List.filled(1, svg.stroke(bell + plate, tone.line_width))
-  } else {
-    limb_shapes(box, layout, :bell(drum.clutch), tone)
+  label = svg.label(tube.left, y - tube.radius - 4, :start, name)
+  pads = [-1, 1].map(
+    up => svg.block(tube.right - 5, y + up * outer, tube.right + 5, y + up * inner, is_engaged)
+  )
+
+  match layout.along.drum_style {
+    :plain => {
+      path = [limbs.bell(layout.along, drum), limbs.plate(layout.along, drum)]
+        .map(limb => limb_path(limb, y) + limb_path(Limb { ..limb, half: :lower }, y))
+        .join("")
+      part("clutch", tone, name, [svg.stroke(path, tone.line_width), label] + pads)
+    }
+    :breakable => {
+      // One of the two shafts may be held while the other turns, so the plate has its own tone.
+      plate_tone = lit.tone_of(:clutch(drum.clutch), lit.shafts[drum.right_shaft])
+      plate = limb_shapes(box, layout, :plate(drum.clutch), plate_tone)
+      bell = limb_shapes(box, layout, :bell(drum.clutch), tone)
+      Html.join([
+        part("plate", plate_tone, name, plate),
+        part("clutch", tone, name, bell + [label] + pads),
+      ])
+    }
   }
-
-  shapes.push(svg.label(tube.left, y - tube.radius - 4, :start, name))
-  for up in [-1, 1] {
-    shapes.push(
-      svg.block(tube.right - 5, y + up * outer, tube.right + 5, y + up * inner, is_engaged)
-    )
-  }
-
-  if is_plain { return part("clutch", tone, name, shapes) }
-
-  // One of the two shafts may be held while the other turns, so the plate has a tone of its own.
-  plate_tone = lit.tone_of(:clutch(drum.clutch), lit.shafts[drum.right_shaft])
-  Html.join([
-    part("plate", plate_tone, name, limb_shapes(box, layout, :plate(drum.clutch), plate_tone)),
-    part("clutch", tone, name, shapes),
-  ])
 }
