@@ -1,9 +1,12 @@
-// Counts the crossings in an order of stations, for a gearbox whose drums may be broken.
+// Counts the crossings in an order of stations, for a gearbox whose drums are breakable.
 //
 // The shafts nest near their axis, and never cross. Further out, a drum reaches from a ring or a
 // carrier to its foot, or from one foot of a clutch to the other. A drum may reach over a set, or
-// over the whole of another drum. It's crossed by one that's only partly under it, and by any gear
-// or brake, since those have to reach another axis or the housing.
+// over the whole of another drum. It's crossed by one that's only partly under it, and by any
+// brake, since that has to reach the housing.
+//
+// Any gear under a drum counts as a crossing too, because the gears have no sizes yet. A small one
+// may turn out to fit, and then `limbs.break_lines` leaves the drum whole.
 import ./gearbox { Gearbox }
 import ./stations { Station }
 

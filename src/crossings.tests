@@ -24,7 +24,7 @@ test "a clutch's drum may reach over a whole set, but not part of one" {
   expect crossings_of([:ring(0), :foot(1), :set(0), :foot(1), :carrier(0)]) == (2, 0)
 }
 
-test "a brake or a gear crosses every drum that's over it" {
+test "a brake or a gear counts as crossing every drum that's over it" {
   expect crossings_of([:set(0), :brake(0), :carrier(0), :ring(0)]) == (2, 0)
   expect crossings_of([:brake(0), :set(0), :carrier(0), :train([0, 1]), :ring(0)]) == (0, 1)
 }

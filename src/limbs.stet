@@ -13,7 +13,7 @@ pub const pen_room = 4
 const ring_stub = 26  // From a ring to its drum, which leaves room for an arrow.
 const half_gap = 7
 
-// The drawing is a section, so each limb appears both above its axis and below it.
+// The drawing is a section, so each role has one limb above its axis and another below it.
 pub table Half | sign: Int {
   upper        | -1
   lower        | 1
@@ -28,8 +28,8 @@ pub data Line { from: Point, to: Point }
 pub type Role = sun(Size) | ring(Size) | carrier(Size) | brake(Size) | bell(Size) | plate(Size)
 
 // The lines that lead from a shaft's wall to something that turns with it, on one side of the axis.
-// Its two halves differ only in where they're broken.
-pub data Limb { role: Role, shaft: Size, half: Half = :upper, lines: List<Line> }
+// The limb on the other side differs only in where it's broken.
+pub data Limb { role: Role, shaft: Size, half: Half, lines: List<Line> }
 
 // The stretch of a limb that runs along the axis, from above its foot.
 type Arch { role: Role, axis: Size, foot: Int, end: Int, radius: Int }
@@ -66,8 +66,7 @@ pub fn join(box: Gearbox, edit placed: Columns) {
 
   // Nothing crosses a plain drum, so it has no lines to break, and is given room as a whole tube.
   if placed.drum_style is :plain { return }
-  upper = limbs_of(box, placed, arches)
-  placed.limbs = upper + upper.map(limb => Limb { ..limb, half: :lower })
+  placed.limbs = Half.all.flat_map(half => limbs_of(box, placed, arches, half))
 }
 
 // The ring and the sun are in proportion to their teeth, unless the planet would be tiny or huge.
@@ -131,7 +130,14 @@ fn radius_of(arches: [Arch], role: Role) -> Int {
 }
 
 // A limb that goes out from its shaft at `foot`, and then through these points.
-fn limb(placed: Columns, role: Role, shaft: Size, foot: Int, points: [(Int, Int)]) -> Limb {
+fn limb(
+  placed: Columns,
+  role: Role,
+  half: Half,
+  shaft: Size,
+  foot: Int,
+  points: [(Int, Int)],
+) -> Limb {
   var lines = List<Line>(), from = Point { x: foot, radius: placed.shafts[shaft].tube.radius }
   for (x, radius) in points {
     to = Point { x, radius }
@@ -139,7 +145,7 @@ fn limb(placed: Columns, role: Role, shaft: Size, foot: Int, points: [(Int, Int)
     from = to
   }
 
-  Limb { role, shaft, lines }
+  Limb { role, shaft, half, lines }
 }
 
 // Ends a limb with the bar that stands for a gear's teeth.
@@ -149,40 +155,49 @@ fn Limb.with_teeth(take self) -> Limb {
   Limb { ..self, lines: @lines + [teeth] }
 }
 
-fn limbs_of(box: Gearbox, placed: Columns, arches: [Arch]) -> List<Limb> {
+fn limbs_of(box: Gearbox, placed: Columns, arches: [Arch], half: Half) -> List<Limb> {
   var found = List<Limb>()
   for index, set in box.sets {
     // As with other gears, the bars are a pixel inside the rims, so that those that mesh just meet.
     place = placed.sets[index]
     found.push(
-      limb(placed, :sun(index), set.sun, place.x, [(place.x, place.sun_radius - 1)]).with_teeth()
+      limb(placed, :sun(index), half, set.sun, place.x, [(place.x, place.sun_radius - 1)])
+        .with_teeth()
     )
 
     top = radius_of(arches, :ring(index))
     points = [(place.ring_x, top), (place.x, top), (place.x, place.ring_radius() + 1)]
-    found.push(limb(placed, :ring(index), set.ring, place.ring_x, points).with_teeth())
+    found.push(limb(placed, :ring(index), half, set.ring, place.ring_x, points).with_teeth())
 
     arm = carrier_points(place, radius_of(arches, :carrier(index)))
-    found.push(limb(placed, :carrier(index), set.carrier, place.carrier_x, arm))
+    found.push(limb(placed, :carrier(index), half, set.carrier, place.carrier_x, arm))
   }
 
   for brake in placed.brakes {
-    found.push(limb(placed, :brake(brake.clutch), brake.shaft, brake.x, [(brake.x, brake.radius)]))
+    found.push(limb(placed, :brake(brake.clutch), half, brake.shaft, brake.x, [
+      (brake.x, brake.radius),
+    ]))
   }
 
-  for drum in placed.drums { found.extend([bell(placed, drum), plate(placed, drum)]) }
+  for drum in placed.drums {
+    found.extend([bell(placed, drum, half), plate(placed, drum, half)])
+  }
+
   found
 }
 
 // The outer part of a clutch, which reaches from its left shaft to just past its plate.
-pub fn bell(placed: Columns, drum: Drum) -> Limb {
+pub fn bell(placed: Columns, drum: Drum, half: Half) -> Limb {
   Tube { left, right, radius } = drum.tube
-  limb(placed, :bell(drum.clutch), drum.left_shaft, left, [(left, radius), (right + 5, radius)])
+  limb(placed, :bell(drum.clutch), half, drum.left_shaft, left, [
+    (left, radius),
+    (right + 5, radius),
+  ])
 }
 
-pub fn plate(placed: Columns, drum: Drum) -> Limb {
+pub fn plate(placed: Columns, drum: Drum, half: Half) -> Limb {
   (x, radius) = (drum.tube.right, drum.tube.radius - pad_depth)
-  limb(placed, :plate(drum.clutch), drum.right_shaft, x, [(x, radius)])
+  limb(placed, :plate(drum.clutch), half, drum.right_shaft, x, [(x, radius)])
 }
 
 // A carrier ends in a pin, which runs through the planet and sticks out of its far side.
@@ -264,6 +279,8 @@ fn broken(line: Line, gaps: [(Int, Int)]) -> List<Line> {
 pub fn envelopes(box: Gearbox, placed: Columns) -> List<(Size, Tube)> {
   var found = List<(Size, Tube)>()
   for each in placed.limbs {
+    // A tube covers both sides of its axis, and the halves are alike until their lines are broken.
+    // So the lower half would only repeat the upper.
     if each.half is :lower { continue }
     for line in each.lines {
       (left, right) = (min(line.from.x, line.to.x), max(line.from.x, line.to.x))

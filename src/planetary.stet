@@ -1,16 +1,16 @@
 // Draws planetary sets and brakes.
 part of schematic
 
-fn limb_of(layout: Layout, role: Role, half: Half = :upper) -> Limb {
+fn limb_of(layout: Layout, role: Role, half: Half) -> Limb {
   layout.along.limbs.first_where(limb => limb.role == role and limb.half == half)
     else panic("the layout has every limb")
 }
 
-// A limb's lines, and the dots that fix it to its shaft.
+// The lines of a role's two limbs, and the dots that fix them to their shaft.
 fn limb_shapes(box: Gearbox, layout: Layout, role: Role, tone: Tone) -> List<Html> {
-  limb = limb_of(layout, role)
-  (foot, y) = (limb.lines[0].from, layout.shaft_y(box, limb.shaft))
-  path = limb_path(limb, y) + limb_path(limb_of(layout, role, :lower), y)
+  (upper, lower) = (limb_of(layout, role, :upper), limb_of(layout, role, :lower))
+  (foot, y) = (upper.lines[0].from, layout.shaft_y(box, upper.shaft))
+  path = limb_path(upper, y) + limb_path(lower, y)
   [svg.stroke(path, tone.line_width)] + dots(foot.x, y, foot.radius)
 }
 
@@ -43,16 +43,16 @@ fn draw_set(box: Gearbox, layout: Layout, index: Size, lit: Highlight) -> Html {
     ]),
   ]
 
-  // The carrier's arrow is on the disc that's nearest to the planets.
-  disc = limb_of(layout, :carrier(index)).lines.last_where(line => line.from.x == line.to.x)
+  // The arrows are above the axis. The carrier's is on the disc that's nearest to the planets.
+  disc = limb_of(layout, :carrier(index), :upper).lines.last_where(line => line.from.x == line.to.x)
     else panic("a carrier has a disc")
   on_disc = disc.to.radius + 12 * (disc.from.radius - disc.to.radius).sign()
-  for (kind, role, arrow_x, arrow_radius) in [
-    ("sun", Role.sun(index), place.x, (wall + place.sun_radius) / 2),
-    ("ring", Role.ring(index), place.x, rim + 14),
-    ("carrier", Role.carrier(index), disc.to.x, on_disc),
+  for (kind, role, shaft, arrow_x, arrow_radius) in [
+    ("sun", Role.sun(index), set.sun, place.x, (wall + place.sun_radius) / 2),
+    ("ring", Role.ring(index), set.ring, place.x, rim + 14),
+    ("carrier", Role.carrier(index), set.carrier, disc.to.x, on_disc),
   ] {
-    look = lit.shafts[limb_of(layout, role).shaft]
+    look = lit.shafts[shaft]
     own_tone = lit.tone_of(:set(index), look)
     var shapes = limb_shapes(box, layout, role, own_tone)
     if look.direction != 0 {

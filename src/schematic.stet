@@ -182,10 +182,14 @@ fn draw_drum(box: Gearbox, layout: Layout, drum: Drum, lit: Highlight) -> Html {
 
   match layout.along.drum_style {
     :plain => {
-      path = [limbs.bell(layout.along, drum), limbs.plate(layout.along, drum)]
-        .map(limb => limb_path(limb, y) + limb_path(Limb { ..limb, half: :lower }, y))
-        .join("")
-      part("clutch", tone, name, [svg.stroke(path, tone.line_width), label] + pads)
+      bell = Half.all.map(half => limb_path(limbs.bell(layout.along, drum, half), y))
+      plate = Half.all.map(half => limb_path(limbs.plate(layout.along, drum, half), y))
+      part(
+        "clutch",
+        tone,
+        name,
+        [svg.stroke((bell + plate).join(""), tone.line_width), label] + pads,
+      )
     }
     :breakable => {
       // One of the two shafts may be held while the other turns, so the plate has its own tone.
