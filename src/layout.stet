@@ -1,12 +1,12 @@
 // A finished layout, which is checked against the rules of a schematic before anything draws it.
-part joining
+part limb_checks
 
 import ./arrange { Arrangement }
 import ./columns { Columns, Tube, gear_half_width }
 import ./drums
 import ./gearbox { Gearbox, Mesh }
 import ./heights { Heights }
-import ./limbs { Limb, Line, Role, pen_room }
+import ./limbs { Half, Limb, Line, Role, pen_room }
 import ./rules
 
 pub data Layout { along: Columns, across: Heights }

@@ -217,8 +217,12 @@ pub spec fn flanges_are_outermost(box: Gearbox, layout: Layout) -> Bool {
   }
 }
 
-// The two strips of the page that something covers above its axis and below it, from `near` the
-// axis to `far` from it.
+// Two lines run together when they're bold, unless there are more pixels than this between them.
+// It's stated here and not imported, so that a slip in the code can't change the rule too.
+const least_room = 4
+
+// The two strips of the page that something passes through as it turns, above its axis and below
+// it, from `near` the axis to `far` from it.
 pub spec data Band { left: Int, right: Int, y: Int, near: Int, far: Int }
 
 pub spec fn Area.band(self) -> Band {
@@ -227,10 +231,10 @@ pub spec fn Area.band(self) -> Band {
 
 // There's room between them even if both are drawn bold.
 pub spec fn Band.clears(self, other: Band) -> Bool {
-  @right + 4 < other.left
-    or other.right + 4 < @left
-    or (@y - other.y).abs() > @far + other.far + 4
-    or (@y == other.y and (@far + 4 < other.near or other.far + 4 < @near))
+  @right + least_room < other.left
+    or other.right + least_room < @left
+    or (@y - other.y).abs() > @far + other.far + least_room
+    or (@y == other.y and (@far + least_room < other.near or other.far + least_room < @near))
 }
 
 pub spec fn line_band(line: Line, y: Int) -> Band {
@@ -262,10 +266,10 @@ pub spec fn line_misses(band: Band, half: Half, area: Area) -> Bool {
     :lower => (band.y + band.near, band.y + band.far)
   }
 
-  band.right + 4 < area.left
-    or area.right + 4 < band.left
-    or bottom + 4 < area.y - area.radius
-    or area.y + area.radius + 4 < top
+  band.right + least_room < area.left
+    or area.right + least_room < band.left
+    or bottom + least_room < area.y - area.radius
+    or area.y + area.radius + least_room < top
 }
 
 pub spec fn has_limb(layout: Layout, role: Role) -> Bool {
@@ -409,18 +413,49 @@ pub proof fn no_shaft_hits_a_gear(
   claim shaft == shaft_of(box, gear) or surrounds(box, layout, shaft_of(box, gear), shaft)
 }
 
-// Nor do the lines of two shafts ever share a point, on either side of their axes.
-pub proof fn no_limbs_touch(box: Gearbox, layout: Layout, a: Limb, b: Limb, x: Int, y: Int) {
+// Nor do the lines of two shafts ever share a point. That holds on whichever side of its axis each
+// limb is put, since half a turn takes it to the other.
+pub proof fn no_limbs_touch(
+  box: Gearbox,
+  layout: Layout,
+  a: Limb,
+  a_half: Half,
+  b: Limb,
+  b_half: Half,
+  x: Int,
+  y: Int,
+) {
   require are_kept(box, layout)
   require (any limb in layout.along.limbs { limb == a })
     and any limb in layout.along.limbs { limb == b }
-  require passes_through(box, layout, a, x, y) and passes_through(box, layout, b, x, y)
+  require passes_through(box, layout, Limb { ..a, half: a_half }, x, y)
+  require passes_through(box, layout, Limb { ..b, half: b_half }, x, y)
   claim a.shaft == b.shaft
 }
 
+// No limb shares a point with a gear, on the side where it's drawn.
+pub proof fn no_limb_hits_a_gear(
+  box: Gearbox,
+  layout: Layout,
+  own: Limb,
+  gear: Int,
+  x: Int,
+  y: Int,
+) {
+  require are_kept(box, layout) and 0 <= gear < box.gears.size
+  require any limb in layout.along.limbs { limb == own }
+  require passes_through(box, layout, own, x, y)
+  claim not gear_area(box, layout, gear).covers(x, y)
+}
+
 pub spec fn passes_through(box: Gearbox, layout: Layout, limb: Limb, x: Int, y: Int) -> Bool {
-  radius = (y - axis_y(box, layout, limb.shaft)).abs()
-  any line in limb.lines {
+  axis = axis_y(box, layout, limb.shaft)
+  radius = match limb.half {
+    :upper => axis - y
+    :lower => y - axis
+  }
+
+  radius >= 0 and any line in limb.lines {
     min(line.from.x, line.to.x) <= x <= max(line.from.x, line.to.x)
       and min(line.from.radius, line.to.radius) <= radius <= max(line.from.radius, line.to.radius)
   }

@@ -1,12 +1,24 @@
 // Checks that each limb is joined to its own shaft, and touches nothing of another.
 part of layout
 
-// What something covers on both sides of the axis at y.
-type Extent { left: Int, right: Int, y: Int, near: Int, far: Int }
+// An area of the page.
+type Rectangle { left: Int, right: Int, top: Int, bottom: Int }
 
-fn Extent.of(line: Line, y: Int) -> Extent {
+// Whether the two would run together if they were drawn bold.
+fn Rectangle.touches(self, other: Rectangle) -> Bool {
+  @left <= other.right + pen_room
+    and other.left <= @right + pen_room
+    and @top <= other.bottom + pen_room
+    and other.top <= @bottom + pen_room
+}
+
+// The space that something passes through as it turns around the axis at y, from `near` that axis
+// to `far` from it.
+type Sweep { left: Int, right: Int, y: Int, near: Int, far: Int }
+
+fn Sweep.of_line(line: Line, y: Int) -> Sweep {
   (from, to) = (line.from, line.to)
-  Extent {
+  Sweep {
     left: min(from.x, to.x),
     right: max(from.x, to.x),
     y,
@@ -15,51 +27,48 @@ fn Extent.of(line: Line, y: Int) -> Extent {
   }
 }
 
-fn Extent.of_wheel(x: Int, y: Int, radius: Int) -> Extent {
-  Extent { left: x - gear_half_width, right: x + gear_half_width, y, near: 0, far: radius }
+fn Sweep.of_wheel(x: Int, y: Int, radius: Int) -> Sweep {
+  Sweep { left: x - gear_half_width, right: x + gear_half_width, y, near: 0, far: radius }
 }
 
-fn Extent.touches(self, other: Extent) -> Bool {
-  @left <= other.right + pen_room
-    and other.left <= @right + pen_room
-    and (@y - other.y).abs() <= @far + other.far + pen_room
-    and (@y != other.y or (@near <= other.far + pen_room and other.near <= @far + pen_room))
+// Where it meets the page on one side of its axis.
+fn Sweep.section(self, half: Half) -> Rectangle {
+  match half {
+    :upper => Rectangle { left: @left, right: @right, top: @y - @far, bottom: @y - @near }
+    :lower => Rectangle { left: @left, right: @right, top: @y + @near, bottom: @y + @far }
+  }
 }
 
-// The two are measured outward from the same axis, on the same side of it.
-fn Extent.overlaps(self, other: Extent) -> Bool {
-  @left <= other.right + pen_room
-    and other.left <= @right + pen_room
-    and @near <= other.far + pen_room
-    and other.near <= @far + pen_room
+// Both sides of its axis, and all that's between them.
+fn Sweep.outline(self) -> Rectangle {
+  Rectangle { left: @left, right: @right, top: @y - @far, bottom: @y + @far }
 }
 
-spec fn Extent.band(self) -> rules.Band {
+// One may turn inside the other only if they share an axis, and then either side shows that.
+fn Sweep.hits(self, other: Sweep) -> Bool {
+  @outline().touches(other.outline())
+    and (@y != other.y or @section(:upper).touches(other.section(:upper)))
+}
+
+spec fn Sweep.band(self) -> rules.Band {
   rules.Band { left: @left, right: @right, y: @y, near: @near, far: @far }
 }
 
-fn touches(box: Gearbox, layout: Layout, limb: Limb, other: Extent) -> Bool {
+fn hits(box: Gearbox, layout: Layout, limb: Limb, other: Sweep) -> Bool {
   claim result == not rules.limb_clears(box, layout, limb, other.band())
 
   y = layout.shaft_y(box, limb.shaft)
-  limb.lines.any(line => Extent.of(line, y).touches(other))
+  limb.lines.any(line => Sweep.of_line(line, y).hits(other))
 }
 
-// A gear may pass through a gap in one half of a drum while the other half is whole.
+// A gear may pass through a gap in one half of a drum while the other half is whole. So it only has
+// to miss each limb where that's drawn.
 fn touches_gear(box: Gearbox, layout: Layout, limb: Limb, stick: Stick) -> Bool {
   claim result == not rules.limb_misses(box, layout, limb, stick.area())
 
   y = layout.shaft_y(box, limb.shaft)
-  outward = if limb.half is :upper { y - stick.y } else { stick.y - y }
-  gear = Extent {
-    left: stick.x - gear_half_width,
-    right: stick.x + gear_half_width,
-    y,
-    near: outward - stick.radius,
-    far: outward + stick.radius,
-  }
-
-  limb.lines.any(line => Extent.of(line, y).overlaps(gear))
+  gear = Sweep.of_wheel(stick.x, stick.y, stick.radius).outline()
+  limb.lines.any(line => Sweep.of_line(line, y).section(limb.half).touches(gear))
 }
 
 fn has_limb(layout: Layout, role: Role) -> Bool {
@@ -91,7 +100,7 @@ fn is_joined(box: Gearbox, layout: Layout, limb: Limb) -> Bool {
 
   foot = limb.lines.first()?.from else return false
   for at in 1..limb.lines.size {
-    (before, next) = (limb.lines[at - 1], Extent.of(limb.lines[at], 0))
+    (before, next) = (limb.lines[at - 1], Sweep.of_line(limb.lines[at], 0))
     meets = next.left <= before.to.x <= next.right and next.near <= before.to.radius <= next.far
     is_break = before.from.radius == before.to.radius == next.near == next.far
     if not (meets or is_break) { return false }
@@ -136,14 +145,14 @@ fn is_apart(box: Gearbox, layout: Layout, limb: Limb) -> Bool {
 
   for shaft in 0..box.shafts.size {
     (tube, y) = (layout.tube(shaft), layout.shaft_y(box, shaft))
-    extent = Extent { left: tube.left, right: tube.right, y, near: 0, far: tube.radius }
-    if shaft != limb.shaft and touches(box, layout, limb, extent) { return false }
+    sweep = Sweep { left: tube.left, right: tube.right, y, near: 0, far: tube.radius }
+    if shaft != limb.shaft and hits(box, layout, limb, sweep) { return false }
   }
 
   for other in layout.along.limbs {
     if other.shaft == limb.shaft { continue }
     y = layout.shaft_y(box, other.shaft)
-    if other.lines.any(line => touches(box, layout, limb, Extent.of(line, y))) { return false }
+    if other.lines.any(line => hits(box, layout, limb, Sweep.of_line(line, y))) { return false }
   }
 
   for gear in 0..box.gears.size {
@@ -153,8 +162,8 @@ fn is_apart(box: Gearbox, layout: Layout, limb: Limb) -> Bool {
   for index, set in box.sets {
     if limb.role is :sun(own) | :ring(own) | :carrier(own) and own == index { continue }
     place = layout.along.sets[index]
-    extent = Extent.of_wheel(place.x, layout.shaft_y(box, set.sun), place.ring_radius())
-    if touches(box, layout, limb, extent) { return false }
+    sweep = Sweep.of_wheel(place.x, layout.shaft_y(box, set.sun), place.ring_radius())
+    if hits(box, layout, limb, sweep) { return false }
   }
 
   true
