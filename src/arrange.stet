@@ -6,7 +6,7 @@ import ./flanges
 import ./gearbox { Gearbox }
 import ./nesting { Fit, Nesting, Span }
 import ./search
-import ./stations { Purpose, Station }
+import ./stations { Station }
 
 pub data Arrangement {
   rows: List<Size>,         // Each axis's row, counted from the top.
@@ -14,9 +14,6 @@ pub data Arrangement {
   spans: List<Span>,        // For each shaft.
   drum_style: DrumStyle,
 }
-
-// The steps of search that each unit of effort allows, which take well under a second.
-const work_per_effort = 10_000_000
 
 // What each blemish costs.
 const gear_across_drum = 25_000
@@ -63,7 +60,7 @@ fn arrange_with(
   empty = Nesting.new(box, all, fit, drum_style)
   listed = counting(all.size)
   order = if empty.spans_for(box, all, listed) is none {
-    search.buildable_order(box, all, empty, work_per_effort * Int(effort))
+    search.buildable_order(box, all, empty, search.work_for(effort))
   } else {
     listed
   }
@@ -94,41 +91,6 @@ fn arrange_with(
   }
 }
 
-// The flanges that would have to leave their places for an order to be kept.
-pub type Misplaced = input | output | either | both
-
-// Says which flanges keep a gearbox from being arranged in its order. Returns none if something
-// else does too, or if it can't be arranged in any order. Moving those that it names is always
-// enough, even if a search gives up.
-pub fn misplaced_flanges(box: Gearbox, effort: u16) -> Misplaced? {
-  if box.orders.is_empty() or not can_nest(box, [:input, :output], effort) { return none }
-  if not can_nest(Gearbox { ..box, orders: [] }, [], effort) { return none }
-  match (can_nest(box, [:input], effort), can_nest(box, [:output], effort)) {
-    (true, false) => :input
-    (false, true) => :output
-    (true, true) => :either
-    (false, false) => :both
-  }
-}
-
-// Whether an order of stations is found, if drums may be broken and the `loose` flanges may stand
-// wherever their shafts are in the open.
-fn can_nest(box: Gearbox, loose: [Purpose], effort: u16) -> Bool {
-  var all = stations.list(box) catch _ { panic("its trains have been listed before") }
-  for edit station in all {
-    if loose.has(station.purpose) { station.purpose = :bare }
-  }
-
-  Fit.all.any(fit => {
-    empty = Nesting.new(box, all, fit, :breakable)
-    _ = search.buildable_order(box, all, empty, work_per_effort * Int(effort)) catch _ {
-      return false
-    }
-
-    true
-  })
-}
-
 fn tidy(
   box: Gearbox,
   all: [Station],
@@ -143,7 +105,7 @@ fn tidy(
   var rng = random.new(1)
   tolerances = [0, 3000, 300, 3000, 300, 3000, 30, 0]
   size = all.size + box.gears.size + box.shafts.size
-  steps = min(work_per_effort * Int(effort) / (tolerances.size * size), 3 * size * size * effort)
+  steps = min(search.work_for(effort) / (tolerances.size * size), 3 * size * size * effort)
   if scoring.empty.drum_style is :breakable {
     best = uncross(box, all, scoring, best, effort, edit rng)
   }
@@ -166,7 +128,7 @@ fn uncross(
   edit rng: random.Rng,
 ) -> Candidate {
   size = all.size + box.gears.size + box.shafts.size
-  steps = min(work_per_effort / (5 * size), 30 * size * size)
+  steps = min(search.work_for(1) / (5 * size), 30 * size * size)
   var best = copy start
   for round in 0..40 * Int(effort) {
     if round >= 8 and crossings.count(box, all, best.order).total() == 0 { break }

@@ -2,10 +2,10 @@
 import cli
 import io
 import system
-import ./arrange
 import ./gearbox { Gearbox, Speed }
 import ./layout { Layout }
 import ./parse
+import ./refusals
 import ./report
 import ./search
 import ./sheet
@@ -86,49 +86,12 @@ fn chosen_speeds(box: Gearbox, options: Options) -> List<Speed> {
   chosen
 }
 
-// Whether a gearbox that can't be nested might be, but for its order lines.
-fn is_order_to_blame(box: Gearbox, effort: Effort) -> Bool {
-  if box.orders.is_empty() { return false }
-  _ = layout.lay_out(Gearbox { ..box, orders: [] }, effort) catch e {
-    return e is not search.NoOrder(:impossible(_))
-  }
-
-  true
-}
-
-fn why_impossible(box: Gearbox, tangled: [Size], effort: Effort) -> Text {
-  in_order = "with the gears in the order given, "
-  misplaced = arrange.misplaced_flanges(box, effort) else {
-    names = tangled.map(shaft => box.shafts[shaft].name).join(", ")
-    when = if is_order_to_blame(box, effort) { in_order } else { "" }
-    return "{when}however these shafts are nested, one hides a gear or a clutch of another: {names}"
-  }
-
-  input = "IN on shaft {box.shafts[box.input].name}"
-  output = "OUT on shaft {box.shafts[box.output].name}"
-  between = "would have to stand between the parts on its axis"
-  match misplaced {
-    :input => "{in_order}{input} {between}"
-    :output => "{in_order}{output} {between}"
-    :either => "{in_order}{input} {between}, or else {output} would"
-    :both => "{in_order}{input} {between}, and so would {output}"
-  }
-}
-
 fn lay_out(box: Gearbox, effort: Effort) -> Layout {
   layout.lay_out(box, effort) catch e {
     message = match e {
-      stations.Crowded(pair) => {
-        names = "{box.gears[pair.first].name} and {box.gears[pair.second].name}"
-        "{names} are on one axis, so they can't both line up with the gears that join them"
-      }
-      stations.Misordered(pair) => {
-        (left, right) = (box.gears[pair.left].name, box.gears[pair.right].name)
-        "line {pair.line}: {left} can't be to the left of {right}, since gears that mesh line up"
-      }
-      search.NoOrder(:impossible(shafts)) => why_impossible(box, shafts, effort)
-      search.NoOrder(:gave_up) =>
-        "no way to nest the shafts was found in time: try a higher --effort"
+      stations.Crowded(pair) => refusals.of_crowded(box, pair)
+      stations.Misordered(pair) => refusals.of_misordered(box, pair)
+      search.NoOrder(reason) => refusals.of_no_order(box, reason, effort)
     }
 
     fail Failure { trouble: :bad_gearbox, message }

@@ -1,6 +1,5 @@
 // These tests run the real main on a simulated machine.
 import server/scenarios { CommandResult, read_file, run_command }
-import ./building
 import ./samples
 
 fn with_tool(scene: fn()) {
@@ -396,50 +395,6 @@ test "a refusal names both flanges if both would have to move, or if either woul
     expect run_command("", input: sleeves + either)
       == refusal(1, "{input} {between}, or else OUT on shaft q1 would")
   })
-}
-
-// Whether the model can build it in any order, if the flanges with these purposes may go anywhere.
-fn can_build(box: Gearbox, all: [stations.Station], loose: [stations.Purpose]) -> Bool {
-  ways = building.ways_to_nest(box)
-  freed = all.map(each => stations.Station {
-    ..each,
-    purpose: if loose.has(each.purpose) { :bare } else { each.purpose },
-  })
-
-  building.permutations(all.size)
-    .any(order => building.can_build(box, ways, order.map(at => freed[at]), :breakable))
-}
-
-test "a refusal names just the flanges whose places rule the order out" {
-  set_time_limit(120s)
-  between = "would have to stand between the parts on its axis"
-  var counts = Map<Text, Int>()
-  for seed in 0..1000 {
-    box = parse.read(samples.flanged_text(seed))
-    all = stations.list(box)
-    if all.size > 7 or can_build(box, all, []) { continue }
-    input = "IN on shaft {box.shafts[box.input].name}"
-    output = "OUT on shaft {box.shafts[box.output].name}"
-    is_ruled_out =
-      can_build(box, all, [:input, :output]) and can_build(Gearbox { ..box, orders: [] }, all, [])
-    (kind, reason) = match (can_build(box, all, [:input]), can_build(box, all, [:output])) {
-      _ if not is_ruled_out => ("nesting", "however these shafts are nested")
-      (true, false) => ("input", "{input} {between}")
-      (false, true) => ("output", "{output} {between}")
-      (true, true) => ("either", "{input} {between}, or else {output} would")
-      (false, false) => ("both", "{input} {between}, and so would {output}")
-    }
-
-    _ = lay_out(box, 1) catch e {
-      expect if is_ruled_out { e.message.ends_with(reason) } else { e.message.contains(reason) }
-      counts.increment(kind)
-      continue
-    }
-
-    expect false
-  }
-
-  expect counts.size == 5
 }
 
 test "order lines never change the table" {

@@ -9,6 +9,9 @@ pub type NoOrder =
   | impossible(List<Size>)  // These shafts can't all be nested.
   | gave_up
 
+// The steps of search that an effort allows. Each unit's take well under a second.
+pub fn work_for(effort: u16) -> Int { 10_000_000 * Int(effort) }
+
 type Search {
   work_left: Int,
   tries_left: Int = 0,  // In this round.
