@@ -4,6 +4,7 @@ import ./crossings
 import ./drums { DrumStyle }
 import ./flanges
 import ./gearbox { Gearbox }
+import ./indexes { counting, positions_in }
 import ./nesting { Fit, Nesting, Span }
 import ./search
 import ./stations { Station }
@@ -138,14 +139,6 @@ fn uncross(
   }
 
   best
-}
-
-fn counting(count: Size) -> List<Size> { List.filled_by(count, i => Size(i)) }
-
-fn positions_in(order: [Size]) -> List<Size> {
-  var positions = counting(order.size)
-  for position, item in order { positions[item] = position }
-  positions
 }
 
 // Makes random changes, and keeps those that cost less than a tolerance that falls to zero.

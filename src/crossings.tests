@@ -1,3 +1,4 @@
+import ./indexes { counting }
 import ./parse
 import ./samples
 import ./stations { Purpose }
@@ -7,7 +8,7 @@ fn crossings_of(order: [Purpose]) -> (Int, Int) {
   box = parse.read(samples.shuttle)
   all = stations.list(box)
   chosen = order.map(purpose => all.first_where(each => each.purpose == purpose) else panic("typo"))
-  found = count(box, chosen, List.filled_by(chosen.size, at => Size(at)))
+  found = count(box, chosen, counting(chosen.size))
   (found.by_discs, found.by_gears)
 }
 

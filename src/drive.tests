@@ -1,4 +1,5 @@
 import random
+import ./indexes { counting }
 import ./model
 import ./parse
 import ./report
@@ -35,7 +36,7 @@ test "agrees with the equations of motion" {
   var rng = random.new(1), counts = Map<model.Answer, Int>()
   for seed in 0..3000 {
     box = parse.read(samples.planetary_text(seed))
-    engaged = List.filled_by(box.clutches.size, i => Size(i)).filter(_ => rng.chance(0.6))
+    engaged = counting(box.clutches.size).filter(_ => rng.chance(0.6))
     known = model.with_engaged(box, engaged)
     flow = trace(box, engaged)
     answer = model.answer(box, engaged)

@@ -2,6 +2,7 @@
 // a lane beside their column. Ties that would otherwise overlap get lanes of their own.
 import ./arrange { Arrangement }
 import ./gearbox { Gearbox }
+import ./indexes { counting }
 
 const lane_step = 5
 
@@ -16,7 +17,7 @@ pub data Ties {
 pub fn assign(box: Gearbox, arrangement: Arrangement) -> Ties {
   rows = List.filled_by(box.gears.size, gear => arrangement.rows[box.axis_of_gear(gear)])
   ends = box.meshes.map(mesh => (min(rows[mesh.a], rows[mesh.b]), max(rows[mesh.a], rows[mesh.b])))
-  from_top = List.filled_by(box.meshes.size, mesh => mesh).sorted_by(mesh => ends[mesh])
+  from_top = counting(box.meshes.size).sorted_by(mesh => ends[mesh])
 
   var ties = Ties { lanes: box.meshes.map(_ => none), margins: box.gears.map(_ => 0) }
   for station in arrangement.stations {

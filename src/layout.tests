@@ -1,5 +1,6 @@
 import random
 import ./flanges
+import ./indexes { counting }
 import ./nesting { Nesting }
 import ./parse
 import ./samples
@@ -28,7 +29,7 @@ fn laid_out(
 ) -> Layout? {
   empty = Nesting.new(box, all, :stacked, drum_style)
   spans = try empty.spans_for(box, all, order)
-  rows = List.filled_by(box.axis_count, axis => Size(axis))
+  rows = counting(box.axis_count)
   arrangement = arrange.Arrangement { rows, stations: order.map(i => all[i]), spans, drum_style }
 
   layout = measure(box, arrangement, 100)
@@ -43,7 +44,7 @@ test "any order of stacked sleeves that's accepted gets a sound layout, once str
   for seed in 0..3000 {
     box = parse.read(if has_spares { samples.spare_text(seed) } else { samples.coaxial_text(seed) })
     all = stations.list(box)
-    var order = List.filled_by(all.size, index => Size(index))
+    var order = counting(all.size)
     rng.shuffle(edit order[if has_spares { 0 } else { 1 }..])
     layout = laid_out(box, all, order, :plain) else continue
     tucked = flanges.tuck_in(box, all, order)

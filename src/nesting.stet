@@ -8,6 +8,7 @@
 // line puts before it.
 import ./drums { DrumStyle }
 import ./gearbox { Gearbox }
+import ./indexes { counting }
 import ./stations { Station }
 
 // Where a shaft begins and ends, as positions in the order, and which shaft it surrounds.
@@ -255,9 +256,8 @@ pub fn Nesting.spans_for(self, box: Gearbox, all: [Station], order: [Size]) -> L
 fn with_cores(box: Gearbox, reaches: [Reach]) -> List<Span> {
   var spans = reaches.map(reach => Span { first: reach.first, last: reach.last, core: none })
   var latest: List<Size?> = List.filled_by(box.axis_count, _ => none)
-  from_left = List
-    .filled_by(reaches.size, shaft => Size(shaft))
-    .sorted_by(shaft => (reaches[shaft].first, -reaches[shaft].last))
+  from_left =
+    counting(reaches.size).sorted_by(shaft => (reaches[shaft].first, -reaches[shaft].last))
   for shaft in from_left {
     var core = replace(edit latest[box.shafts[shaft].axis], shaft)
     while core is some(inner) and spans[inner].last < spans[shaft].first {

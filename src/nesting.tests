@@ -1,5 +1,6 @@
 import random
 import ./building
+import ./indexes { counting }
 import ./parse
 import ./samples
 
@@ -95,7 +96,7 @@ test "with a stacked fit, just the orders that the model can build are accepted"
     box = parse.read(samples.coaxial_text(seed))
     all = stations.list(box)
     ways = building.ways_to_nest(box)
-    var order = List.filled_by(all.size, index => Size(index))
+    var order = counting(all.size)
     for _ in 0..100 {
       rng.shuffle(edit order[1..])
       can_build = building.can_build(box, ways, order.map(index => all[index]), :plain)

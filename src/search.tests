@@ -1,5 +1,6 @@
 import random
 import ./building
+import ./indexes { counting }
 import ./parse
 import ./samples
 
@@ -10,7 +11,7 @@ fn solve(text: Str, work: Int, fit: nesting.Fit = :direct) -> List<Size> {
   all = stations.list(box)
   empty = Nesting.new(box, all, fit, :plain)
   order = buildable_order(box, all, empty, work)
-  expect order.sorted() == List.filled_by(all.size, i => Size(i))
+  expect order.sorted() == counting(all.size)
   expect empty.spans_for(box, all, order) is not none
   order
 }

@@ -9,6 +9,7 @@ import ./balances
 import ./equations { Equation, System, Term }
 import ./forest { Forest }
 import ./gearbox { Gearbox }
+import ./indexes { counting }
 import ./joints
 import ./linkage { Joint, Link }
 
@@ -96,8 +97,7 @@ fn carriers(box: Gearbox, links: [Link], ports: [Port]) -> List<Joint> {
     }
   }
 
-  List
-    .filled_by(links.size, at => at)
+  counting(links.size)
     .filter(at => match (crossed.has((at, true)), crossed.has((at, false))) {
       (true, true) => not is_slack(box, links, at, ports)
       (forward, backward) => forward or backward

@@ -1,5 +1,6 @@
 import random
 import ./drive
+import ./indexes { counting }
 import ./model
 import ./parse
 import ./samples
@@ -80,7 +81,7 @@ test "a route gives the ratio by itself, and has just the joints that it needs i
   var rng = random.new(1), exact = 0, with_choice = 0
   for seed in 0..6000 {
     box = parse.read(samples.planetary_text(seed))
-    engaged = List.filled_by(box.clutches.size, i => Size(i)).filter(_ => rng.chance(0.6))
+    engaged = counting(box.clutches.size).filter(_ => rng.chance(0.6))
     flow = drive.trace(box, engaged)
     :drives(ratio) = flow.verdict else continue
     goal = model.turns_as(box.input, ratio, box.output)
@@ -122,7 +123,7 @@ test "what stops the input is enough to, and has nothing to spare" {
   var rng = random.new(1), stalls = 0
   for seed in 0..4000 {
     box = parse.read(samples.planetary_text(seed))
-    engaged = List.filled_by(box.clutches.size, i => Size(i)).filter(_ => rng.chance(0.7))
+    engaged = counting(box.clutches.size).filter(_ => rng.chance(0.7))
     flow = drive.trace(box, engaged)
     if flow.verdict is not :stalled { continue }
     expect flow.route.all(joint => joints.in_force(box, engaged).has(joint))
