@@ -1,4 +1,6 @@
 import ./building { permutations }
+import ./costs { assess, shaft_length }
+import ./crossings
 import ./parse
 import ./samples
 
