@@ -1,11 +1,12 @@
 // Works out what any gearbox does with some of its clutches and brakes engaged.
 import big { Integer }
 import ./equations { System }
+import ./flow { Flow }
 import ./gearbox { Gearbox }
 import ./joints
 import ./laws
 import ./linkage { Joint }
-import ./power { Flow }
+import ./ordinary
 import ./ratio { Ratio }
 import ./torque
 
@@ -51,24 +52,24 @@ pub proof fn no_braked_shaft_turns(
 
 pub fn trace(box: Gearbox, engaged: [Size]) -> Flow {
   // All that's claimed of ordinary meshes and clutches holds for a gearbox that has nothing else.
-  claim if box.is_ordinary() { identical(result, power.trace(box, engaged)) }
+  claim if box.is_ordinary() { identical(result, ordinary.follow_links(box, engaged)) }
   claim if not box.is_ordinary() { obeys_the_laws(box, engaged, result) }
 
-  if box.is_ordinary() { power.trace(box, engaged) } else { solve(box, engaged) }
+  if box.is_ordinary() { ordinary.follow_links(box, engaged) } else { solve(box, engaged) }
 }
 
 fn solve(box: Gearbox, engaged: [Size]) -> Flow {
   claim obeys_the_laws(box, engaged, result)
   claim result.turns.size == result.held.size == box.shafts.size + box.gears.size
   claim (result.verdict is :locked(_))
-    == (power.trace(box, box.without_brakes(engaged)).verdict is :locked(_))
+    == (ordinary.follow_links(box, box.without_brakes(engaged)).verdict is :locked(_))
 
   in_force = joints.in_force(box, engaged)
   system = joints.system_of(box, in_force)
   fates = List.filled_by(linkage.part_count(box), part => system.fate_of(part))
   held = fates.map(fate => fate is :held)
-  ordinary = power.trace(box, box.without_brakes(engaged))
-  if ordinary.verdict is :locked(_) { return Flow { ..ordinary, held } }
+  by_links = ordinary.follow_links(box, box.without_brakes(engaged))
+  if by_links.verdict is :locked(_) { return Flow { ..by_links, held } }
   if held[box.input] {
     return Flow {
       verdict: :stalled,

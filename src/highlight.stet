@@ -1,8 +1,8 @@
 // Decides how each part looks in the copy of the diagram for one speed.
+import ./flow { Flow }
 import ./gearbox { Gearbox }
 import ./layout { Layout }
 import ./linkage { Joint }
-import ./power { Flow }
 import ./ratio { Ratio }
 import ./stretches { Stretch }
 
@@ -57,7 +57,7 @@ pub fn of_speed(box: Gearbox, layout: Layout, engaged: [Size], flow: Flow) -> Hi
 
   looks = List.filled_by(flow.turns.size, part => match flow.turns[part] {
     some(speed) => Look { tone: :idle, direction: if speed.is_negative() { -1 } else { 1 } }
-    none if flow.held.get(part) == true => Look { tone: :held, is_held: true }
+    none if flow.held[part] => Look { tone: :held, is_held: true }
     none => Look { tone: :still }
   })
 

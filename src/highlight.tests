@@ -7,7 +7,7 @@ fn light(clutches: Str, check: fn(Gearbox, Layout, Highlight)) {
   box = parse.read(samples.five_speed)
   laid_out = layout.lay_out(box, 1)
   engaged = samples.engage(box, clutches)
-  check(box, laid_out, of_speed(box, laid_out, engaged, power.trace(box, engaged)))
+  check(box, laid_out, of_speed(box, laid_out, engaged, drive.trace(box, engaged)))
 }
 
 fn gears_where(box: Gearbox, lit: Highlight, wanted: fn(Look) -> Bool) -> Text {

@@ -1,9 +1,9 @@
 // Says in words what each speed does.
 import unicode
 import ./drive
+import ./flow { Conflict, Verdict }
 import ./gearbox { Gearbox, Speed }
 import ./linkage
-import ./power { Conflict, Verdict }
 
 pub fn clutch_names(box: Gearbox, speed: Speed) -> Text {
   if speed.clutches.is_empty() { return "none" }

@@ -1,9 +1,9 @@
 // Finds the stretches of shaft that a copy of the diagram draws bold.
 import ./columns { gear_half_width }
+import ./flow { Flow }
 import ./gearbox { Gearbox }
 import ./joints
 import ./layout { Layout }
-import ./power { Flow }
 import ./torque { Load, Torques }
 
 // Its left and right ends.

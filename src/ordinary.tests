@@ -5,7 +5,7 @@ import ./samples
 
 fn summary(text: Str, clutches: Str) -> Text {
   box = parse.read(text)
-  match trace(box, samples.engage(box, clutches)).verdict {
+  match follow_links(box, samples.engage(box, clutches)).verdict {
     :drives(ratio) => ratio.fraction()
     :neutral => "neutral"
     :stalled | :held => panic("only sets and brakes do that")
@@ -19,7 +19,7 @@ fn summary(text: Str, clutches: Str) -> Text {
 
 fn meshes_on_route(text: Str, clutches: Str) -> Text {
   box = parse.read(text)
-  route = trace(box, samples.engage(box, clutches)).route
+  route = follow_links(box, samples.engage(box, clutches)).route
   var names = List<Text>()
   for index, mesh in box.meshes {
     if route.has(:mesh(index)) {
@@ -82,7 +82,7 @@ test "agrees with the equations of motion" {
     }
 
     known = model.with_engaged(box, engaged)
-    flow = trace(box, engaged)
+    flow = follow_links(box, engaged)
     on_route = model.of_joints(box, flow.route)
     expect (flow.verdict is :locked(_)) == model.is_jammed(box, known)
     expect flow.route.all(joint => joint is not :clutch(_) or engaged.any(c => joint == :clutch(c)))

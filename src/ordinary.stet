@@ -1,40 +1,18 @@
 // Works out what a gearbox's ordinary meshes and clutches do by themselves. drive.stet adds its
 // planetary sets and brakes.
+import ./flow { Conflict, Flow }
 import ./forest { Circuit, Forest }
 import ./gearbox { Gearbox }
-import ./linkage { Joint, Link }
+import ./linkage { Link }
 import ./motion { has_ratio, is_possible }
 import ./ratio { Ratio }
 import ./routes
 
-// Two different speeds that are demanded of one part, in turns for each turn of `driver`.
-pub data Conflict { part: Int, driver: Int, first: Ratio, second: Ratio }
+pub fn follow_links(box: Gearbox, engaged: [Size]) -> Flow {
+  // Only sets and brakes hold anything still.
+  claim result.verdict is not :stalled | :held
+  claim result.held.size == result.turns.size and every is_held in result.held { not is_held }
 
-// A ratio is the input's turns for each turn of the output, and is negative if they're opposed.
-pub type Verdict =
-  | drives(Ratio)
-  | neutral
-  | locked(Conflict)
-  | stalled  // Sets or brakes keep the input from turning,
-  | held     // or the output.
-
-pub data Flow {
-  verdict: Verdict,
-  route: List<Joint>,     // What carries the power, or in a locked gearbox, what stops it.
-  turns: List<Ratio?>,    // Each part's turns for one of the input, or none if it isn't driven.
-  held: List<Bool> = [],  // Whether each part is held still, if there's a set or a brake.
-}
-
-// Whether the route begins at the input, which a jam elsewhere doesn't.
-pub fn Flow.loads_input(self, box: Gearbox) -> Bool {
-  match @verdict {
-    :drives(_) | :stalled => true
-    :locked(conflict) => conflict.driver == box.input
-    :neutral | :held => false
-  }
-}
-
-pub fn trace(box: Gearbox, engaged: [Size]) -> Flow {
   // However the gearbox turns, it has the ratio that's reported.
   claim if result.verdict is :drives(ratio) {
     every speeds: List<Ratio> {
@@ -96,6 +74,7 @@ pub fn trace(box: Gearbox, engaged: [Size]) -> Flow {
 
   links = linkage.links_of(box, engaged)
   forest = Forest.of(box, links)
+  held = List.filled(forest.speeds.size, false)
   if worst_broken_link(box, links, forest) is some(broken) {
     circuit = forest.circuit(broken, links)
     driver = forest.roots[links[broken].a] else panic("every part is in a tree")
@@ -103,6 +82,7 @@ pub fn trace(box: Gearbox, engaged: [Size]) -> Flow {
       verdict: :locked(find_conflict(box, links, driver, circuit)),
       route: circuit.walk[circuit.stem..].map(index => links[index].joint),
       turns: forest.speeds.map(_ => none),
+      held,
     }
   }
 
@@ -120,13 +100,17 @@ pub fn trace(box: Gearbox, engaged: [Size]) -> Flow {
     none
   })
 
-  if forest.roots[box.output] != box.input { return Flow { verdict: :neutral, route: [], turns } }
+  if forest.roots[box.output] != box.input {
+    return Flow { verdict: :neutral, route: [], turns, held }
+  }
+
   walk = forest.walk_to(box.output, links)
   ratio = linkage.ratio_along(links, box.output, walk.reversed(), box.input)
   Flow {
     verdict: :drives(ratio),
     route: forest.shortest_routes(box.input, box.output, links),
     turns,
+    held,
   }
 }
 
