@@ -22,7 +22,7 @@ pub fn find<E>(system: System, output: Int, candidates: [Equation], found: fn(Eq
     is_open: candidates.map(_ => true),
   }
 
-  search.pass_on(system.reduce(joints.standing_still(output).tagged(candidates.size)), 0, found)
+  search.pass_on(system.reduce(joints.load_on(output).tagged(candidates.size)), 0, found)
 }
 
 fn Search.pass_on<E>(edit self, load: Equation, chosen: Int, found: fn(Equation) fails E) {

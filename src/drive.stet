@@ -7,8 +7,9 @@ import ./joints
 import ./laws
 import ./linkage { Joint }
 import ./ordinary
+import ./power_route
 import ./ratio { Ratio }
-import ./torque
+import ./stall
 
 // However the gearbox turns, it has the ratio and the speeds that are reported, and what's said to
 // be held stands still. Unless it's said to be locked, there's a way for its input to turn.
@@ -73,7 +74,7 @@ fn solve(box: Gearbox, engaged: [Size]) -> Flow {
   if held[box.input] {
     return Flow {
       verdict: :stalled,
-      route: torque.stoppers(box, engaged),
+      route: stall.stoppers(box, engaged),
       turns: fates.map(_ => none),
       held,
     }
@@ -86,7 +87,7 @@ fn solve(box: Gearbox, engaged: [Size]) -> Flow {
       :free => :neutral
       :turns(turns) => :drives(inverse(turns))
     },
-    route: if fates[box.output] is :turns(_) { torque.route(box, engaged, held) } else { [] },
+    route: if fates[box.output] is :turns(_) { power_route.find(box, engaged, held) } else { [] },
     turns: fates.map(fate => if fate is :turns(turns) { some(turns) } else { none }),
     held,
   }

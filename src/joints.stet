@@ -20,7 +20,7 @@ pub fn equation_of(box: Gearbox, joint: Joint) -> Equation {
     :clutch(index) => match box.clutches[index].grip {
       :gear(gear) => as_one(box.gears[gear].shaft, gear_part(box, gear))
       :shafts(a, b) => as_one(a, b)
-      :brake(shaft) => standing_still(shaft)
+      :brake(shaft) => Equation.of([term(shaft, 1)])
     }
     :set(index) => {
       set = box.sets[index]
@@ -36,7 +36,9 @@ pub fn equation_of(box: Gearbox, joint: Joint) -> Equation {
 
 pub fn as_one(a: Int, b: Int) -> Equation { Equation.of([term(a, 1), term(b, -1)]) }
 
-pub fn standing_still(part: Int) -> Equation { Equation.of([term(part, 1)]) }
+// In a balance of torques, an equation's factors are the torques that its joint puts on each part.
+// This stands for a torque on one part from outside, as from the engine or the wheels.
+pub fn load_on(part: Int) -> Equation { Equation.of([term(part, 1)]) }
 
 pub fn sets_of(box: Gearbox) -> List<Joint> { List.filled_by(box.sets.size, set => :set(set)) }
 

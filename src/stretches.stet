@@ -4,7 +4,7 @@ import ./flow { Flow }
 import ./gearbox { Gearbox }
 import ./joints
 import ./layout { Layout }
-import ./torque { Load, Torques }
+import ./loads { Load, Torques }
 
 // Its left and right ends.
 pub type Stretch = (Int, Int)

@@ -1,6 +1,7 @@
 import random
 import ./drive
 import ./indexes { counting }
+import ./joints
 import ./model
 import ./parse
 import ./samples
