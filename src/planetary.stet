@@ -1,32 +1,5 @@
-// Draws planetary sets and brakes.
+// Draws planetary sets.
 part of schematic
-
-fn limb_of(layout: Layout, role: Role, half: Half) -> Limb {
-  layout.along.limbs.first_where(limb => limb.role == role and limb.half == half)
-    else panic("the layout has every limb")
-}
-
-// The lines of a role's two limbs, and the dots that fix them to their shaft.
-fn limb_shapes(box: Gearbox, layout: Layout, role: Role, tone: Tone) -> List<Html> {
-  (upper, lower) = (limb_of(layout, role, :upper), limb_of(layout, role, :lower))
-  (foot, y) = (upper.lines[0].from, layout.shaft_y(box, upper.shaft))
-  path = limb_path(upper, y) + limb_path(lower, y)
-  [svg.stroke(path, tone.line_width)] + dots(foot.x, y, foot.radius)
-}
-
-fn limb_path(limb: Limb, y: Int) -> Text {
-  up = limb.half.sign
-  var path = ""
-  for at, line in limb.lines {
-    if at == 0 or limb.lines[at - 1].to != line.from {
-      path.add("M{line.from.x} {y + up * line.from.radius}")
-    }
-
-    path.add(if line.to.x == line.from.x { "V{y + up * line.to.radius}" } else { "H{line.to.x}" })
-  }
-
-  path
-}
 
 // The set's name is above the axis, and the teeth of its sun and its ring are below.
 fn draw_set(box: Gearbox, layout: Layout, index: Size, lit: Highlight) -> Html {
@@ -77,32 +50,4 @@ fn draw_set(box: Gearbox, layout: Layout, index: Size, lit: Highlight) -> Html {
 pub fn planet(x: Int, y: Int, radius: Int) -> Text {
   bar = gear_half_width - 1
   mirrored(up => "M{x - 5} {y + up * 5}h10m-5 0V{y + up * (radius - 1)}m{-bar} 0h{2 * bar}")
-}
-
-// A wall at y, which is hatched on the side that `up` points to.
-pub fn housing(x: Int, y: Int, up: Int) -> Html {
-  (half, depth) = (columns.housing_half_width, limbs.housing_depth)
-  hatches = List.filled_by(5, at => "M{x - half + 1 + 5 * at} {y}l{depth} {up * depth}").join("")
-  Html.join([svg.stroke("M{x - half} {y}h{2 * half}", 2.0), svg.stroke(hatches, 1.0)])
-}
-
-// A brake is a disc on its shaft, whose pads press on the housing to engage.
-fn draw_brake(box: Gearbox, layout: Layout, brake: BrakePlace, lit: Highlight) -> Html {
-  (x, y, wall) = (brake.x, layout.shaft_y(box, brake.shaft), brake.radius + limbs.pad_depth)
-  tone = lit.tone_of(:clutch(brake.clutch), lit.shafts[brake.shaft])
-  is_engaged = lit.engaged.has(brake.clutch)
-  outer = wall - if is_engaged { 0 } else { 4 }
-  name = box.clutches[brake.clutch].name
-  pads =
-    [-1, 1].map(up => svg.block(x - 8, y + up * outer, x + 8, y + up * brake.radius, is_engaged))
-  label = svg.label(x, y - wall - limbs.housing_depth - 4, :middle, name)
-  Html.join([
-    part("housing", :plain, name, [-1, 1].map(up => housing(x, y + up * wall, up))),
-    part(
-      "brake",
-      tone,
-      name,
-      limb_shapes(box, layout, :brake(brake.clutch), tone) + pads + [label],
-    ),
-  ])
 }

@@ -1,5 +1,5 @@
 // Draws one copy of a gearbox as a stick diagram.
-part planetary
+part clutches, planetary
 
 import markup
 import ./columns { BrakePlace, Drum, Side, gear_half_width }
@@ -151,55 +151,29 @@ fn draw_gear(box: Gearbox, layout: Layout, index: Size, look: Look) -> Html {
   part("gear", look.tone, gear.name, shapes)
 }
 
-// A loose gear's clutch is a collar on the shaft beside it, which slides up to the hub to engage.
-fn draw_collar(box: Gearbox, layout: Layout, clutch: Size, gear: Size, lit: Highlight) -> Html {
-  (x, y) = (layout.stick(box, gear).x, layout.stick(box, gear).y)
-  sign = layout.along.gears[gear].side.sign
-  shaft = box.gears[gear].shaft
-  wall = layout.tube(shaft).radius
-  is_engaged = lit.engaged.has(clutch)
-  near = x + sign * (gear_half_width + if is_engaged { 0 } else { 7 })
-  name = box.clutches[clutch].name
-  var shapes = [-1, 1].map(
-    up => svg.block(near, y + up * wall, near + sign * 10, y + up * (wall + 8), is_engaged)
-  )
-  label_x = layout.along.gears[gear].label_x(sign)
-  shapes.push(svg.label(label_x, y - wall - 12, anchor_toward(sign), name))
-  part("clutch", lit.tone_of(:clutch(clutch), lit.shafts[shaft]), name, shapes)
+fn limb_of(layout: Layout, role: Role, half: Half) -> Limb {
+  layout.along.limbs.first_where(limb => limb.role == role and limb.half == half)
+    else panic("the layout has every limb")
 }
 
-// A clutch between shafts is a drum on the left one, whose pads grip a plate on the right one.
-fn draw_drum(box: Gearbox, layout: Layout, drum: Drum, lit: Highlight) -> Html {
-  (tube, y) = (drum.tube, layout.shaft_y(box, drum.left_shaft))
-  tone = lit.tone_of(:clutch(drum.clutch), lit.shafts[drum.left_shaft])
-  is_engaged = lit.engaged.has(drum.clutch)
-  (outer, inner) = (tube.radius - if is_engaged { 0 } else { 4 }, tube.radius - limbs.pad_depth)
-  name = box.clutches[drum.clutch].name
-  label = svg.label(tube.left, y - tube.radius - 4, :start, name)
-  pads = [-1, 1].map(
-    up => svg.block(tube.right - 5, y + up * outer, tube.right + 5, y + up * inner, is_engaged)
-  )
+// The lines of a role's two limbs, and the dots that fix them to their shaft.
+fn limb_shapes(box: Gearbox, layout: Layout, role: Role, tone: Tone) -> List<Html> {
+  (upper, lower) = (limb_of(layout, role, :upper), limb_of(layout, role, :lower))
+  (foot, y) = (upper.lines[0].from, layout.shaft_y(box, upper.shaft))
+  path = limb_path(upper, y) + limb_path(lower, y)
+  [svg.stroke(path, tone.line_width)] + dots(foot.x, y, foot.radius)
+}
 
-  match layout.along.drum_style {
-    :plain => {
-      bell = Half.all.map(half => limb_path(limbs.bell(layout.along, drum, half), y))
-      plate = Half.all.map(half => limb_path(limbs.plate(layout.along, drum, half), y))
-      part(
-        "clutch",
-        tone,
-        name,
-        [svg.stroke((bell + plate).join(""), tone.line_width), label] + pads,
-      )
+fn limb_path(limb: Limb, y: Int) -> Text {
+  up = limb.half.sign
+  var path = ""
+  for at, line in limb.lines {
+    if at == 0 or limb.lines[at - 1].to != line.from {
+      path.add("M{line.from.x} {y + up * line.from.radius}")
     }
-    :breakable => {
-      // One of the two shafts may be held while the other turns, so the plate has its own tone.
-      plate_tone = lit.tone_of(:clutch(drum.clutch), lit.shafts[drum.right_shaft])
-      plate = limb_shapes(box, layout, :plate(drum.clutch), plate_tone)
-      bell = limb_shapes(box, layout, :bell(drum.clutch), tone)
-      Html.join([
-        part("plate", plate_tone, name, plate),
-        part("clutch", tone, name, bell + [label] + pads),
-      ])
-    }
+
+    path.add(if line.to.x == line.from.x { "V{y + up * line.to.radius}" } else { "H{line.to.x}" })
   }
+
+  path
 }
