@@ -1,5 +1,5 @@
-import ./building { permutations }
-import ./costs { assess, shaft_length }
+import ./building { can_build_some_order, permutations }
+import ./costs { Candidate, assess, shaft_length }
 import ./crossings
 import ./parse
 import ./samples
@@ -57,6 +57,17 @@ test "a chain of shafts that's listed in a jumble is put in order" {
   expect shafts_in(text + "input s0\noutput s6") is "s0 s1 s2 s3 s4 s5 s6" | "s6 s5 s4 s3 s2 s1 s0"
 }
 
+fn direct(box: Gearbox, all: [Station]) -> Scoring {
+  Scoring { empty: Nesting.new(box, all, :direct, :plain), stray_cost: stray_shaft }
+}
+
+// Every order of the axes and the stations that can be built with no stacked sleeve.
+fn every_direct_candidate(box: Gearbox, all: [Station]) -> List<Candidate> {
+  (scoring, orders) = (direct(box, all), permutations(all.size))
+  permutations(box.axis_count)
+    .flat_map(axes => orders.filter_map(order => assess(box, all, scoring, axes, order)))
+}
+
 test "a small gearbox gets the tidiest arrangement, apart from following the listed order" {
   set_time_limit(120s)
   has_orders = each(false, true)
@@ -66,19 +77,12 @@ test "a small gearbox gets the tidiest arrangement, apart from following the lis
     box = parse.read(if has_orders { samples.with_orders(text, seed) } else { text })
     all = stations.list(box) catch stations.Misordered(_) { continue }
     if all.size > 7 or box.axis_count > 4 or (has_orders and box.orders.is_empty()) { continue }
-    direct = Scoring { empty: Nesting.new(box, all, :direct, :plain), stray_cost: stray_shaft }
-    least = permutations(box.axis_count)
-        .flat_map(
-          axes => permutations(all.size)
-            .filter_map(order => assess(box, all, direct, axes, order)?.cost)
-        )
-        .min()
-      else continue
-
+    least = every_direct_candidate(box, all).map(candidate => candidate.cost).min() else continue
     found = arrange(box, 1)
     order: List<Size> =
       found.stations.map(station => all.find(station) else panic("no station is made up"))
-    chosen = assess(box, all, direct, positions_in(found.rows), order) else panic("it can be built")
+    chosen = assess(box, all, direct(box, all), positions_in(found.rows), order)
+      else panic("it can be built")
     expect chosen.cost < least + shaft_length
     tried += 1
   }
@@ -108,22 +112,18 @@ test "two sleeves around one shaft are stacked if they can't stand side by side"
 
 test "spare shafts are never refused, and stack no sleeve that could sit right on its core" {
   set_time_limit(120s)
-  orders = List.filled_by(8, count => permutations(count))
   var stacked = 0
   for seed in 0..600 {
     box = parse.read(samples.spare_text(seed))
     all = stations.list(box)
-    if all.size >= orders.size { continue }
+    if all.size > 7 { continue }
     spans = arrange(box, 1).spans
     if counting(spans.size)
         .all(s => box.shafts[s].core is none or spans[s].core == box.shafts[s].core) {
       continue
     }
 
-    direct = Scoring { empty: Nesting.new(box, all, :direct, :plain), stray_cost: stray_shaft }
-    expect orders[all.size]
-      .filter_map(order => assess(box, all, direct, [0], order)?.strays)
-      .all(strays => strays > 0)
+    expect every_direct_candidate(box, all).all(candidate => candidate.strays > 0)
     stacked += 1
   }
 
@@ -133,17 +133,13 @@ test "spare shafts are never refused, and stack no sleeve that could sit right o
 // That what isn't refused can be built is `lay_out`'s claim.
 test "a gearbox is called impossible only if no order and no nesting can be built" {
   set_time_limit(120s)
-  orders = List.filled_by(9, count => permutations(count))
   var refused = 0
   for seed in 0..3000 {
     box = parse.read(samples.crowded_text(seed))
     all = stations.list(box)
-    if all.size >= orders.size { continue }
+    if all.size > 8 { continue }
     _ = arrange(box, 1) catch search.NoOrder(:impossible(_)) {
-      ways = building.ways_to_nest(box)
-      expect not orders[all.size].any(
-        order => building.can_build(box, ways, order.map(i => all[i]), :plain)
-      )
+      expect not can_build_some_order(box, all, :plain)
       refused += 1
       continue
     }
@@ -152,25 +148,25 @@ test "a gearbox is called impossible only if no order and no nesting can be buil
   expect refused > 10
 }
 
+fn is_buildable(box: Gearbox, found: Arrangement) -> Bool {
+  building.can_build(box, building.ways_to_nest(box), found.stations, found.drum_style)
+}
+
 test "order lines are kept, and refused only if no order and no nesting can keep them" {
   set_time_limit(120s)
-  orders = List.filled_by(8, count => permutations(count))
   var kept = 0, refused = 0
   for seed in 0..1500 {
     plain = if seed % 2 == 0 { samples.coaxial_text(seed) } else { samples.crowded_text(seed) }
     box = parse.read(samples.with_orders(plain, seed))
     all = stations.list(parse.read(plain))
-    if all.size >= orders.size or box.orders.is_empty() { continue }
-    ways = building.ways_to_nest(box)
+    if all.size > 7 or box.orders.is_empty() { continue }
     found = arrange(box, 1) catch _ {
-      expect not orders[all.size].any(
-        order => building.can_build(box, ways, order.map(i => all[i]), :breakable)
-      )
+      expect not can_build_some_order(box, all, :breakable)
       refused += 1
       continue
     }
 
-    expect building.can_build(box, ways, found.stations, found.drum_style)
+    expect is_buildable(box, found)
     kept += 1
   }
 
@@ -179,25 +175,20 @@ test "order lines are kept, and refused only if no order and no nesting can keep
 
 test "with no set or brake, a drum is broken just when nothing else can keep the order" {
   set_time_limit(120s)
-  orders = List.filled_by(9, count => permutations(count))
   var whole = 0, broken = 0, refused = 0
   for seed in 0..200 {
     box = parse.read(samples.clutched_text(seed))
     all = stations.list(box)
-    if all.size >= orders.size { continue }
-    ways = building.ways_to_nest(box)
-    buildable = orders[all.size]
-      .map(order => order.map(i => all[i]))
-      .filter(order => building.can_build(box, ways, order, :breakable))
+    if all.size > 8 { continue }
     found = arrange(box, 1) catch search.NoOrder(:impossible(_)) {
-      expect buildable.is_empty()
+      expect not can_build_some_order(box, all, :breakable)
       refused += 1
       continue
     }
 
-    expect buildable.has(found.stations)
-    expect (found.drum_style is :plain)
-      == buildable.any(order => building.can_build(box, ways, order, :plain))
+    expect is_buildable(box, found) and found.stations.size == all.size
+    expect all.all(station => found.stations.has(station))
+    expect (found.drum_style is :plain) == can_build_some_order(box, all, :plain)
     if found.drum_style is :plain { whole += 1 } else { broken += 1 }
   }
 
@@ -224,7 +215,6 @@ test "a dual clutch's drum is broken once for an order with odd gears on both si
 
 test "a small gearbox with sets has a crossing only if every order has one" {
   set_time_limit(120s)
-  orders = List.filled_by(9, count => permutations(count))
   var clear = 0, crossed = 0
   for seed in 0..300 {
     text = samples.planetary_text(seed)
@@ -237,10 +227,10 @@ test "a small gearbox with sets has a crossing only if every order has one" {
     }
 
     // The input's flange can always come first.
-    direct = Nesting.new(box, all, :direct, :breakable)
-    for rest in orders[all.size - 1] {
+    empty = Nesting.new(box, all, :direct, :breakable)
+    for rest in permutations(all.size - 1) {
       order: List<Size> = [0] + rest.map(index => Size(index + 1))
-      expect direct.spans_for(box, all, order) is none
+      expect empty.spans_for(box, all, order) is none
         or crossings.count(box, all, order).total() > 0
     }
 

@@ -59,6 +59,12 @@ pub fn can_build(box: Gearbox, ways: [Layers], order: [Station], drum_style: Dru
   true
 }
 
+// Tries every order of these stations.
+pub fn can_build_some_order(box: Gearbox, all: [Station], drum_style: DrumStyle) -> Bool {
+  ways = ways_to_nest(box)
+  permutations(all.size).any(order => can_build(box, ways, order.map(at => all[at]), drum_style))
+}
+
 pub fn keeps_the_order_lines(box: Gearbox, order: [Station]) -> Bool {
   box.orders.all(line => {
     columns = line.gears.map(

@@ -10,14 +10,12 @@ fn refusal_of(box: Gearbox) -> Text? {
 
 // Whether the model can build it in any order, if the flanges with these purposes may go anywhere.
 fn can_build(box: Gearbox, all: [stations.Station], loose: [Purpose]) -> Bool {
-  ways = building.ways_to_nest(box)
   freed = all.map(each => stations.Station {
     ..each,
     purpose: if loose.has(each.purpose) { :bare } else { each.purpose },
   })
 
-  building.permutations(all.size)
-    .any(order => building.can_build(box, ways, order.map(at => freed[at]), :breakable))
+  building.can_build_some_order(box, freed, :breakable)
 }
 
 test "a refusal names just the flanges whose places rule the order out" {

@@ -32,37 +32,21 @@ test "the examples can be built" {
   _ = solve(each(samples.five_speed, samples.dual_clutch, samples.twin_countershaft), plenty)
 }
 
-test "an order is found just when trying them all finds one" {
+test "an order is found just when trying them all finds one, with order lines or without" {
   set_time_limit(120s)
   fit = each(nesting.Fit.all)
+  (has_orders, seeds, least_possible) = each((false, 6000, 1000), (true, 4000, 300))
   var possible = 0, impossible = 0
-  for seed in 0..6000 {
-    text = if seed % 2 == 0 { samples.random_text(seed) } else { samples.crowded_text(seed) }
-    box = parse.read(text)
-    all = stations.list(box)
-    if all.size > 10 { continue }
-    if can_finish(box, Nesting.new(box, all, fit, :plain), all) {
-      _ = solve(text, plenty, fit)
-      possible += 1
-    } else {
-      expect solve(text, plenty, fit) fails NoOrder.impossible(_)
-      impossible += 1
-    }
-  }
-
-  expect possible > 1000 and impossible > 50
-}
-
-test "with order lines too, an order is found just when trying them all finds one" {
-  set_time_limit(120s)
-  fit = each(nesting.Fit.all)
-  var possible = 0, impossible = 0
-  for seed in 0..4000 {
+  for seed in 0..seeds {
     plain = if seed % 2 == 0 { samples.random_text(seed) } else { samples.crowded_text(seed) }
-    text = samples.with_orders(plain, seed)
+    text = if has_orders { samples.with_orders(plain, seed) } else { plain }
     box = parse.read(text)
-    all = stations.list(box) catch stations.Misordered(_) { continue }
-    if all.size > 10 or box.orders.is_empty() { continue }
+    all = stations.list(box) catch stations.Misordered(_) {
+      expect has_orders
+      continue
+    }
+
+    if all.size > 10 or (has_orders and box.orders.is_empty()) { continue }
     if can_finish(box, Nesting.new(box, all, fit, :plain), all) {
       expect building.keeps_the_order_lines(box, solve(text, plenty, fit).map(index => all[index]))
       possible += 1
@@ -72,7 +56,7 @@ test "with order lines too, an order is found just when trying them all finds on
     }
   }
 
-  expect possible > 300 and impossible > 50
+  expect possible > least_possible and impossible > 50
 }
 
 test "an impossible corner of a large gearbox is named, and isn't mistaken for a hard search" {
