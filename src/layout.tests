@@ -59,31 +59,43 @@ test "any order of stacked sleeves that's accepted gets a sound layout, once str
   if has_spares { expect mended > 500 }
 }
 
-table Damage {
-  mesh_out_of_line
-  meshing_gears_overlap
-  trains_share_a_column
-  sleeve_buries_a_gear
-  sleeve_overhangs_its_core
-  sleeve_is_solid
-  solid_shafts_overlap
-  shaft_has_negative_radius
-  gear_cuts_a_shaft
-  gear_off_its_shaft
-  drum_is_missing
-  drum_misses_its_shaft
-  second_drum_misses_its_shaft
-  input_off_its_shaft
+table Victim  | text: Str {
+  dual_clutch | samples.dual_clutch
+  simpson     | samples.simpson
 }
 
-test "the check catches each kind of damage" {
-  box = parse.read(samples.dual_clutch)
-  var layout = lay_out(box, 1)
-  expect is_sound(box, layout)
+table Damage                    | victim: Victim {
+  mesh_out_of_line              | :dual_clutch
+  meshing_gears_overlap         | :dual_clutch
+  trains_share_a_column         | :dual_clutch
+  sleeve_buries_a_gear          | :dual_clutch
+  sleeve_overhangs_its_core     | :dual_clutch
+  sleeve_is_solid               | :dual_clutch
+  solid_shafts_overlap          | :dual_clutch
+  shaft_has_negative_radius     | :dual_clutch
+  gear_cuts_a_shaft             | :dual_clutch
+  gear_off_its_shaft            | :dual_clutch
+  drum_is_missing               | :dual_clutch
+  drum_misses_its_shaft         | :dual_clutch
+  second_drum_misses_its_shaft  | :dual_clutch
+  input_off_its_shaft           | :dual_clutch
+  member_is_missing             | :simpson
+  brake_is_missing              | :simpson
+  plate_is_missing              | :simpson
+  lower_half_is_missing         | :simpson
+  ring_is_on_the_carriers_shaft | :simpson
+  brake_is_on_another_shaft     | :simpson
+  carrier_floats                | :simpson
+  ring_comes_apart              | :simpson
+  carrier_misses_the_planets    | :simpson
+  drum_runs_into_another        | :simpson
+  planet_misses_the_ring        | :simpson
+}
 
-  // The shafts begin engine, odd, even, upper, lower, idler, and the gears D1, G1, D2, G2, D3, G3.
+fn damaged(take layout: Layout, damage: Damage) -> Layout {
   edit along = layout.along
-  match each(Damage.all) {
+  match damage {
+    // The shafts begin engine, odd, even, upper, lower, idler. The gears begin D1, G1, D2, G2, D3.
     :mesh_out_of_line => along.gears[0].x += 1
     :meshing_gears_overlap => layout.across.radii[0] += 1
     :trains_share_a_column => for gear in [0, 1] { along.gears[gear].x = along.gears[4].x + 1 }
@@ -101,9 +113,40 @@ test "the check catches each kind of damage" {
       tube: Tube { left: -9, right: -5, radius: 24 },
     })
     :input_off_its_shaft => along.input_x -= 1
+
+    // The upper limbs begin with each set's sun, ring and carrier, and then come the brakes.
+    :member_is_missing => _ = along.limbs.remove(4)
+    :brake_is_missing => _ = along.limbs.remove(6)
+    :plate_is_missing => along.limbs.retain(each => each.role != :plate(1))
+    :lower_half_is_missing => _ = along.limbs.pop()
+    :ring_is_on_the_carriers_shaft =>
+      along.limbs[1].role = replace(edit along.limbs[2].role, :ring(0))
+    :brake_is_on_another_shaft =>
+      along.limbs[6].role = replace(edit along.limbs[7].role, along.limbs[6].role)
+    :carrier_floats => along.limbs[2].lines[0].from.radius += 1
+    :ring_comes_apart => along.limbs[1].lines[0].to.radius -= 1
+    :carrier_misses_the_planets =>
+      along.limbs[2].lines[along.limbs[2].lines.size - 1].to.x = along.limbs[2].lines[0].to.x
+    :drum_runs_into_another => {
+      drum = along.drums.first_where(each => each.clutch == 0) else panic("it has a drum")
+      edit bell = along.limbs.first_where(each => each.role == :bell(0)) else panic("it has a bell")
+      bell.lines[1].to.x = drum.tube.right + 200
+    }
+    :planet_misses_the_ring => along.sets[0].planet_radius += 1
   }
 
-  expect not is_sound(box, layout)
+  layout
+}
+
+test "the check catches each kind of damage" {
+  set_time_limit(120s)
+  victim = each(Victim.all)
+  box = parse.read(victim.text)
+  sound = lay_out(box, 1)
+  expect is_sound(box, sound)
+  missed =
+    Damage.all.filter(damage => damage.victim == victim and is_sound(box, damaged(sound, damage)))
+  expect missed == []
 }
 
 test "gears that aren't in the order given are caught" {
@@ -165,14 +208,19 @@ test "every random gearbox with sets gets a sound layout" {
   }
 }
 
-test "any order with sets that's accepted gets a sound layout, however many crossings it has" {
+test "any order that's accepted gets a sound layout with broken drums, with sets or without" {
   set_time_limit(120s)
+  (has_sets, least_built) = each((true, 1490), (false, 500))
   var rng = random.new(1), built = 0
   for seed in 0..1500 {
-    box = parse.read(samples.planetary_text(seed))
+    box = parse.read(
+      if has_sets { samples.planetary_text(seed) } else { samples.clutched_text(seed) }
+    )
     all = stations.list(box)
     empty = Nesting.new(box, all, :stacked, :breakable)
     var order = search.buildable_order(box, all, empty, 1_000_000) catch _ { continue }
+
+    // A random walk reaches orders with any number of crossings.
     for _ in 0..100 {
       var next = copy order
       next.insert(rng.below(order.size), next.remove(rng.below(order.size)))
@@ -183,28 +231,7 @@ test "any order with sets that's accepted gets a sound layout, however many cros
     built += 1
   }
 
-  expect built > 1490
-}
-
-test "with no set or brake, any order that's accepted gets a sound layout with broken drums" {
-  set_time_limit(120s)
-  var rng = random.new(1), built = 0
-  for seed in 0..1500 {
-    box = parse.read(samples.clutched_text(seed))
-    all = stations.list(box)
-    empty = Nesting.new(box, all, :stacked, :breakable)
-    var order = search.buildable_order(box, all, empty, 1_000_000) catch _ { continue }
-    for _ in 0..100 {
-      var next = copy order
-      next.insert(rng.below(order.size), next.remove(rng.below(order.size)))
-      if empty.spans_for(box, all, next) is not none { order = next }
-    }
-
-    expect laid_out(box, all, order, :breakable) is not none
-    built += 1
-  }
-
-  expect built > 500
+  expect built > least_built
 }
 
 test "with no set or brake, a gear may only pass a drum where that's broken for an order" {
@@ -226,48 +253,4 @@ test "with no set or brake, a gear may only pass a drum where that's broken for 
 
   layout.along.drum_style = :plain
   expect not is_sound(box, layout)
-}
-
-table Harm {
-  member_is_missing
-  brake_is_missing
-  plate_is_missing
-  lower_half_is_missing
-  ring_is_on_the_carriers_shaft
-  brake_is_on_another_shaft
-  carrier_floats
-  ring_comes_apart
-  carrier_misses_the_planets
-  drum_runs_into_another
-  planet_misses_the_ring
-}
-
-test "the check catches each harm to a set or a brake" {
-  set_time_limit(120s)
-  box = parse.read(samples.simpson)
-  sound = lay_out(box, 1)
-  for harm in Harm.all {
-    // The upper limbs begin with each set's sun, ring and carrier, and then come the brakes.
-    var layout = copy sound
-    edit all = layout.along.limbs
-    match harm {
-      :member_is_missing => _ = all.remove(4)
-      :brake_is_missing => _ = all.remove(6)
-      :plate_is_missing => all.retain(each => each.role != :plate(1))
-      :lower_half_is_missing => _ = all.pop()
-      :ring_is_on_the_carriers_shaft => all[1].role = replace(edit all[2].role, :ring(0))
-      :brake_is_on_another_shaft => all[6].role = replace(edit all[7].role, all[6].role)
-      :carrier_floats => all[2].lines[0].from.radius += 1
-      :ring_comes_apart => all[1].lines[0].to.radius -= 1
-      :carrier_misses_the_planets => all[2].lines[all[2].lines.size - 1].to.x = all[2].lines[0].to.x
-      :drum_runs_into_another => {
-        drum = layout.along.drums.first_where(each => each.clutch == 0) else panic("it has a drum")
-        edit bell = all.first_where(each => each.role == :bell(0)) else panic("it has a bell")
-        bell.lines[1].to.x = drum.tube.right + 200
-      }
-      :planet_misses_the_ring => layout.along.sets[0].planet_radius += 1
-    }
-
-    expect not is_sound(box, layout)
-  }
 }
