@@ -1,57 +1,19 @@
 #!/usr/bin/env python3
 """Reads back the sheets of gearboxes with sets and brakes, and checks what's really drawn."""
 import os
-import pathlib
 import random
 import subprocess
 import xml.etree.ElementTree as ET
 from collections import Counter
-from fractions import Fraction
 
-from description import Gearbox, is_jammed
-from ink import MEMBERS, check_gaps, check_ink, ink
-from measures import check_geometry, check_order, check_ties
-from motion import arrows, caption, check_ratio, engaged_in, heading, is_filled
-from shapes import blocks, groups, named, outline, touch
+from helpers.description import MEMBERS, Gearbox, is_jammed, laws, solver, turns
+from helpers.gearboxes import example, random_automatic
+from helpers.ink import check_gaps, check_ink, ink
+from helpers.measures import check_geometry, check_order, check_ties
+from helpers.motion import arrows, caption, check_ratio, engaged_in, heading, is_filled
+from helpers.shapes import blocks, groups, named, outline, touch
 
 seen = Counter()
-
-
-def laws(box, engaged):
-    """Returns each joint's equation, as the factors of the parts whose terms add up to zero."""
-    found = {}
-    for joint in box.joints([name for name in engaged if name in box.clutches]):
-        found[joint.kind, joint.name] = {joint.a: joint.factor, joint.b: -1}
-    for name in set(engaged) & box.brakes.keys():
-        found["brake", name] = {("shaft", box.brakes[name]): 1}
-    for name, (s, r, shafts) in box.sets.items():
-        found["set", name] = {("shaft", shafts[m]): f for m, f in zip(MEMBERS, (s, r, -s - r))}
-    return found
-
-
-def solver(equations):
-    """Returns a function that gives a part's speed, in terms of those that are left open."""
-    solved = []
-
-    def reduce(row):
-        for part, pivot in solved:
-            if part in row:
-                share = Fraction(row[part]) / pivot[part]
-                row = {p: row.get(p, 0) - share * pivot.get(p, 0) for p in {*row, *pivot}}
-                row = {p: factor for p, factor in row.items() if factor}
-        return row
-
-    for equation in equations:
-        if row := reduce(equation):
-            solved.append((min(row), row))
-    return lambda part: reduce({part: 1})
-
-
-def turns(speed, part, driver):
-    """Returns a part's turns for one of the driver, or None if it's held or free."""
-    own, other = speed(part), speed(driver)
-    ratios = {Fraction(own[p]) / other[p] for p in own} if own.keys() == other.keys() else ()
-    return ratios.pop() if len(ratios) == 1 else None
 
 
 def check_copy(copy, box, meanings):
@@ -133,45 +95,6 @@ def draw(text):
         raise
 
 
-def random_gearbox(rng):
-    """Sets on one axis or two, with gears between them. Few tooth counts make some loops agree."""
-    axes = [
-        [f"{letter * rng.randint(1, 4)}{i}" for i in range(rng.randint(3, 5))]
-        for letter in rng.choice(["s", "s", "st"])
-    ]
-    lines, names = [], []
-    for shafts in axes:
-        lines += [f"shaft {shafts[0]}"] + [f"shaft {s} with {shafts[0]}" for s in shafts[1:]]
-        for _ in range(rng.randint(1, len(shafts) - 2)):
-            sun, ring, carrier = rng.sample(shafts, 3)
-            name = f"{'P' * rng.randint(1, 7)}{len(lines)}"
-            members = f"sun 24 on {sun} ring {rng.choice([25, 48, 48, 1000])} on {ring}"
-            lines.append(f"planetary {name} {members} carrier on {carrier}")
-        for at, a in enumerate(shafts):
-            grips = [f"brake {{}} {a}"] + [f"clutch {{}} {a} {b}" for b in shafts[:at]]
-            for grip in grips:
-                if rng.random() < 0.3:
-                    names.append(f"{'K' * rng.randint(1, 7)}{len(lines)}")
-                    lines.append(grip.format(names[-1]))
-    lines += ["shaft lay", f"input {axes[0][0]}", f"output {axes[-1][-1]}"]
-    for i in range(rng.randint(len(axes) - 1, 3)):
-        loose = rng.choice(["", "loose"])
-        mates = ["lay"] + sum(axes[1:], [])
-        lines.append(f"gear a{i} 24 on {rng.choice(axes[0])}")
-        lines.append(f"gear b{i} {rng.choice([24, 36])} {loose} on {rng.choice(mates)}")
-        lines.append(f"mesh a{i} b{i}")
-        if loose:
-            names.append(f"C{i}")
-            lines.append(f"clutch C{i} b{i}")
-    for tenths in (2, 4, 5, 6, 8, 10):
-        lines.append(f"speed {tenths} {' '.join(n for n in names if rng.randrange(10) < tenths)}")
-    return "\n".join(lines)
-
-
-def example(name):
-    return (pathlib.Path(__file__).parent.parent / "examples" / name).read_text()
-
-
 if __name__ == "__main__":
     lit = {"1": {"front", "rear"}, "2": {"front"}, "3": {"front"}, "R": {"rear"}}
     assert draw(example("simpson.box")) == (0, {f"Speed {name}": lit[name] for name in lit})
@@ -191,6 +114,6 @@ if __name__ == "__main__":
     assert draw(five_sets)[0] <= 2
 
     seeds = range(int(os.environ.get("GEARBOXES", "80")))
-    crossed = sum(draw(random_gearbox(random.Random(seed)))[0] > 0 for seed in seeds)
+    crossed = sum(draw(random_automatic(random.Random(seed)))[0] > 0 for seed in seeds)
     assert crossed > len(seeds) / 10, crossed
     assert len(seen) == 6 and min(seen.values()) >= 3, seen

@@ -7,9 +7,9 @@ from concurrent.futures import ThreadPoolExecutor
 
 import automatics
 import pictures
-from automatics import example
-from measures import gear_box
-from shapes import gaps, groups, named, touch
+from helpers.gearboxes import example
+from helpers.measures import gear_box
+from helpers.shapes import gaps, groups, named, touch
 
 # G1 reaches up into K2's drum, and nothing reaches its other line.
 for copy in pictures.draw(example("dual-clutch.box") + "order G1 G2 G3"):

@@ -5,9 +5,9 @@ import random
 
 import automatics
 import pictures
-from automatics import example
-from description import Gearbox
-from shapes import groups
+from helpers.description import Gearbox
+from helpers.gearboxes import example, random_automatic, random_ordinary, with_spares
+from helpers.shapes import groups
 
 
 def with_orders(text, rng):
@@ -43,7 +43,7 @@ count = int(os.environ.get("GEARBOXES", "100"))
 drawn = 0
 for seed in range(count):
     rng = random.Random(seed)
-    text = pictures.with_spares(pictures.random_gearbox(rng), rng)
+    text = with_spares(random_ordinary(rng), rng)
     drawn += bool(pictures.draw(with_orders(text, rng)))
 assert drawn > 0.7 * count and pictures.seen["broken"] > 3, (drawn, pictures.seen)
 
@@ -51,6 +51,6 @@ drawn = 0
 for seed in range(count // 8):
     rng, text = random.Random(seed), ""
     while "\norder" not in text:
-        text = with_orders(automatics.random_gearbox(rng), rng)
+        text = with_orders(random_automatic(rng), rng)
     drawn += bool(automatics.draw(text))
 assert drawn > 0.7 * (count // 8), drawn

@@ -2,7 +2,6 @@
 """Reads the built program's SVG files back, and checks the rules on what's really drawn."""
 import hashlib
 import os
-import pathlib
 import random
 import re
 import subprocess
@@ -10,13 +9,14 @@ import xml.etree.ElementTree as ET
 from collections import Counter
 from fractions import Fraction
 
-from description import Gearbox
-from ink import check_gaps, check_ink
-from measures import check_geometry, check_order, check_ties
-from motion import check_key, check_motion, heading
-from route import check_route, legend
-from shafts import check_shafts
-from shapes import groups, title
+from helpers.description import Gearbox
+from helpers.gearboxes import EXAMPLES, random_ordinary, with_spares
+from helpers.ink import check_gaps, check_ink
+from helpers.measures import check_geometry, check_order, check_ties
+from helpers.motion import check_key, check_motion, heading
+from helpers.route import check_route, legend
+from helpers.shafts import check_shafts
+from helpers.shapes import groups, title
 
 seen = Counter()  # The copies of each kind, to show that the random gearboxes reach them all.
 
@@ -59,30 +59,6 @@ def draw(text, *options):
     return copies
 
 
-def random_gearbox(rng):
-    lines, axes = [], []
-    for shaft in range(rng.randint(2, 9)):
-        if shaft >= 2 and rng.random() < 0.4:
-            other = rng.randrange(shaft)
-            lines.append(f"shaft s{shaft} {rng.choice(['with', 'around'])} s{other}")
-            if rng.random() < 0.6:
-                lines.append(f"clutch {'K' * rng.randint(1, 9)}{shaft} s{shaft} s{other}")
-            axes.append(axes[other])
-        else:
-            lines.append(f"shaft s{shaft}")
-            axes.append(shaft)
-    lines += [f"input s{rng.randrange(len(axes))}", f"output s{rng.randrange(len(axes))}"]
-    for train in range(rng.randint(0, 8)):
-        shafts = {axes[s]: s for s in rng.choices(range(len(axes)), k=rng.randint(2, 5))}
-        names = [f"{'g' * rng.randint(1, 4)}{train}.{s}" for s in shafts.values()]
-        for at, (name, shaft) in enumerate(zip(names, shafts.values())):
-            loose = rng.choice(["", "loose"])
-            lines.append(f"gear {name} {rng.randint(8, 120)} {loose} on s{shaft}")
-            lines += [f"clutch C{name} {name}"] if loose else []
-            lines += [f"mesh {name} {rng.choice(names[:at])}"] if at else []
-    return "\n".join(lines)
-
-
 def with_loops(text, rng):
     """Adds rings of gears and random speeds, with few tooth counts so that some loops agree."""
     text = re.sub(r"(?m)^(gear \S+) \d+", lambda m: f"{m[1]} {rng.choice([24, 24, 24, 36])}", text)
@@ -95,16 +71,6 @@ def with_loops(text, rng):
     for tenths in (2, 4, 6, 8, 10):
         engaged = [name for name in box.clutches if rng.randrange(10) < tenths]
         lines.append(f"speed {tenths} {' '.join(engaged)}")
-    return "\n".join(lines)
-
-
-def with_spares(text, rng):
-    """Adds shafts that have no gear or clutch, on the axes of the input and the output."""
-    box, lines = Gearbox(text), [text]
-    shafts = [s for s, axis in box.axes.items() if axis in (box.axes[box.input], box.axes[box.output])]
-    for i in range(rng.randint(1, 4)):
-        lines.append(f"shaft spare{i} {rng.choice(['with', 'around'])} {rng.choice(shafts)}")
-        shafts.append(f"spare{i}")
     return "\n".join(lines)
 
 
@@ -146,8 +112,7 @@ def check_long_chain(count):
 
 
 if __name__ == "__main__":
-    examples = pathlib.Path(__file__).parent.parent / "examples"
-    for example in examples.glob("*.box"):
+    for example in EXAMPLES.glob("*.box"):
         if not Gearbox(example.read_text()).sets:  # automatics.py has the others.
             assert len(draw(example.read_text())) > 3, example
 
@@ -158,7 +123,7 @@ if __name__ == "__main__":
         "lathe-feed.box": "714b89264556795f",
         "twin-countershaft.box": "6d6fbcbc774121c0",
     }.items():
-        sheet = subprocess.check_output([os.environ["PROGRAM"], examples / name], text=True)
+        sheet = subprocess.check_output([os.environ["PROGRAM"], EXAMPLES / name], text=True)
         copies = "".join(re.split(r"<g class='copy'.*", sheet)[1:])
         assert hashlib.sha256(copies.encode()).hexdigest().startswith(digest), f"{name} has changed"
 
@@ -169,7 +134,7 @@ if __name__ == "__main__":
     drawn = 0
     for seed in seeds:
         rng = random.Random(seed)
-        text = random_gearbox(rng)
+        text = random_ordinary(rng)
         if draw(text):
             drawn += 1
             assert draw(with_spares(text, rng)), f"spare shafts got this refused:\n{text}"
@@ -177,7 +142,7 @@ if __name__ == "__main__":
 
     for seed in range(2 * len(seeds)):
         rng = random.Random(-seed)
-        draw(with_loops(random_gearbox(rng), rng))
+        draw(with_loops(random_ordinary(rng), rng))
     assert all(seen[kind] > len(seeds) / 2 for kind in ("with", "against", "neutral", "locked")), seen
 
     for seed in range(30):

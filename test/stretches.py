@@ -8,12 +8,11 @@ import xml.etree.ElementTree as ET
 from collections import Counter, namedtuple
 from concurrent.futures import ThreadPoolExecutor
 
-from automatics import example, laws, random_gearbox, solver, turns
-from description import Gearbox
-from ink import MEMBERS
-from motion import engaged_in, heading
-from route import contacts_of
-from shapes import feet, groups, named, title, tube
+from helpers.description import MEMBERS, Gearbox, laws, solver, turns
+from helpers.gearboxes import example, random_automatic
+from helpers.motion import engaged_in, heading
+from helpers.route import contacts_of
+from helpers.shapes import feet, groups, named, title, tube
 
 seen = Counter()
 
@@ -185,5 +184,5 @@ assert named(first, "shaft")["out"].get("class") == "shaft idle"
 
 count = int(os.environ.get("GEARBOXES", "24"))
 check_all([CANCEL] + [example(f"{name}.box") for name in ("simpson", "truck", "eight")])
-check_all([make(random.Random(seed)) for seed in range(count) for make in (twin_sets, random_gearbox)])
+check_all([make(random.Random(seed)) for seed in range(count) for make in (twin_sets, random_automatic)])
 assert all(seen[kind] > count / 4 for kind in ("split", "shared", "locked")), seen

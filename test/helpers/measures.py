@@ -1,7 +1,7 @@
 """Checks rules 1, 2 and 12 on a copy of the diagram, and that its labels and ties can be read."""
 import itertools
 
-from shapes import SVG, groups, lines, named, numbers, paths, title, touch
+from .shapes import SVG, groups, lines, named, numbers, paths, title, touch
 
 
 def gear_box(group):

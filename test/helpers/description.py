@@ -2,6 +2,8 @@
 from collections import namedtuple
 from fractions import Fraction
 
+MEMBERS = ("sun", "ring", "carrier")
+
 Gear = namedtuple("Gear", "teeth is_loose shaft")
 Set = namedtuple("Set", "sun_teeth ring_teeth shafts")  # The shafts are by member.
 
@@ -99,3 +101,40 @@ def is_jammed(joints):
                 return True
             free |= turns.keys()
     return False
+
+
+def laws(box, engaged):
+    """Returns each joint's equation, as the factors of the parts whose terms add up to zero."""
+    found = {}
+    for joint in box.joints([name for name in engaged if name in box.clutches]):
+        found[joint.kind, joint.name] = {joint.a: joint.factor, joint.b: -1}
+    for name in set(engaged) & box.brakes.keys():
+        found["brake", name] = {("shaft", box.brakes[name]): 1}
+    for name, (s, r, shafts) in box.sets.items():
+        found["set", name] = {("shaft", shafts[m]): f for m, f in zip(MEMBERS, (s, r, -s - r))}
+    return found
+
+
+def solver(equations):
+    """Returns a function that gives a part's speed, in terms of those that are left open."""
+    solved = []
+
+    def reduce(row):
+        for part, pivot in solved:
+            if part in row:
+                share = Fraction(row[part]) / pivot[part]
+                row = {p: row.get(p, 0) - share * pivot.get(p, 0) for p in {*row, *pivot}}
+                row = {p: factor for p, factor in row.items() if factor}
+        return row
+
+    for equation in equations:
+        if row := reduce(equation):
+            solved.append((min(row), row))
+    return lambda part: reduce({part: 1})
+
+
+def turns(speed, part, driver):
+    """Returns a part's turns for one of the driver, or None if it's held or free."""
+    own, other = speed(part), speed(driver)
+    ratios = {Fraction(own[p]) / other[p] for p in own} if own.keys() == other.keys() else ()
+    return ratios.pop() if len(ratios) == 1 else None

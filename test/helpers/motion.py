@@ -3,8 +3,8 @@ import re
 from decimal import ROUND_HALF_EVEN, Context, Decimal
 from fractions import Fraction
 
-from description import is_jammed, turns_from
-from shapes import blocks, groups, lines, named, outline, paths, strokes, texts, touch
+from .description import is_jammed, turns_from
+from .shapes import blocks, groups, lines, named, outline, paths, strokes, texts, touch
 
 
 def arrows(group):

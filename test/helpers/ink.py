@@ -1,11 +1,10 @@
 """Checks rule 11 on a diagram with sets or brakes, by following the lines that are really drawn."""
 import itertools
 
-from measures import label_box
-from shafts import check_nesting
-from shapes import SVG, Box, blocks, gaps, groups, lines, named, outline, paths, texts, touch, tube
-
-MEMBERS = ("sun", "ring", "carrier")
+from .description import MEMBERS
+from .measures import label_box
+from .shafts import check_nesting
+from .shapes import SVG, Box, blocks, gaps, groups, lines, named, outline, paths, texts, touch, tube
 
 
 def widened(box, by):
@@ -116,7 +115,7 @@ def check_ink(diagram, box):
     for name in box.sets:
         check_set(diagram, box, name, limbs)
     check_labels(diagram, [line for _, own in owned for line in own])
-    check_flanges(diagram, box, tubes, limbs)
+    check_no_limb_beyond_flanges(diagram, box, tubes, limbs)
     return crossings
 
 
@@ -145,7 +144,7 @@ def check_labels(diagram, drawn):
         assert not any(touch(label_box(text), line) for line in obstacles), f"{text.text} is hit"
 
 
-def check_flanges(diagram, box, tubes, limbs):
+def check_no_limb_beyond_flanges(diagram, box, tubes, limbs):
     for word, shaft in [("IN", box.input), ("OUT", box.output)]:
         x = ink(named(diagram, "terminal")[word])[0].left
         sides = {line.left > x for g, s in limbs if tubes[s].y == tubes[shaft].y for line in ink(g)}

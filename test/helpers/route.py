@@ -3,10 +3,10 @@ import itertools
 import re
 from fractions import Fraction
 
-from description import exits, turns_from
-from motion import caption, engaged_in
-from shafts import drum_feet
-from shapes import blocks, feet, named, outline, tube
+from .description import exits, turns_from
+from .motion import caption, engaged_in
+from .shafts import drum_feet
+from .shapes import blocks, feet, named, outline, tube
 
 KINDS = ("shaft", "stretch", "gear", "tie", "clutch", "plate", "terminal")
 MEANINGS = ("fixed gear", "carries power", "idles", "not driven", "locked")

@@ -1,7 +1,7 @@
 """Checks rules 3 and 9 on a diagram: how its shafts nest, what stands on them, and where they end."""
 import itertools
 
-from shapes import SVG, blocks, feet, lines, named, outline, paths, texts, touch, tube
+from .shapes import SVG, blocks, feet, lines, named, outline, paths, texts, touch, tube
 
 
 def surrounds(outer, inner):
@@ -67,10 +67,10 @@ def check_shafts(diagram, box):
         assert texts(terminals[word])[1] == shaft
         check_stands_on(shaft, terminals[word], feet(terminals[word]))
     drums = [group for name, group in clutches.items() if len(box.clutches[name]) == 2]
-    check_flanges(tubes, terminals, [*gears.values(), *drums], box)
+    check_no_shaft_beyond_flanges(tubes, terminals, [*gears.values(), *drums], box)
 
 
-def check_flanges(tubes, terminals, parts, box):
+def check_no_shaft_beyond_flanges(tubes, terminals, parts, box):
     """IN faces left. OUT faces away from the gears and clutches on its axis, or else right."""
     for word, own in [("IN", box.input), ("OUT", box.output)]:
         x, y = feet(terminals[word])[0][0], tubes[own].y
@@ -102,7 +102,7 @@ def check_nesting(tubes, box):
 def drum_feet(diagram, name, shafts, tubes):
     """Returns where a clutch between two shafts stands on each of them."""
     group = named(diagram, "clutch")[name]
-    # Where drums may be broken, the plate is a part of its own.
+    # The plate of a breakable drum is a part of its own.
     bell, plate = feet(group)[:2], feet(group)[2:] or feet(named(diagram, "plate")[name])
     x, y = bell[0]
     first = tubes[shafts[0]]
