@@ -3,16 +3,17 @@
 import os
 import random
 from collections import Counter
-from concurrent.futures import ThreadPoolExecutor
 
-import automatics
-import pictures
 from helpers.gearboxes import example
 from helpers.measures import gear_box
+from helpers.program import draw, draw_all
 from helpers.shapes import gaps, groups, named, touch
+from helpers.sheets import check_sheet
 
 # G1 reaches up into K2's drum, and nothing reaches its other line.
-for copy in pictures.draw(example("dual-clutch.box") + "order G1 G2 G3"):
+sheet = draw(example("dual-clutch.box") + "order G1 G2 G3")
+check_sheet(sheet)
+for copy in sheet.copies:
     found = gaps(named(copy, "clutch")["K2"])
     assert len(found) == 1 and touch(found[0], gear_box(named(copy, "gear")["G1"])), found
 
@@ -29,7 +30,9 @@ SMALL = """
     gear c 30 on odd
     order a b c
 """
-for copy in pictures.draw(SMALL):
+sheet = draw(SMALL)
+check_sheet(sheet)
+for copy in sheet.copies:
     assert not gaps(named(copy, "clutch")["K2"])
 
 
@@ -43,20 +46,19 @@ def with_train(text, rng):
     return "\n".join(lines)
 
 
-# Nearly all the time goes on the program's search, so several run at once.
-pool = ThreadPoolExecutor(4)
-
 # The gear grows until its rim comes up to the drum's line, and then with a mate until it's past.
 sizes = [(teeth, "") for teeth in range(30, 42)]
 sizes += [(teeth, "shaft lay\ngear m 40 on lay\nmesh a m") for teeth in range(20, 100, 2)]
 texts = [SMALL.replace("gear a 12", f"gear a {teeth}") + mate for teeth, mate in sizes]
-assert all(pool.map(pictures.draw, texts))
+for sheet in draw_all(texts):
+    check_sheet(sheet)
 
 count = int(os.environ.get("GEARBOXES", "60"))
 texts = [with_train(SMALL, random.Random(seed)) for seed in range(count)]
 seen = Counter()  # The sheets with none, one and both of the drum's lines broken.
-for plain, *_ in pool.map(pictures.draw, texts):
-    seen[sum(len(gaps(clutch)) for clutch in groups(plain, "clutch"))] += 1
+for sheet in draw_all(texts):
+    check_sheet(sheet)
+    seen[sum(len(gaps(clutch)) for clutch in groups(sheet.copies[0], "clutch"))] += 1
 assert all(seen[lines] > count / 10 for lines in (0, 1, 2)), seen
 
 # These orders leave gear a under the ring's drum, or the carrier's.
@@ -75,4 +77,5 @@ UNDER_A_SET = """
 """
 both = [UNDER_A_SET.format("in", "arm"), UNDER_A_SET.format("arm", "in")]
 texts = [with_train(both[seed % 2], random.Random(seed)) for seed in range(count // 2)]
-assert all(pool.map(automatics.draw, texts))
+for sheet in draw_all(texts):
+    check_sheet(sheet)

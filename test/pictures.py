@@ -1,62 +1,17 @@
 #!/usr/bin/env python3
-"""Reads the built program's SVG files back, and checks the rules on what's really drawn."""
+"""Reads back the sheets of gearboxes with no set or brake, and checks what's really drawn."""
 import hashlib
 import os
 import random
 import re
-import subprocess
-import xml.etree.ElementTree as ET
 from collections import Counter
 from fractions import Fraction
 
 from helpers.description import Gearbox
-from helpers.gearboxes import EXAMPLES, random_ordinary, with_spares
-from helpers.ink import check_gaps, check_ink
-from helpers.measures import check_geometry, check_order, check_ties
-from helpers.motion import check_key, check_motion, heading
-from helpers.route import check_route, legend
-from helpers.shafts import check_shafts
+from helpers.gearboxes import EXAMPLES, example, random_ordinary, with_spares
+from helpers.program import draw, draw_unless_refused, run
 from helpers.shapes import groups, title
-
-seen = Counter()  # The copies of each kind, to show that the random gearboxes reach them all.
-
-
-def is_refusal(message, box):
-    """Whether it blames the nesting, or for an order, a flange on the shaft that has it."""
-    flanges = [("IN", box.input), ("OUT", box.output)] if box.orders else []
-    reasons = [f"{word} on shaft {shaft} would have to stand between" for word, shaft in flanges]
-    return any(reason in message for reason in ["however these shafts are nested", *reasons])
-
-
-def draw(text, *options):
-    run = subprocess.run([os.environ["PROGRAM"], *options], input=text, capture_output=True, text=True)
-    box = Gearbox(text)
-    if run.returncode == 1 and is_refusal(run.stderr, box):
-        return None
-    assert run.returncode == 0, run.stderr + text
-    sheet = ET.fromstring(run.stdout)
-    check_key(sheet)
-    meanings = legend(sheet)
-    copies = groups(sheet, "copy")
-    assert not box.speeds or len(copies) == 1 + len(box.speeds)
-    for at, copy in enumerate(copies):
-        try:
-            if at < 3:
-                check_geometry(copy, box.meshes)
-                check_ties(copy)
-                check_shafts(groups(copy, "diagram")[0], box)
-                if groups(copy, "plate"):
-                    assert box.orders, "only an order may break a drum"
-                    seen["broken"] += check_ink(groups(copy, "diagram")[0], box) > 0
-            check_gaps(copy)
-            check_order(copy, box)
-            kind = check_motion(copy, box)
-            check_route(copy, box, kind, meanings)
-            seen[kind] += 1
-        except AssertionError:
-            print(text, heading(copy), sep="\n")
-            raise
-    return copies
+from helpers.sheets import check_sheet
 
 
 def with_loops(text, rng):
@@ -105,47 +60,56 @@ def check_long_chain(count):
         ratio *= Fraction(-(41 + i % 7), 17)
         lit |= {f"alo{i}", f"blo{i}"}
     lines += [f"output s{count}", "speed low " + " ".join(f"lo{i}" for i in range(1, count + 1))]
-    _, low = draw("\n".join(lines))
+    sheet = draw("\n".join(lines))
+    check_sheet(sheet)
+    _, low = sheet.copies
     assert f"ratio {ratio} (" in title(groups(low, "heading")[0])
     assert {title(g) for g in groups(low, "gear") if g.get("class") == "gear power"} == lit
     assert not groups(low, "tie")
 
 
-if __name__ == "__main__":
-    for example in EXAMPLES.glob("*.box"):
-        if not Gearbox(example.read_text()).sets:  # automatics.py has the others.
-            assert len(draw(example.read_text())) > 3, example
+seen = Counter()  # The copies of each kind, to show that the gearboxes reach them all.
 
-    # These are the digests of their copies from before there were sets and brakes.
-    for name, digest in {
-        "dual-clutch.box": "13fcd959cae6ed7e",
-        "five-speed.box": "7e46a289a16806a3",
-        "lathe-feed.box": "714b89264556795f",
-        "twin-countershaft.box": "6d6fbcbc774121c0",
-    }.items():
-        sheet = subprocess.check_output([os.environ["PROGRAM"], EXAMPLES / name], text=True)
-        copies = "".join(re.split(r"<g class='copy'.*", sheet)[1:])
-        assert hashlib.sha256(copies.encode()).hexdigest().startswith(digest), f"{name} has changed"
+for path in EXAMPLES.glob("*.box"):
+    if not Gearbox(path.read_text()).sets:  # automatics.py has the others.
+        sheet = draw(path.read_text())
+        seen += check_sheet(sheet).kinds
+        assert len(sheet.copies) > 3, path
 
-    for count in range(2, 13):
-        assert draw(splitter(count))
+# These are the digests of their copies from before there were sets and brakes.
+for name, digest in {
+    "dual-clutch.box": "13fcd959cae6ed7e",
+    "five-speed.box": "7e46a289a16806a3",
+    "lathe-feed.box": "714b89264556795f",
+    "twin-countershaft.box": "6d6fbcbc774121c0",
+}.items():
+    copies = "".join(re.split(r"<g class='copy'.*", run(example(name)))[1:])
+    assert hashlib.sha256(copies.encode()).hexdigest().startswith(digest), f"{name} has changed"
 
-    seeds = range(int(os.environ.get("GEARBOXES", "100")))
-    drawn = 0
-    for seed in seeds:
-        rng = random.Random(seed)
-        text = random_ordinary(rng)
-        if draw(text):
-            drawn += 1
-            assert draw(with_spares(text, rng)), f"spare shafts got this refused:\n{text}"
-    assert drawn > 0.8 * len(seeds), drawn
+for outputs in range(2, 13):
+    seen += check_sheet(draw(splitter(outputs))).kinds
 
-    for seed in range(2 * len(seeds)):
-        rng = random.Random(-seed)
-        draw(with_loops(random_ordinary(rng), rng))
-    assert all(seen[kind] > len(seeds) / 2 for kind in ("with", "against", "neutral", "locked")), seen
+count = int(os.environ.get("GEARBOXES", "100"))
+drawn = 0
+for seed in range(count):
+    rng = random.Random(seed)
+    if sheet := draw_unless_refused(random_ordinary(rng)):
+        drawn += 1
+        seen += check_sheet(sheet).kinds
 
-    for seed in range(30):
-        assert len(draw(step_ups(random.Random(seed)))) == 11
+        # Spare shafts never get a gearbox refused.
+        seen += check_sheet(draw(with_spares(sheet.text, rng))).kinds
+assert drawn > 0.8 * count, drawn
 
-    check_long_chain(101)
+for seed in range(2 * count):
+    rng = random.Random(-seed)
+    if sheet := draw_unless_refused(with_loops(random_ordinary(rng), rng)):
+        seen += check_sheet(sheet).kinds
+assert all(seen[kind] > count / 2 for kind in ("with", "against", "neutral", "locked")), seen
+
+for seed in range(30):
+    sheet = draw(step_ups(random.Random(seed)))
+    check_sheet(sheet)
+    assert len(sheet.copies) == 11
+
+check_long_chain(101)

@@ -3,26 +3,21 @@
 import itertools
 import os
 import random
-import subprocess
-import xml.etree.ElementTree as ET
 from collections import Counter, namedtuple
-from concurrent.futures import ThreadPoolExecutor
 
-from helpers.description import MEMBERS, Gearbox, laws, solver, turns
+from helpers.description import MEMBERS, laws, solver, turns
 from helpers.gearboxes import example, random_automatic
 from helpers.motion import engaged_in, heading
+from helpers.program import draw, draw_all, run
 from helpers.route import contacts_of
 from helpers.shapes import feet, groups, named, title, tube
+from helpers.sheets import checking
 
 seen = Counter()
 
 # Where a joint or a flange stands on a shaft. Power may pass a gear without using its key, so the
 # picture can leave it open whether that's on the route.
 Contact = namedtuple("Contact", "x joint shaft is_lit is_certain")
-
-
-def draw(text):
-    return ET.fromstring(subprocess.check_output([os.environ["PROGRAM"]], input=text, text=True))
 
 
 def stretches_of(copy, shaft):
@@ -124,14 +119,10 @@ def check_stretches(copy, box):
 
 
 def check_all(texts):
-    # Nearly all the time goes on the program's search, so several run at once.
-    for text, sheet in zip(texts, ThreadPoolExecutor(4).map(draw, texts)):
-        for copy in groups(sheet, "copy"):
-            try:
-                check_stretches(copy, Gearbox(text))
-            except AssertionError:
-                print(text, heading(copy), sep="\n")
-                raise
+    for sheet in draw_all(texts):
+        for copy in sheet.copies:
+            with checking(sheet, copy):
+                check_stretches(copy, sheet.box)
 
 
 def twin_sets(rng):
@@ -174,9 +165,9 @@ CANCEL = """
     gear o 24 on out
     mesh l2 o
 """
-table = subprocess.check_output([os.environ["PROGRAM"], "--table"], input=CANCEL, text=True)
+table = run(CANCEL, "--table")
 assert table.splitlines()[1:] == ["1      none      3/2 (1.500 : 1)  the output turns with the input"]
-_, first = groups(draw(CANCEL), "copy")
+_, first = draw(CANCEL).copies
 bold = [(stretch.left, stretch.right) for stretch in stretches_of(first, "out")]
 rings = tuple(sorted(foot(first, "ring", f"{name} ring") for name in "AB"))
 assert bold == [rings, (foot(first, "gear", "o"), foot(first, "terminal", "OUT"))], bold

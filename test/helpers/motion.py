@@ -22,12 +22,6 @@ def is_filled(block):
     return {"currentColor": True, "white": False}[block.get("fill")]
 
 
-def check_key(sheet):
-    key = named(sheet, "sample")
-    assert arrows(key["turns with the input"]) == [1] and arrows(key["against it"]) == [-1]
-    assert not is_filled(blocks(key["clutch"])[0]) and is_filled(blocks(key["engaged"])[0])
-
-
 def heading(copy):
     return texts(groups(copy, "heading")[0])[0]
 

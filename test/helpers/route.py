@@ -9,14 +9,6 @@ from .shafts import drum_feet
 from .shapes import blocks, feet, named, outline, tube
 
 KINDS = ("shaft", "stretch", "gear", "tie", "clutch", "plate", "terminal")
-MEANINGS = ("fixed gear", "carries power", "idles", "not driven", "locked")
-
-
-def legend(sheet):
-    """Returns what each color means. The first of the key's samples is in the plain color."""
-    meanings = {named(sheet, "sample")[text].get("color"): text for text in MEANINGS}
-    assert len(meanings) == len(MEANINGS), "two colors are the same"
-    return meanings
 
 
 def contacts_of(copy, box, tubes, joint):
@@ -47,6 +39,7 @@ class Picture:
                 self.colors[key] = meanings[group.get("color")]
                 for shape in group[1:]:
                     assert "currentColor" in (shape.get("fill"), shape.get("stroke"))
+        assert not self.colored("held still"), "only a set or a brake holds anything still"
 
     def colored(self, meaning):
         return {key for key, color in self.colors.items() if color == meaning}
