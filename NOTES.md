@@ -34,14 +34,12 @@ Comments in src/ and test/ cite these by number.
 - Two clutches that lock the same parts, two brakes on one shaft, and a mesh that's listed twice, are mistakes. Brakes share their names with the clutches, and sets have a list of their own.
 - An `order` line goes against those above it only by the gears that they name. If they clash only because meshing gears line up, that's no mistake, and just the sheet is refused.
 - A control character before a line's first `#` is a mistake. One that's later in a title is shown as U+FFFD.
-- Outside planetary sets, all gears are external and all axes are parallel and fixed: there are no bevels. A set is a simple one, and its planets' teeth aren't given.
 
 ### Speeds
 - Listed speeds keep their order. Found speeds are numbered from the lowest gear up.
 - Forward is the way that most found speeds turn the output, and in a tie, the way whose speeds pass through fewer meshes in all. If that's a tie too, forward is with the input. Locked speeds take no part in this. The rest are R, or R1, R2 and so on.
 - For that, a speed counts the fewest meshes on any one way from input to output, so twin countershafts count once, and a direct drive counts none. Passing through a set counts two, or none if its three shafts turn as one, and no way leads through a set that idles or a part that's held.
 - In a gearbox that's always jammed, the found speeds are X, or X1, X2 and so on. One with a set or a brake that's locked with nothing engaged has just X, with no clutches.
-- The number of speeds can double with each stage, so finding more than 1,000 is refused unless `--max-speeds` allows it. Listed speeds have no limit.
 - `--engage` shows its combination as the speed "trial", and leaves out the others unless `--speed` names them.
 - A locked speed shows one conflict, even if there are more. A jam of ordinary meshes and clutches comes first, and of those, one that stops the input. Where sets or brakes stop the input, its copy shows parts that are enough to do that, with none to spare.
 
@@ -53,7 +51,5 @@ Comments in src/ and test/ cite these by number.
 - The same description and options always give the same picture.
 
 ### Refusals
-- A gear that meshes with two on one axis isn't drawn, nor are any two gears on one axis that are joined through meshes, since they can't both line up. List a wide idler as two gears on one shaft. `--table` works for any gearbox, even one that can't be drawn.
-- A gearbox whose ordinary gears can't be nested is refused, with or without a set, as when each of three shafts on one axis meshes with each of three on another.
 - A refusal that blames a flange names its shaft too. It names both flanges if both would have to move, or if moving either would do. A gearbox that can't be nested in any order gets the words about nesting, even if a flange is the cause.
 - `--out` never replaces a file that holds just the description that was read, however that arrived, so an exact copy is refused too. It leaves an old file alone if the run fails.
