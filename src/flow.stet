@@ -18,7 +18,7 @@ pub data Flow {
   verdict: Verdict,
   route: List<Joint>,   // What carries the power, or in a locked gearbox, what stops it.
   turns: List<Ratio?>,  // Each part's turns for one of the input, or none if it isn't driven.
-  held: List<Bool>,     // Whether each part is held still. None is without a set or a brake.
+  held: List<Bool>,     // Whether each part is held still, which takes a set or a brake.
 }
 
 // Whether the route begins at the input, which a jam elsewhere doesn't.
